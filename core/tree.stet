@@ -1,0 +1,150 @@
+// The folders, and the names of the files in them. Nothing here can reach the disk or a tape.
+import idmap { Id, IdMap }
+import ./error { Error, Reason }
+import ./file { File }
+
+pub type FileId = Id<NamedFile>
+pub type FolderId = Id<Folder>
+pub type Node = file(FileId) | folder(FolderId)
+
+// Where a file or a folder is listed.
+type Link { folder: FolderId, name: Text }
+
+pub type NamedFile { link: Link, file: File }
+
+// Only the root has no link.
+pub type Folder { link: Link?, entries: Map<Text, Node> = Map() }
+
+pub type Tree { root: FolderId, folders: IdMap<Folder>, files: IdMap<NamedFile> }
+
+pub fn Tree.new() -> Tree {
+  var folders = IdMap<Folder>.new()
+  root = folders.add(Folder { link: none })
+  Tree { root, folders, files: IdMap.new() }
+}
+
+pub fn Tree.file(self, id: FileId) -> edit File { @files.at(id).file }
+
+pub fn Tree.entries(self, folder: FolderId) -> read Map<Text, Node> { @folders.at(folder).entries }
+
+pub fn Tree.find(self, path: Str) -> Node { @follow(path, path) }
+
+pub fn Tree.find_file(self, path: Str) -> FileId {
+  :file(id) = @find(path) else fail Error { path, reason: :is_a_folder }
+  id
+}
+
+pub fn Tree.find_folder(self, path: Str) -> FolderId {
+  :folder(id) = @find(path) else fail Error { path, reason: :not_a_folder }
+  id
+}
+
+// Makes a folder and those above it, wherever they're missing.
+pub fn Tree.make_folders(edit self, path: Str) {
+  check_names(path)
+  var folder = @root
+  for name in path.split('/') {
+    if name.is_empty() { continue }
+    folder = match @entries(folder).get(name) {
+      some(:folder(inner)) => inner
+      some(:file(_)) => fail Error { path, reason: :not_a_folder }
+      none => @add_folder(Link { folder, name })
+    }
+  }
+}
+
+pub fn Tree.add_file(edit self, path: Str, take file: File) {
+  link = @vacant_link(path)
+  id = @files.add(NamedFile { link, file })
+  @attach(link, :file(id))
+}
+
+// Removes a file and returns it, or removes an empty folder.
+pub fn Tree.remove(edit self, path: Str) -> File? {
+  node = @find(path)
+  if node is :folder(id) and id != @root and not @entries(id).is_empty() {
+    fail Error { path, reason: :not_empty }
+  }
+
+  @detach(node, path)
+  match node {
+    :file(id) => @files.remove(id)?.file
+    :folder(id) => {
+      _ = @folders.remove(id)
+      none
+    }
+  }
+}
+
+pub fn Tree.rename(edit self, from: Str, to: Str) {
+  node = @find(from)
+  link = @vacant_link(to)
+  if node is :folder(id) and id != @root and @is_within(link.folder, id) {
+    fail Error { path: to, reason: :inside_itself }
+  }
+
+  @detach(node, from)
+  @attach(link, node)
+  match node {
+    :file(id) => @files.at(id).link = link
+    :folder(id) => @folders.at(id).link = link
+  }
+}
+
+// These names are refused because a caller would expect them to move up and down the tree.
+fn check_names(path: Str) {
+  if path.split('/').any(name => name == "." or name == "..") {
+    fail Error { path, reason: :invalid_path }
+  }
+}
+
+// Finds what the start of a path leads to. A failure is about the whole path.
+fn Tree.follow(self, start: Str, path: Str) -> Node {
+  check_names(path)
+  var node = Node.folder(@root)
+  for name in start.split('/') {
+    if name.is_empty() { continue }
+    :folder(folder) = node else fail Error { path, reason: :not_a_folder }
+    node = @entries(folder).get(name) else fail Error { path, reason: :missing }
+  }
+
+  node
+}
+
+// Returns where a new file or folder with this path would be listed.
+fn Tree.vacant_link(self, path: Str) -> Link {
+  end = path.bytes.find_last_where(byte => byte != '/') else fail Error { path, reason: :exists }
+  name_at = (path[..end + 1].find_last('/') else -1) + 1
+  name = path[name_at..end + 1]
+  :folder(folder) = @follow(path[..name_at], path) else fail Error { path, reason: :not_a_folder }
+  if @entries(folder).has(name) { fail Error { path, reason: :exists } }
+  Link { folder, name }
+}
+
+fn Tree.link_of(self, node: Node) -> read Link? {
+  match node {
+    :file(id) => @files.at(id).link
+    :folder(id) => try @folders.at(id).link
+  }
+}
+
+fn Tree.is_within(self, inner: FolderId, outer: FolderId) -> Bool {
+  var folder = inner
+  while folder != outer { folder = @link_of(:folder(folder))?.folder else return false }
+  true
+}
+
+fn Tree.add_folder(edit self, link: Link) -> FolderId {
+  id = @folders.add(Folder { link })
+  @attach(link, :folder(id))
+  id
+}
+
+fn Tree.attach(edit self, link: Link, node: Node) {
+  @folders.at(link.folder).entries[link.name] = node
+}
+
+fn Tree.detach(edit self, node: Node, path: Str) {
+  link = @link_of(node) else fail Error { path, reason: :is_the_root }
+  @folders.at(link.folder).entries.swap_remove(link.name)
+}
