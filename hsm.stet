@@ -4,20 +4,32 @@
 
 pub module
 
+import ./core/config
 import ./core/error
-import ./core/file { File }
+import ./core/file { File, Storage }
 import ./core/tree { Node, Tree }
+import ./core/layout
 
+pub type Positive = layout.Positive
+
+pub type Config = config.Config
+pub type BadConfig = config.BadConfig
 pub type Error = error.Error
 pub type Reason = error.Reason
 
-pub data FileInfo { size: Size, last_used: Moment }
+// disk_bytes is the size of the blocks that the file holds.
+pub data FileInfo { size: Size, last_used: Moment, disk_bytes: Int }
+
 pub type Kind = file(FileInfo) | folder
 pub data Entry { name: Text, kind: Kind }
 
-pub type FileSystem { tree: Tree }
+pub type FileSystem { tree: Tree, storage: Storage }
 
-pub fn FileSystem.new() -> FileSystem { FileSystem { tree: Tree.new() } }
+pub fn FileSystem.new(config: Config) -> FileSystem fails BadConfig {
+  FileSystem { tree: Tree.new(), storage: Storage.new(config) }
+}
+
+pub fn FileSystem.free_bytes(self) -> Int { @storage.disk.free_blocks * @storage.disk.block_size }
 
 // Makes a folder and those above it, wherever they're missing.
 pub fn FileSystem.make_folders(edit self, path: Str) fails Error { @tree.make_folders(path) }
@@ -31,7 +43,10 @@ pub fn FileSystem.create(edit self, path: Str, now: Moment) fails Error {
 pub fn FileSystem.rename(edit self, from: Str, to: Str) fails Error { @tree.rename(from, to) }
 
 // Removes a file or an empty folder.
-pub fn FileSystem.remove(edit self, path: Str) fails Error { _ = @tree.remove(path) }
+pub fn FileSystem.remove(edit self, path: Str) fails Error {
+  var file = @tree.remove(path) else return
+  file.truncate(edit @storage, 0)
+}
 
 // Returns what's in a folder, in order of name.
 pub fn FileSystem.list(self, path: Str) -> List<Entry> fails Error {
@@ -44,6 +59,38 @@ pub fn FileSystem.info(self, path: Str) -> FileInfo fails Error {
   @info_of(@tree.file(@tree.find_file(path)))
 }
 
+// Returns the bytes in a range, or as many of them as the file has.
+pub fn FileSystem.read(edit self, path: Str, offset: Size, size: Size, now: Moment) -> List<u8>
+    fails Error {
+  edit file = @tree.file(@tree.find_file(path))
+  file.last_used = now
+  file.read(@storage, offset, size)
+}
+
+// Writes at any offset of a file that exists, and fills a gap before it with zeros.
+pub fn FileSystem.write(edit self, path: Str, offset: Size, bytes: [u8], now: Moment) fails Error {
+  edit file = @tree.file(@tree.find_file(path))
+  if bytes.is_empty() { return }
+  file.write(edit @storage, offset, bytes) catch reason { fail Error { path, reason } }
+  file.last_used = now
+}
+
+// Cuts a file short, or extends it with zeros.
+pub fn FileSystem.resize(edit self, path: Str, size: Size, now: Moment) fails Error {
+  edit file = @tree.file(@tree.find_file(path))
+  {
+    if size > file.size {
+      file.write(edit @storage, size, [])
+    } else {
+      file.truncate(edit @storage, size)
+    }
+  } catch reason {
+    fail Error { path, reason }
+  }
+
+  file.last_used = now
+}
+
 fn FileSystem.kind_of(self, node: Node) -> Kind {
   match node {
     :file(id) => :file(@info_of(@tree.file(id)))
@@ -52,5 +99,9 @@ fn FileSystem.kind_of(self, node: Node) -> Kind {
 }
 
 fn FileSystem.info_of(self, file: File) -> FileInfo {
-  FileInfo { size: file.size, last_used: file.last_used }
+  FileInfo {
+    size: file.size,
+    last_used: file.last_used,
+    disk_bytes: file.disk_blocks() * @storage.disk.block_size,
+  }
 }

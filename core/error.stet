@@ -10,6 +10,8 @@ pub type Reason =
   | not_empty
   | is_the_root
   | inside_itself
+  // The call would go through with this many bytes free.
+  | disk_full(Int)
 
 Error is Shown {
   fn text(self) -> Text {
@@ -22,6 +24,7 @@ Error is Shown {
       :not_empty => "the folder isn't empty"
       :is_the_root => "the root can't be moved or removed"
       :inside_itself => "a folder can't be moved into itself"
+      :disk_full(needed) => "this needs {needed} bytes free on the disk"
     }
 
     "{@path}: {why}"

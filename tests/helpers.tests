@@ -1,5 +1,21 @@
-import hsm { FileSystem }
+import hsm { Config, FileSystem }
 
 pub fn day(number: Int) -> Moment { Moment.epoch() + 24h * number }
 
-pub fn small_system() -> FileSystem { FileSystem.new() }
+// A file's segments start at 0, 4, 12, 20 and so on.
+pub const small = Config { disk_size: 200, block_size: 4, header_size: 4, segment_size: 8 }
+
+pub fn small_system() -> FileSystem { FileSystem.new(small) }
+
+// Bytes that differ from place to place and from seed to seed, and are never zero.
+pub fn pattern(seed: Int, size: Size) -> List<u8> {
+  List.filled_by(size, i => u8(1 + (seed * 37 + i) % 251))
+}
+
+// Makes a file that holds pattern(size, size), along with its folder.
+pub fn add_file(edit fs: FileSystem, path: Str, size: Size, now: Moment) {
+  (folder, name) = path.cut_last('/')
+  if name is not none { fs.make_folders(folder) }
+  fs.create(path, now)
+  fs.write(path, 0, pattern(size, size), now)
+}

@@ -1,0 +1,31 @@
+import ./disk { BlockCount }
+import ./layout { Positive }
+
+// The simulated hardware, and how files are cut up. Every size is in bytes.
+pub data Config {
+  disk_size: Size,
+  block_size: Positive = 4096,
+  // How much of the start of each file stays on disk in its stub.
+  header_size: Positive = 4096,
+  // After its header, a file is copied and recalled in segments of this size.
+  segment_size: Positive = 1 << 20,
+}
+
+pub type BadConfig = not_whole_blocks | too_many_blocks
+
+BadConfig is Shown {
+  fn text(self) -> Text {
+    match self {
+      :not_whole_blocks => "disk_size, header_size and segment_size must be multiples of block_size"
+      :too_many_blocks => "a disk has at most 2^32 blocks, so this one needs a larger block_size"
+    }
+  }
+}
+
+pub fn Config.check(self) fails BadConfig {
+  if [@disk_size, @header_size, @segment_size].any(size => size % @block_size != 0) {
+    fail :not_whole_blocks
+  }
+
+  if BlockCount.of(@disk_size / @block_size) is none { fail :too_many_blocks }
+}
