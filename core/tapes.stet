@@ -1,0 +1,147 @@
+// A simulated tape library. Tapes can only be appended to, and have to be mounted in one of a few
+// drives before they're read or written.
+import xxh
+import ./layout { Positive }
+
+// What the library has done so far. A rewind is a move backward along a mounted tape.
+pub data Activity { mounts: Int = 0, rewinds: Int = 0, bytes_read: Int = 0, bytes_written: Int = 0 }
+
+// Refers to a copy that read back correctly when it was written. Only this module can make one.
+pub type CopyId { pub readonly tape: Size, pub readonly index: Size }
+
+type Record { position: Size, size: Size, checksum: u64 }
+
+type Tape {
+  bytes: List<u8> = [],
+  records: List<Record> = [],
+  // The positions where the tape garbles what it's given.
+  flaws: Set<Size> = Set(),
+  head: Size = 0,
+}
+
+pub type Library {
+  tapes: List<Tape>,
+  tape_size: Size,
+  drive_count: Positive,
+  // The tape that was used last is at the end.
+  mounted: List<Size> = [],
+  pub readonly activity: Activity = Activity {},
+}
+
+// Where a group of copies that belong together is being written, and how much of it is left.
+pub type Destination { pub readonly tape: Size?, remaining: Int }
+
+pub fn Library.new(tape_count: Size, tape_size: Size, drive_count: Positive) -> Library {
+  Library { tapes: List.filled(tape_count, Tape {}), tape_size, drive_count }
+}
+
+pub fn Library.is_mounted(self, tape: Size) -> Bool { @mounted.has(tape) }
+
+// Chooses a tape for a group of this size.
+pub fn Library.destination(self, size: Int) -> Destination {
+  Destination { tape: @choose_tape(size), remaining: size }
+}
+
+// Writes a copy and verifies it, trying again further along until it reads back correctly. Returns
+// none if no tape has room.
+pub fn Library.store(edit self, edit to: Destination, bytes: [u8]) -> CopyId? {
+  require not bytes.is_empty()
+
+  loop {
+    if not (to.tape is some(current) and @room_on(current) >= bytes.size) {
+      to.tape = @choose_tape(max(to.remaining, bytes.size))
+    }
+
+    tape = try to.tape
+    if @room_on(tape) < bytes.size { return none }
+
+    // As on a real drive, a second head reads what the first has just written.
+    id = @append(tape, bytes)
+    if @bytes_of(id) == bytes {
+      to.remaining -= bytes.size
+      return id
+    }
+  }
+}
+
+// Runs a copy through a drive, and returns whether it still matches its checksum.
+pub fn Library.load(edit self, id: CopyId) -> Bool {
+  @pass_over(id)
+  xxh.xxh64(@bytes_of(id)) == @record(id).checksum
+}
+
+// The bytes of a copy that has just been loaded.
+pub fn Library.loaded(self, id: CopyId) -> [u8] {
+  require @is_mounted(id.tape)
+
+  @bytes_of(id)
+}
+
+// Spoils one position of a tape for good, along with the byte that's there now.
+pub fn Library.damage(edit self, number: Size, position: Size) {
+  edit tape = @tapes[number]
+  if tape.flaws.add(position) and position < tape.bytes.size { tape.garble(position) }
+}
+
+fn Tape.garble(edit self, position: Size) { @bytes[position] = ~@bytes[position] }
+
+fn Library.record(self, id: CopyId) -> edit Record { @tapes[id.tape].records[id.index] }
+
+fn Library.bytes_of(self, id: CopyId) -> [u8] {
+  record = @record(id)
+  @tapes[id.tape].bytes[record.position..record.position + record.size]
+}
+
+fn Library.room_on(self, tape: Size) -> Int { @tape_size - @tapes[tape].bytes.size }
+
+// Prefers a tape that takes the whole group, and among those one that needs no mount. If the group
+// has to be split, the emptiest tapes split it least.
+fn Library.choose_tape(self, size: Int) -> Size? {
+  for tape in reverse @mounted {
+    if @room_on(tape) >= size { return tape }
+  }
+
+  @tapes.find_where(tape => @tape_size - tape.bytes.size >= size)
+    else @tapes.find_min_by(tape => tape.bytes.size)
+}
+
+fn Library.append(edit self, number: Size, bytes: [u8]) -> CopyId {
+  position = @tapes[number].bytes.size
+  @move_head(number, position, bytes.size)
+  @activity.bytes_written += bytes.size
+
+  edit tape = @tapes[number]
+  tape.bytes.extend(bytes)
+  for flaw in tape.flaws.keys() {
+    if position <= flaw < tape.bytes.size { tape.garble(flaw) }
+  }
+
+  tape.records.push(Record { position, size: bytes.size, checksum: xxh.xxh64(bytes) })
+  CopyId { tape: number, index: tape.records.size - 1 }
+}
+
+// Does the drive's part of reading a copy.
+fn Library.pass_over(edit self, id: CopyId) {
+  record = @record(id)
+  @move_head(id.tape, record.position, record.size)
+  @activity.bytes_read += record.size
+}
+
+fn Library.move_head(edit self, tape: Size, position: Size, size: Size) {
+  @mount(tape)
+  if position < @tapes[tape].head { @activity.rewinds += 1 }
+  @tapes[tape].head = position + size
+}
+
+// If every drive is taken, this unloads the tape that has been idle the longest.
+fn Library.mount(edit self, tape: Size) {
+  if @mounted.find(tape) is some(at) {
+    @mounted.remove(at)
+  } else {
+    if @mounted.size == @drive_count { @mounted.remove(0) }
+    @tapes[tape].head = 0
+    @activity.mounts += 1
+  }
+
+  @mounted.push(tape)
+}
