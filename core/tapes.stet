@@ -9,11 +9,23 @@ pub data Activity { mounts: Int = 0, rewinds: Int = 0, bytes_read: Int = 0, byte
 // Refers to a copy that read back correctly when it was written. Only this module can make one.
 pub type CopyId { pub readonly tape: Size, pub readonly index: Size }
 
-type Record { position: Size, size: Size, checksum: u64 }
+// Which part of which file a copy is of. The path is the one that the file had at the time.
+pub data Label { path: Text, offset: Size }
+
+// Why no file needs a copy any more.
+pub type Staleness = changed | deleted | damaged
+
+// One segment's copy on a tape. It's current for as long as `staleness` is none.
+pub data TapeCopy { label: Label, tape: Size, position: Size, size: Size, staleness: Staleness? }
+
+pub data TapeUsage { tape: Size, used_bytes: Size, stale_bytes: Size, is_mounted: Bool }
+
+type Record { entry: TapeCopy, checksum: u64 }
 
 type Tape {
   bytes: List<u8> = [],
   records: List<Record> = [],
+  stale_bytes: Size = 0,
   // The positions where the tape garbles what it's given.
   flaws: Set<Size> = Set(),
   head: Size = 0,
@@ -37,6 +49,36 @@ pub fn Library.new(tape_count: Size, tape_size: Size, drive_count: Positive) -> 
 
 pub fn Library.is_mounted(self, tape: Size) -> Bool { @mounted.has(tape) }
 
+pub fn Library.describe(self, id: CopyId) -> read TapeCopy { @record(id).entry }
+
+pub fn Library.usage(self) -> List<TapeUsage> {
+  List.filled_by(@tapes.size, tape => TapeUsage {
+    tape,
+    used_bytes: @tapes[tape].bytes.size,
+    stale_bytes: @tapes[tape].stale_bytes,
+    is_mounted: @is_mounted(tape),
+  })
+}
+
+pub fn Library.stale_copies(self) -> List<TapeCopy> {
+  var stale = List<TapeCopy>()
+  for tape in @tapes {
+    for record in tape.records {
+      if record.entry.staleness is not none { stale.push(record.entry) }
+    }
+  }
+
+  stale
+}
+
+// Records that no file needs a copy any more. Its space stays used.
+pub fn Library.retire(edit self, id: CopyId, why: Staleness) {
+  require @describe(id).staleness is none
+
+  @record(id).entry.staleness = why
+  @tapes[id.tape].stale_bytes += @describe(id).size
+}
+
 // Chooses a tape for a group of this size.
 pub fn Library.destination(self, size: Int) -> Destination {
   Destination { tape: @choose_tape(size), remaining: size }
@@ -44,7 +86,7 @@ pub fn Library.destination(self, size: Int) -> Destination {
 
 // Writes a copy and verifies it, trying again further along until it reads back correctly. Returns
 // none if no tape has room.
-pub fn Library.store(edit self, edit to: Destination, bytes: [u8]) -> CopyId? {
+pub fn Library.store(edit self, edit to: Destination, label: Label, bytes: [u8]) -> CopyId? {
   require not bytes.is_empty()
 
   loop {
@@ -56,11 +98,13 @@ pub fn Library.store(edit self, edit to: Destination, bytes: [u8]) -> CopyId? {
     if @room_on(tape) < bytes.size { return none }
 
     // As on a real drive, a second head reads what the first has just written.
-    id = @append(tape, bytes)
+    id = @append(tape, label, bytes)
     if @bytes_of(id) == bytes {
       to.remaining -= bytes.size
       return id
     }
+
+    @retire(id, :damaged)
   }
 }
 
@@ -88,8 +132,8 @@ fn Tape.garble(edit self, position: Size) { @bytes[position] = ~@bytes[position]
 fn Library.record(self, id: CopyId) -> edit Record { @tapes[id.tape].records[id.index] }
 
 fn Library.bytes_of(self, id: CopyId) -> [u8] {
-  record = @record(id)
-  @tapes[id.tape].bytes[record.position..record.position + record.size]
+  entry = @describe(id)
+  @tapes[id.tape].bytes[entry.position..entry.position + entry.size]
 }
 
 fn Library.room_on(self, tape: Size) -> Int { @tape_size - @tapes[tape].bytes.size }
@@ -105,7 +149,7 @@ fn Library.choose_tape(self, size: Int) -> Size? {
     else @tapes.find_min_by(tape => tape.bytes.size)
 }
 
-fn Library.append(edit self, number: Size, bytes: [u8]) -> CopyId {
+fn Library.append(edit self, number: Size, label: Label, bytes: [u8]) -> CopyId {
   position = @tapes[number].bytes.size
   @move_head(number, position, bytes.size)
   @activity.bytes_written += bytes.size
@@ -116,15 +160,16 @@ fn Library.append(edit self, number: Size, bytes: [u8]) -> CopyId {
     if position <= flaw < tape.bytes.size { tape.garble(flaw) }
   }
 
-  tape.records.push(Record { position, size: bytes.size, checksum: xxh.xxh64(bytes) })
+  entry = TapeCopy { label, tape: number, position, size: bytes.size, staleness: none }
+  tape.records.push(Record { entry, checksum: xxh.xxh64(bytes) })
   CopyId { tape: number, index: tape.records.size - 1 }
 }
 
 // Does the drive's part of reading a copy.
 fn Library.pass_over(edit self, id: CopyId) {
-  record = @record(id)
-  @move_head(id.tape, record.position, record.size)
-  @activity.bytes_read += record.size
+  size = @describe(id).size
+  @move_head(id.tape, @describe(id).position, size)
+  @activity.bytes_read += size
 }
 
 fn Library.move_head(edit self, tape: Size, position: Size, size: Size) {

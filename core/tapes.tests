@@ -1,6 +1,8 @@
+fn label(path: Str) -> Label { Label { path, offset: 0 } }
+
 fn Library.store_group(edit self, texts: [Str]) -> List<CopyId> {
   var to = @destination(texts.sum(text => text.size))
-  texts.map(text => @store(edit to, text) else panic("the test's tapes have room"))
+  texts.map(text => @store(edit to, label(text), text) else panic("the test's tapes have room"))
 }
 
 fn Library.fetch_text(edit self, id: CopyId) -> Text? {
@@ -15,7 +17,7 @@ test "a group stays on one tape if any has room, and is otherwise split" {
   expect library.store_group(["klmn", "opqr", "stuv"]).map(id => id.tape) == [2, 2, 3]
 
   var to = library.destination(5)
-  expect library.store(edit to, "wxyz!") is none
+  expect library.store(edit to, label("w"), "wxyz!") is none
   expect library.activity == Activity { mounts: 4, bytes_written: 22 }
 }
 
@@ -34,6 +36,8 @@ test "a write that lands on a flaw is made again" {
   library.damage(0, 3)
   ids = library.store_group(["abc"])
   expect library.fetch_text(ids[0]) == "abc" and library.activity.bytes_written == 9
+  expect library.stale_copies().map(entry => entry.position) == [0, 3]
+  expect library.stale_copies().all(entry => entry.staleness == :damaged)
 }
 
 test "a copy that's damaged later isn't returned" {
@@ -42,4 +46,17 @@ test "a copy that's damaged later isn't returned" {
   position = each(0..3)
   for _ in 0..each(1, 2) { library.damage(0, position) }
   expect library.fetch_text(ids[0]) is none and library.fetch_text(ids[1]) == "def"
+}
+
+test "a retired copy is listed as stale, and still takes up its space" {
+  var library = Library.new(2, 9, 1)
+  ids = library.store_group(["abc", "de"])
+  library.retire(ids[1], :changed)
+  expect library.stale_copies()
+    == [TapeCopy { label: label("de"), tape: 0, position: 3, size: 2, staleness: :changed }]
+
+  expect library.usage() == [
+    TapeUsage { tape: 0, used_bytes: 5, stale_bytes: 2, is_mounted: true },
+    TapeUsage { tape: 1, used_bytes: 0, stale_bytes: 0, is_mounted: false },
+  ]
 }
