@@ -6,12 +6,12 @@ pub module
 
 import ./core/config
 import ./core/error
-import ./core/file { File, Storage }
-import ./core/tree { Node, Tree }
+import ./core/file { File }
 import ./core/layout
+import ./core/storage { Storage }
+import ./core/tree { Node, Tree }
 
 pub type Positive = layout.Positive
-
 pub type Config = config.Config
 pub type BadConfig = config.BadConfig
 pub type Error = error.Error
@@ -29,7 +29,7 @@ pub fn FileSystem.new(config: Config) -> FileSystem fails BadConfig {
   FileSystem { tree: Tree.new(), storage: Storage.new(config) }
 }
 
-pub fn FileSystem.free_bytes(self) -> Int { @storage.disk.free_blocks * @storage.disk.block_size }
+pub fn FileSystem.free_bytes(self) -> Int { @storage.free_bytes() }
 
 // Makes a folder and those above it, wherever they're missing.
 pub fn FileSystem.make_folders(edit self, path: Str) fails Error { @tree.make_folders(path) }

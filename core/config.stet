@@ -4,6 +4,10 @@ import ./layout { Positive }
 // The simulated hardware, and how files are cut up. Every size is in bytes.
 pub data Config {
   disk_size: Size,
+  tape_count: Size,
+  tape_size: Size,
+  // How many tapes can be mounted at once.
+  drive_count: Positive = 1,
   block_size: Positive = 4096,
   // How much of the start of each file stays on disk in its stub.
   header_size: Positive = 4096,
@@ -11,13 +15,14 @@ pub data Config {
   segment_size: Positive = 1 << 20,
 }
 
-pub type BadConfig = not_whole_blocks | too_many_blocks
+pub type BadConfig = not_whole_blocks | too_many_blocks | tape_too_small
 
 BadConfig is Shown {
   fn text(self) -> Text {
     match self {
       :not_whole_blocks => "disk_size, header_size and segment_size must be multiples of block_size"
       :too_many_blocks => "a disk has at most 2^32 blocks, so this one needs a larger block_size"
+      :tape_too_small => "tape_size must be at least header_size and segment_size"
     }
   }
 }
@@ -28,4 +33,5 @@ pub fn Config.check(self) fails BadConfig {
   }
 
   if BlockCount.of(@disk_size / @block_size) is none { fail :too_many_blocks }
+  if @tape_size < max(@header_size, @segment_size) { fail :tape_too_small }
 }

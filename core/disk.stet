@@ -36,6 +36,19 @@ pub fn Disk.read(self, extent: Extent, offset: Size, edit out: [u8]) {
   })
 }
 
+// Whether an extent has exactly these bytes.
+pub fn Disk.holds(self, extent: Extent, bytes: [u8]) -> Bool {
+  if extent.size != bytes.size { return false }
+  for index, block in extent.blocks {
+    start = index * @block_size
+    size = min(@block_size, bytes.size - start)
+    address = Int(block) * @block_size
+    if @bytes[address..address + size] != bytes[start..start + size] { return false }
+  }
+
+  true
+}
+
 // Writes at any offset, and fills a gap before it with zeros. The caller has checked that the disk
 // has enough free blocks.
 pub fn Disk.write(edit self, edit extent: Extent, offset: Size, bytes: [u8]) {

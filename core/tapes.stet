@@ -114,6 +114,13 @@ pub fn Library.load(edit self, id: CopyId) -> Bool {
   xxh.xxh64(@bytes_of(id)) == @record(id).checksum
 }
 
+// Runs a copy through a drive, for a caller that will check its bytes itself.
+pub fn Library.pass_over(edit self, id: CopyId) {
+  size = @describe(id).size
+  @move_head(id.tape, @describe(id).position, size)
+  @activity.bytes_read += size
+}
+
 // The bytes of a copy that has just been loaded.
 pub fn Library.loaded(self, id: CopyId) -> [u8] {
   require @is_mounted(id.tape)
@@ -163,13 +170,6 @@ fn Library.append(edit self, number: Size, label: Label, bytes: [u8]) -> CopyId 
   entry = TapeCopy { label, tape: number, position, size: bytes.size, staleness: none }
   tape.records.push(Record { entry, checksum: xxh.xxh64(bytes) })
   CopyId { tape: number, index: tape.records.size - 1 }
-}
-
-// Does the drive's part of reading a copy.
-fn Library.pass_over(edit self, id: CopyId) {
-  size = @describe(id).size
-  @move_head(id.tape, @describe(id).position, size)
-  @activity.bytes_read += size
 }
 
 fn Library.move_head(edit self, tape: Size, position: Size, size: Size) {

@@ -53,5 +53,6 @@ test "a config that can't work is refused" {
   expect FileSystem.new(Config { ..small, header_size: 5 }) fails :not_whole_blocks
   expect FileSystem.new(Config { ..small, segment_size: 2 }) fails :not_whole_blocks
   expect FileSystem.new(Config { ..small, disk_size: (4 << 32) + 4 }) fails :too_many_blocks
+  expect FileSystem.new(Config { ..small, tape_size: 7 }) fails :tape_too_small
   expect FileSystem.new(Config { ..small, disk_size: 4 << 32 }).free_bytes() == 4 << 32
 }

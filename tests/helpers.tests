@@ -3,7 +3,14 @@ import hsm { Config, FileSystem }
 pub fn day(number: Int) -> Moment { Moment.epoch() + 24h * number }
 
 // A file's segments start at 0, 4, 12, 20 and so on.
-pub const small = Config { disk_size: 200, block_size: 4, header_size: 4, segment_size: 8 }
+pub const small = Config {
+  disk_size: 200,
+  tape_count: 6,
+  tape_size: 100,
+  block_size: 4,
+  header_size: 4,
+  segment_size: 8,
+}
 
 pub fn small_system() -> FileSystem { FileSystem.new(small) }
 

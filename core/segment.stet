@@ -1,0 +1,98 @@
+// The unit that moves between disk and tape. Only this module can part a segment from its blocks or
+// from its copy, so it's the one to read for why no data is lost.
+import ./disk { Extent }
+import ./storage { Storage }
+import ./tapes { CopyId, Destination, Label, Staleness }
+
+// A change drops `on_tape`, so a copy that's there is always current.
+pub type Segment { pub readonly size: Size, on_disk: Extent?, pub readonly on_tape: CopyId? }
+
+pub fn Segment.new() -> Segment { Segment { size: 0, on_disk: Extent.new(), on_tape: none } }
+
+pub fn Segment.is_on_disk(self) -> Bool { @on_disk is not none }
+
+pub fn Segment.disk_blocks(self) -> Size { @on_disk.map(extent => extent.block_count()) else 0 }
+
+// The tape copy, if the segment is nowhere else.
+pub fn Segment.sole_copy(self) -> CopyId? {
+  if @is_on_disk() { none } else { @on_tape }
+}
+
+// Fills out from a segment that's on disk.
+pub fn Segment.read(self, storage: Storage, offset: Size, edit out: [u8]) {
+  extent = @on_disk else panic("the segment is on disk")
+  storage.disk.read(extent, offset, edit out)
+}
+
+// Copies a segment that has no copy yet. Returns false if no tape has room.
+pub fn Segment.copy_to_tape(
+  edit self,
+  edit storage: Storage,
+  edit to: Destination,
+  label: Label,
+) -> Bool {
+  require @on_tape is none
+
+  var bytes = List.filled(@size, u8(0))
+  @read(storage, 0, edit bytes)
+  @on_tape = storage.library.store(edit to, label, bytes)
+  @on_tape is not none
+}
+
+// Reads the copy back, and gives up the disk blocks if it has exactly their bytes. Otherwise it
+// gives up the copy, which has decayed since it was written, and returns false.
+pub fn Segment.release(edit self, edit storage: Storage) -> Bool {
+  id = @on_tape else panic("the segment has a copy")
+  edit extent = @on_disk else panic("the segment is on disk")
+  storage.library.pass_over(id)
+  if not storage.disk.holds(extent, storage.library.loaded(id)) {
+    @drop_copy(edit storage, :damaged)
+    return false
+  }
+
+  storage.disk.truncate(edit extent, 0)
+  @on_disk = none
+  true
+}
+
+// Puts a copy that has just been loaded back on the disk, which has room for it.
+pub fn Segment.restore(edit self, edit storage: Storage) { @restore_start(edit storage, @size) }
+
+// A segment that's only on tape has to be overwritten whole. The disk has room.
+pub fn Segment.write(edit self, edit storage: Storage, offset: Size, bytes: [u8]) {
+  require @is_on_disk() or (offset == 0 and bytes.size >= @size)
+
+  var extent = @on_disk.take() else Extent.new()
+  storage.disk.write(edit extent, offset, bytes)
+  @size = extent.size
+  @on_disk = extent
+  @drop_copy(edit storage, :changed)
+}
+
+// If the segment is only on tape and some of it is kept, its copy has just been loaded, and the
+// disk has room for that part.
+pub fn Segment.truncate(edit self, edit storage: Storage, size: Size) {
+  require size < @size
+
+  if edit @on_disk is some(extent) {
+    storage.disk.truncate(edit extent, size)
+  } else if size == 0 {
+    @on_disk = Extent.new()
+  } else {
+    @restore_start(edit storage, size)
+  }
+
+  @size = size
+  @drop_copy(edit storage, if size == 0 { :deleted } else { :changed })
+}
+
+fn Segment.restore_start(edit self, edit storage: Storage, size: Size) {
+  id = @sole_copy() else panic("the segment is only on tape")
+  var extent = Extent.new()
+  storage.disk.write(edit extent, 0, storage.library.loaded(id)[..size])
+  @on_disk = extent
+}
+
+fn Segment.drop_copy(edit self, edit storage: Storage, why: Staleness) {
+  if @on_tape.take() is some(id) { storage.library.retire(id, why) }
+}

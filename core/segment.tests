@@ -1,0 +1,52 @@
+import ./config { Config }
+
+// A segment that's both on disk and on tape.
+fn copied(text: Str) -> (Segment, Storage) {
+  var storage =
+    Storage.new(Config { disk_size: 16, block_size: 4, tape_count: 1, tape_size: 1 << 20 })
+  var segment = Segment.new(), to = storage.library.destination(text.size)
+  segment.write(edit storage, 0, text)
+  expect segment.copy_to_tape(edit storage, edit to, Label { path: "a", offset: 0 })
+  (segment, storage)
+}
+
+fn Segment.text(self, storage: Storage) -> Text {
+  var bytes = List.filled(@size, u8(0))
+  @read(storage, 0, edit bytes)
+  bytes.utf8_lossy()
+}
+
+fn staleness(storage: Storage) -> List<Staleness> {
+  storage.library.stale_copies().filter_map(entry => entry.staleness)
+}
+
+test "a segment goes to tape and comes back, keeping its copy" {
+  var (segment, storage) = copied("monsoon")
+  expect segment.release(edit storage) and storage.free_bytes() == 16
+  expect segment.sole_copy() is some(id) and storage.library.load(id)
+  segment.restore(edit storage)
+  expect segment.text(storage) == "monsoon" and segment.on_tape is not none
+}
+
+test "a segment keeps its blocks if any byte of its copy has decayed" {
+  var (segment, storage) = copied("monsoon")
+  storage.library.damage(0, each(0..7))
+  expect not segment.release(edit storage)
+  expect segment.text(storage) == "monsoon" and segment.on_tape is none
+  expect staleness(storage) == [:damaged]
+}
+
+test "a write makes the copy stale" {
+  var (segment, storage) = copied("monsoon")
+  segment.write(edit storage, 6, "N")
+  expect segment.text(storage) == "monsooN" and segment.on_tape is none
+  expect staleness(storage) == [:changed]
+}
+
+test "a segment is cut short wherever it is" {
+  var (segment, storage) = copied("monsoon")
+  if each(false, true) { expect segment.release(edit storage) }
+  segment.truncate(edit storage, 3)
+  expect segment.text(storage) == "mon" and storage.free_bytes() == 12
+  expect staleness(storage) == [:changed]
+}

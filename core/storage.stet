@@ -1,0 +1,18 @@
+// The devices that every file's bytes are kept on.
+import ./config { BadConfig, Config }
+import ./disk { Disk }
+import ./layout { Layout }
+import ./tapes { Library }
+
+pub data Storage { layout: Layout, disk: Disk, library: Library }
+
+pub fn Storage.new(config: Config) -> Storage fails BadConfig {
+  config.check()
+  Storage {
+    layout: Layout { header_size: config.header_size, segment_size: config.segment_size },
+    disk: Disk.new(config.block_size, config.disk_size / config.block_size),
+    library: Library.new(config.tape_count, config.tape_size, config.drive_count),
+  }
+}
+
+pub fn Storage.free_bytes(self) -> Int { @disk.free_blocks * @disk.block_size }
