@@ -8,7 +8,9 @@ import ./core/config
 import ./core/error
 import ./core/file { File }
 import ./core/layout
+import ./core/migration
 import ./core/storage { Storage }
+import ./core/tapes
 import ./core/tree { Node, Tree }
 
 pub type Positive = layout.Positive
@@ -16,6 +18,9 @@ pub type Config = config.Config
 pub type BadConfig = config.BadConfig
 pub type Error = error.Error
 pub type Reason = error.Reason
+pub type Policy = migration.Policy
+pub type Migration = migration.Migration
+pub type Activity = tapes.Activity
 
 // disk_bytes is the size of the blocks that the file holds.
 pub data FileInfo { size: Size, last_used: Moment, disk_bytes: Int }
@@ -44,8 +49,8 @@ pub fn FileSystem.rename(edit self, from: Str, to: Str) fails Error { @tree.rena
 
 // Removes a file or an empty folder.
 pub fn FileSystem.remove(edit self, path: Str) fails Error {
-  var file = @tree.remove(path) else return
-  file.truncate(edit @storage, 0)
+  file = @tree.remove(path) else return
+  file.discard(edit @storage)
 }
 
 // Returns what's in a folder, in order of name.
@@ -64,7 +69,7 @@ pub fn FileSystem.read(edit self, path: Str, offset: Size, size: Size, now: Mome
     fails Error {
   edit file = @tree.file(@tree.find_file(path))
   file.last_used = now
-  file.read(@storage, offset, size)
+  file.read(edit @storage, offset, size) catch reason { fail Error { path, reason } }
 }
 
 // Writes at any offset of a file that exists, and fills a gap before it with zeros.
@@ -89,6 +94,21 @@ pub fn FileSystem.resize(edit self, path: Str, size: Size, now: Moment) fails Er
   }
 
   file.last_used = now
+}
+
+// Turns cold files into stubs, in rank order, until the disk has the free space that's asked for.
+pub fn FileSystem.migrate(edit self, policy: Policy, now: Moment) -> Migration {
+  migration.run(edit @tree, edit @storage, policy, now)
+}
+
+pub fn FileSystem.activity(self) -> Activity { @storage.library.activity }
+
+// Simulates a fault. The byte at this position of a tape is garbled, as is any that's written there
+// later.
+pub fn FileSystem.damage_tape(edit self, tape: Size, position: Size) {
+  require tape < @storage.library.tape_count()
+
+  @storage.library.damage(tape, position)
 }
 
 fn FileSystem.kind_of(self, node: Node) -> Kind {

@@ -12,6 +12,8 @@ pub type Reason =
   | inside_itself
   // The call would go through with this many bytes free.
   | disk_full(Int)
+  // The only copy of some of the bytes is on this tape, and doesn't match its checksum.
+  | damaged(Size)
 
 Error is Shown {
   fn text(self) -> Text {
@@ -25,6 +27,7 @@ Error is Shown {
       :is_the_root => "the root can't be moved or removed"
       :inside_itself => "a folder can't be moved into itself"
       :disk_full(needed) => "this needs {needed} bytes free on the disk"
+      :damaged(tape) => "the only copy of a segment, on tape {tape}, is damaged"
     }
 
     "{@path}: {why}"

@@ -2,20 +2,62 @@
 import ./error { Reason }
 import ./segment { Segment }
 import ./storage { Storage }
+import ./tapes { Destination, Label }
 
-pub type File { pub readonly size: Size, pub last_used: Moment, segments: List<Segment> }
+pub type File {
+  pub readonly size: Size,
+  pub last_used: Moment,
+  pub readonly segments: List<Segment>,
+}
 
 pub fn File.new(now: Moment) -> File { File { size: 0, last_used: now, segments: [] } }
 
 pub fn File.disk_blocks(self) -> Int { @segments.sum(segment => segment.disk_blocks()) }
 
-// Returns the bytes in a range, or as many of them as the file has.
-pub fn File.read(self, storage: Storage, offset: Size, size: Size) -> List<u8> {
+// The blocks that migration could free, which are all but the header's.
+pub fn File.releasable_blocks(self) -> Int {
+  if @segments.is_empty() { 0 } else { @segments[1..].sum(segment => segment.disk_blocks()) }
+}
+
+// How much of the file has no current copy on tape.
+pub fn File.uncopied_bytes(self) -> Int {
+  @segments.sum(segment => if segment.on_tape is none { segment.size } else { 0 })
+}
+
+// Copies the segments that need it, until the tapes run out.
+pub fn File.copy_to_tape(edit self, edit storage: Storage, edit to: Destination, path: Str) {
+  for index, edit segment in @segments {
+    if segment.on_tape is not none { continue }
+    label = Label { path, offset: storage.layout.start_of(index) }
+    if not segment.copy_to_tape(edit storage, edit to, label) { return }
+  }
+}
+
+// Frees a segment's blocks, unless its copy turns out to be damaged. The header is never released.
+pub fn File.release(edit self, edit storage: Storage, index: Size) -> Bool {
+  require index >= 1
+
+  @segments[index].release(edit storage)
+}
+
+// Returns the bytes in a range, or as many of them as the file has. What's recalled stays on the
+// disk if there's room.
+pub fn File.read(edit self, edit storage: Storage, offset: Size, size: Size) -> List<u8>
+    fails Reason {
   end = min(offset + size, @size)
   var out = List.filled(max(end - offset, 0), u8(0))
   for piece in storage.layout.pieces(offset, end) {
-    at = piece.offset_in_file - offset
-    @segments[piece.index].read(storage, piece.offset_in_segment, edit out[at..at + piece.size])
+    edit segment = @segments[piece.index]
+    edit part = out[piece.offset_in_file - offset..][..piece.size]
+    if segment.sole_copy() is some(id) {
+      load(edit storage, segment)
+      part.copy_from(storage.library.loaded(id)[piece.offset_in_segment..][..piece.size])
+      if storage.disk.blocks_for(segment.size) <= storage.disk.free_blocks {
+        segment.restore(edit storage)
+      }
+    } else {
+      segment.read(storage, piece.offset_in_segment, edit part)
+    }
   }
 
   out
@@ -25,7 +67,22 @@ pub fn File.read(self, storage: Storage, offset: Size, size: Size) -> List<u8> {
 pub fn File.write(edit self, edit storage: Storage, offset: Size, bytes: [u8]) fails Reason {
   end = offset + bytes.size
   new_size = max(@size, end)
-  check_room(storage, storage.disk.blocks_for(new_size) - storage.disk.blocks_for(@size))
+  var needed = storage.disk.blocks_for(new_size) - storage.disk.blocks_for(@size)
+
+  // A segment on tape needs its blocks again, but its bytes only if some of them survive the write.
+  var partly_kept = List<Int>()
+  for piece in storage.layout.pieces(min(offset, @size), end) {
+    segment = @segments.get(piece.index) else break
+    if segment.is_on_disk() { continue }
+    needed += storage.disk.blocks_for(segment.size)
+    if piece.offset_in_segment > 0 or piece.size < segment.size { partly_kept.push(piece.index) }
+  }
+
+  check_room(storage, needed)
+  for index in partly_kept {
+    load(edit storage, @segments[index])
+    @segments[index].restore(edit storage)
+  }
 
   @segments.grow_to(storage.layout.count_for(new_size), Segment.new())
   for gap in storage.layout.pieces(@size, offset) {
@@ -40,15 +97,37 @@ pub fn File.write(edit self, edit storage: Storage, offset: Size, bytes: [u8]) f
   @size = new_size
 }
 
-pub fn File.truncate(edit self, edit storage: Storage, size: Size) {
+pub fn File.truncate(edit self, edit storage: Storage, size: Size) fails Reason {
   require size <= @size
 
-  for cut in storage.layout.pieces(size, @size) {
+  cuts = storage.layout.pieces(size, @size).list()
+
+  // If the new end is inside a segment that's on tape, the start of that segment is recalled.
+  if cuts.first() is some(cut)
+      and cut.offset_in_segment > 0
+      and not @segments[cut.index].is_on_disk() {
+    freed = @segments[cut.index..].sum(segment => segment.disk_blocks())
+    check_room(storage, storage.disk.blocks_for(cut.offset_in_segment) - freed)
+    load(edit storage, @segments[cut.index])
+  }
+
+  // Going backward frees those blocks before they're needed.
+  for cut in reverse cuts {
     @segments[cut.index].truncate(edit storage, cut.offset_in_segment)
   }
 
   @segments.truncate(storage.layout.count_for(size))
   @size = size
+}
+
+// Gives up the blocks and the copies of a file that has been removed.
+pub fn File.discard(take self, edit storage: Storage) {
+  for edit segment in @segments { segment.truncate(edit storage, 0) }
+}
+
+fn load(edit storage: Storage, segment: Segment) fails Reason {
+  id = segment.sole_copy() else panic("the segment is only on tape")
+  if not storage.library.load(id) { fail :damaged(id.tape) }
 }
 
 fn check_room(storage: Storage, blocks: Int) fails Reason {

@@ -47,7 +47,15 @@ pub fn Library.new(tape_count: Size, tape_size: Size, drive_count: Positive) -> 
   Library { tapes: List.filled(tape_count, Tape {}), tape_size, drive_count }
 }
 
+pub fn Library.tape_count(self) -> Size { @tapes.size }
+
 pub fn Library.is_mounted(self, tape: Size) -> Bool { @mounted.has(tape) }
+
+// Sorting copies by this lets them be read with no tape mounted twice or wound back between them.
+// The mounted tapes go first, before another can take their drives.
+pub fn Library.reading_order(self, id: CopyId) -> (Bool, Size, Size) {
+  (not @is_mounted(id.tape), id.tape, id.index)
+}
 
 pub fn Library.describe(self, id: CopyId) -> read TapeCopy { @record(id).entry }
 

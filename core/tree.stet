@@ -10,12 +10,18 @@ pub type Node = file(FileId) | folder(FolderId)
 // Where a file or a folder is listed.
 type Link { folder: FolderId, name: Text }
 
-pub type NamedFile { link: Link, file: File }
+// The serial number counts the files in the order they were created.
+pub type NamedFile { link: Link, serial: Int, file: File }
 
 // Only the root has no link.
 pub type Folder { link: Link?, entries: Map<Text, Node> = Map() }
 
-pub type Tree { root: FolderId, folders: IdMap<Folder>, files: IdMap<NamedFile> }
+pub type Tree {
+  root: FolderId,
+  folders: IdMap<Folder>,
+  files: IdMap<NamedFile>,
+  next_serial: Int = 0,
+}
 
 pub fn Tree.new() -> Tree {
   var folders = IdMap<Folder>.new()
@@ -39,6 +45,22 @@ pub fn Tree.find_folder(self, path: Str) -> FolderId {
   id
 }
 
+// Visits every file with its id and its serial number, in no particular order.
+pub fn Tree.each_file(self, visit: fn(FileId, Int, File)) {
+  for position, named in @files.values { visit(@files.id_at(position), named.serial, named.file) }
+}
+
+pub fn Tree.path_of(self, id: FileId) -> Text {
+  var names = List<Str>(), node = Node.file(id)
+  while @link_of(node) is some(link) {
+    names.push(link.name)
+    node = :folder(link.folder)
+  }
+
+  names.reverse()
+  names.join("/")
+}
+
 // Makes a folder and those above it, wherever they're missing.
 pub fn Tree.make_folders(edit self, path: Str) {
   check_names(path)
@@ -55,7 +77,8 @@ pub fn Tree.make_folders(edit self, path: Str) {
 
 pub fn Tree.add_file(edit self, path: Str, take file: File) {
   link = @vacant_link(path)
-  id = @files.add(NamedFile { link, file })
+  id = @files.add(NamedFile { link, serial: @next_serial, file })
+  @next_serial += 1
   @attach(link, :file(id))
 }
 

@@ -1,4 +1,4 @@
-import hsm { Config, FileSystem }
+import hsm { Config, FileSystem, Migration, Policy }
 
 pub fn day(number: Int) -> Moment { Moment.epoch() + 24h * number }
 
@@ -26,3 +26,10 @@ pub fn add_file(edit fs: FileSystem, path: Str, size: Size, now: Moment) {
   fs.create(path, now)
   fs.write(path, 0, pattern(size, size), now)
 }
+
+// Migrates on day 100, when a file is cold if it was last used by day 70.
+pub fn make_room(edit fs: FileSystem, free_target: Size) -> Migration {
+  fs.migrate(Policy { free_target, min_idle: 24h * 30 }, day(100))
+}
+
+pub fn read_whole(edit fs: FileSystem, path: Str) -> List<u8> { fs.read(path, 0, 1 << 56, day(0)) }
