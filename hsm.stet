@@ -9,6 +9,7 @@ import ./core/error
 import ./core/file { File }
 import ./core/layout
 import ./core/migration
+import ./core/reading
 import ./core/storage { Storage }
 import ./core/tapes
 import ./core/tree { Node, Tree }
@@ -18,6 +19,7 @@ pub type Config = config.Config
 pub type BadConfig = config.BadConfig
 pub type Error = error.Error
 pub type Reason = error.Reason
+pub type Request = reading.Request
 pub type Policy = migration.Policy
 pub type Migration = migration.Migration
 pub type Activity = tapes.Activity
@@ -64,12 +66,24 @@ pub fn FileSystem.info(self, path: Str) -> FileInfo fails Error {
   @info_of(@tree.file(@tree.find_file(path)))
 }
 
-// Returns the bytes in a range, or as many of them as the file has.
+// Returns the bytes that a stub retains. This doesn't count as using the file, so cataloguing an
+// archive leaves it cold.
+pub fn FileSystem.header(self, path: Str) -> List<u8> fails Error {
+  @tree.file(@tree.find_file(path)).header(@storage)
+}
+
+// Returns the bytes in a range, or as many of them as the file has. Segments that are recalled from
+// tape stay on the disk if there's room, so a full disk never stops a read.
 pub fn FileSystem.read(edit self, path: Str, offset: Size, size: Size, now: Moment) -> List<u8>
     fails Error {
-  edit file = @tree.file(@tree.find_file(path))
-  file.last_used = now
-  file.read(edit @storage, offset, size) catch reason { fail Error { path, reason } }
+  @read_many([Request { path, offset, size }], now).remove(0)
+}
+
+// Does several reads together, and returns their results in the order they were asked for. It
+// mounts each tape at most once, and reads along it in one direction.
+pub fn FileSystem.read_many(edit self, requests: [Request], now: Moment) -> List<List<u8>>
+    fails Error {
+  reading.read_all(edit @tree, edit @storage, requests, now)
 }
 
 // Writes at any offset of a file that exists, and fills a gap before it with zeros.

@@ -40,27 +40,19 @@ pub fn File.release(edit self, edit storage: Storage, index: Size) -> Bool {
   @segments[index].release(edit storage)
 }
 
-// Returns the bytes in a range, or as many of them as the file has. What's recalled stays on the
-// disk if there's room.
-pub fn File.read(edit self, edit storage: Storage, offset: Size, size: Size) -> List<u8>
-    fails Reason {
-  end = min(offset + size, @size)
-  var out = List.filled(max(end - offset, 0), u8(0))
-  for piece in storage.layout.pieces(offset, end) {
-    edit segment = @segments[piece.index]
-    edit part = out[piece.offset_in_file - offset..][..piece.size]
-    if segment.sole_copy() is some(id) {
-      load(edit storage, segment)
-      part.copy_from(storage.library.loaded(id)[piece.offset_in_segment..][..piece.size])
-      if storage.disk.blocks_for(segment.size) <= storage.disk.free_blocks {
-        segment.restore(edit storage)
-      }
-    } else {
-      segment.read(storage, piece.offset_in_segment, edit part)
-    }
+// Loads a segment that's only on tape, and keeps it on the disk too if there's room.
+pub fn File.recall(edit self, edit storage: Storage, index: Size) fails Reason {
+  edit segment = @segments[index]
+  load(edit storage, segment)
+  if storage.disk.blocks_for(segment.size) <= storage.disk.free_blocks {
+    segment.restore(edit storage)
   }
+}
 
-  out
+// The opening bytes, which stay on the disk even in a stub.
+pub fn File.header(self, storage: Storage) -> List<u8> {
+  segment = @segments.first() else return []
+  segment.contents(storage)
 }
 
 // Writes at any offset, and fills a gap before it with zeros.
@@ -79,10 +71,7 @@ pub fn File.write(edit self, edit storage: Storage, offset: Size, bytes: [u8]) f
   }
 
   check_room(storage, needed)
-  for index in partly_kept {
-    load(edit storage, @segments[index])
-    @segments[index].restore(edit storage)
-  }
+  for index in partly_kept { @recall(edit storage, index) }
 
   @segments.grow_to(storage.layout.count_for(new_size), Segment.new())
   for gap in storage.layout.pieces(@size, offset) {

@@ -24,6 +24,12 @@ pub fn Segment.read(self, storage: Storage, offset: Size, edit out: [u8]) {
   storage.disk.read(extent, offset, edit out)
 }
 
+pub fn Segment.contents(self, storage: Storage) -> List<u8> {
+  var bytes = List.filled(@size, u8(0))
+  @read(storage, 0, edit bytes)
+  bytes
+}
+
 // Copies a segment that has no copy yet. Returns false if no tape has room.
 pub fn Segment.copy_to_tape(
   edit self,
@@ -33,8 +39,7 @@ pub fn Segment.copy_to_tape(
 ) -> Bool {
   require @on_tape is none
 
-  var bytes = List.filled(@size, u8(0))
-  @read(storage, 0, edit bytes)
+  bytes = @contents(storage)
   @on_tape = storage.library.store(edit to, label, bytes)
   @on_tape is not none
 }

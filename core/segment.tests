@@ -10,11 +10,7 @@ fn copied(text: Str) -> (Segment, Storage) {
   (segment, storage)
 }
 
-fn Segment.text(self, storage: Storage) -> Text {
-  var bytes = List.filled(@size, u8(0))
-  @read(storage, 0, edit bytes)
-  bytes.utf8_lossy()
-}
+fn Segment.text(self, storage: Storage) -> Text { @contents(storage).utf8_lossy() }
 
 fn staleness(storage: Storage) -> List<Staleness> {
   storage.library.stale_copies().filter_map(entry => entry.staleness)

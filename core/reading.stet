@@ -1,0 +1,61 @@
+// Reads ranges of files, recalling what's on tape with as few mounts as possible.
+import ./error { Error }
+import ./layout { Piece }
+import ./storage { Storage }
+import ./tapes { CopyId }
+import ./tree { FileId, Tree }
+
+pub data Request { path: Str, offset: Size, size: Size }
+
+// A piece of a request that has to come from tape.
+data Recall { request: Size, file: FileId, piece: Piece, id: CopyId }
+
+pub fn read_all(
+  edit tree: Tree,
+  edit storage: Storage,
+  requests: [Request],
+  now: Moment,
+) -> List<List<u8>> {
+  // A bad path is found before any tape moves.
+  files = requests.map(request => tree.find_file(request.path))
+
+  var results = List<List<u8>>(), recalls = List<Recall>()
+  for number, request in requests {
+    edit file = tree.file(files[number])
+    file.last_used = now
+    end = min(request.offset + request.size, file.size)
+    var out = List.filled(max(end - request.offset, 0), u8(0))
+    for piece in storage.layout.pieces(request.offset, end) {
+      segment = file.segments[piece.index]
+      if segment.sole_copy() is some(id) {
+        recalls.push(Recall { request: number, file: files[number], piece, id })
+      } else {
+        segment.read(
+          storage,
+          piece.offset_in_segment,
+          edit out[piece.offset_in_file - request.offset..][..piece.size],
+        )
+      }
+    }
+
+    results.push(out)
+  }
+
+  recalls.sort_by(recall => storage.library.reading_order(recall.id))
+  for at, recall in recalls {
+    request = requests[recall.request]
+    piece = recall.piece
+
+    // Requests that share a segment are now next to each other, and it's read once for them all.
+    if at == 0 or recalls[at - 1].id != recall.id {
+      tree.file(recall.file).recall(edit storage, piece.index) catch reason {
+        fail Error { path: request.path, reason }
+      }
+    }
+
+    bytes = storage.library.loaded(recall.id)[piece.offset_in_segment..][..piece.size]
+    results[recall.request][piece.offset_in_file - request.offset..][..piece.size].copy_from(bytes)
+  }
+
+  results
+}
