@@ -23,6 +23,9 @@ pub type Request = reading.Request
 pub type Policy = migration.Policy
 pub type Migration = migration.Migration
 pub type Activity = tapes.Activity
+pub type TapeCopy = tapes.TapeCopy
+pub type Label = tapes.Label
+pub type Staleness = tapes.Staleness
 
 // disk_bytes is the size of the blocks that the file holds.
 pub data FileInfo { size: Size, last_used: Moment, disk_bytes: Int }
@@ -111,8 +114,14 @@ pub fn FileSystem.resize(edit self, path: Str, size: Size, now: Moment) fails Er
 }
 
 // Turns cold files into stubs, in rank order, until the disk has the free space that's asked for.
+// The other cold files in their folders are copied beside them, but keep their blocks.
 pub fn FileSystem.migrate(edit self, policy: Policy, now: Moment) -> Migration {
   migration.run(edit @tree, edit @storage, policy, now)
+}
+
+// Returns where a file's current copies are, in order of offset.
+pub fn FileSystem.copies_of(self, path: Str) -> List<TapeCopy> fails Error {
+  @tree.file(@tree.find_file(path)).copies().map(id => @storage.library.describe(id))
 }
 
 pub fn FileSystem.activity(self) -> Activity { @storage.library.activity }

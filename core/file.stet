@@ -2,7 +2,7 @@
 import ./error { Reason }
 import ./segment { Segment }
 import ./storage { Storage }
-import ./tapes { Destination, Label }
+import ./tapes { CopyId, Destination, Label }
 
 pub type File {
   pub readonly size: Size,
@@ -23,6 +23,8 @@ pub fn File.releasable_blocks(self) -> Int {
 pub fn File.uncopied_bytes(self) -> Int {
   @segments.sum(segment => if segment.on_tape is none { segment.size } else { 0 })
 }
+
+pub fn File.copies(self) -> List<CopyId> { @segments.filter_map(segment => segment.on_tape) }
 
 // Copies the segments that need it, until the tapes run out.
 pub fn File.copy_to_tape(edit self, edit storage: Storage, edit to: Destination, path: Str) {

@@ -5,6 +5,8 @@ pub type Positive = Size where it >= 1
 // Both sizes are whole numbers of blocks, so that no two segments share one.
 pub data Layout { header_size: Positive, segment_size: Positive }
 
+pub fn Layout.largest_segment(self) -> Positive { max(@header_size, @segment_size) }
+
 // The segment that holds a byte.
 pub fn Layout.index_at(self, offset: Int) -> Int {
   if offset < @header_size { 0 } else { 1 + (offset - @header_size) / @segment_size }

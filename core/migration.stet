@@ -3,7 +3,7 @@ import ./file { File }
 import ./ranking { Candidate, coldness, ranks_before, take_enough }
 import ./storage { Storage }
 import ./tapes { CopyId }
-import ./tree { FileId, Tree }
+import ./tree { FileId, FolderId, Tree }
 
 pub data Policy {
   // How many bytes of the disk should be free.
@@ -17,6 +17,8 @@ pub data Migration {
   migrated: List<Text> = [],
   // The files whose turn came, but that the tapes had no room for all of.
   unfinished: List<Text> = [],
+  // The other cold files in those files' folders that were copied with them, and kept their blocks.
+  companions: List<Text> = [],
   // How many bytes short of its target the disk still is.
   shortfall: Int = 0,
 }
@@ -25,16 +27,18 @@ pub fn run(edit tree: Tree, edit storage: Storage, policy: Policy, now: Moment) 
   var report = Migration {}
   if storage.free_bytes() >= policy.free_target { return report }
   var queue = Heap.of(candidates(tree, storage, policy, now), ranks_before)
+  var companions = Set<FileId>(), taken = Set<FileId>()
 
   // One round is enough, unless the tapes run out. Then a later file may be small enough to fit, or
   // have its copy already.
   loop {
     chosen = take_enough(edit queue, policy.free_target - storage.free_bytes()).map(c => c.file)
     if chosen.is_empty() { break }
+    taken.extend(chosen)
 
     // A copy that turns out to be damaged is made again, from the blocks that it didn't release.
     loop {
-      copy_files(edit tree, edit storage, chosen)
+      companions.extend(copy_files(edit tree, edit storage, chosen, policy, now))
       if release_files(edit tree, edit storage, chosen) { break }
     }
 
@@ -49,6 +53,7 @@ pub fn run(edit tree: Tree, edit storage: Storage, policy: Policy, now: Moment) 
     }
   }
 
+  report.companions = companions.difference(taken).map(id => tree.path_of(id))
   report.shortfall = max(policy.free_target - storage.free_bytes(), 0)
   report
 }
@@ -75,11 +80,62 @@ fn candidates(tree: Tree, storage: Storage, policy: Policy, now: Moment) -> List
   found
 }
 
-fn copy_files(edit tree: Tree, edit storage: Storage, chosen: [FileId]) {
+// Copies each chosen file with the cold files of its folder, and returns all that were copied
+// whole.
+//
+// Companions only get tape that the chosen files don't need. If there may not be enough even for
+// those, they're copied singly, so that it goes to them in rank order.
+fn copy_files(
+  edit tree: Tree,
+  edit storage: Storage,
+  chosen: [FileId],
+  policy: Policy,
+  now: Moment,
+) -> List<FileId> {
+  var spare = storage.library.sure_room(storage.layout.largest_segment())
+    - chosen.sum(id => tree.file(id).uncopied_bytes())
+  budgeted = Set.of(chosen)
+  var copied = List<FileId>(), visited = Set<FolderId>()
   for id in chosen {
-    size = tree.file(id).uncopied_bytes()
-    if size == 0 { continue }
-    var to = storage.library.destination(size)
+    if tree.file(id).uncopied_bytes() == 0 { continue }
+    folder = tree.folder_of(id)
+    neighbors: List<FileId> = if spare >= 0 and visited.add(folder) {
+      tree.files_in(folder)
+    } else {
+      [id]
+    }
+
+    var group = List<FileId>()
+    for neighbor in neighbors {
+      size = tree.file(neighbor).uncopied_bytes()
+      if budgeted.has(neighbor) {
+        group.push(neighbor)
+      } else if is_cold(tree.file(neighbor), policy, now) and 0 < size <= spare {
+        spare -= size
+        group.push(neighbor)
+      }
+    }
+
+    copy_group(edit tree, edit storage, group, tapes_of(tree, neighbors))
+    copied.append(group.filter(member => tree.file(member).uncopied_bytes() == 0))
+  }
+
+  copied
+}
+
+fn tapes_of(tree: Tree, files: [FileId]) -> List<Size> {
+  var tapes = Set<Size>()
+  for file in files {
+    for id in tree.file(file).copies() { tapes.add(id.tape) }
+  }
+
+  tapes.keys()
+}
+
+// Writes files one after another, on one tape if any has room for them all.
+fn copy_group(edit tree: Tree, edit storage: Storage, group: [FileId], preferred: [Size]) {
+  var to = storage.library.destination(group.sum(id => tree.file(id).uncopied_bytes()), preferred)
+  for id in group {
     path = tree.path_of(id)
     tree.file(id).copy_to_tape(edit storage, edit to, path)
   }

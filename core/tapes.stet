@@ -87,9 +87,16 @@ pub fn Library.retire(edit self, id: CopyId, why: Staleness) {
   @tapes[id.tape].stale_bytes += @describe(id).size
 }
 
-// Chooses a tape for a group of this size.
-pub fn Library.destination(self, size: Int) -> Destination {
-  Destination { tape: @choose_tape(size), remaining: size }
+// How much can surely be stored, flaws aside, in copies of at most this size. A copy is never
+// split, so the end of each tape may go unused.
+pub fn Library.sure_room(self, largest_copy: Positive) -> Int {
+  @tapes.sum(tape => max(@tape_size - tape.bytes.size - (largest_copy - 1), 0))
+}
+
+// Chooses a tape for a group of this size, trying the preferred ones first.
+pub fn Library.destination(self, size: Int, preferred: [Size] = []) -> Destination {
+  tape = preferred.first_where(tape => @room_on(tape) >= size) else @choose_tape(size)
+  Destination { tape, remaining: size }
 }
 
 // Writes a copy and verifies it, trying again further along until it reads back correctly. Returns

@@ -61,6 +61,15 @@ pub fn Tree.path_of(self, id: FileId) -> Text {
   names.join("/")
 }
 
+pub fn Tree.folder_of(self, id: FileId) -> FolderId { @files.at(id).link.folder }
+
+// The files that are directly in a folder, in order of name.
+pub fn Tree.files_in(self, folder: FolderId) -> List<FileId> {
+  @entries(folder)
+    .filter_map((_, node) => if node is :file(id) { id } else { none })
+    .sorted_by(id => @files.at(id).link.name[..])
+}
+
 // Makes a folder and those above it, wherever they're missing.
 pub fn Tree.make_folders(edit self, path: Str) {
   check_names(path)

@@ -33,3 +33,8 @@ pub fn make_room(edit fs: FileSystem, free_target: Size) -> Migration {
 }
 
 pub fn read_whole(edit fs: FileSystem, path: Str) -> List<u8> { fs.read(path, 0, 1 << 56, day(0)) }
+
+// The tapes that a file's current copies are on.
+pub fn tapes_of(fs: FileSystem, path: Str) -> List<Size> {
+  Set.of(fs.copies_of(path).map(entry => entry.tape)).keys().sorted()
+}

@@ -1,0 +1,59 @@
+import hsm { Config, FileSystem, Migration }
+import ./helpers { add_file, day, make_room, small, small_system, tapes_of }
+
+// These rank as run/sea, other/ice, run/air.
+fn sample(config: Config = small) -> FileSystem {
+  var fs = FileSystem.new(config)
+  add_file(edit fs, "run/sea", 28, day(0))
+  add_file(edit fs, "other/ice", 28, day(10))
+  add_file(edit fs, "run/air", 28, day(20))
+  add_file(edit fs, "run/about", 3, day(0))
+  add_file(edit fs, "run/log", 12, day(99))
+  fs
+}
+
+fn free_more(edit fs: FileSystem, bytes: Size) -> Migration {
+  make_room(edit fs, fs.free_bytes() + bytes)
+}
+
+test "a file's cold companions are copied beside it, and keep their blocks" {
+  var fs = sample()
+  add_file(edit fs, "run/inner/x", 8, day(0))
+  expect free_more(edit fs, 1)
+    == Migration { migrated: ["run/sea"], companions: ["run/about", "run/air"] }
+  expect ["about", "air", "sea"].map(name => fs.copies_of("run/{name}")[0].position) == [0, 3, 31]
+  expect fs.info("run/air").disk_bytes == 28
+  expect fs.copies_of(each("run/log", "run/inner/x", "other/ice")) == []
+}
+
+test "a companion waits for its turn, and isn't copied twice" {
+  var fs = sample()
+  _ = free_more(edit fs, 1)
+  expect free_more(edit fs, 1) == Migration { migrated: ["other/ice"] }
+  written = fs.activity().bytes_written
+  expect free_more(edit fs, 1) == Migration { migrated: ["run/air"] }
+  expect fs.activity().bytes_written == written
+}
+
+test "a folder stays on one tape, though another's file ranks between its own" {
+  var fs = sample(Config { ..small, tape_size: 80 })
+  expect make_room(edit fs, 200).migrated == ["run/sea", "other/ice", "run/air"]
+  expect tapes_of(fs, "run/sea") == [0] and tapes_of(fs, "run/air") == [0]
+  expect tapes_of(fs, "other/ice") == [1]
+
+  // A file that goes cold later joins its folder, and not the tape that's mounted.
+  add_file(edit fs, "run/late", 12, day(0))
+  expect free_more(edit fs, 1).migrated == ["run/late"] and tapes_of(fs, "run/late") == [0]
+}
+
+test "companions don't take the tape that a chosen file needs" {
+  var fs = sample(Config { ..small, tape_count: 1, tape_size: each(56..94) })
+  report = free_more(edit fs, 48)
+  expect report.migrated == ["run/sea", "other/ice"] and not report.companions.has("run/air")
+}
+
+test "scarce tape goes to the chosen files in rank order" {
+  var fs = sample(Config { ..small, tape_count: 1, tape_size: 56 })
+  expect free_more(edit fs, 72)
+    == Migration { migrated: ["run/sea", "other/ice"], unfinished: ["run/air"], shortfall: 24 }
+}
