@@ -10,6 +10,7 @@ import ./core/file { File }
 import ./core/layout
 import ./core/migration
 import ./core/reading
+import ./core/repacking
 import ./core/storage { Storage }
 import ./core/tapes
 import ./core/tree { Node, Tree }
@@ -26,6 +27,8 @@ pub type Activity = tapes.Activity
 pub type TapeCopy = tapes.TapeCopy
 pub type Label = tapes.Label
 pub type Staleness = tapes.Staleness
+pub type TapeUsage = tapes.TapeUsage
+pub type Percent = repacking.Percent
 
 // disk_bytes is the size of the blocks that the file holds.
 pub data FileInfo { size: Size, last_used: Moment, disk_bytes: Int }
@@ -122,6 +125,17 @@ pub fn FileSystem.migrate(edit self, policy: Policy, now: Moment) -> Migration {
 // Returns where a file's current copies are, in order of offset.
 pub fn FileSystem.copies_of(self, path: Str) -> List<TapeCopy> fails Error {
   @tree.file(@tree.find_file(path)).copies().map(id => @storage.library.describe(id))
+}
+
+// Returns the copies that no file needs any more, by tape and then by position.
+pub fn FileSystem.stale_copies(self) -> List<TapeCopy> { @storage.library.stale_copies() }
+
+pub fn FileSystem.tapes(self) -> List<TapeUsage> { @storage.library.usage() }
+
+// Returns the tapes where at least this share of what's written is stale. Those that would give
+// back the most space come first.
+pub fn FileSystem.worth_repacking(self, min_stale: Percent = 50) -> List<TapeUsage> {
+  repacking.worthwhile(@tapes(), min_stale)
 }
 
 pub fn FileSystem.activity(self) -> Activity { @storage.library.activity }

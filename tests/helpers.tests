@@ -38,3 +38,14 @@ pub fn read_whole(edit fs: FileSystem, path: Str) -> List<u8> { fs.read(path, 0,
 pub fn tapes_of(fs: FileSystem, path: Str) -> List<Size> {
   Set.of(fs.copies_of(path).map(entry => entry.tape)).keys().sorted()
 }
+
+// Three stubs of 60 bytes: a is on tape 0, b on tape 1, and c on tape 2, which is still mounted.
+pub fn archive(config: Config = small) -> FileSystem {
+  var fs = FileSystem.new(config)
+  for at, name in ["a", "b", "c"] {
+    add_file(edit fs, name, 60, day(at))
+    _ = make_room(edit fs, 200)
+  }
+
+  fs
+}

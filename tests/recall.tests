@@ -1,16 +1,5 @@
 import hsm { Config, Error, FileSystem, Request }
-import ./helpers { add_file, day, make_room, pattern, read_whole, small, small_system }
-
-// Three stubs, each on a tape of its own: a on tape 0, b on 1 and c on 2, which is still mounted.
-fn archive() -> FileSystem {
-  var fs = small_system()
-  for at, name in ["a", "b", "c"] {
-    add_file(edit fs, name, 60, day(at))
-    _ = make_room(edit fs, 200)
-  }
-
-  fs
-}
+import ./helpers { add_file, archive, day, make_room, pattern, read_whole, small }
 
 test "a stub's header is read with no tape" {
   var fs = archive()
