@@ -49,9 +49,15 @@ pub fn Disk.holds(self, extent: Extent, bytes: [u8]) -> Bool {
   true
 }
 
-// Writes at any offset, and fills a gap before it with zeros. The caller has checked that the disk
-// has enough free blocks.
+// Whether there are enough free blocks for an extent to reach this size.
+pub fn Disk.can_grow(self, from_size: Size, to_size: Int) -> Bool {
+  @blocks_for(to_size) - @blocks_for(from_size) <= @free_blocks
+}
+
+// Writes at any offset, and fills a gap before it with zeros.
 pub fn Disk.write(edit self, edit extent: Extent, offset: Size, bytes: [u8]) {
+  require @can_grow(extent.size, offset + bytes.size)
+
   old_size = extent.size
   extent.size = max(old_size, offset + bytes.size)
   for _ in extent.blocks.size..@blocks_for(extent.size) { extent.blocks.push(@allocate()) }

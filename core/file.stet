@@ -46,9 +46,7 @@ pub fn File.release(edit self, edit storage: Storage, index: Size) -> Bool {
 pub fn File.recall(edit self, edit storage: Storage, index: Size) fails Reason {
   edit segment = @segments[index]
   load(edit storage, segment)
-  if storage.disk.blocks_for(segment.size) <= storage.disk.free_blocks {
-    segment.restore(edit storage)
-  }
+  if storage.disk.can_grow(0, segment.size) { segment.restore(edit storage) }
 }
 
 // The opening bytes, which stay on the disk even in a stub.

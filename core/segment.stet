@@ -37,7 +37,7 @@ pub fn Segment.copy_to_tape(
   edit to: Destination,
   label: Label,
 ) -> Bool {
-  require @on_tape is none
+  require @on_tape is none, @size > 0
 
   bytes = @contents(storage)
   @on_tape = storage.library.store(edit to, label, bytes)
@@ -63,9 +63,10 @@ pub fn Segment.release(edit self, edit storage: Storage) -> Bool {
 // Puts a copy that has just been loaded back on the disk, which has room for it.
 pub fn Segment.restore(edit self, edit storage: Storage) { @restore_start(edit storage, @size) }
 
-// A segment that's only on tape has to be overwritten whole. The disk has room.
+// A segment that's only on tape has to be overwritten whole.
 pub fn Segment.write(edit self, edit storage: Storage, offset: Size, bytes: [u8]) {
   require @is_on_disk() or (offset == 0 and bytes.size >= @size)
+  require storage.disk.can_grow(if @is_on_disk() { @size } else { 0 }, offset + bytes.size)
 
   var extent = @on_disk.take() else Extent.new()
   storage.disk.write(edit extent, offset, bytes)
