@@ -130,6 +130,9 @@ pub fn FileSystem.copies_of(self, path: Str) -> List<TapeCopy> fails Error {
 // Returns the copies that no file needs any more, by tape and then by position.
 pub fn FileSystem.stale_copies(self) -> List<TapeCopy> { @storage.library.stale_copies() }
 
+// Tapes are numbered from 0.
+pub fn FileSystem.tape_count(self) -> Size { @storage.library.tape_count() }
+
 pub fn FileSystem.tapes(self) -> List<TapeUsage> { @storage.library.usage() }
 
 // Returns the tapes where at least this share of what's written is stale. Those that would give
@@ -138,12 +141,20 @@ pub fn FileSystem.worth_repacking(self, min_stale: Percent = 50) -> List<TapeUsa
   repacking.worthwhile(@tapes(), min_stale)
 }
 
+// Moves a tape's current copies to other tapes, and then erases it. If one can't be read or finds
+// no room, the tape isn't erased.
+pub fn FileSystem.repack(edit self, tape: Size) fails Error {
+  require tape < @tape_count()
+
+  repacking.repack(edit @tree, edit @storage, tape)
+}
+
 pub fn FileSystem.activity(self) -> Activity { @storage.library.activity }
 
 // Simulates a fault. The byte at this position of a tape is garbled, as is any that's written there
 // later.
 pub fn FileSystem.damage_tape(edit self, tape: Size, position: Size) {
-  require tape < @storage.library.tape_count()
+  require tape < @tape_count()
 
   @storage.library.damage(tape, position)
 }

@@ -14,6 +14,7 @@ pub type Reason =
   | disk_full(Int)
   // The only copy of some of the bytes is on this tape, and doesn't match its checksum.
   | damaged(Size)
+  | tapes_full
 
 Error is Shown {
   fn text(self) -> Text {
@@ -28,6 +29,7 @@ Error is Shown {
       :inside_itself => "a folder can't be moved into itself"
       :disk_full(needed) => "this needs {needed} bytes free on the disk"
       :damaged(tape) => "the only copy of a segment, on tape {tape}, is damaged"
+      :tapes_full => "the other tapes have no room for its copy"
     }
 
     "{@path}: {why}"

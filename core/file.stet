@@ -35,6 +35,26 @@ pub fn File.copy_to_tape(edit self, edit storage: Storage, edit to: Destination,
   }
 }
 
+// A segment's bytes, from the disk or else from tape. Nothing is put back on the disk.
+pub fn File.fetch(self, edit storage: Storage, index: Size) -> List<u8> fails Reason {
+  segment = @segments[index]
+  id = segment.sole_copy() else return segment.contents(storage)
+  load(edit storage, segment)
+  copy storage.library.loaded(id)
+}
+
+pub fn File.move_copy(
+  edit self,
+  edit storage: Storage,
+  edit to: Destination,
+  path: Str,
+  index: Size,
+  bytes: [u8],
+) -> Bool {
+  label = Label { path, offset: storage.layout.start_of(index) }
+  @segments[index].move_copy(edit storage, edit to, label, bytes)
+}
+
 // Frees a segment's blocks, unless its copy turns out to be damaged. The header is never released.
 pub fn File.release(edit self, edit storage: Storage, index: Size) -> Bool {
   require index >= 1

@@ -44,6 +44,23 @@ pub fn Segment.copy_to_tape(
   @on_tape is not none
 }
 
+// Replaces the copy with a new one of the same bytes, which the caller has read. If no tape has
+// room, it keeps the old one and returns false.
+pub fn Segment.move_copy(
+  edit self,
+  edit storage: Storage,
+  edit to: Destination,
+  label: Label,
+  bytes: [u8],
+) -> Bool {
+  require bytes.size == @size, @size > 0
+
+  id = storage.library.store(edit to, label, bytes) else return false
+  @drop_copy(edit storage, :repacked)
+  @on_tape = id
+  true
+}
+
 // Reads the copy back, and gives up the disk blocks if it has exactly their bytes. Otherwise it
 // gives up the copy, which has decayed since it was written, and returns false.
 pub fn Segment.release(edit self, edit storage: Storage) -> Bool {

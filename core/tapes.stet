@@ -13,7 +13,7 @@ pub type CopyId { pub readonly tape: Size, pub readonly index: Size }
 pub data Label { path: Text, offset: Size }
 
 // Why no file needs a copy any more.
-pub type Staleness = changed | deleted | damaged
+pub type Staleness = changed | deleted | damaged | repacked
 
 // One segment's copy on a tape. It's current for as long as `staleness` is none.
 pub data TapeCopy { label: Label, tape: Size, position: Size, size: Size, staleness: Staleness? }
@@ -41,7 +41,7 @@ pub type Library {
 }
 
 // Where a group of copies that belong together is being written, and how much of it is left.
-pub type Destination { pub readonly tape: Size?, remaining: Int }
+pub type Destination { pub readonly tape: Size?, remaining: Int, avoided: Size? = none }
 
 pub fn Library.new(tape_count: Size, tape_size: Size, drive_count: Positive) -> Library {
   Library { tapes: List.filled(tape_count, Tape {}), tape_size, drive_count }
@@ -99,6 +99,22 @@ pub fn Library.destination(self, size: Int, preferred: [Size] = []) -> Destinati
   Destination { tape, remaining: size }
 }
 
+// Chooses where the current copies of a tape go, or returns none if the others are plainly too
+// full.
+pub fn Library.destination_from(self, source: Size) -> Destination? {
+  size = @tapes[source].bytes.size - @tapes[source].stale_bytes
+  room = @tapes.sum(tape => @tape_size - tape.bytes.size) - @room_on(source)
+  if room < size { return none }
+  Destination { tape: @choose_tape(size, source), remaining: size, avoided: source }
+}
+
+// Makes a tape blank, once no file needs anything on it.
+pub fn Library.erase(edit self, number: Size) {
+  require @tapes[number].stale_bytes == @tapes[number].bytes.size
+
+  @tapes[number] = Tape { flaws: @tapes[number].flaws }
+}
+
 // Writes a copy and verifies it, trying again further along until it reads back correctly. Returns
 // none if no tape has room.
 pub fn Library.store(edit self, edit to: Destination, label: Label, bytes: [u8]) -> CopyId? {
@@ -106,7 +122,7 @@ pub fn Library.store(edit self, edit to: Destination, label: Label, bytes: [u8])
 
   loop {
     if not (to.tape is some(current) and @room_on(current) >= bytes.size) {
-      to.tape = @choose_tape(max(to.remaining, bytes.size))
+      to.tape = @choose_tape(max(to.remaining, bytes.size), to.avoided)
     }
 
     tape = try to.tape
@@ -162,13 +178,19 @@ fn Library.room_on(self, tape: Size) -> Int { @tape_size - @tapes[tape].bytes.si
 
 // Prefers a tape that takes the whole group, and among those one that needs no mount. If the group
 // has to be split, the emptiest tapes split it least.
-fn Library.choose_tape(self, size: Int) -> Size? {
+fn Library.choose_tape(self, size: Int, avoided: Size? = none) -> Size? {
   for tape in reverse @mounted {
-    if @room_on(tape) >= size { return tape }
+    if tape != avoided and @room_on(tape) >= size { return tape }
   }
 
-  @tapes.find_where(tape => @tape_size - tape.bytes.size >= size)
-    else @tapes.find_min_by(tape => tape.bytes.size)
+  var emptiest: Size? = none
+  for tape in 0..@tapes.size {
+    if tape == avoided { continue }
+    if @room_on(tape) >= size { return tape }
+    if not (emptiest is some(best) and @room_on(best) >= @room_on(tape)) { emptiest = tape }
+  }
+
+  emptiest
 }
 
 fn Library.append(edit self, number: Size, label: Label, bytes: [u8]) -> CopyId {

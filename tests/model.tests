@@ -126,6 +126,16 @@ fn World.migrate(edit self, free_target: Size, idle_days: Int) {
   }
 }
 
+fn World.repack(edit self, tape: Size) {
+  free = @fs.free_bytes()
+  @fs.repack(tape) catch error {
+    if error.reason is not :tapes_full { @expect_fair(error) }
+    return
+  }
+
+  expect @fs.tapes()[tape].used_bytes == 0 and @fs.free_bytes() == free
+}
+
 fn can_read(take fs: FileSystem, path: Str, offset: Size) -> Bool {
   _ = fs.read(path, offset, 1, day(0)) catch Error { reason: :damaged(_), .. } { return false }
   true
@@ -171,7 +181,7 @@ fn World.step(edit self, edit rng: Rng, serial: Int, has_faults: Bool) {
     @files[path] = PlainFile { bytes: [], last_used: @today, serial }
   }
 
-  match rng.below(16) {
+  match rng.below(17) {
     0..=3 => @write(path, rng.below(30), 1 + rng.below(24))
     4 => @resize(path, rng.below(50))
     5..=8 => {
@@ -193,6 +203,7 @@ fn World.step(edit self, edit rng: Rng, serial: Int, has_faults: Bool) {
         @files[new_path] = file
       }
     }
+    14 => @repack(rng.below(@config.tape_count))
     else => if has_faults {
       flaw = (rng.below(@config.tape_count), rng.below(@config.tape_size))
       @fs.damage_tape(flaw.0, flaw.1)

@@ -1,0 +1,41 @@
+import hsm { Config, Error }
+import ./helpers { archive, day, make_room, pattern, read_whole, small, tapes_of }
+
+test "repacking moves what's current to another tape, and leaves this one blank" {
+  var fs = archive()
+  fs.resize("a", 28, day(0))
+  before = fs.activity()
+  fs.repack(0)
+  expect fs.tapes()[0].used_bytes == 0 and fs.stale_copies() == [] and tapes_of(fs, "a") == [2]
+  expect fs.activity().mounts - before.mounts == 2 and fs.info("a").disk_bytes == 4
+  expect read_whole(edit fs, "a") == pattern(60, 28)
+}
+
+test "a tape that's all stale is erased with no mount, and used again" {
+  var fs = archive(Config { ..small, tape_count: 3 })
+  fs.write("a", 0, pattern(1, 60), day(0))
+  before = fs.activity()
+  fs.repack(0)
+  expect fs.activity() == before
+  expect make_room(edit fs, 200).migrated == ["a"] and tapes_of(fs, "a") == [0]
+}
+
+test "a tape isn't erased while it has a copy that can't be moved" {
+  // The other two tapes have 20, 60 or 62 bytes left, and a segment can't be split between them.
+  var fs = archive(Config { ..small, tape_count: 3, tape_size: each(70, 90, 91) })
+  expect fs.repack(0) fails Error { path: "a", reason: :tapes_full }
+  expect fs.tapes()[0].used_bytes == 60 and read_whole(edit fs, "a") == pattern(60, 60)
+}
+
+test "a damaged copy stops a repack, unless the disk still has its bytes" {
+  var fs = archive()
+  _ = fs.read("a", 20, 1, day(0))
+  fs.damage_tape(0, 20)
+  fs.damage_tape(1, 20)
+  expect fs.repack(1) fails Error { path: "b", reason: :damaged(1) }
+  expect fs.tapes()[1].used_bytes == 60 and fs.stale_copies() == []
+
+  fs.repack(0)
+  _ = make_room(edit fs, 200)
+  expect read_whole(edit fs, "a") == pattern(60, 60)
+}
