@@ -112,7 +112,8 @@ pub fn Library.destination_from(self, source: Size) -> Destination? {
 pub fn Library.erase(edit self, number: Size) {
   require @tapes[number].stale_bytes == @tapes[number].bytes.size
 
-  @tapes[number] = Tape { flaws: @tapes[number].flaws }
+  worn = replace(edit @tapes[number], Tape {})
+  @tapes[number].flaws = worn.flaws
 }
 
 // Writes a copy and verifies it, trying again further along until it reads back correctly. Returns

@@ -1,0 +1,149 @@
+// Times each call on a large archive, and checks what comes back. An argument multiplies the amount
+// of data, which is 256 MiB in large files and then 50,000 small files.
+import hsm { Config, FileSystem, Policy, Request }
+import random
+
+const mib = 1 << 20
+
+fn day(number: Int) -> Moment { Moment.epoch() + 24h * number }
+
+fn check(is_right: Bool, what: Str) {
+  if not is_right { panic("wrong: {what}") }
+}
+
+fn timed<E>(title: Str, work: fn() fails E) fails E {
+  start = Clock.monotonic()
+  work()
+  Console.print("{(Clock.monotonic() - start).ms().with_commas().pad_start(7)} ms  {title}")
+}
+
+// Eight times as much data as the disk holds, in files of 8 MiB.
+fn large_files(scale: Size) {
+  file_count = 32 * scale
+  var fs = FileSystem.new(Config {
+    disk_size: 32 * mib * scale,
+    tape_count: 12,
+    tape_size: 40 * mib * scale,
+    drive_count: 2,
+  })
+
+  var rng = random.new(1)
+
+  // Each file is a different window on this noise.
+  noise = rng.bytes(8 * mib + file_count)
+  paths = List.filled_by(file_count, n => "runs/{n / 4}/{n % 4}.nc")
+  timed("write and migrate {8 * file_count} MiB", () => {
+    for n, path in paths {
+      check(
+        fs.migrate(Policy { free_target: 8 * mib, min_idle: 0s }, day(n)).shortfall == 0,
+        "room",
+      )
+      fs.make_folders("runs/{n / 4}")
+      fs.create(path, day(n))
+      fs.write(path, 0, noise[n..][..8 * mib], day(n))
+    }
+  })
+
+  now = day(file_count)
+  everything = Policy { free_target: 1 << 56, min_idle: 0s }
+  _ = fs.migrate(everything, now)
+  picks = List.filled_by(1000 * scale, _ => (rng.below(file_count), rng.below(8 * mib - 100)))
+  mounts = fs.activity().mounts
+  timed("read {picks.size} scattered ranges in one batch", () => {
+    results =
+      fs.read_many(picks.map(((n, offset)) => Request { path: paths[n], offset, size: 100 }), now)
+    for at, (n, offset) in picks { check(results[at] == noise[n + offset..][..100], "a range") }
+  })
+
+  check(fs.activity().mounts - mounts <= fs.tapes().count(tape => tape.used_bytes > 0), "mounts")
+  _ = fs.migrate(everything, now)
+  for path in paths {
+    fs.resize(path, 3 * mib, now)
+    _ = fs.migrate(everything, now)
+  }
+
+  stale = fs.worth_repacking()
+  check(not stale.is_empty(), "the repacking report")
+  timed("repack {stale.size} tapes", () => {
+    for usage in stale { fs.repack(usage.tape) }
+  })
+
+  timed("read {3 * file_count} MiB back", () => {
+    for n, path in paths {
+      check(fs.read(path, 0, 8 * mib, now) == noise[n..][..3 * mib], path)
+    }
+  })
+}
+
+// Half of the files are in one folder, and the rest in folders of ten.
+fn small_files(scale: Size) {
+  file_count = 50_000 * scale
+  var fs = FileSystem.new(Config {
+    disk_size: 256 * file_count,
+    tape_count: 1000,
+    tape_size: file_count / 2,
+    block_size: 64,
+    header_size: 64,
+    segment_size: 128,
+  })
+
+  paths = List.filled_by(file_count, n => if n % 2 == 0 { "flat/{n}" } else { "deep/{n / 20}/{n}" })
+  contents = List.filled_by(256, i => u8(i))
+  timed("create {file_count} files", () => {
+    for n, path in paths {
+      fs.make_folders(path.cut_last('/').0)
+      fs.create(path, day(n % 1000))
+      fs.write(path, 0, contents, day(n % 1000))
+    }
+  })
+
+  timed(
+    "list a folder of {file_count / 2}",
+    () => check(fs.list("flat").size == file_count / 2, "list"),
+  )
+  for title in ["migrate the first of them", "migrate one more"] {
+    timed(title, () => {
+      report = fs.migrate(Policy { free_target: fs.free_bytes() + 1, min_idle: 0s }, day(1000))
+      check(report.migrated.size == 1, title)
+    })
+  }
+
+  timed("migrate the rest", () => {
+    report = fs.migrate(Policy { free_target: 192 * file_count, min_idle: 0s }, day(1000))
+    check(report.migrated.size == file_count - 2 and report.shortfall == 0, "the rest")
+  })
+
+  before = fs.activity()
+  timed("read every header", () => {
+    for path in paths {
+      check(fs.read(path, 0, 64, day(1000)) == contents[..64], path)
+    }
+  })
+
+  check(fs.activity() == before, "headers need no tape")
+  timed("recall them all in one batch", () => {
+    results = fs.read_many(paths.map(path => Request { path, offset: 0, size: 256 }), day(1000))
+    check(results.all(bytes => bytes == contents), "the batch")
+  })
+
+  timed("remove them all", () => {
+    for path in paths { fs.remove(path) }
+  })
+
+  check(fs.tapes().all(tape => tape.stale_bytes == tape.used_bytes), "every copy is stale")
+}
+
+fn main() -> u8 {
+  scale = match Env.args() {
+    [] => 1
+    [text] if text.to_int() is some(n) and n >= 1 => n
+    else => {
+      Log.line("the argument is how many times as much data to use")
+      return 2
+    }
+  }
+
+  large_files(scale)
+  small_files(scale)
+  0
+}
