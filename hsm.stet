@@ -5,12 +5,14 @@
 pub module
 
 import ./core/config
+import ./core/disk
 import ./core/error
 import ./core/file { File }
 import ./core/layout
 import ./core/migration
 import ./core/reading
 import ./core/repacking
+import ./core/segment
 import ./core/storage { Storage }
 import ./core/tapes
 import ./core/tree { Node, Tree }
@@ -63,18 +65,24 @@ pub fn FileSystem.remove(edit self, path: Str) fails Error {
 
 // Returns what's in a folder, in order of name.
 pub fn FileSystem.list(self, path: Str) -> List<Entry> fails Error {
+  claim never uses tapes.Library.mount
+
   @tree.entries(@tree.find_folder(path))
     .map((name, node) => Entry { name, kind: @kind_of(node) })
     .sorted_by(entry => entry.name[..])
 }
 
 pub fn FileSystem.info(self, path: Str) -> FileInfo fails Error {
+  claim never uses tapes.Library.mount
+
   @info_of(@tree.file(@tree.find_file(path)))
 }
 
 // Returns the bytes that a stub retains. This doesn't count as using the file, so cataloguing an
 // archive leaves it cold.
 pub fn FileSystem.header(self, path: Str) -> List<u8> fails Error {
+  claim never uses tapes.Library.mount
+
   @tree.file(@tree.find_file(path)).header(@storage)
 }
 
@@ -89,6 +97,8 @@ pub fn FileSystem.read(edit self, path: Str, offset: Size, size: Size, now: Mome
 // mounts each tape at most once, and reads along it in one direction.
 pub fn FileSystem.read_many(edit self, requests: [Request], now: Moment) -> List<List<u8>>
     fails Error {
+  claim never uses disk.Disk.truncate
+
   reading.read_all(edit @tree, edit @storage, requests, now)
 }
 
@@ -119,6 +129,11 @@ pub fn FileSystem.resize(edit self, path: Str, size: Size, now: Moment) fails Er
 // Turns cold files into stubs, in rank order, until the disk has the free space that's asked for.
 // The other cold files in their folders are copied beside them, but keep their blocks.
 pub fn FileSystem.migrate(edit self, policy: Policy, now: Moment) -> Migration {
+  // The one way that migration frees a block is by comparing it with its copy.
+  claim never uses disk.Disk.truncate except [segment.Segment.release]
+  claim never uses disk.Disk.write
+  claim never uses tapes.Library.erase
+
   migration.run(edit @tree, edit @storage, policy, now)
 }
 
@@ -145,6 +160,7 @@ pub fn FileSystem.worth_repacking(self, min_stale: Percent = 50) -> List<TapeUsa
 // no room, the tape isn't erased.
 pub fn FileSystem.repack(edit self, tape: Size) fails Error {
   require tape < @tape_count()
+  claim never uses disk.Disk.truncate
 
   repacking.repack(edit @tree, edit @storage, tape)
 }

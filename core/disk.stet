@@ -36,8 +36,18 @@ pub fn Disk.read(self, extent: Extent, offset: Size, edit out: [u8]) {
   })
 }
 
-// Whether an extent has exactly these bytes.
+// Whether an extent has exactly these bytes, said a byte at a time.
+pub spec fn Disk.has_bytes(self, extent: Extent, bytes: [u8]) -> Bool {
+  extent.size == bytes.size and every index, block in extent.blocks {
+    every at in 0..min(@block_size, bytes.size - index * @block_size) {
+      @bytes.get(block * @block_size + at) == bytes.get(index * @block_size + at)
+    }
+  }
+}
+
 pub fn Disk.holds(self, extent: Extent, bytes: [u8]) -> Bool {
+  claim result == @has_bytes(extent, bytes)
+
   if extent.size != bytes.size { return false }
   for index, block in extent.blocks {
     start = index * @block_size

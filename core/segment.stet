@@ -6,6 +6,8 @@ import ./tapes { CopyId, Destination, Label, Staleness }
 
 // A change drops `on_tape`, so a copy that's there is always current.
 pub type Segment { pub readonly size: Size, on_disk: Extent?, pub readonly on_tape: CopyId? }
+  // A segment is always somewhere.
+  claim @on_disk is not none or @on_tape is not none
 
 pub fn Segment.new() -> Segment { Segment { size: 0, on_disk: Extent.new(), on_tape: none } }
 
@@ -56,14 +58,22 @@ pub fn Segment.move_copy(
   require bytes.size == @size, @size > 0
 
   id = storage.library.store(edit to, label, bytes) else return false
-  @drop_copy(edit storage, :repacked)
-  @on_tape = id
+  if replace(edit @on_tape, id) is some(previous) { storage.library.retire(previous, :repacked) }
   true
 }
 
 // Reads the copy back, and gives up the disk blocks if it has exactly their bytes. Otherwise it
 // gives up the copy, which has decayed since it was written, and returns false.
 pub fn Segment.release(edit self, edit storage: Storage) -> Bool {
+  // The blocks go exactly when the tape has the same bytes, and then the segment keeps that copy.
+  claim old @on_tape is some(kept)
+    and old @on_disk is some(blocks)
+    and result == (old storage.disk).has_bytes(blocks, storage.library.on_tape(kept))
+  claim if result { @on_tape == old @on_tape and not @is_on_disk() }
+  claim if not result {
+    identical(storage.disk, old storage.disk) and identical(@on_disk, old @on_disk)
+  }
+
   id = @on_tape else panic("the segment has a copy")
   edit extent = @on_disk else panic("the segment is on disk")
   storage.library.pass_over(id)
@@ -117,5 +127,7 @@ fn Segment.restore_start(edit self, edit storage: Storage, size: Size) {
 }
 
 fn Segment.drop_copy(edit self, edit storage: Storage, why: Staleness) {
+  require @is_on_disk()
+
   if @on_tape.take() is some(id) { storage.library.retire(id, why) }
 }

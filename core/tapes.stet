@@ -153,6 +153,9 @@ pub fn Library.pass_over(edit self, id: CopyId) {
   @activity.bytes_read += size
 }
 
+// Whatever is on the tape now where a copy was written.
+pub spec fn Library.on_tape(self, id: CopyId) -> [u8] { @bytes_of(id) }
+
 // The bytes of a copy that has just been loaded.
 pub fn Library.loaded(self, id: CopyId) -> [u8] {
   require @is_mounted(id.tape)
