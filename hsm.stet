@@ -46,6 +46,8 @@ pub fn FileSystem.new(config: Config) -> FileSystem fails BadConfig {
 
 pub fn FileSystem.free_bytes(self) -> Int { @storage.free_bytes() }
 
+pub fn FileSystem.header_size(self) -> Size { @storage.layout.header_size }
+
 // Makes a folder and those above it, wherever they're missing.
 pub fn FileSystem.make_folders(edit self, path: Str) fails Error { @tree.make_folders(path) }
 
@@ -90,6 +92,8 @@ pub fn FileSystem.header(self, path: Str) -> List<u8> fails Error {
 // tape stay on the disk if there's room, so a full disk never stops a read.
 pub fn FileSystem.read(edit self, path: Str, offset: Size, size: Size, now: Moment) -> List<u8>
     fails Error {
+  claim if offset + size <= (old self).header_size() { @activity() == (old self).activity() }
+
   @read_many([Request { path, offset, size }], now).remove(0)
 }
 
@@ -97,6 +101,10 @@ pub fn FileSystem.read(edit self, path: Str, offset: Size, size: Size, now: Mome
 // mounts each tape at most once, and reads along it in one direction.
 pub fn FileSystem.read_many(edit self, requests: [Request], now: Moment) -> List<List<u8>>
     fails Error {
+  claim if requests.all(request => request.offset + request.size <= (old self).header_size()) {
+    @activity() == (old self).activity()
+  }
+
   claim never uses disk.Disk.truncate
 
   reading.read_all(edit @tree, edit @storage, requests, now)

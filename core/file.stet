@@ -9,6 +9,8 @@ pub type File {
   pub last_used: Moment,
   pub readonly segments: List<Segment>,
 }
+  // The header never leaves the disk.
+  claim @segments.is_empty() or @segments[0].is_on_disk()
 
 pub fn File.new(now: Moment) -> File { File { size: 0, last_used: now, segments: [] } }
 

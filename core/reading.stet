@@ -16,16 +16,27 @@ pub fn read_all(
   requests: [Request],
   now: Moment,
 ) -> List<List<u8>> {
+  // Reads that stay within their files' headers leave the tapes and the disk alone.
+  spec within_headers = every request in requests {
+    request.offset + request.size <= old storage.layout.header_size
+  }
+
+  claim if within_headers { identical(storage, old storage) }
+
   // A bad path is found before any tape moves.
   files = requests.map(request => tree.find_file(request.path))
 
   var results = List<List<u8>>(), recalls = List<Recall>()
   for number, request in requests {
+    invariant if within_headers { recalls.is_empty() }
+
     edit file = tree.file(files[number])
     file.last_used = now
     end = min(request.offset + request.size, file.size)
     var out = List.filled(max(end - request.offset, 0), u8(0))
     for piece in storage.layout.pieces(request.offset, end) {
+      invariant if within_headers { recalls.is_empty() }
+
       segment = file.segments[piece.index]
       if segment.sole_copy() is some(id) {
         recalls.push(Recall { request: number, file: files[number], piece, id })
@@ -43,6 +54,8 @@ pub fn read_all(
 
   recalls.sort_by(recall => storage.library.reading_order(recall.id))
   for at, recall in recalls {
+    invariant if within_headers { identical(storage, old storage) }
+
     request = requests[recall.request]
     piece = recall.piece
 
