@@ -156,6 +156,8 @@ pub fn FileSystem.stale_copies(self) -> List<TapeCopy> { @storage.library.stale_
 // Tapes are numbered from 0.
 pub fn FileSystem.tape_count(self) -> Size { @storage.library.tape_count() }
 
+pub fn FileSystem.tape_size(self) -> Size { @storage.library.tape_size }
+
 pub fn FileSystem.tapes(self) -> List<TapeUsage> { @storage.library.usage() }
 
 // Returns the tapes where at least this share of what's written is stale. Those that would give
@@ -178,7 +180,7 @@ pub fn FileSystem.activity(self) -> Activity { @storage.library.activity }
 // Simulates a fault. The byte at this position of a tape is garbled, as is any that's written there
 // later.
 pub fn FileSystem.damage_tape(edit self, tape: Size, position: Size) {
-  require tape < @tape_count()
+  require tape < @tape_count(), position < @tape_size()
 
   @storage.library.damage(tape, position)
 }

@@ -33,7 +33,7 @@ type Tape {
 
 pub type Library {
   tapes: List<Tape>,
-  tape_size: Size,
+  pub readonly tape_size: Size,
   drive_count: Positive,
   // The tape that was used last is at the end.
   mounted: List<Size> = [],
