@@ -93,6 +93,7 @@ pub fn FileSystem.header(self, path: Str) -> List<u8> fails Error {
 pub fn FileSystem.read(edit self, path: Str, offset: Size, size: Size, now: Moment) -> List<u8>
     fails Error {
   claim if offset + size <= (old self).header_size() { @activity() == (old self).activity() }
+  claim never uses disk.Disk.truncate
 
   @read_many([Request { path, offset, size }], now).remove(0)
 }

@@ -94,6 +94,7 @@ pub fn Segment.restore(edit self, edit storage: Storage) { @restore_start(edit s
 pub fn Segment.write(edit self, edit storage: Storage, offset: Size, bytes: [u8]) {
   require @is_on_disk() or (offset == 0 and bytes.size >= @size)
   require storage.disk.can_grow(if @is_on_disk() { @size } else { 0 }, offset + bytes.size)
+  claim @on_tape is none
 
   var extent = @on_disk.take() else Extent.new()
   storage.disk.write(edit extent, offset, bytes)
@@ -106,6 +107,7 @@ pub fn Segment.write(edit self, edit storage: Storage, offset: Size, bytes: [u8]
 // disk has room for that part.
 pub fn Segment.truncate(edit self, edit storage: Storage, size: Size) {
   require size < @size
+  claim @on_tape is none
 
   if edit @on_disk is some(extent) {
     storage.disk.truncate(edit extent, size)

@@ -31,6 +31,14 @@ fn World.copies_touched(self, path: Str, offset: Int, size: Int) -> List<TapeCop
   )
 }
 
+// The copies that should stay current when a range of a file changes.
+fn World.copies_outside(self, path: Str, start: Int, end: Int) -> List<TapeCopy> {
+  @fs.copies_of(path).filter(entry => {
+    segment_end = if entry.label.offset == 0 { 4 } else { entry.label.offset + 8 }
+    start == end or segment_end <= start or end <= entry.label.offset
+  })
+}
+
 // A refusal has to have a real cause. The model is left as it was, so a later check would notice a
 // change that was half made.
 fn World.expect_fair(self, error: Error) {
@@ -44,11 +52,13 @@ fn World.expect_fair(self, error: Error) {
 
 fn World.write(edit self, path: Str, offset: Size, size: Size) {
   bytes = pattern(@today, size)
+  kept = @copies_outside(path, min(offset, @files[path].bytes.size), offset + size)
   @fs.write(path, offset, bytes, day(@today)) catch error {
     @expect_fair(error)
     return
   }
 
+  expect @fs.copies_of(path) == kept
   edit file = @files[path]
   file.bytes.grow_to(offset + size, 0)
   for i, byte in bytes { file.bytes[offset + i] = byte }
@@ -56,11 +66,14 @@ fn World.write(edit self, path: Str, offset: Size, size: Size) {
 }
 
 fn World.resize(edit self, path: Str, size: Size) {
+  old_size = @files[path].bytes.size
+  kept = @copies_outside(path, min(old_size, size), max(old_size, size))
   @fs.resize(path, size, day(@today)) catch error {
     @expect_fair(error)
     return
   }
 
+  expect @fs.copies_of(path) == kept
   edit file = @files[path]
   file.bytes.grow_to(size, 0)
   file.bytes.truncate(size)
@@ -158,6 +171,7 @@ fn World.audit(self) {
 
   // Every byte of every tape is in one file's current copy or in one stale copy, and never in both.
   stale = @fs.stale_copies()
+  expect stale.all(entry => entry.staleness != :damaged or @is_flawed(entry))
   expect current.all(entry => entry.staleness is none)
   for usage in @fs.tapes() {
     var end = 0
