@@ -14,3 +14,19 @@
 5. A read recalls only the segments that it touches, and mounts no tape twice.
 6. A copy is reported as stale exactly when no file needs it any more.
 7. A change that's refused leaves my files as they were.
+
+## Other rules that a user would notice
+- Reading, writing and resizing make a file warm, even when the read fails on a damaged copy. `header`, `info`, `list`, `rename` and an empty write don't.
+- A file's idle time runs from the `now` of its latest use, even if an earlier call gave a later time.
+- A file that's no larger than its header is never migrated, but is copied as a companion.
+- Companions only get tape that the chosen files surely don't need, so near the end of the tapes they're left out.
+- A folder's new copies go to a tape that already has some of its files, if they all fit there.
+- If the tapes run out partway through a file, the segments that were copied are released, the file is reported as `unfinished`, and migration goes on down the ranking.
+- A recalled segment stays on the disk only if there's room. Otherwise it's read from tape each time.
+- One damaged segment fails a whole `read_many`, and the error names its file. The other segments still read, and overwriting the whole segment or removing the file gets rid of it.
+- A damaged copy is only marked stale if it's found as it's written or at release. A segment's only copy stays current, damaged or not.
+- A repack that runs out of room keeps the copies that it has moved, and doesn't erase the tape. A damaged copy whose bytes are nowhere else stops it before it moves any.
+- A stale copy's label has the path that the file had when the copy was written.
+- A write past the end of a file fills the gap with zeros, which take up blocks.
+- `create` and `rename` never replace what's there. A path can't have `.` or `..` in it, and extra slashes are ignored.
+- A tape number or a position that's out of range is a caller's bug, and panics.
