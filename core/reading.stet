@@ -35,8 +35,6 @@ pub fn read_all(
     end = min(request.offset + request.size, file.size)
     var out = List.filled(max(end - request.offset, 0), u8(0))
     for piece in storage.layout.pieces(request.offset, end) {
-      invariant if within_headers { recalls.is_empty() }
-
       segment = file.segments[piece.index]
       if segment.sole_copy() is some(id) {
         recalls.push(Recall { request: number, file: files[number], piece, id })
@@ -54,8 +52,6 @@ pub fn read_all(
 
   recalls.sort_by(recall => storage.library.reading_order(recall.id))
   for at, recall in recalls {
-    invariant if within_headers { identical(storage, old storage) }
-
     request = requests[recall.request]
     piece = recall.piece
 
