@@ -27,6 +27,7 @@
 - A damaged copy is only marked stale if it's found as it's written or at release. A segment's only copy stays current, damaged or not.
 - A repack that runs out of room keeps the copies that it has moved, and doesn't erase the tape. A damaged copy whose bytes are nowhere else stops it before it moves any.
 - A stale copy's label has the path that the file had when the copy was written.
+- `:disk_full(needed)` is about the file as it is now. If making room migrates that same file, the next try can need more.
 - A write past the end of a file fills the gap with zeros, which take up blocks.
 - `create` and `rename` never replace what's there. A path can't have `.` or `..` in it, and extra slashes are ignored.
 - A tape number or a position that's out of range is a caller's bug, and panics.
