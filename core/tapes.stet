@@ -89,8 +89,8 @@ pub fn Library.retire(edit self, id: CopyId, why: Staleness) {
 
 // How much can surely be stored, flaws aside, in copies of at most this size. A copy is never
 // split, so the end of each tape may go unused.
-pub fn Library.sure_room(self, largest_copy: Positive) -> Int {
-  @tapes.sum(tape => max(@tape_size - tape.bytes.size - (largest_copy - 1), 0))
+pub fn Library.sure_room(self, largest_copy: Positive) -> i128 {
+  @tapes.sum(tape => i128(max(@tape_size - tape.bytes.size - (largest_copy - 1), 0)))
 }
 
 // Chooses a tape for a group of this size, trying the preferred ones first.
@@ -103,7 +103,7 @@ pub fn Library.destination(self, size: Int, preferred: [Size] = []) -> Destinati
 // full.
 pub fn Library.destination_from(self, source: Size) -> Destination? {
   size = @tapes[source].bytes.size - @tapes[source].stale_bytes
-  room = @tapes.sum(tape => @tape_size - tape.bytes.size) - @room_on(source)
+  room = @tapes.sum(tape => i128(@tape_size - tape.bytes.size)) - @room_on(source)
   if room < size { return none }
   Destination { tape: @choose_tape(size, source), remaining: size, avoided: source }
 }

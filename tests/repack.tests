@@ -39,3 +39,9 @@ test "a damaged copy stops a repack, unless the disk still has its bytes" {
   _ = make_room(edit fs, 200)
   expect read_whole(edit fs, "a") == pattern(60, 60)
 }
+
+test "tapes with more room between them than an Int can count are written and repacked" {
+  var fs = archive(Config { ..small, tape_count: 200, tape_size: 1 << 56 })
+  fs.repack(0)
+  expect tapes_of(fs, "a") == [1] and read_whole(edit fs, "a") == pattern(60, 60)
+}
