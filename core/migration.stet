@@ -95,14 +95,15 @@ fn copy_files(
   var spare = storage.library.sure_room(storage.layout.largest_segment())
     - chosen.sum(id => tree.file(id).uncopied_bytes())
   budgeted = Set.of(chosen)
-  var copied = List<FileId>(), visited = Set<FolderId>()
+  var copied = List<FileId>(), folder_tapes = Map<FolderId, Set<Size>>()
   for id in chosen {
     if tree.file(id).uncopied_bytes() == 0 { continue }
     folder = tree.folder_of(id)
-    neighbors: List<FileId> = if spare >= 0 and visited.add(folder) {
-      tree.files_in(folder)
-    } else {
-      [id]
+    var neighbors: List<FileId> = [id]
+    if not folder_tapes.has(folder) {
+      files = tree.files_in(folder)
+      folder_tapes[folder] = tapes_of(tree, files)
+      if spare >= 0 { neighbors = files }
     }
 
     var group = List<FileId>()
@@ -116,20 +117,21 @@ fn copy_files(
       }
     }
 
-    copy_group(edit tree, edit storage, group, tapes_of(tree, neighbors))
+    copy_group(edit tree, edit storage, group, folder_tapes[folder].keys())
+    folder_tapes[folder].add_all(tapes_of(tree, group))
     copied.append(group.filter(member => tree.file(member).uncopied_bytes() == 0))
   }
 
   copied
 }
 
-fn tapes_of(tree: Tree, files: [FileId]) -> List<Size> {
+fn tapes_of(tree: Tree, files: [FileId]) -> Set<Size> {
   var tapes = Set<Size>()
   for file in files {
     for id in tree.file(file).copies() { tapes.add(id.tape) }
   }
 
-  tapes.keys()
+  tapes
 }
 
 // Writes files one after another, on one tape if any has room for them all.

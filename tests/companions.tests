@@ -46,6 +46,25 @@ test "a folder stays on one tape, though another's file ranks between its own" {
   expect free_more(edit fs, 1).migrated == ["run/late"] and tapes_of(fs, "run/late") == [0]
 }
 
+test "a late file joins its folder's tape though another is mounted, however scarce tape is" {
+  var fs = FileSystem.new(Config { ..small, tape_count: each(2, 6), tape_size: each(36..56) })
+  for (path, size) in [("run/sea", 28), ("other/ice", 28), ("run/late", 8)] {
+    add_file(edit fs, path, size, day(0))
+    expect free_more(edit fs, 1).migrated == [path]
+  }
+
+  expect tapes_of(fs, "other/ice") == [1] and tapes_of(fs, "run/late") == [0]
+}
+
+test "files that are copied singly follow the first of their folder" {
+  var fs = FileSystem.new(Config { ..small, tape_count: 2, tape_size: 36 })
+  add_file(edit fs, "run/sea", 28, day(0))
+  add_file(edit fs, "other/ice", 28, day(10))
+  add_file(edit fs, "run/air", 8, day(20))
+  expect make_room(edit fs, 200).migrated == ["run/sea", "other/ice", "run/air"]
+  expect tapes_of(fs, "other/ice") == [1] and tapes_of(fs, "run/air") == [0]
+}
+
 test "companions don't take the tape that a chosen file needs" {
   var fs = sample(Config { ..small, tape_count: 1, tape_size: each(56..94) })
   report = free_more(edit fs, 48)
