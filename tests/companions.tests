@@ -71,6 +71,21 @@ test "companions don't take the tape that a chosen file needs" {
   expect report.migrated == ["run/sea", "other/ice"] and not report.companions.has("run/air")
 }
 
+test "companions leave room for a header that's larger than a segment" {
+  // Each tape takes only one header, so the companion's would be at the cost of a chosen file's.
+  var fs = FileSystem.new(Config {
+    ..small,
+    header_size: 16,
+    segment_size: 4,
+    tape_count: 3,
+    tape_size: 31,
+  })
+
+  for at, path in ["run/a", "b", "c"] { add_file(edit fs, path, 20, day(at)) }
+  add_file(edit fs, "run/about", 16, day(0))
+  expect free_more(edit fs, 12) == Migration { migrated: ["run/a", "b", "c"] }
+}
+
 test "scarce tape goes to the chosen files in rank order" {
   var fs = sample(Config { ..small, tape_count: 1, tape_size: 56 })
   expect free_more(edit fs, 72)

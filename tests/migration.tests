@@ -1,5 +1,5 @@
 import hsm { Config, Error, FileSystem, Migration, Policy }
-import ./helpers { add_file, day, make_room, pattern, read_whole, small, small_system }
+import ./helpers { add_file, archive, day, make_room, pattern, read_whole, small, small_system }
 
 // These rank as old, big, mid. They leave 72 bytes free, and would free 16, 56 and 20 more.
 fn sample(config: Config = small) -> FileSystem {
@@ -46,6 +46,16 @@ test "a recalled file is released again without being copied again" {
   _ = make_room(edit fs, 73)
   _ = read_whole(edit fs, "o/old")
   expect make_room(edit fs, 73).migrated == ["o/old"] and fs.activity().bytes_written == 20
+}
+
+test "copies are checked in one pass along each tape, beginning with the one that's mounted" {
+  var fs = archive()
+  mounted = each("a", "b", "c")
+  for path in ["a", "b", "c"] { _ = fs.read(path, 0, 52, day(0)) }
+  _ = fs.read(mounted, 52, 8, day(0))
+  before = fs.activity()
+  expect make_room(edit fs, 200).migrated == ["a", "b", "c"]
+  expect fs.activity().mounts - before.mounts == 2 and fs.activity().rewinds - before.rewinds == 1
 }
 
 test "a copy that decayed while its file was on disk is replaced before the blocks go" {

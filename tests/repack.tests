@@ -1,5 +1,7 @@
-import hsm { Config, Error }
-import ./helpers { archive, day, make_room, pattern, read_whole, small, tapes_of }
+import hsm { Config, Error, FileSystem }
+import ./helpers {
+  add_file, archive, day, make_room, pattern, read_whole, small, small_system, tapes_of,
+}
 
 test "repacking moves what's current to another tape, and leaves this one blank" {
   var fs = archive()
@@ -9,6 +11,34 @@ test "repacking moves what's current to another tape, and leaves this one blank"
   expect fs.tapes()[0].used_bytes == 0 and fs.stale_copies() == [] and tapes_of(fs, "a") == [2]
   expect fs.activity().mounts - before.mounts == 2 and fs.info("a").disk_bytes == 4
   expect read_whole(edit fs, "a") == pattern(60, 28)
+}
+
+test "repacked copies keep their order, which isn't that of the files or of their offsets" {
+  var fs = small_system()
+  for path in ["run/c", "run/a", "run/b"] { add_file(edit fs, path, 20, day(0)) }
+  _ = make_room(edit fs, 200)
+  fs.write("run/a", 4, "x", day(0))
+  _ = make_room(edit fs, 200)
+  before = fs.activity()
+  fs.repack(0)
+  expect ["a", "b", "c"].map(name => fs.copies_of("run/{name}").map(entry => entry.position))
+    == [[0, 52, 4], [12, 16, 24], [32, 36, 44]]
+
+  // The one rewind takes tape 0 back from its end.
+  expect fs.activity().rewinds - before.rewinds == 1
+}
+
+test "a damaged position is still damaged after its tape has been erased" {
+  var fs = FileSystem.new(Config { ..small, tape_count: 1 })
+  fs.damage_tape(0, 5)
+  for _ in 0..3 {
+    add_file(edit fs, "a", 12, day(0))
+    _ = make_room(edit fs, 200)
+    expect fs.stale_copies().map(entry => (entry.position, entry.staleness)) == [(4, :damaged)]
+    expect read_whole(edit fs, "a") == pattern(12, 12)
+    fs.remove("a")
+    fs.repack(0)
+  }
 }
 
 test "a tape that's all stale is erased with no mount, and used again" {
