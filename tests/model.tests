@@ -2,7 +2,7 @@
 // of the rules in NOTES.md along the way. The disk and the tapes are small enough to fill up.
 import hsm { Config, Error, FileSystem, Policy, Request, TapeCopy }
 import random { Rng }
-import ./helpers { day, pattern, small }
+import ./helpers { day, pattern }
 
 const paths: List<Text> = ["x/a", "x/b", "x/c", "y/d", "y/e", "f"]
 
@@ -17,7 +17,26 @@ type World {
   today: Int = 0,
 }
 
-fn rounded_up(size: Int) -> Int { (size + 3) / 4 * 4 }
+fn World.rounded_up(self, size: Int) -> Int { size.round_up(@config.block_size) }
+
+// Where the segment that starts here would end, if it were full.
+fn World.segment_end(self, start: Size) -> Size {
+  start + if start == 0 { @config.header_size } else { @config.segment_size }
+}
+
+fn World.segment_starts(self, path: Str) -> List<Size> {
+  var starts = List<Size>(), start: Size = 0
+  while start < @files[path].bytes.size {
+    starts.push(start)
+    start = @segment_end(start)
+  }
+
+  starts
+}
+
+fn World.is_stub(self, fs: FileSystem, path: Str) -> Bool {
+  fs.info(path).disk_bytes <= @config.header_size
+}
 
 fn World.is_flawed(self, entry: TapeCopy) -> Bool {
   @flaws.any(
@@ -33,10 +52,9 @@ fn World.copies_touched(self, path: Str, offset: Int, size: Int) -> List<TapeCop
 
 // The copies that should stay current when a range of a file changes.
 fn World.copies_outside(self, path: Str, start: Int, end: Int) -> List<TapeCopy> {
-  @fs.copies_of(path).filter(entry => {
-    segment_end = if entry.label.offset == 0 { 4 } else { entry.label.offset + 8 }
-    start == end or segment_end <= start or end <= entry.label.offset
-  })
+  @fs.copies_of(path).filter(
+    entry => start == end or @segment_end(entry.label.offset) <= start or end <= entry.label.offset
+  )
 }
 
 // A refusal has to have a real cause. The model is left as it was, so a later check would notice a
@@ -110,7 +128,7 @@ fn World.read(edit self, requests: [Request]) {
 fn World.migrate(edit self, free_target: Size, idle_days: Int) {
   was = copy @fs
   ranked = @files.keys()
-    .filter(path => @today - @files[path].last_used >= idle_days and was.info(path).disk_bytes > 4)
+    .filter(path => @today - @files[path].last_used >= idle_days and not @is_stub(was, path))
     .sorted_by(
       path => (-@files[path].bytes.size * (@today - @files[path].last_used), @files[path].serial)
     )
@@ -118,8 +136,8 @@ fn World.migrate(edit self, free_target: Size, idle_days: Int) {
 
   // The files that were taken are the first of the ranking, and each was needed when its turn came.
   taken = ranked.first_items(report.migrated.size + report.unfinished.size)
-  expect report.migrated == taken.filter(path => @fs.info(path).disk_bytes == 4)
-  expect report.unfinished == taken.filter(path => @fs.info(path).disk_bytes > 4)
+  expect report.migrated == taken.filter(path => @is_stub(@fs, path))
+  expect report.unfinished == taken.filter(path => not @is_stub(@fs, path))
   var free = was.free_bytes()
   for path in taken {
     expect free < free_target
@@ -128,12 +146,13 @@ fn World.migrate(edit self, free_target: Size, idle_days: Int) {
 
   expect @fs.free_bytes() == free and report.shortfall == max(free_target - free, 0)
   expect free >= free_target or taken == ranked
+  largest = max(@config.header_size, @config.segment_size)
   expect report.unfinished.is_empty()
-    or @fs.tapes().all(usage => usage.used_bytes > @config.tape_size - 8)
+    or @fs.tapes().all(usage => usage.used_bytes > @config.tape_size - largest)
 
   // Whatever could be read before can still be read, however damaged the tapes are.
   for path in taken {
-    for offset in 0..@files[path].bytes.size by 4 {
+    for offset in @segment_starts(path) {
       expect can_read(@fs, path, offset) == can_read(was, path, offset)
     }
   }
@@ -160,8 +179,10 @@ fn World.audit(self) {
   for path, file in @files {
     info = @fs.info(path)
     expect info.size == file.bytes.size and info.last_used == day(file.last_used)
-    expect min(rounded_up(info.size), 4) <= info.disk_bytes <= rounded_up(info.size)
-    expect @fs.header(path) == file.bytes.first_items(4)
+    expect min(@rounded_up(info.size), @config.header_size)
+      <= info.disk_bytes
+      <= @rounded_up(info.size)
+    expect @fs.header(path) == file.bytes.first_items(@config.header_size)
     disk_bytes += info.disk_bytes
     current.append(@fs.copies_of(path))
   }
@@ -228,17 +249,26 @@ fn World.step(edit self, edit rng: Rng, serial: Int, has_faults: Bool) {
   @today += rng.below(3)
 }
 
+// A header may be smaller than a segment, the same size or larger, and a tape may hold only one.
+fn random_config(edit rng: Rng) -> Config {
+  block_size = rng.between(1, 5)
+  header_size = block_size * rng.between(1, 20 / block_size)
+  segment_size = block_size * rng.between(1, 12 / block_size)
+  Config {
+    disk_size: rng.between(60, 240).round_up(block_size),
+    tape_count: rng.between(1, 12),
+    tape_size: rng.between(max(header_size, segment_size), 120),
+    drive_count: rng.between(1, 3),
+    block_size,
+    header_size,
+    segment_size,
+  }
+}
+
 test "the file system agrees with plain lists, and keeps every rule" (seed: u32, has_faults: Bool) {
   set_time_limit(120s)
   var rng = random.new(seed)
-  config = Config {
-    ..small,
-    disk_size: 4 * rng.between(15, 60),
-    tape_count: rng.between(1, 12),
-    tape_size: rng.between(8, 120),
-    drive_count: rng.between(1, 3),
-  }
-
+  config = random_config(edit rng)
   var world = World { fs: FileSystem.new(config), config }
   for folder in ["x", "y"] { world.fs.make_folders(folder) }
   for serial in 0..80 {
@@ -247,6 +277,8 @@ test "the file system agrees with plain lists, and keeps every rule" (seed: u32,
   }
 
   for path in world.files.keys() {
-    for offset in 0..60 by 4 { world.read([Request { path, offset, size: 4 }]) }
+    for offset in 0..60 by config.block_size {
+      world.read([Request { path, offset, size: config.block_size }])
+    }
   }
 }
