@@ -1,6 +1,6 @@
 // Runs random work against a plain model, in which a file is just a list of bytes, and checks each
 // of the rules in NOTES.md along the way. The disk and the tapes are small enough to fill up.
-import hsm { Config, Error, FileSystem, Policy, Request, TapeCopy }
+import hsm { Config, Error, FileSystem, Policy, Reason, Request, Staleness, TapeCopy }
 import random { Rng }
 import ./helpers { day, pattern }
 
@@ -44,85 +44,143 @@ fn World.is_flawed(self, entry: TapeCopy) -> Bool {
   )
 }
 
-fn World.copies_touched(self, path: Str, offset: Int, size: Int) -> List<TapeCopy> {
-  @fs.copies_of(path).filter(
-    entry => max(offset, entry.label.offset) < min(offset + size, entry.label.offset + entry.size)
-  )
-}
-
-// The copies that should stay current when a range of a file changes.
-fn World.copies_outside(self, path: Str, start: Int, end: Int) -> List<TapeCopy> {
-  @fs.copies_of(path).filter(
-    entry => start == end or @segment_end(entry.label.offset) <= start or end <= entry.label.offset
-  )
-}
-
-// A refusal has to have a real cause. The model is left as it was, so a later check would notice a
-// change that was half made.
-fn World.expect_fair(self, error: Error) {
-  expect match error.reason {
-    :disk_full(needed) => needed > @fs.free_bytes()
-    :damaged(tape) =>
-      @fs.copies_of(error.path).any(entry => entry.tape == tape and @is_flawed(entry))
-    else => false
+// The copies of the segments that aren't on the disk, found by seeing which reads go to a tape.
+fn sole_copies(take fs: FileSystem, path: Str) -> List<TapeCopy> {
+  var sole = List<TapeCopy>()
+  for entry in fs.copies_of(path) {
+    before = fs.activity()
+    _ = fs.read(path, entry.label.offset, 1, day(0)) catch Error { reason: :damaged(_), .. } { [] }
+    if fs.activity() != before { sole.push(entry) }
   }
+
+  sole
+}
+
+fn end_in_file(entry: TapeCopy) -> Int { entry.label.offset + entry.size }
+
+// Checks that exactly these copies have become stale since, each for its reason.
+fn World.expect_newly_stale(
+  self,
+  was: FileSystem,
+  copies: [TapeCopy],
+  why: fn(TapeCopy) -> Staleness,
+) {
+  stale = was.stale_copies() + copies.map(entry => TapeCopy { ..entry, staleness: why(entry) })
+  expect @fs.stale_copies() == stale.sorted_by(entry => (entry.tape, entry.position))
+}
+
+// Makes a call that changes a range of a file and leaves it with these bytes, unless it has to be
+// refused. The model is then left as it was, so the audit would notice a change that was half made.
+fn World.change(
+  edit self,
+  path: Str,
+  start: Int,
+  end: Int,
+  take bytes: List<u8>,
+  call: fn(edit FileSystem) fails Error,
+) {
+  was = copy @fs
+  outdated = was.copies_of(path).filter(
+    entry => start < end and start < @segment_end(entry.label.offset) and entry.label.offset < end
+  )
+  sole = sole_copies(was, path)
+  left_on_tape = sole.filter(entry => not outdated.has(entry))
+  recalled = sole.filter(
+    entry => outdated.has(entry) and (entry.label.offset < start or end < end_in_file(entry))
+  )
+  needed = @rounded_up(bytes.size)
+    - left_on_tape.sum(entry => @rounded_up(entry.size))
+    - was.info(path).disk_bytes
+  refusal: Reason? = if needed > was.free_bytes() {
+    :disk_full(needed)
+  } else {
+    recalled.first_where(entry => @is_flawed(entry)).map(entry => Reason.damaged(entry.tape))
+  }
+
+  call(edit @fs) catch error {
+    expect error.path == path and error.reason == refusal
+    expect @fs.copies_of(path) == was.copies_of(path) and @fs.stale_copies() == was.stale_copies()
+    expect @fs.free_bytes() <= was.free_bytes()
+    return
+  }
+
+  expect refusal is none and sole_copies(@fs, path) == left_on_tape
+  expect @fs.copies_of(path) == was.copies_of(path).filter(entry => not outdated.has(entry))
+  expect @fs.activity().bytes_read - was.activity().bytes_read == recalled.sum(entry => entry.size)
+  @expect_newly_stale(was, outdated, entry => if entry.label.offset < bytes.size {
+    :changed
+  } else {
+    :deleted
+  })
+
+  @files[path].bytes = bytes
+  @files[path].last_used = @today
 }
 
 fn World.write(edit self, path: Str, offset: Size, size: Size) {
-  bytes = pattern(@today, size)
-  kept = @copies_outside(path, min(offset, @files[path].bytes.size), offset + size)
-  @fs.write(path, offset, bytes, day(@today)) catch error {
-    @expect_fair(error)
-    return
-  }
-
-  expect @fs.copies_of(path) == kept
-  edit file = @files[path]
-  file.bytes.grow_to(offset + size, 0)
-  for i, byte in bytes { file.bytes[offset + i] = byte }
-  file.last_used = @today
+  now = day(@today)
+  written = pattern(@today, size)
+  var bytes = copy @files[path].bytes
+  start = min(offset, bytes.size)
+  bytes.grow_to(offset + size, 0)
+  for i, byte in written { bytes[offset + i] = byte }
+  @change(path, start, offset + size, bytes, (edit fs) => fs.write(path, offset, written, now))
 }
 
 fn World.resize(edit self, path: Str, size: Size) {
-  old_size = @files[path].bytes.size
-  kept = @copies_outside(path, min(old_size, size), max(old_size, size))
-  @fs.resize(path, size, day(@today)) catch error {
-    @expect_fair(error)
-    return
-  }
-
-  expect @fs.copies_of(path) == kept
-  edit file = @files[path]
-  file.bytes.grow_to(size, 0)
-  file.bytes.truncate(size)
-  file.last_used = @today
+  now = day(@today)
+  var bytes = copy @files[path].bytes
+  (start, end) = (min(bytes.size, size), max(bytes.size, size))
+  bytes.grow_to(size, 0)
+  bytes.truncate(size)
+  @change(path, start, end, bytes, (edit fs) => fs.resize(path, size, now))
 }
 
 fn World.read(edit self, requests: [Request]) {
-  var touched = Set<(Size, Size, Size)>(), tapes = Set<Size>()
+  was = copy @fs
+  var recalled = List<TapeCopy>(), damaged = List<Error>()
   for request in requests {
     @files[request.path].last_used = @today
-    for entry in @copies_touched(request.path, request.offset, request.size) {
-      if entry.label.offset == 0 { continue }
-      touched.add((entry.tape, entry.position, entry.size))
-      if not @fs.tapes()[entry.tape].is_mounted { tapes.add(entry.tape) }
+    for entry in sole_copies(was, request.path) {
+      end = min(request.offset + request.size, end_in_file(entry))
+      if end <= max(request.offset, entry.label.offset) { continue }
+      recalled.push_unique(entry)
+      if @is_flawed(entry) {
+        damaged.push(Error { path: request.path, reason: :damaged(entry.tape) })
+      }
     }
   }
 
-  before = @fs.activity()
   results = @fs.read_many(requests, day(@today)) catch error {
-    expect error.reason is :damaged(_)
-    @expect_fair(error)
+    expect damaged.has(error) and @fs.stale_copies() == was.stale_copies()
     return
   }
 
+  expect damaged.is_empty() and @fs.stale_copies() == was.stale_copies()
   for at, request in requests {
     bytes = @files[request.path].bytes
     expect results[at] == bytes[min(request.offset, bytes.size)..].first_items(request.size)
   }
 
-  expect @fs.activity().mounts - before.mounts <= tapes.size
-  expect @fs.activity().bytes_read - before.bytes_read <= touched.keys().sum(entry => entry.2)
+  @expect_one_pass(was, recalled)
+
+  // A recalled segment is only left off the disk if there's no room for it.
+  for path in @files.keys() {
+    expect sole_copies(@fs, path)
+      .all(entry => not recalled.has(entry) or @rounded_up(entry.size) > @fs.free_bytes())
+  }
+}
+
+// Checks that the drives have only read these copies since, with no mount that could be saved, and
+// that no tape was wound back more than once.
+fn World.expect_one_pass(self, was: FileSystem, copies: [TapeCopy]) {
+  tapes = Set.of(copies.map(entry => entry.tape))
+  mounted = tapes.count(tape => was.tapes()[tape].is_mounted)
+  (before, after) = (was.activity(), @fs.activity())
+  expect after.mounts - before.mounts == tapes.size - mounted
+  expect after.rewinds - before.rewinds <= mounted
+  expect after.bytes_read - before.bytes_read == copies.sum(entry => entry.size)
+  expect after.bytes_written == before.bytes_written
 }
 
 fn World.migrate(edit self, free_target: Size, idle_days: Int) {
@@ -150,27 +208,40 @@ fn World.migrate(edit self, free_target: Size, idle_days: Int) {
   expect report.unfinished.is_empty()
     or @fs.tapes().all(usage => usage.used_bytes > @config.tape_size - largest)
 
-  // Whatever could be read before can still be read, however damaged the tapes are.
+  // No segment is left with only a damaged copy, however damaged the tapes are.
   for path in taken {
-    for offset in @segment_starts(path) {
-      expect can_read(@fs, path, offset) == can_read(was, path, offset)
-    }
+    sole = sole_copies(was, path)
+    expect sole_copies(@fs, path).all(entry => sole.has(entry) or not @is_flawed(entry))
   }
 }
 
 fn World.repack(edit self, tape: Size) {
-  free = @fs.free_bytes()
+  was = copy @fs
   @fs.repack(tape) catch error {
-    if error.reason is not :tapes_full { @expect_fair(error) }
+    expect error.reason == :tapes_full
+      or (error.reason == :damaged(tape)
+        and sole_copies(was, error.path).any(entry => entry.tape == tape and @is_flawed(entry)))
     return
   }
 
-  expect @fs.tapes()[tape].used_bytes == 0 and @fs.free_bytes() == free
+  expect @fs.tapes()[tape].used_bytes == 0 and @fs.free_bytes() == was.free_bytes()
 }
 
-fn can_read(take fs: FileSystem, path: Str, offset: Size) -> Bool {
-  _ = fs.read(path, offset, 1, day(0)) catch Error { reason: :damaged(_), .. } { return false }
-  true
+// Reads each segment of a file, in a copy of the file system, so that the model's stubs stay stubs.
+fn World.expect_contents(self, path: Str) {
+  var fs = copy @fs
+  bytes = @files[path].bytes
+  sole = sole_copies(@fs, path)
+  expect fs.info(path).disk_bytes
+    == @rounded_up(bytes.size) - sole.sum(entry => @rounded_up(entry.size))
+  for start in @segment_starts(path) {
+    size = @segment_end(start) - start
+    if sole.first_where(entry => entry.label.offset == start and @is_flawed(entry)) is some(entry) {
+      expect fs.read(path, start, size, day(0)) fails error and error.reason == :damaged(entry.tape)
+    } else {
+      expect fs.read(path, start, size, day(0)) == bytes[start..].first_items(size)
+    }
+  }
 }
 
 // What has to be true after every step.
@@ -183,6 +254,7 @@ fn World.audit(self) {
       <= info.disk_bytes
       <= @rounded_up(info.size)
     expect @fs.header(path) == file.bytes.first_items(@config.header_size)
+    @expect_contents(path)
     disk_bytes += info.disk_bytes
     current.append(@fs.copies_of(path))
   }
@@ -231,12 +303,17 @@ fn World.step(edit self, edit rng: Rng, serial: Int, has_faults: Bool) {
     13 => {
       file = @files.swap_remove(path) else panic("it was made above")
       new_path = paths[rng.below(paths.size)]
+      was = copy @fs
       if new_path == path or @files.has(new_path) {
         @fs.remove(path)
+        @expect_newly_stale(was, was.copies_of(path), _ => :deleted)
       } else {
         @fs.rename(path, new_path)
         @files[new_path] = file
+        expect @fs.copies_of(new_path) == was.copies_of(path)
       }
+
+      expect @fs.activity() == was.activity()
     }
     14 => @repack(rng.below(@config.tape_count))
     else => if has_faults {
