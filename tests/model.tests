@@ -1,6 +1,8 @@
 // Runs random work against a plain model, in which a file is just a list of bytes, and checks each
 // of the rules in NOTES.md along the way. The disk and the tapes are small enough to fill up.
-import hsm { Config, Error, FileSystem, Policy, Reason, Request, Staleness, TapeCopy }
+import hsm {
+  Config, Error, FileSystem, Label, Migration, Policy, Reason, Request, Staleness, TapeCopy,
+}
 import random { Rng }
 import ./helpers { day, pattern }
 
@@ -185,8 +187,9 @@ fn World.expect_one_pass(self, was: FileSystem, copies: [TapeCopy]) {
 
 fn World.migrate(edit self, free_target: Size, idle_days: Int) {
   was = copy @fs
-  ranked = @files.keys()
-    .filter(path => @today - @files[path].last_used >= idle_days and not @is_stub(was, path))
+  cold = @files.keys().filter(path => @today - @files[path].last_used >= idle_days)
+  ranked = cold
+    .filter(path => not @is_stub(was, path))
     .sorted_by(
       path => (-@files[path].bytes.size * (@today - @files[path].last_used), @files[path].serial)
     )
@@ -208,23 +211,137 @@ fn World.migrate(edit self, free_target: Size, idle_days: Int) {
   expect report.unfinished.is_empty()
     or @fs.tapes().all(usage => usage.used_bytes > @config.tape_size - largest)
 
-  // No segment is left with only a damaged copy, however damaged the tapes are.
-  for path in taken {
+  var released = List<TapeCopy>()
+  for path in @files.keys() {
     sole = sole_copies(was, path)
-    expect sole_copies(@fs, path).all(entry => sole.has(entry) or not @is_flawed(entry))
+    released.append(sole_copies(@fs, path).filter(entry => not sole.has(entry)))
+    if taken.has(path) {
+      // Every segment that found room on a tape has left the disk, apart from the header.
+      expect sole_copies(@fs, path) == @fs.copies_of(path).filter(entry => entry.label.offset > 0)
+    } else {
+      expect @fs.info(path) == was.info(path)
+        and @fs.copies_of(path).size >= was.copies_of(path).size
+    }
   }
+
+  // No segment is left with only a damaged copy, however damaged the tapes are.
+  expect released.all(entry => not @is_flawed(entry))
+  @expect_companions(was, cold, taken, report)
+  if @flaws.is_empty() and report.unfinished.is_empty() { @expect_few_mounts(was, released) }
+}
+
+fn folder_of(path: Str) -> Str { path[..path.find_last('/') else 0] }
+
+fn uncopied_bytes(fs: FileSystem, path: Str) -> Int {
+  fs.info(path).size - fs.copies_of(path).sum(entry => entry.size)
+}
+
+fn World.new_copies(self, was: FileSystem, path: Str) -> List<TapeCopy> {
+  @fs.copies_of(path).filter(entry => not was.copies_of(path).has(entry))
+}
+
+// Checks which files a migration copied, and where it put them.
+fn World.expect_companions(self, was: FileSystem, cold: [Text], taken: [Text], report: Migration) {
+  copied = @files.keys().filter(path => not @new_copies(was, path).is_empty())
+  for path in copied {
+    expect cold.has(path) and taken.any(other => folder_of(other) == folder_of(path))
+    expect @new_copies(was, path).all(entry => entry.label.path == path and not @is_flawed(entry))
+  }
+
+  expect report.companions.sorted()
+    == copied.filter(path => not taken.has(path) and uncopied_bytes(@fs, path) == 0).sorted()
+
+  // The rest is about how much room there is, which nobody can know of a damaged tape.
+  if not @flaws.is_empty() { return }
+  expect report.unfinished.is_empty() or copied.all(path => taken.has(path))
+
+  // With tape to spare, no companion is left out.
+  largest = max(@config.header_size, @config.segment_size)
+  room = was.tapes().map(usage => @config.tape_size - usage.used_bytes)
+  if room.sum(bytes => max(bytes - largest, 0)) >= cold.sum(path => uncopied_bytes(was, path)) {
+    for path in cold {
+      if taken.any(
+        other => folder_of(other) == folder_of(path) and uncopied_bytes(was, other) > 0
+      ) {
+        expect uncopied_bytes(@fs, path) == 0
+      }
+    }
+  }
+
+  // If one folder has the tapes to itself, its copies join its files wherever they all fit.
+  [folder] = Set.of(copied.map(path => copy folder_of(path))).keys() else return
+  files = @files.keys().filter(path => folder_of(path) == folder)
+  homes = files.flat_map(path => was.copies_of(path).map(entry => entry.tape))
+  copies = copied.flat_map(path => @new_copies(was, path))
+  if homes.any(tape => room[tape] >= copied.sum(path => uncopied_bytes(was, path))) {
+    expect copies.all(entry => homes.has(entry.tape))
+  }
+}
+
+// Checks the cost of a migration that met no damage, and had room for all that it chose.
+fn World.expect_few_mounts(self, was: FileSystem, released: [TapeCopy]) {
+  // Writing can cost a mount each time that a file starts or goes on to another tape.
+  runs = @files.keys().sum(path => @new_copies(was, path).chunks_by(entry => entry.tape).size)
+  if runs == 0 { @expect_one_pass(was, released) }
+
+  tapes = Set.of(released.map(entry => entry.tape))
+  (before, after) = (was.activity(), @fs.activity())
+  expect after.mounts - before.mounts <= runs + tapes.size
+  expect after.rewinds - before.rewinds <= min(tapes.size, @config.drive_count)
+  expect after.bytes_read - before.bytes_read == released.sum(entry => entry.size)
+  expect @fs.stale_copies() == was.stale_copies()
 }
 
 fn World.repack(edit self, tape: Size) {
   was = copy @fs
-  @fs.repack(tape) catch error {
-    expect error.reason == :tapes_full
-      or (error.reason == :damaged(tape)
-        and sole_copies(was, error.path).any(entry => entry.tape == tape and @is_flawed(entry)))
+  var refusal: Error? = none
+  @fs.repack(tape) catch error { refusal = error }
+
+  // Each is a current copy from the tape, and the one that now stands for it.
+  var moves = List<(TapeCopy, TapeCopy)>(), damaged = List<Error>()
+  for path in @files.keys() {
+    (before, after) = (was.copies_of(path), @fs.copies_of(path))
+    expect @fs.info(path) == was.info(path) and after.size == before.size
+    for at, entry in before {
+      if entry.tape == tape { moves.push((entry, after[at])) }
+      expect after[at] == entry
+        or (entry.tape == tape
+          and after[at].tape != tape
+          and after[at].label == Label { path, offset: entry.label.offset }
+          and not @is_flawed(after[at]))
+    }
+
+    if sole_copies(was, path).any(entry => entry.tape == tape and @is_flawed(entry)) {
+      damaged.push(Error { path, reason: :damaged(tape) })
+    }
+  }
+
+  // The copies go in order, so those that didn't are the last.
+  moves.sort_by(((from, _)) => from.position)
+  moved = moves.first_items(moves.count(((from, to)) => to != from))
+  expect moved.all(((from, to)) => to != from)
+  for _, neighbors in moved.group_by(((_, to)) => to.tape) {
+    expect neighbors.map(((_, to)) => to.position).is_sorted()
+  }
+
+  usage = @fs.tapes()[tape]
+  error = refusal else {
+    expect usage.used_bytes == 0 and moved.size == moves.size and damaged.is_empty()
     return
   }
 
-  expect @fs.tapes()[tape].used_bytes == 0 and @fs.free_bytes() == was.free_bytes()
+  expect usage.used_bytes == was.tapes()[tape].used_bytes
+  expect moved.all(((from, _)) => @fs.stale_copies().has(TapeCopy { ..from, staleness: :repacked }))
+  if error.reason == :tapes_full {
+    // The other tapes have no room for the next copy, or never had enough for them all.
+    room = @fs.tapes()
+      .filter(other => other.tape != tape)
+      .map(other => @config.tape_size - other.used_bytes)
+    expect room.all(bytes => bytes < moves[moved.size].0.size)
+      or (moved.is_empty() and room.sum() < usage.used_bytes - usage.stale_bytes)
+  } else {
+    expect damaged.has(error) and moved.is_empty()
+  }
 }
 
 // Reads each segment of a file, in a copy of the file system, so that the model's stubs stay stubs.
