@@ -30,29 +30,46 @@ pub fn Disk.blocks_for(self, size: Int) -> Int { size.ceil_div(@block_size) }
 // Fills out with the extent's bytes from the offset on.
 pub fn Disk.read(self, extent: Extent, offset: Size, edit out: [u8]) {
   require offset + out.size <= extent.size
+  claim every at in 0..out.size { @byte_at(extent, offset + at) == out[at] }
 
   each_run(@block_size, extent, offset, out.size, (done, address, size) => {
+    invariant every at in 0..done { @byte_at(extent, offset + at) == out[at] }
+
+    prove every at in done..done + size {
+      @byte_at(extent, offset + at) == @bytes.get(address + at - done)
+    }
+
     out[done..done + size].copy_from(@bytes[address..address + size])
   })
 }
 
+pub spec fn Disk.byte_at(self, extent: Extent, offset: Int) -> u8? {
+  block = try extent.blocks.get(offset / @block_size)
+  @bytes.get(block * @block_size + offset % @block_size)
+}
+
 // Whether an extent has exactly these bytes, said a byte at a time.
 pub spec fn Disk.has_bytes(self, extent: Extent, bytes: [u8]) -> Bool {
-  extent.size == bytes.size and every index, block in extent.blocks {
-    every at in 0..min(@block_size, bytes.size - index * @block_size) {
-      @bytes.get(block * @block_size + at) == bytes.get(index * @block_size + at)
-    }
-  }
+  extent.size == bytes.size and every at, byte in bytes { @byte_at(extent, at) == byte }
 }
 
 pub fn Disk.holds(self, extent: Extent, bytes: [u8]) -> Bool {
+  require extent.blocks.size == @blocks_for(extent.size)
   claim result == @has_bytes(extent, bytes)
 
   if extent.size != bytes.size { return false }
   for index, block in extent.blocks {
+    invariant every at in 0..min(index * @block_size, bytes.size) {
+      @byte_at(extent, at) == bytes[at]
+    }
+
     start = index * @block_size
     size = min(@block_size, bytes.size - start)
     address = Int(block) * @block_size
+    prove every at in start..start + size {
+      @byte_at(extent, at) == @bytes.get(address + at - start)
+    }
+
     if @bytes[address..address + size] != bytes[start..start + size] { return false }
   }
 
@@ -116,6 +133,9 @@ fn each_run(
 ) {
   var index = offset / block_size, skip = offset % block_size, done = 0
   while done < size {
+    invariant done <= size and 0 <= skip < block_size
+    invariant done == size or index * block_size + skip == offset + done
+
     run = min(block_size - skip, size - done)
     visit(done, Int(extent.blocks[index]) * block_size + skip, run)
     done += run

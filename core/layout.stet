@@ -5,10 +5,18 @@ pub type Positive = Size where it >= 1
 // Both sizes are whole numbers of blocks, so that no two segments share one.
 pub data Layout { header_size: Positive, segment_size: Positive }
 
-pub fn Layout.largest_segment(self) -> Positive { max(@header_size, @segment_size) }
+pub fn Layout.largest_segment(self) -> Positive {
+  claim every index: Size {
+    if @start_of(index) returns start and @start_of(index + 1) returns end { end - start <= result }
+  }
+
+  max(@header_size, @segment_size)
+}
 
 // The segment that holds a byte.
 pub fn Layout.index_at(self, offset: Int) -> Int {
+  claim if 0 <= offset < 1 << 62 { @start_of(result) <= offset < @start_of(result + 1) }
+
   if offset < @header_size { 0 } else { 1 + (offset - @header_size) / @segment_size }
 }
 

@@ -82,6 +82,7 @@ pub fn Library.stale_copies(self) -> List<TapeCopy> {
 // Records that no file needs a copy any more. Its space stays used.
 pub fn Library.retire(edit self, id: CopyId, why: Staleness) {
   require @describe(id).staleness is none
+  claim @keeps_copies_of(old self)
 
   @record(id).entry.staleness = why
   @tapes[id.tape].stale_bytes += @describe(id).size
@@ -111,6 +112,11 @@ pub fn Library.destination_from(self, source: Size) -> Destination? {
 // Makes a tape blank, once no file needs anything on it.
 pub fn Library.erase(edit self, number: Size) {
   require @tapes[number].stale_bytes == @tapes[number].bytes.size
+  claim every id: CopyId {
+    every bytes: List<u8> {
+      if id.tape != number and (old self).has_bytes(id, bytes) { @has_bytes(id, bytes) }
+    }
+  }
 
   worn = replace(edit @tapes[number], Tape {})
   @tapes[number].flaws = worn.flaws
@@ -120,8 +126,12 @@ pub fn Library.erase(edit self, number: Size) {
 // none if no tape has room.
 pub fn Library.store(edit self, edit to: Destination, label: Label, bytes: [u8]) -> CopyId? {
   require not bytes.is_empty()
+  claim if result is some(id) { @has_bytes(id, bytes) }
+  claim @keeps_copies_of(old self)
 
   loop {
+    invariant @keeps_copies_of(old self)
+
     if not (to.tape is some(current) and @room_on(current) >= bytes.size) {
       to.tape = @choose_tape(max(to.remaining, bytes.size), to.avoided)
     }
@@ -148,6 +158,8 @@ pub fn Library.load(edit self, id: CopyId) -> Bool {
 
 // Runs a copy through a drive, for a caller that will check its bytes itself.
 pub fn Library.pass_over(edit self, id: CopyId) {
+  claim @keeps_copies_of(old self)
+
   size = @describe(id).size
   @move_head(id.tape, @describe(id).position, size)
   @activity.bytes_read += size
@@ -156,9 +168,27 @@ pub fn Library.pass_over(edit self, id: CopyId) {
 // Whatever is on the tape now where a copy was written.
 pub spec fn Library.on_tape(self, id: CopyId) -> [u8] { @bytes_of(id) }
 
+// Whether a tape has a copy with this id, and exactly these bytes are where it was written.
+pub spec fn Library.has_bytes(self, id: CopyId, bytes: [u8]) -> Bool {
+  @tapes.get(id.tape) is some(tape)
+    and tape.records.get(id.index) is some(record)
+    and record.entry.size == bytes.size
+    and appears_at(tape.bytes, bytes, record.entry.position)
+}
+
+// Whether every copy that an earlier library had is still there, with the same bytes.
+pub spec fn Library.keeps_copies_of(self, earlier: Library) -> Bool {
+  every id: CopyId {
+    every bytes: List<u8> {
+      if earlier.has_bytes(id, bytes) { @has_bytes(id, bytes) }
+    }
+  }
+}
+
 // The bytes of a copy that has just been loaded.
 pub fn Library.loaded(self, id: CopyId) -> [u8] {
   require @is_mounted(id.tape)
+  claim @has_bytes(id, result)
 
   @bytes_of(id)
 }
@@ -198,6 +228,8 @@ fn Library.choose_tape(self, size: Int, avoided: Size? = none) -> Size? {
 }
 
 fn Library.append(edit self, number: Size, label: Label, bytes: [u8]) -> CopyId {
+  claim @keeps_copies_of(old self)
+
   position = @tapes[number].bytes.size
   @move_head(number, position, bytes.size)
   @activity.bytes_written += bytes.size
