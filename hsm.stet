@@ -12,6 +12,7 @@ import ./core/layout
 import ./core/migration
 import ./core/reading
 import ./core/repacking
+import ./core/rules
 import ./core/segment
 import ./core/storage { Storage }
 import ./core/tapes
@@ -172,6 +173,9 @@ pub fn FileSystem.worth_repacking(self, min_stale: Percent = 50) -> List<TapeUsa
 pub fn FileSystem.repack(edit self, tape: Size) fails Error {
   require tape < @tape_count()
   claim never uses disk.Disk.truncate
+
+  // Whether or not it goes through, no byte of any file is lost or changed.
+  claim rules.keeps_bytes(@tree, @storage, old @tree, old @storage)
 
   repacking.repack(edit @tree, edit @storage, tape)
 }

@@ -39,6 +39,10 @@ pub fn File.copy_to_tape(edit self, edit storage: Storage, edit to: Destination,
 
 // A segment's bytes, from the disk or else from tape. Nothing is put back on the disk.
 pub fn File.fetch(self, edit storage: Storage, index: Size) -> List<u8> fails Reason {
+  claim if succeeds { @segments[index].has_bytes(storage, result) }
+  claim identical(storage.disk, old storage.disk)
+  claim storage.library.keeps_copies_of(old storage.library)
+
   segment = @segments[index]
   id = segment.sole_copy() else return segment.contents(storage)
   load(edit storage, segment)
@@ -53,6 +57,8 @@ pub fn File.move_copy(
   index: Size,
   bytes: [u8],
 ) -> Bool {
+  proved require @segments.get(index) is some(segment) and segment.has_bytes(storage, bytes)
+
   label = Label { path, offset: storage.layout.start_of(index) }
   @segments[index].move_copy(edit storage, edit to, label, bytes)
 }

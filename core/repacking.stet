@@ -1,7 +1,8 @@
 // Finds the tapes that are mostly stale, and gets their space back.
 import ./error { Error }
+import ./rules { has_bytes, has_copy_on, keeps_bytes }
 import ./storage { Storage }
-import ./tapes { CopyId, TapeUsage }
+import ./tapes { CopyId, Destination, TapeUsage }
 import ./tree { FileId, Tree }
 
 pub type Percent = Int where 0 <= it <= 100
@@ -15,40 +16,141 @@ pub fn worthwhile(tapes: [TapeUsage], min_stale: Percent) -> List<TapeUsage> {
 data Survivor { file: FileId, index: Size, id: CopyId }
 
 pub fn repack(edit tree: Tree, edit storage: Storage, tape: Size) fails Error {
+  claim keeps_bytes(tree, storage, old tree, old storage)
+
   survivors = survivors_on(tree, tape)
   if survivors.first() is some(first) {
     var to = storage.library.destination_from(tape)
       else fail Error { path: tree.path_of(first.file), reason: :tapes_full }
 
     // Reading them all first saves a library with one drive from changing tapes for each segment.
-    contents = survivors.map(
-      survivor => tree.file(survivor.file).fetch(edit storage, survivor.index) catch reason {
-        fail Error { path: tree.path_of(survivor.file), reason }
-      }
-    )
-
+    contents = fetch_all(tree, edit storage, survivors)
     for at, survivor in survivors {
-      path = tree.path_of(survivor.file)
-      if not tree.file(survivor.file)
-          .move_copy(edit storage, edit to, path, survivor.index, contents[at]) {
-        fail Error { path, reason: :tapes_full }
+      invariant to.avoided == tape
+      invariant keeps_bytes(tree, storage, old tree, old storage)
+      invariant every n, other in survivors {
+        has_bytes(tree, storage, other.file, other.index, contents[n])
       }
+
+      invariant lists_all(survivors[at..], tree, tape)
+
+      move(edit tree, edit storage, edit to, survivor, contents[at])
     }
   }
 
+  // No segment has its copy there any more.
+  prove lists_all([], tree, tape)
   storage.library.erase(tape)
+}
+
+spec fn lists(survivors: [Survivor], id: FileId, index: Int) -> Bool {
+  any survivor in survivors { survivor.file == id and survivor.index == index }
+}
+
+// Whether every segment that has its copy on a tape is among these.
+spec fn lists_all(survivors: [Survivor], tree: Tree, tape: Size) -> Bool {
+  every id: FileId {
+    every index: Size {
+      if has_copy_on(tree, id, index, tape) { lists(survivors, id, index) }
+    }
+  }
 }
 
 // The current copies on a tape, in their order there, which keeps companions together.
 fn survivors_on(tree: Tree, tape: Size) -> List<Survivor> {
+  claim lists_all(result, tree, tape)
+
   var found = List<Survivor>()
+  spec var visited = 0
   tree.each_file((id, _, file) => {
+    invariant every other: FileId {
+      every at: Size {
+        if has_copy_on(tree, other, at, tape) and tree.position_of(other) < visited {
+          lists(found, other, at)
+        }
+      }
+    }
+
+    spec earlier = found
+    prove tree.has(id) and identical(file, tree.file(id))
+    prove tree.position_of(id) == visited
+    prove every other: FileId {
+      if tree.has(other) and tree.position_of(other) == visited { other == id }
+    }
+
     for index, segment in file.segments {
+      invariant earlier.is_prefix_of(found)
+      invariant every at in 0..index {
+        if has_copy_on(tree, id, at, tape) { lists(found, id, at) }
+      }
+
       if segment.on_tape is some(copy_id) and copy_id.tape == tape {
         found.push(Survivor { file: id, index, id: copy_id })
       }
     }
+
+    spec visited += 1
   })
 
+  prove every other: FileId {
+    if tree.has(other) { tree.position_of(other) < visited }
+  }
+
+  prove lists_all(found, tree, tape)
   found.sorted_by(survivor => survivor.id.index)
+}
+
+fn fetch_all(tree: Tree, edit storage: Storage, survivors: [Survivor]) -> List<List<u8>>
+    fails Error {
+  claim keeps_bytes(tree, storage, tree, old storage)
+  claim if succeeds {
+    result.size == survivors.size and every at, survivor in survivors {
+      has_bytes(tree, storage, survivor.file, survivor.index, result[at])
+    }
+  }
+
+  var contents = List<List<u8>>()
+  for at, survivor in survivors {
+    invariant identical(storage.disk, old storage.disk)
+      and storage.library.keeps_copies_of(old storage.library)
+    invariant contents.size == at and every n in 0..at {
+      has_bytes(tree, storage, survivors[n].file, survivors[n].index, contents[n])
+    }
+
+    bytes = tree.file(survivor.file).fetch(edit storage, survivor.index) catch reason {
+      fail Error { path: tree.path_of(survivor.file), reason }
+    }
+
+    contents.push(bytes)
+  }
+
+  contents
+}
+
+// Gives a survivor a new copy of its bytes, in place of the one that it has.
+fn move(
+  edit tree: Tree,
+  edit storage: Storage,
+  edit to: Destination,
+  survivor: Survivor,
+  bytes: [u8],
+) fails Error {
+  proved require has_bytes(tree, storage, survivor.file, survivor.index, bytes)
+  claim keeps_bytes(tree, storage, old tree, old storage)
+  claim to.avoided == old to.avoided
+  claim if succeeds and to.avoided is some(tape) {
+    every id: FileId {
+      every index: Size {
+        if has_copy_on(tree, id, index, tape) {
+          has_copy_on(old tree, id, index, tape)
+            and (id != survivor.file or index != survivor.index)
+        }
+      }
+    }
+  }
+
+  path = tree.path_of(survivor.file)
+  if not tree.file(survivor.file).move_copy(edit storage, edit to, path, survivor.index, bytes) {
+    fail Error { path, reason: :tapes_full }
+  }
 }

@@ -8,6 +8,7 @@ import ./tapes { CopyId, Destination, Label, Staleness }
 pub type Segment { pub readonly size: Size, on_disk: Extent?, pub readonly on_tape: CopyId? }
   // A segment is always somewhere.
   claim @on_disk is not none or @on_tape is not none
+  claim if @on_disk is some(extent) { extent.size == @size }
 
 pub fn Segment.new() -> Segment { Segment { size: 0, on_disk: Extent.new(), on_tape: none } }
 
@@ -20,6 +21,19 @@ pub fn Segment.sole_copy(self) -> CopyId? {
   if @is_on_disk() { none } else { @on_tape }
 }
 
+// Whether these are the bytes that a read would find: on the disk, or failing that on tape.
+pub spec fn Segment.has_bytes(self, storage: Storage, bytes: [u8]) -> Bool {
+  if @on_disk is some(extent) {
+    storage.disk.has_bytes(extent, bytes)
+  } else {
+    @copy_has_bytes(storage, bytes)
+  }
+}
+
+pub spec fn Segment.copy_has_bytes(self, storage: Storage, bytes: [u8]) -> Bool {
+  @on_tape is some(id) and storage.library.has_bytes(id, bytes)
+}
+
 // Fills out from a segment that's on disk.
 pub fn Segment.read(self, storage: Storage, offset: Size, edit out: [u8]) {
   extent = @on_disk else panic("the segment is on disk")
@@ -27,6 +41,8 @@ pub fn Segment.read(self, storage: Storage, offset: Size, edit out: [u8]) {
 }
 
 pub fn Segment.contents(self, storage: Storage) -> List<u8> {
+  claim @has_bytes(storage, result)
+
   var bytes = List.filled(@size, u8(0))
   @read(storage, 0, edit bytes)
   bytes
@@ -56,6 +72,16 @@ pub fn Segment.move_copy(
   bytes: [u8],
 ) -> Bool {
   require bytes.size == @size, @size > 0
+  proved require @has_bytes(storage, bytes)
+  claim if result {
+    @copy_has_bytes(storage, bytes) and @on_tape is some(moved) and moved.tape != to.avoided
+  } else {
+    @on_tape == old @on_tape
+  }
+
+  claim to.avoided == old to.avoided
+  claim identical(@on_disk, old @on_disk) and identical(storage.disk, old storage.disk)
+  claim storage.library.keeps_copies_of(old storage.library)
 
   id = storage.library.store(edit to, label, bytes) else return false
   if replace(edit @on_tape, id) is some(previous) { storage.library.retire(previous, :repacked) }
@@ -125,6 +151,7 @@ fn Segment.restore_start(edit self, edit storage: Storage, size: Size) {
   id = @sole_copy() else panic("the segment is only on tape")
   var extent = Extent.new()
   storage.disk.write(edit extent, 0, storage.library.loaded(id)[..size])
+  @size = size
   @on_disk = extent
 }
 

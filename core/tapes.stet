@@ -41,7 +41,12 @@ pub type Library {
 }
 
 // Where a group of copies that belong together is being written, and how much of it is left.
-pub type Destination { pub readonly tape: Size?, remaining: Int, avoided: Size? = none }
+pub type Destination {
+  pub readonly tape: Size?,
+  remaining: Int,
+  pub readonly avoided: Size? = none,
+}
+  claim @tape is none or @tape != @avoided
 
 pub fn Library.new(tape_count: Size, tape_size: Size, drive_count: Positive) -> Library {
   Library { tapes: List.filled(tape_count, Tape {}), tape_size, drive_count }
@@ -103,6 +108,8 @@ pub fn Library.destination(self, size: Int, preferred: [Size] = []) -> Destinati
 // Chooses where the current copies of a tape go, or returns none if the others are plainly too
 // full.
 pub fn Library.destination_from(self, source: Size) -> Destination? {
+  claim if result is some(to) { to.avoided == source }
+
   size = @tapes[source].bytes.size - @tapes[source].stale_bytes
   room = @tapes.sum(tape => i128(@tape_size - tape.bytes.size)) - @room_on(source)
   if room < size { return none }
@@ -126,7 +133,8 @@ pub fn Library.erase(edit self, number: Size) {
 // none if no tape has room.
 pub fn Library.store(edit self, edit to: Destination, label: Label, bytes: [u8]) -> CopyId? {
   require not bytes.is_empty()
-  claim if result is some(id) { @has_bytes(id, bytes) }
+  claim if result is some(id) { @has_bytes(id, bytes) and id.tape != to.avoided }
+  claim to.avoided == old to.avoided
   claim @keeps_copies_of(old self)
 
   loop {
@@ -152,6 +160,8 @@ pub fn Library.store(edit self, edit to: Destination, label: Label, bytes: [u8])
 
 // Runs a copy through a drive, and returns whether it still matches its checksum.
 pub fn Library.load(edit self, id: CopyId) -> Bool {
+  claim @keeps_copies_of(old self)
+
   @pass_over(id)
   xxh.xxh64(@bytes_of(id)) == @record(id).checksum
 }
@@ -213,6 +223,8 @@ fn Library.room_on(self, tape: Size) -> Int { @tape_size - @tapes[tape].bytes.si
 // Prefers a tape that takes the whole group, and among those one that needs no mount. If the group
 // has to be split, the emptiest tapes split it least.
 fn Library.choose_tape(self, size: Int, avoided: Size? = none) -> Size? {
+  claim result is none or result != avoided
+
   for tape in reverse @mounted {
     if tape != avoided and @room_on(tape) >= size { return tape }
   }

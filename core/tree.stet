@@ -2,6 +2,7 @@
 import idmap { Id, IdMap }
 import ./error { Error, Reason }
 import ./file { File }
+import ./segment { Segment }
 
 pub type FileId = Id<NamedFile>
 pub type FolderId = Id<Folder>
@@ -30,6 +31,17 @@ pub fn Tree.new() -> Tree {
 }
 
 pub fn Tree.file(self, id: FileId) -> edit File { @files.at(id).file }
+
+pub spec fn Tree.has(self, id: FileId) -> Bool { @files.has(id) }
+
+pub spec fn Tree.segment(self, id: FileId, index: Int) -> Segment? {
+  if @has(id) { @file(id).segments.get(index) } else { none }
+}
+
+// How many files each_file visits before this one.
+pub spec fn Tree.position_of(self, id: FileId) -> Int {
+  if @has(id) { @files.position_of(id) } else { 0 }
+}
 
 pub fn Tree.entries(self, folder: FolderId) -> read Map<Text, Node> { @folders.at(folder).entries }
 
