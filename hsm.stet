@@ -144,6 +144,10 @@ pub fn FileSystem.migrate(edit self, policy: Policy, now: Moment) -> Migration {
   claim never uses disk.Disk.write
   claim never uses tapes.Library.erase
 
+  // No byte of any file is lost or changed, and a file that isn't cold is left just as it was.
+  claim rules.keeps_bytes(@tree, @storage, old @tree, old @storage)
+  claim rules.spares_warm_files(@tree, old @tree, policy.min_idle, now)
+
   migration.run(edit @tree, edit @storage, policy, now)
 }
 

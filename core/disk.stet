@@ -53,6 +53,11 @@ pub spec fn Disk.has_bytes(self, extent: Extent, bytes: [u8]) -> Bool {
   extent.size == bytes.size and every at, byte in bytes { @byte_at(extent, at) == byte }
 }
 
+// Whether nothing has been written since an earlier state, though blocks may have been freed.
+pub spec fn Disk.keeps_bytes_of(self, earlier: Disk) -> Bool {
+  @block_size == earlier.block_size and @bytes == earlier.bytes
+}
+
 pub fn Disk.holds(self, extent: Extent, bytes: [u8]) -> Bool {
   require extent.blocks.size == @blocks_for(extent.size)
   claim result == @has_bytes(extent, bytes)

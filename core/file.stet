@@ -30,6 +30,11 @@ pub fn File.copies(self) -> List<CopyId> { @segments.filter_map(segment => segme
 
 // Copies the segments that need it, until the tapes run out.
 pub fn File.copy_to_tape(edit self, edit storage: Storage, edit to: Destination, path: Str) {
+  claim @segments.size == old @segments.size
+  claim every index, segment in @segments { segment.is_as_placed((old @segments)[index]) }
+  claim identical(storage.disk, old storage.disk)
+  claim storage.library.keeps_copies_of(old storage.library)
+
   for index, edit segment in @segments {
     if segment.on_tape is not none { continue }
     label = Label { path, offset: storage.layout.start_of(index) }

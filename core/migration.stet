@@ -1,6 +1,7 @@
 // Frees disk space by copying cold files to tape and releasing their blocks.
 import ./file { File }
 import ./ranking { Candidate, coldness, ranks_before, take_enough }
+import ./rules { is_untouched, is_warm, keeps_bytes, spares_warm_files }
 import ./storage { Storage }
 import ./tapes { CopyId }
 import ./tree { FileId, FolderId, Tree }
@@ -24,6 +25,9 @@ pub data Migration {
 }
 
 pub fn run(edit tree: Tree, edit storage: Storage, policy: Policy, now: Moment) -> Migration {
+  claim keeps_bytes(tree, storage, old tree, old storage)
+  claim spares_warm_files(tree, old tree, policy.min_idle, now)
+
   var report = Migration {}
   if storage.free_bytes() >= policy.free_target { return report }
   var queue = Heap.of(candidates(tree, storage, policy, now), ranks_before)
@@ -32,16 +36,14 @@ pub fn run(edit tree: Tree, edit storage: Storage, policy: Policy, now: Moment) 
   // One round is enough, unless the tapes run out. Then a later file may be small enough to fit, or
   // have its copy already.
   loop {
+    invariant keeps_bytes(tree, storage, old tree, old storage)
+    invariant spares_warm_files(tree, old tree, policy.min_idle, now)
+    invariant every c in queue.items() { not is_warm(old tree, c.file, policy.min_idle, now) }
+
     chosen = take_enough(edit queue, policy.free_target - storage.free_bytes()).map(c => c.file)
     if chosen.is_empty() { break }
     taken.extend(chosen)
-
-    // A copy that turns out to be damaged is made again, from the blocks that it didn't release.
-    loop {
-      companions.extend(copy_files(edit tree, edit storage, chosen, policy, now))
-      if release_files(edit tree, edit storage, chosen) { break }
-    }
-
+    companions.extend(migrate_files(edit tree, edit storage, chosen, policy, now))
     for id in chosen {
       edit list = if tree.file(id).releasable_blocks() == 0 {
         report.migrated
@@ -58,14 +60,49 @@ pub fn run(edit tree: Tree, edit storage: Storage, policy: Policy, now: Moment) 
   report
 }
 
+// Turns the chosen files into stubs, as far as the tapes allow. Returns the files that were copied
+// whole.
+fn migrate_files(
+  edit tree: Tree,
+  edit storage: Storage,
+  chosen: [FileId],
+  policy: Policy,
+  now: Moment,
+) -> List<FileId> {
+  claim keeps_bytes(tree, storage, old tree, old storage)
+  claim every id: FileId {
+    if is_warm(old tree, id, policy.min_idle, now) and not chosen.has(id) {
+      is_untouched(tree, old tree, id)
+    }
+  }
+
+  // A copy that turns out to be damaged is made again, from the blocks that it didn't release.
+  var copied = List<FileId>()
+  loop {
+    invariant keeps_bytes(tree, storage, old tree, old storage)
+    invariant every id: FileId {
+      if is_warm(old tree, id, policy.min_idle, now) and not chosen.has(id) {
+        is_untouched(tree, old tree, id)
+      }
+    }
+
+    copied.append(copy_files(edit tree, edit storage, chosen, policy, now))
+    if release_files(edit tree, edit storage, chosen) { return copied }
+  }
+}
+
 fn is_cold(file: File, policy: Policy, now: Moment) -> Bool {
   now - file.last_used >= policy.min_idle
 }
 
 // A file is eligible if it's cold, and holds blocks that its stub wouldn't.
 fn candidates(tree: Tree, storage: Storage, policy: Policy, now: Moment) -> List<Candidate> {
+  claim every c in result { not is_warm(tree, c.file, policy.min_idle, now) }
+
   var found = List<Candidate>()
   tree.each_file((id, serial, file) => {
+    invariant every c in found { not is_warm(tree, c.file, policy.min_idle, now) }
+
     if not is_cold(file, policy, now) { return }
     gain = file.releasable_blocks() * storage.disk.block_size
     if gain == 0 { return }
@@ -92,11 +129,25 @@ fn copy_files(
   policy: Policy,
   now: Moment,
 ) -> List<FileId> {
+  claim keeps_bytes(tree, storage, old tree, old storage)
+  claim every other: FileId {
+    if is_warm(old tree, other, policy.min_idle, now) and not chosen.has(other) {
+      is_untouched(tree, old tree, other)
+    }
+  }
+
   var spare = storage.library.sure_room(storage.layout.largest_segment())
     - chosen.sum(id => tree.file(id).uncopied_bytes())
   budgeted = Set.of(chosen)
   var copied = List<FileId>(), folder_tapes = Map<FolderId, Set<Size>>()
   for id in chosen {
+    invariant keeps_bytes(tree, storage, old tree, old storage)
+    invariant every other: FileId {
+      if is_warm(old tree, other, policy.min_idle, now) and not chosen.has(other) {
+        is_untouched(tree, old tree, other)
+      }
+    }
+
     if tree.file(id).uncopied_bytes() == 0 { continue }
     folder = tree.folder_of(id)
     var neighbors: List<FileId> = [id]
@@ -108,6 +159,10 @@ fn copy_files(
 
     var group = List<FileId>()
     for neighbor in neighbors {
+      invariant every member in group {
+        chosen.has(member) or not is_warm(tree, member, policy.min_idle, now)
+      }
+
       size = tree.file(neighbor).uncopied_bytes()
       if budgeted.has(neighbor) {
         group.push(neighbor)
@@ -136,8 +191,14 @@ fn tapes_of(tree: Tree, files: [FileId]) -> Set<Size> {
 
 // Writes files one after another, on one tape if any has room for them all.
 fn copy_group(edit tree: Tree, edit storage: Storage, group: [FileId], preferred: [Size]) {
+  claim keeps_bytes(tree, storage, old tree, old storage)
+  claim every other: FileId { group.has(other) or is_untouched(tree, old tree, other) }
+
   var to = storage.library.destination(group.sum(id => tree.file(id).uncopied_bytes()), preferred)
   for id in group {
+    invariant keeps_bytes(tree, storage, old tree, old storage)
+    invariant every other: FileId { group.has(other) or is_untouched(tree, old tree, other) }
+
     path = tree.path_of(id)
     tree.file(id).copy_to_tape(edit storage, edit to, path)
   }
@@ -148,20 +209,38 @@ data Release { file: FileId, index: Size, id: CopyId }
 // Releases each segment that has a copy, in one pass over the tapes. Returns whether all of those
 // copies were sound.
 fn release_files(edit tree: Tree, edit storage: Storage, chosen: [FileId]) -> Bool {
+  claim keeps_bytes(tree, storage, old tree, old storage)
+  claim every other: FileId { chosen.has(other) or is_untouched(tree, old tree, other) }
+
+  var releases = copied_segments(tree, chosen)
+  releases.sort_by(release => storage.library.reading_order(release.id))
+  var all_sound = true
+  for release in releases {
+    invariant keeps_bytes(tree, storage, old tree, old storage)
+    invariant every other: FileId { chosen.has(other) or is_untouched(tree, old tree, other) }
+
+    if not tree.file(release.file).release(edit storage, release.index) { all_sound = false }
+  }
+
+  all_sound
+}
+
+// The segments that are on both the disk and a tape, apart from headers.
+fn copied_segments(tree: Tree, files: [FileId]) -> List<Release> {
+  claim every release in result { files.has(release.file) }
+
   var releases = List<Release>()
-  for file in chosen {
+  for file in files {
+    invariant every release in releases { files.has(release.file) }
+
     for index, segment in tree.file(file).segments {
+      invariant every release in releases { files.has(release.file) }
+
       if index > 0 and segment.is_on_disk() and segment.on_tape is some(id) {
         releases.push(Release { file, index, id })
       }
     }
   }
 
-  releases.sort_by(release => storage.library.reading_order(release.id))
-  var all_sound = true
-  for release in releases {
-    if not tree.file(release.file).release(edit storage, release.index) { all_sound = false }
-  }
-
-  all_sound
+  releases
 }

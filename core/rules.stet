@@ -1,4 +1,5 @@
 // The terms in which the claims about a whole file system are stated. Nothing here is ever run.
+import ./file { File }
 import ./storage { Storage }
 import ./tree { FileId, Tree }
 
@@ -28,5 +29,24 @@ pub spec fn keeps_bytes(
         }
       }
     }
+  }
+}
+
+spec fn idle_time(file: File, now: Moment) -> Int { now.micros() - file.last_used.micros() }
+
+// Whether a file was used less than min_idle ago, or later than now.
+pub spec fn is_warm(tree: Tree, id: FileId, min_idle: Duration, now: Moment) -> Bool {
+  tree.has(id) and idle_time(tree.file(id), now) < min_idle.micros()
+}
+
+// Whether a file has the same blocks, the same copies and the same time of last use as it had.
+pub spec fn is_untouched(tree: Tree, old_tree: Tree, id: FileId) -> Bool {
+  tree.has(id) == old_tree.has(id)
+    and if tree.has(id) { identical(tree.file(id), old_tree.file(id)) }
+}
+
+pub spec fn spares_warm_files(tree: Tree, old_tree: Tree, min_idle: Duration, now: Moment) -> Bool {
+  every id: FileId {
+    if is_warm(old_tree, id, min_idle, now) { is_untouched(tree, old_tree, id) }
   }
 }

@@ -34,6 +34,11 @@ pub spec fn Segment.copy_has_bytes(self, storage: Storage, bytes: [u8]) -> Bool 
   @on_tape is some(id) and storage.library.has_bytes(id, bytes)
 }
 
+// Whether a read would go to the same blocks as for another segment, or else to the same copy.
+pub spec fn Segment.is_as_placed(self, other: Segment) -> Bool {
+  identical(@on_disk, other.on_disk) and (@on_disk is not none or @on_tape == other.on_tape)
+}
+
 // Fills out from a segment that's on disk.
 pub fn Segment.read(self, storage: Storage, offset: Size, edit out: [u8]) {
   extent = @on_disk else panic("the segment is on disk")
@@ -56,6 +61,13 @@ pub fn Segment.copy_to_tape(
   label: Label,
 ) -> Bool {
   require @on_tape is none, @size > 0
+  claim result == (@on_tape is not none)
+  claim every bytes: List<u8> {
+    if result and @has_bytes(storage, bytes) { @copy_has_bytes(storage, bytes) }
+  }
+
+  claim identical(@on_disk, old @on_disk) and identical(storage.disk, old storage.disk)
+  claim storage.library.keeps_copies_of(old storage.library)
 
   bytes = @contents(storage)
   @on_tape = storage.library.store(edit to, label, bytes)
@@ -95,6 +107,11 @@ pub fn Segment.release(edit self, edit storage: Storage) -> Bool {
   claim old @on_tape is some(kept)
     and old @on_disk is some(blocks)
     and result == (old storage.disk).has_bytes(blocks, storage.library.on_tape(kept))
+  claim every bytes: List<u8> {
+    if (old self).has_bytes(old storage, bytes) { @has_bytes(storage, bytes) }
+  }
+
+  claim storage.keeps_bytes_of(old storage)
   claim if result { @on_tape == old @on_tape and not @is_on_disk() }
   claim if not result {
     identical(storage.disk, old storage.disk) and identical(@on_disk, old @on_disk)

@@ -16,3 +16,8 @@ pub fn Storage.new(config: Config) -> Storage fails BadConfig {
 }
 
 pub fn Storage.free_bytes(self) -> Int { @disk.free_blocks * @disk.block_size }
+
+// Whether all that was on the disk or a tape in an earlier state is still there.
+pub spec fn Storage.keeps_bytes_of(self, earlier: Storage) -> Bool {
+  @disk.keeps_bytes_of(earlier.disk) and @library.keeps_copies_of(earlier.library)
+}
