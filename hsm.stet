@@ -148,6 +148,16 @@ pub fn FileSystem.migrate(edit self, policy: Policy, now: Moment) -> Migration {
   claim rules.keeps_bytes(@tree, @storage, old @tree, old @storage)
   claim rules.spares_warm_files(@tree, old @tree, policy.min_idle, now)
 
+  // Unless the tapes run out, files go in rank order, and it only falls short once all have gone.
+  claim result.shortfall == max(policy.free_target - @free_bytes(), 0)
+  claim if result.unfinished.is_empty() {
+    rules.follows_rank(@tree, old @tree, policy.min_idle, now)
+  }
+
+  claim if result.unfinished.is_empty() and result.shortfall > 0 {
+    rules.leaves_no_eligible_file(@tree, old @tree, policy.min_idle, now)
+  }
+
   migration.run(edit @tree, edit @storage, policy, now)
 }
 

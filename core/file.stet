@@ -18,7 +18,15 @@ pub fn File.disk_blocks(self) -> Int { @segments.sum(segment => segment.disk_blo
 
 // The blocks that migration could free, which are all but the header's.
 pub fn File.releasable_blocks(self) -> Int {
+  claim result == @blocks_past_header()
+
   if @segments.is_empty() { 0 } else { @segments[1..].sum(segment => segment.disk_blocks()) }
+}
+
+pub spec fn File.blocks_past_header(self) -> Int {
+  claim result >= 0
+
+  @segments[min(1, @segments.size)..].sum(segment => segment.disk_blocks())
 }
 
 // How much of the file has no current copy on tape.
@@ -31,6 +39,7 @@ pub fn File.copies(self) -> List<CopyId> { @segments.filter_map(segment => segme
 // Copies the segments that need it, until the tapes run out.
 pub fn File.copy_to_tape(edit self, edit storage: Storage, edit to: Destination, path: Str) {
   claim @segments.size == old @segments.size
+    and @blocks_past_header() == (old self).blocks_past_header()
   claim every index, segment in @segments { segment.is_as_placed((old @segments)[index]) }
   claim identical(storage.disk, old storage.disk)
   claim storage.library.keeps_copies_of(old storage.library)
@@ -71,6 +80,7 @@ pub fn File.move_copy(
 // Frees a segment's blocks, unless its copy turns out to be damaged. The header is never released.
 pub fn File.release(edit self, edit storage: Storage, index: Size) -> Bool {
   require index >= 1
+  claim @blocks_past_header() <= (old self).blocks_past_header()
 
   @segments[index].release(edit storage)
 }

@@ -1,7 +1,9 @@
 // Frees disk space by copying cold files to tape and releasing their blocks.
 import ./file { File }
 import ./ranking { Candidate, coldness, ranks_before, take_enough }
-import ./rules { is_untouched, is_warm, keeps_bytes, spares_warm_files }
+import ./rules {
+  is_eligible, is_untouched, is_warm, keeps_bytes, outranks, spares_warm_files, surplus,
+}
 import ./storage { Storage }
 import ./tapes { CopyId }
 import ./tree { FileId, FolderId, Tree }
@@ -27,6 +29,11 @@ pub data Migration {
 pub fn run(edit tree: Tree, edit storage: Storage, policy: Policy, now: Moment) -> Migration {
   claim keeps_bytes(tree, storage, old tree, old storage)
   claim spares_warm_files(tree, old tree, policy.min_idle, now)
+  claim if result.unfinished.is_empty() { rules.follows_rank(tree, old tree, policy.min_idle, now) }
+  claim result.shortfall == max(policy.free_target - storage.free_bytes(), 0)
+  claim if result.shortfall > 0 and result.unfinished.is_empty() {
+    rules.leaves_no_eligible_file(tree, old tree, policy.min_idle, now)
+  }
 
   var report = Migration {}
   if storage.free_bytes() >= policy.free_target { return report }
@@ -38,26 +45,95 @@ pub fn run(edit tree: Tree, edit storage: Storage, policy: Policy, now: Moment) 
   loop {
     invariant keeps_bytes(tree, storage, old tree, old storage)
     invariant spares_warm_files(tree, old tree, policy.min_idle, now)
-    invariant every c in queue.items() { not is_warm(old tree, c.file, policy.min_idle, now) }
+    invariant is_heap(queue.items(), ranks_before)
+    invariant every c in queue.items() { describes(c, old tree, old storage, policy, now) }
+    invariant every id: FileId {
+      if is_eligible(old tree, id, policy.min_idle, now) {
+        taken.has(id) or lists(queue.items(), id)
+      }
+    }
 
-    chosen = take_enough(edit queue, policy.free_target - storage.free_bytes()).map(c => c.file)
+    invariant every id in taken {
+      every c in queue.items() { not outranks(old tree, c.file, id, now) }
+    }
+
+    invariant every id: FileId { taken.has(id) or surplus(tree, id) == surplus(old tree, id) }
+    invariant every id: FileId { surplus(tree, id) <= surplus(old tree, id) }
+    invariant if report.unfinished.is_empty() {
+      every id in taken { surplus(tree, id) == 0 }
+    }
+
+    spec waiting = queue.items()
+    picked = take_enough(edit queue, policy.free_target - storage.free_bytes())
+    prove every c in picked { waiting.has(c) }
+    prove every c in queue.items() { waiting.has(c) }
+    prove every c in waiting { picked.has(c) or queue.items().has(c) }
+    prove every c in picked { describes(c, old tree, old storage, policy, now) }
+    prove every c in queue.items() { describes(c, old tree, old storage, policy, now) }
+    chosen = picked.map(c => c.file)
+    prove every id in chosen { is_eligible(old tree, id, policy.min_idle, now) }
+    prove every id in chosen {
+      every c in queue.items() { not outranks(old tree, c.file, id, now) }
+    }
+
+    prove every id in taken {
+      every c in queue.items() { not outranks(old tree, c.file, id, now) }
+    }
+
+    prove every id: FileId {
+      if lists(waiting, id) { chosen.has(id) or lists(queue.items(), id) }
+    }
+
     if chosen.is_empty() { break }
     taken.extend(chosen)
     companions.extend(migrate_files(edit tree, edit storage, chosen, policy, now))
-    for id in chosen {
-      edit list = if tree.file(id).releasable_blocks() == 0 {
-        report.migrated
-      } else {
-        report.unfinished
-      }
-
-      list.push(tree.path_of(id))
-    }
+    report.add(tree, chosen)
   }
 
   report.companions = companions.difference(taken).map(id => tree.path_of(id))
   report.shortfall = max(policy.free_target - storage.free_bytes(), 0)
   report
+}
+
+// Lists each file whose turn has come as migrated or unfinished.
+fn Migration.add(edit self, tree: Tree, chosen: [FileId]) {
+  claim if @unfinished.is_empty() {
+    (old @unfinished).is_empty() and every id in chosen { surplus(tree, id) == 0 }
+  }
+
+  for id in chosen {
+    edit list = if tree.file(id).releasable_blocks() == 0 { @migrated } else { @unfinished }
+    list.push(tree.path_of(id))
+  }
+}
+
+// Whether a candidate is of an eligible file, and has the right numbers for it.
+spec fn describes(
+  candidate: Candidate,
+  tree: Tree,
+  storage: Storage,
+  policy: Policy,
+  now: Moment,
+) -> Bool {
+  is_eligible(tree, candidate.file, policy.min_idle, now)
+    and candidate.coldness == rules.score(tree, candidate.file, now)
+    and candidate.serial == tree.serial_of(candidate.file)
+    and candidate.gain == surplus(tree, candidate.file) * storage.disk.block_size
+}
+
+spec fn lists(candidates: [Candidate], id: FileId) -> Bool {
+  any candidate in candidates { candidate.file == id }
+}
+
+// Whether no file has gained a block, and only these have lost any.
+spec fn only_releases(tree: Tree, old_tree: Tree, files: [FileId]) -> Bool {
+  every id: FileId {
+    if files.has(id) {
+      surplus(tree, id) <= surplus(old_tree, id)
+    } else {
+      surplus(tree, id) == surplus(old_tree, id)
+    }
+  }
 }
 
 // Turns the chosen files into stubs, as far as the tapes allow. Returns the files that were copied
@@ -70,6 +146,7 @@ fn migrate_files(
   now: Moment,
 ) -> List<FileId> {
   claim keeps_bytes(tree, storage, old tree, old storage)
+  claim only_releases(tree, old tree, chosen)
   claim every id: FileId {
     if is_warm(old tree, id, policy.min_idle, now) and not chosen.has(id) {
       is_untouched(tree, old tree, id)
@@ -80,6 +157,7 @@ fn migrate_files(
   var copied = List<FileId>()
   loop {
     invariant keeps_bytes(tree, storage, old tree, old storage)
+    invariant only_releases(tree, old tree, chosen)
     invariant every id: FileId {
       if is_warm(old tree, id, policy.min_idle, now) and not chosen.has(id) {
         is_untouched(tree, old tree, id)
@@ -97,12 +175,28 @@ fn is_cold(file: File, policy: Policy, now: Moment) -> Bool {
 
 // A file is eligible if it's cold, and holds blocks that its stub wouldn't.
 fn candidates(tree: Tree, storage: Storage, policy: Policy, now: Moment) -> List<Candidate> {
-  claim every c in result { not is_warm(tree, c.file, policy.min_idle, now) }
+  claim every candidate in result { describes(candidate, tree, storage, policy, now) }
+  claim every id: FileId {
+    if is_eligible(tree, id, policy.min_idle, now) { lists(result, id) }
+  }
 
   var found = List<Candidate>()
+  spec var visited = 0
   tree.each_file((id, serial, file) => {
-    invariant every c in found { not is_warm(tree, c.file, policy.min_idle, now) }
+    invariant every candidate in found { describes(candidate, tree, storage, policy, now) }
+    invariant every other: FileId {
+      if is_eligible(tree, other, policy.min_idle, now) and tree.position_of(other) < visited {
+        lists(found, other)
+      }
+    }
 
+    prove tree.has(id) and identical(file, tree.file(id)) and serial == tree.serial_of(id)
+    prove tree.position_of(id) == visited
+    prove every other: FileId {
+      if tree.has(other) and tree.position_of(other) == visited { other == id }
+    }
+
+    spec visited += 1
     if not is_cold(file, policy, now) { return }
     gain = file.releasable_blocks() * storage.disk.block_size
     if gain == 0 { return }
@@ -113,6 +207,10 @@ fn candidates(tree: Tree, storage: Storage, policy: Policy, now: Moment) -> List
       gain,
     })
   })
+
+  prove every other: FileId {
+    if tree.has(other) { tree.position_of(other) < visited }
+  }
 
   found
 }
@@ -130,6 +228,7 @@ fn copy_files(
   now: Moment,
 ) -> List<FileId> {
   claim keeps_bytes(tree, storage, old tree, old storage)
+  claim only_releases(tree, old tree, [])
   claim every other: FileId {
     if is_warm(old tree, other, policy.min_idle, now) and not chosen.has(other) {
       is_untouched(tree, old tree, other)
@@ -142,6 +241,7 @@ fn copy_files(
   var copied = List<FileId>(), folder_tapes = Map<FolderId, Set<Size>>()
   for id in chosen {
     invariant keeps_bytes(tree, storage, old tree, old storage)
+    invariant only_releases(tree, old tree, [])
     invariant every other: FileId {
       if is_warm(old tree, other, policy.min_idle, now) and not chosen.has(other) {
         is_untouched(tree, old tree, other)
@@ -192,11 +292,13 @@ fn tapes_of(tree: Tree, files: [FileId]) -> Set<Size> {
 // Writes files one after another, on one tape if any has room for them all.
 fn copy_group(edit tree: Tree, edit storage: Storage, group: [FileId], preferred: [Size]) {
   claim keeps_bytes(tree, storage, old tree, old storage)
+  claim only_releases(tree, old tree, [])
   claim every other: FileId { group.has(other) or is_untouched(tree, old tree, other) }
 
   var to = storage.library.destination(group.sum(id => tree.file(id).uncopied_bytes()), preferred)
   for id in group {
     invariant keeps_bytes(tree, storage, old tree, old storage)
+    invariant only_releases(tree, old tree, [])
     invariant every other: FileId { group.has(other) or is_untouched(tree, old tree, other) }
 
     path = tree.path_of(id)
@@ -210,6 +312,7 @@ data Release { file: FileId, index: Size, id: CopyId }
 // copies were sound.
 fn release_files(edit tree: Tree, edit storage: Storage, chosen: [FileId]) -> Bool {
   claim keeps_bytes(tree, storage, old tree, old storage)
+  claim only_releases(tree, old tree, chosen)
   claim every other: FileId { chosen.has(other) or is_untouched(tree, old tree, other) }
 
   var releases = copied_segments(tree, chosen)
@@ -217,6 +320,7 @@ fn release_files(edit tree: Tree, edit storage: Storage, chosen: [FileId]) -> Bo
   var all_sound = true
   for release in releases {
     invariant keeps_bytes(tree, storage, old tree, old storage)
+    invariant only_releases(tree, old tree, chosen)
     invariant every other: FileId { chosen.has(other) or is_untouched(tree, old tree, other) }
 
     if not tree.file(release.file).release(edit storage, release.index) { all_sound = false }

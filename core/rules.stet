@@ -50,3 +50,54 @@ pub spec fn spares_warm_files(tree: Tree, old_tree: Tree, min_idle: Duration, no
     if is_warm(old_tree, id, min_idle, now) { is_untouched(tree, old_tree, id) }
   }
 }
+
+// The blocks that a file holds, and that its stub wouldn't.
+pub spec fn surplus(tree: Tree, id: FileId) -> Int {
+  claim result >= 0
+
+  if tree.has(id) { tree.file(id).blocks_past_header() } else { 0 }
+}
+
+pub spec fn is_eligible(tree: Tree, id: FileId, min_idle: Duration, now: Moment) -> Bool {
+  surplus(tree, id) > 0 and not is_warm(tree, id, min_idle, now)
+}
+
+pub spec fn score(tree: Tree, id: FileId, now: Moment) -> Int {
+  opaque
+
+  if tree.has(id) { tree.file(id).size * idle_time(tree.file(id), now) } else { 0 }
+}
+
+// The higher score goes first, and the file that was created first wins a tie.
+pub spec fn outranks(tree: Tree, a: FileId, b: FileId, now: Moment) -> Bool {
+  if score(tree, a, now) == score(tree, b, now) {
+    tree.serial_of(a) < tree.serial_of(b)
+  } else {
+    score(tree, a, now) > score(tree, b, now)
+  }
+}
+
+// Whether no file has given up a block while an eligible file that outranks it has kept one.
+pub spec fn follows_rank(tree: Tree, old_tree: Tree, min_idle: Duration, now: Moment) -> Bool {
+  every id: FileId {
+    every ahead: FileId {
+      if surplus(tree, id) < surplus(old_tree, id)
+          and is_eligible(old_tree, ahead, min_idle, now)
+          and outranks(old_tree, ahead, id, now) {
+        surplus(tree, ahead) == 0
+      }
+    }
+  }
+}
+
+// Whether every file that was eligible is now a stub.
+pub spec fn leaves_no_eligible_file(
+  tree: Tree,
+  old_tree: Tree,
+  min_idle: Duration,
+  now: Moment,
+) -> Bool {
+  every id: FileId {
+    if is_eligible(old_tree, id, min_idle, now) { surplus(tree, id) == 0 }
+  }
+}

@@ -23,6 +23,7 @@ pub type Tree {
   files: IdMap<NamedFile>,
   next_serial: Int = 0,
 }
+  claim every named in @files.values { named.serial < @next_serial }
 
 pub fn Tree.new() -> Tree {
   var folders = IdMap<Folder>.new()
@@ -36,6 +37,11 @@ pub spec fn Tree.has(self, id: FileId) -> Bool { @files.has(id) }
 
 pub spec fn Tree.segment(self, id: FileId, index: Int) -> Segment? {
   if @has(id) { @file(id).segments.get(index) } else { none }
+}
+
+// Of two files, the one that was created first has the lower number.
+pub spec fn Tree.serial_of(self, id: FileId) -> Int {
+  if @has(id) { @files.at(id).serial } else { 0 }
 }
 
 // How many files each_file visits before this one.
@@ -97,6 +103,14 @@ pub fn Tree.make_folders(edit self, path: Str) {
 }
 
 pub fn Tree.add_file(edit self, path: Str, take file: File) {
+  claim every id: FileId {
+    every other: FileId {
+      if @has(id) and not (old self).has(id) and (old self).has(other) {
+        @serial_of(other) < @serial_of(id)
+      }
+    }
+  }
+
   link = @vacant_link(path)
   id = @files.add(NamedFile { link, serial: @next_serial, file })
   @next_serial += 1
