@@ -158,6 +158,13 @@ pub fn FileSystem.migrate(edit self, policy: Policy, now: Moment) -> Migration {
     rules.leaves_no_eligible_file(@tree, old @tree, policy.min_idle, now)
   }
 
+  // It does nothing if the target is already met, and otherwise stops at the file that meets it.
+  claim if (old self).free_bytes() >= policy.free_target {
+    identical(self, old self)
+  } else if result.shortfall == 0 {
+    rules.needed_last_file(@tree, @storage, old @tree, policy.free_target, now)
+  }
+
   migration.run(edit @tree, edit @storage, policy, now)
 }
 

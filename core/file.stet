@@ -81,6 +81,8 @@ pub fn File.move_copy(
 pub fn File.release(edit self, edit storage: Storage, index: Size) -> Bool {
   require index >= 1
   claim @blocks_past_header() <= (old self).blocks_past_header()
+  claim storage.disk.free_blocks + @blocks_past_header()
+    == old storage.disk.free_blocks + (old self).blocks_past_header()
 
   @segments[index].release(edit storage)
 }

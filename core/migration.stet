@@ -35,6 +35,12 @@ pub fn run(edit tree: Tree, edit storage: Storage, policy: Policy, now: Moment) 
     rules.leaves_no_eligible_file(tree, old tree, policy.min_idle, now)
   }
 
+  claim if old storage.free_bytes() >= policy.free_target {
+    identical(tree, old tree) and identical(storage, old storage)
+  } else {
+    result.shortfall > 0 or rules.needed_last_file(tree, storage, old tree, policy.free_target, now)
+  }
+
   var report = Migration {}
   if storage.free_bytes() >= policy.free_target { return report }
   var queue = Heap.of(candidates(tree, storage, policy, now), ranks_before)
@@ -63,6 +69,10 @@ pub fn run(edit tree: Tree, edit storage: Storage, policy: Policy, now: Moment) 
       every id in taken { surplus(tree, id) == 0 }
     }
 
+    invariant storage.disk.block_size == old storage.disk.block_size
+    invariant storage.free_bytes() < policy.free_target
+      or rules.needed_last_file(tree, storage, old tree, policy.free_target, now)
+
     spec waiting = queue.items()
     picked = take_enough(edit queue, policy.free_target - storage.free_bytes())
     prove every c in picked { waiting.has(c) }
@@ -85,8 +95,22 @@ pub fn run(edit tree: Tree, edit storage: Storage, policy: Policy, now: Moment) 
     }
 
     if chosen.is_empty() { break }
+    spec last = picked[picked.size - 1]
+    prove chosen.has(last.file)
+    prove every id in taken { not outranks(old tree, last.file, id, now) }
+    prove every at in 0..picked.size { not ranks_before(last, picked[at]) }
+    prove every id in chosen { not outranks(old tree, last.file, id, now) }
+    proof gains_add_up(picked, old tree, storage.disk.block_size)
+    proof total_falls(tree, old tree, chosen)
+    spec without_last =
+      storage.disk.free_blocks + total_surplus(old tree, chosen) - surplus(old tree, last.file)
+    prove without_last * storage.disk.block_size < policy.free_target
     taken.extend(chosen)
     companions.extend(migrate_files(edit tree, edit storage, chosen, policy, now))
+    prove total_surplus(tree, chosen) >= surplus(tree, last.file)
+    prove storage.disk.free_blocks - (surplus(old tree, last.file) - surplus(tree, last.file))
+      <= without_last
+    prove rules.is_last_needed(last.file, tree, storage, old tree, policy.free_target, now)
     report.add(tree, chosen)
   }
 
@@ -136,6 +160,33 @@ spec fn only_releases(tree: Tree, old_tree: Tree, files: [FileId]) -> Bool {
   }
 }
 
+// How many blocks would be free if these files were stubs.
+spec fn most_free(tree: Tree, storage: Storage, files: [FileId]) -> Int {
+  storage.disk.free_blocks + total_surplus(tree, files)
+}
+
+spec fn total_surplus(tree: Tree, files: [FileId]) -> Int { files.sum(id => surplus(tree, id)) }
+
+proof fn total_falls(tree: Tree, old_tree: Tree, files: [FileId]) {
+  require every id: FileId { surplus(tree, id) <= surplus(old_tree, id) }
+  claim total_surplus(tree, files) <= total_surplus(old_tree, files)
+  claim every id in files {
+    total_surplus(tree, files) - surplus(tree, id)
+      <= total_surplus(old_tree, files) - surplus(old_tree, id)
+  }
+
+  if not files.is_empty() { total_falls(tree, old_tree, files[..files.size - 1]) }
+}
+
+proof fn gains_add_up(candidates: [Candidate], tree: Tree, block_size: Int) {
+  require every c in candidates { c.gain == surplus(tree, c.file) * block_size }
+  claim candidates.sum(c => c.gain) == total_surplus(tree, candidates.map(c => c.file)) * block_size
+
+  if not candidates.is_empty() {
+    gains_add_up(candidates[..candidates.size - 1], tree, block_size)
+  }
+}
+
 // Turns the chosen files into stubs, as far as the tapes allow. Returns the files that were copied
 // whole.
 fn migrate_files(
@@ -146,6 +197,8 @@ fn migrate_files(
   now: Moment,
 ) -> List<FileId> {
   claim keeps_bytes(tree, storage, old tree, old storage)
+  claim storage.disk.block_size == old storage.disk.block_size
+    and most_free(tree, storage, chosen) <= most_free(old tree, old storage, chosen)
   claim only_releases(tree, old tree, chosen)
   claim every id: FileId {
     if is_warm(old tree, id, policy.min_idle, now) and not chosen.has(id) {
@@ -157,6 +210,8 @@ fn migrate_files(
   var copied = List<FileId>()
   loop {
     invariant keeps_bytes(tree, storage, old tree, old storage)
+    invariant storage.disk.block_size == old storage.disk.block_size
+      and most_free(tree, storage, chosen) <= most_free(old tree, old storage, chosen)
     invariant only_releases(tree, old tree, chosen)
     invariant every id: FileId {
       if is_warm(old tree, id, policy.min_idle, now) and not chosen.has(id) {
@@ -164,7 +219,9 @@ fn migrate_files(
       }
     }
 
+    spec before = tree
     copied.append(copy_files(edit tree, edit storage, chosen, policy, now))
+    proof total_falls(tree, before, chosen)
     if release_files(edit tree, edit storage, chosen) { return copied }
   }
 }
@@ -228,6 +285,7 @@ fn copy_files(
   now: Moment,
 ) -> List<FileId> {
   claim keeps_bytes(tree, storage, old tree, old storage)
+  claim identical(storage.disk, old storage.disk)
   claim only_releases(tree, old tree, [])
   claim every other: FileId {
     if is_warm(old tree, other, policy.min_idle, now) and not chosen.has(other) {
@@ -241,6 +299,7 @@ fn copy_files(
   var copied = List<FileId>(), folder_tapes = Map<FolderId, Set<Size>>()
   for id in chosen {
     invariant keeps_bytes(tree, storage, old tree, old storage)
+    invariant identical(storage.disk, old storage.disk)
     invariant only_releases(tree, old tree, [])
     invariant every other: FileId {
       if is_warm(old tree, other, policy.min_idle, now) and not chosen.has(other) {
@@ -292,12 +351,14 @@ fn tapes_of(tree: Tree, files: [FileId]) -> Set<Size> {
 // Writes files one after another, on one tape if any has room for them all.
 fn copy_group(edit tree: Tree, edit storage: Storage, group: [FileId], preferred: [Size]) {
   claim keeps_bytes(tree, storage, old tree, old storage)
+  claim identical(storage.disk, old storage.disk)
   claim only_releases(tree, old tree, [])
   claim every other: FileId { group.has(other) or is_untouched(tree, old tree, other) }
 
   var to = storage.library.destination(group.sum(id => tree.file(id).uncopied_bytes()), preferred)
   for id in group {
     invariant keeps_bytes(tree, storage, old tree, old storage)
+    invariant identical(storage.disk, old storage.disk)
     invariant only_releases(tree, old tree, [])
     invariant every other: FileId { group.has(other) or is_untouched(tree, old tree, other) }
 
@@ -308,10 +369,23 @@ fn copy_group(edit tree: Tree, edit storage: Storage, group: [FileId], preferred
 
 data Release { file: FileId, index: Size, id: CopyId }
 
+fn Release.apply(self, edit tree: Tree, edit storage: Storage) -> Bool {
+  claim keeps_bytes(tree, storage, old tree, old storage)
+  claim storage.disk.block_size == old storage.disk.block_size
+  claim every other: FileId { other == @file or is_untouched(tree, old tree, other) }
+  claim only_releases(tree, old tree, [@file])
+  claim storage.disk.free_blocks + surplus(tree, @file)
+    == old storage.disk.free_blocks + surplus(old tree, @file)
+
+  tree.file(@file).release(edit storage, @index)
+}
+
 // Releases each segment that has a copy, in one pass over the tapes. Returns whether all of those
 // copies were sound.
 fn release_files(edit tree: Tree, edit storage: Storage, chosen: [FileId]) -> Bool {
   claim keeps_bytes(tree, storage, old tree, old storage)
+  claim storage.disk.block_size == old storage.disk.block_size
+    and most_free(tree, storage, chosen) <= most_free(old tree, old storage, chosen)
   claim only_releases(tree, old tree, chosen)
   claim every other: FileId { chosen.has(other) or is_untouched(tree, old tree, other) }
 
@@ -320,10 +394,14 @@ fn release_files(edit tree: Tree, edit storage: Storage, chosen: [FileId]) -> Bo
   var all_sound = true
   for release in releases {
     invariant keeps_bytes(tree, storage, old tree, old storage)
+    invariant storage.disk.block_size == old storage.disk.block_size
+      and most_free(tree, storage, chosen) <= most_free(old tree, old storage, chosen)
     invariant only_releases(tree, old tree, chosen)
     invariant every other: FileId { chosen.has(other) or is_untouched(tree, old tree, other) }
 
-    if not tree.file(release.file).release(edit storage, release.index) { all_sound = false }
+    spec before = tree
+    if not release.apply(edit tree, edit storage) { all_sound = false }
+    proof total_falls(tree, before, chosen)
   }
 
   all_sound

@@ -101,3 +101,31 @@ pub spec fn leaves_no_eligible_file(
     if is_eligible(old_tree, id, min_idle, now) { surplus(tree, id) == 0 }
   }
 }
+
+// Whether the lowest in rank of the files that gave up blocks was needed, since with those blocks
+// back the disk would be short of its target.
+pub spec fn needed_last_file(
+  tree: Tree,
+  storage: Storage,
+  old_tree: Tree,
+  free_target: Int,
+  now: Moment,
+) -> Bool {
+  any last: FileId {
+    is_last_needed(last, tree, storage, old_tree, free_target, now)
+  }
+}
+
+pub spec fn is_last_needed(
+  last: FileId,
+  tree: Tree,
+  storage: Storage,
+  old_tree: Tree,
+  free_target: Int,
+  now: Moment,
+) -> Bool {
+  freed = surplus(old_tree, last) - surplus(tree, last)
+  (storage.disk.free_blocks - freed) * storage.disk.block_size < free_target and every id: FileId {
+    if surplus(tree, id) < surplus(old_tree, id) { not outranks(old_tree, last, id, now) }
+  }
+}
