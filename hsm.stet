@@ -18,6 +18,10 @@ import ./core/storage { Storage }
 import ./core/tapes
 import ./core/tree { Node, Tree }
 
+// Only a repack erases a tape, and nothing but a release or a cut frees a disk block.
+claim never uses tapes.Library.erase except [repacking.repack]
+claim never uses disk.Disk.truncate except [segment.Segment.release, segment.Segment.truncate]
+
 pub type Positive = layout.Positive
 pub type Config = config.Config
 pub type BadConfig = config.BadConfig
@@ -50,18 +54,30 @@ pub fn FileSystem.free_bytes(self) -> Int { @storage.free_bytes() }
 pub fn FileSystem.header_size(self) -> Size { @storage.layout.header_size }
 
 // Makes a folder and those above it, wherever they're missing.
-pub fn FileSystem.make_folders(edit self, path: Str) fails Error { @tree.make_folders(path) }
+pub fn FileSystem.make_folders(edit self, path: Str) fails Error {
+  claim if fails { identical(self, old self) }
+
+  @tree.make_folders(path)
+}
 
 // Makes an empty file in a folder that exists.
 pub fn FileSystem.create(edit self, path: Str, now: Moment) fails Error {
+  claim if fails { identical(self, old self) }
+
   @tree.add_file(path, File.new(now))
 }
 
 // Moves a file or a folder to a path that isn't taken.
-pub fn FileSystem.rename(edit self, from: Str, to: Str) fails Error { @tree.rename(from, to) }
+pub fn FileSystem.rename(edit self, from: Str, to: Str) fails Error {
+  claim if fails { identical(self, old self) }
+
+  @tree.rename(from, to)
+}
 
 // Removes a file or an empty folder.
 pub fn FileSystem.remove(edit self, path: Str) fails Error {
+  claim if fails { identical(self, old self) }
+
   file = @tree.remove(path) else return
   file.discard(edit @storage)
 }
@@ -114,6 +130,9 @@ pub fn FileSystem.read_many(edit self, requests: [Request], now: Moment) -> List
 
 // Writes at any offset of a file that exists, and fills a gap before it with zeros.
 pub fn FileSystem.write(edit self, path: Str, offset: Size, bytes: [u8], now: Moment) fails Error {
+  claim if fails Error { reason: :disk_full(_), .. } { identical(self, old self) }
+  claim never uses disk.Disk.truncate
+
   edit file = @tree.file(@tree.find_file(path))
   if bytes.is_empty() { return }
   file.write(edit @storage, offset, bytes) catch reason { fail Error { path, reason } }
@@ -122,6 +141,8 @@ pub fn FileSystem.write(edit self, path: Str, offset: Size, bytes: [u8], now: Mo
 
 // Cuts a file short, or extends it with zeros.
 pub fn FileSystem.resize(edit self, path: Str, size: Size, now: Moment) fails Error {
+  claim if fails Error { reason: :disk_full(_), .. } { identical(self, old self) }
+
   edit file = @tree.file(@tree.find_file(path))
   {
     if size > file.size {

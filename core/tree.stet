@@ -90,9 +90,14 @@ pub fn Tree.files_in(self, folder: FolderId) -> List<FileId> {
 
 // Makes a folder and those above it, wherever they're missing.
 pub fn Tree.make_folders(edit self, path: Str) {
+  claim if fails { identical(self, old self) }
+
   check_names(path)
   var folder = @root
   for name in path.split('/') {
+    // Once it has made a folder, there's no file below that to be in the way.
+    invariant identical(self, old self) or (@folders.has(folder) and @entries(folder).is_empty())
+
     if name.is_empty() { continue }
     folder = match @entries(folder).get(name) {
       some(:folder(inner)) => inner
