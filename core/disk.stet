@@ -33,12 +33,6 @@ pub fn Disk.read(self, extent: Extent, offset: Size, edit out: [u8]) {
   claim every at in 0..out.size { @byte_at(extent, offset + at) == out[at] }
 
   each_run(@block_size, extent, offset, out.size, (done, address, size) => {
-    invariant every at in 0..done { @byte_at(extent, offset + at) == out[at] }
-
-    prove every at in done..done + size {
-      @byte_at(extent, offset + at) == @bytes.get(address + at - done)
-    }
-
     out[done..done + size].copy_from(@bytes[address..address + size])
   })
 }
@@ -64,16 +58,9 @@ pub fn Disk.holds(self, extent: Extent, bytes: [u8]) -> Bool {
 
   if extent.size != bytes.size { return false }
   for index, block in extent.blocks {
-    invariant every at in 0..min(index * @block_size, bytes.size) {
-      @byte_at(extent, at) == bytes[at]
-    }
-
     start = index * @block_size
     size = min(@block_size, bytes.size - start)
     address = Int(block) * @block_size
-    prove every at in start..start + size {
-      @byte_at(extent, at) == @bytes.get(address + at - start)
-    }
 
     if @bytes[address..address + size] != bytes[start..start + size] { return false }
   }

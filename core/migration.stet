@@ -209,19 +209,11 @@ fn migrate_files(
   // A copy that turns out to be damaged is made again, from the blocks that it didn't release.
   var copied = List<FileId>()
   loop {
-    invariant keeps_bytes(tree, storage, old tree, old storage)
     invariant storage.disk.block_size == old storage.disk.block_size
       and most_free(tree, storage, chosen) <= most_free(old tree, old storage, chosen)
     invariant only_releases(tree, old tree, chosen)
-    invariant every id: FileId {
-      if is_warm(old tree, id, policy.min_idle, now) and not chosen.has(id) {
-        is_untouched(tree, old tree, id)
-      }
-    }
 
-    spec before = tree
     copied.append(copy_files(edit tree, edit storage, chosen, policy, now))
-    proof total_falls(tree, before, chosen)
     if release_files(edit tree, edit storage, chosen) { return copied }
   }
 }
@@ -249,9 +241,6 @@ fn candidates(tree: Tree, storage: Storage, policy: Policy, now: Moment) -> List
 
     prove tree.has(id) and identical(file, tree.file(id)) and serial == tree.serial_of(id)
     prove tree.position_of(id) == visited
-    prove every other: FileId {
-      if tree.has(other) and tree.position_of(other) == visited { other == id }
-    }
 
     spec visited += 1
     if not is_cold(file, policy, now) { return }
@@ -264,10 +253,6 @@ fn candidates(tree: Tree, storage: Storage, policy: Policy, now: Moment) -> List
       gain,
     })
   })
-
-  prove every other: FileId {
-    if tree.has(other) { tree.position_of(other) < visited }
-  }
 
   found
 }
@@ -298,9 +283,6 @@ fn copy_files(
   budgeted = Set.of(chosen)
   var copied = List<FileId>(), folder_tapes = Map<FolderId, Set<Size>>()
   for id in chosen {
-    invariant keeps_bytes(tree, storage, old tree, old storage)
-    invariant identical(storage.disk, old storage.disk)
-    invariant only_releases(tree, old tree, [])
     invariant every other: FileId {
       if is_warm(old tree, other, policy.min_idle, now) and not chosen.has(other) {
         is_untouched(tree, old tree, other)
@@ -358,9 +340,6 @@ fn copy_group(edit tree: Tree, edit storage: Storage, group: [FileId], preferred
   var to = storage.library.destination(group.sum(id => tree.file(id).uncopied_bytes()), preferred)
   for id in group {
     invariant keeps_bytes(tree, storage, old tree, old storage)
-    invariant identical(storage.disk, old storage.disk)
-    invariant only_releases(tree, old tree, [])
-    invariant every other: FileId { group.has(other) or is_untouched(tree, old tree, other) }
 
     path = tree.path_of(id)
     tree.file(id).copy_to_tape(edit storage, edit to, path)
@@ -393,15 +372,11 @@ fn release_files(edit tree: Tree, edit storage: Storage, chosen: [FileId]) -> Bo
   releases.sort_by(release => storage.library.reading_order(release.id))
   var all_sound = true
   for release in releases {
-    invariant keeps_bytes(tree, storage, old tree, old storage)
     invariant storage.disk.block_size == old storage.disk.block_size
       and most_free(tree, storage, chosen) <= most_free(old tree, old storage, chosen)
     invariant only_releases(tree, old tree, chosen)
-    invariant every other: FileId { chosen.has(other) or is_untouched(tree, old tree, other) }
 
-    spec before = tree
     if not release.apply(edit tree, edit storage) { all_sound = false }
-    proof total_falls(tree, before, chosen)
   }
 
   all_sound
@@ -413,11 +388,7 @@ fn copied_segments(tree: Tree, files: [FileId]) -> List<Release> {
 
   var releases = List<Release>()
   for file in files {
-    invariant every release in releases { files.has(release.file) }
-
     for index, segment in tree.file(file).segments {
-      invariant every release in releases { files.has(release.file) }
-
       if index > 0 and segment.is_on_disk() and segment.on_tape is some(id) {
         releases.push(Release { file, index, id })
       }

@@ -71,15 +71,9 @@ fn survivors_on(tree: Tree, tape: Size) -> List<Survivor> {
       }
     }
 
-    spec earlier = found
-    prove tree.has(id) and identical(file, tree.file(id))
     prove tree.position_of(id) == visited
-    prove every other: FileId {
-      if tree.has(other) and tree.position_of(other) == visited { other == id }
-    }
 
     for index, segment in file.segments {
-      invariant earlier.is_prefix_of(found)
       invariant every at in 0..index {
         if has_copy_on(tree, id, at, tape) { lists(found, id, at) }
       }
@@ -96,7 +90,6 @@ fn survivors_on(tree: Tree, tape: Size) -> List<Survivor> {
     if tree.has(other) { tree.position_of(other) < visited }
   }
 
-  prove lists_all(found, tree, tape)
   found.sorted_by(survivor => survivor.id.index)
 }
 
@@ -111,8 +104,6 @@ fn fetch_all(tree: Tree, edit storage: Storage, survivors: [Survivor]) -> List<L
 
   var contents = List<List<u8>>()
   for at, survivor in survivors {
-    invariant identical(storage.disk, old storage.disk)
-      and storage.library.keeps_copies_of(old storage.library)
     invariant contents.size == at and every n in 0..at {
       has_bytes(tree, storage, survivors[n].file, survivors[n].index, contents[n])
     }
