@@ -1,4 +1,6 @@
 // Frees disk space by copying cold files to tape and releasing their blocks.
+part migration_proofs
+
 import ./file { File }
 import ./ranking { Candidate, coldness, ranks_before, take_enough }
 import ./rules {
@@ -52,65 +54,48 @@ pub fn run(edit tree: Tree, edit storage: Storage, policy: Policy, now: Moment) 
     invariant keeps_bytes(tree, storage, old tree, old storage)
     invariant spares_warm_files(tree, old tree, policy.min_idle, now)
     invariant is_heap(queue.items(), ranks_before)
-    invariant every c in queue.items() { describes(c, old tree, old storage, policy, now) }
-    invariant every id: FileId {
-      if is_eligible(old tree, id, policy.min_idle, now) {
-        taken.has(id) or lists(queue.items(), id)
-      }
-    }
-
-    invariant every id in taken {
-      every c in queue.items() { not outranks(old tree, c.file, id, now) }
-    }
-
-    invariant every id: FileId { taken.has(id) or surplus(tree, id) == surplus(old tree, id) }
-    invariant every id: FileId { surplus(tree, id) <= surplus(old tree, id) }
+    invariant is_waiting(queue.items(), taken.keys(), old tree, old storage, policy, now)
+    invariant only_releases(tree, old tree, taken.keys())
+    invariant storage.disk.block_size == old storage.disk.block_size
     invariant if report.unfinished.is_empty() {
       every id in taken { surplus(tree, id) == 0 }
     }
 
-    invariant storage.disk.block_size == old storage.disk.block_size
     invariant storage.free_bytes() < policy.free_target
       or rules.needed_last_file(tree, storage, old tree, policy.free_target, now)
 
     spec waiting = queue.items()
     picked = take_enough(edit queue, policy.free_target - storage.free_bytes())
-    prove every c in picked { waiting.has(c) }
-    prove every c in queue.items() { waiting.has(c) }
-    prove every c in waiting { picked.has(c) or queue.items().has(c) }
-    prove every c in picked { describes(c, old tree, old storage, policy, now) }
-    prove every c in queue.items() { describes(c, old tree, old storage, policy, now) }
-    chosen = picked.map(c => c.file)
-    prove every id in chosen { is_eligible(old tree, id, policy.min_idle, now) }
-    prove every id in chosen {
-      every c in queue.items() { not outranks(old tree, c.file, id, now) }
-    }
-
-    prove every id in taken {
-      every c in queue.items() { not outranks(old tree, c.file, id, now) }
-    }
-
-    prove every id: FileId {
-      if lists(waiting, id) { chosen.has(id) or lists(queue.items(), id) }
-    }
-
+    chosen = picked.map(candidate => candidate.file)
+    proof picks_in_order(
+      waiting,
+      picked,
+      queue.items(),
+      taken.keys(),
+      old tree,
+      old storage,
+      policy,
+      now,
+    )
     if chosen.is_empty() { break }
-    spec last = picked[picked.size - 1]
-    prove chosen.has(last.file)
-    prove every id in taken { not outranks(old tree, last.file, id, now) }
-    prove every at in 0..picked.size { not ranks_before(last, picked[at]) }
-    prove every id in chosen { not outranks(old tree, last.file, id, now) }
-    proof gains_add_up(picked, old tree, storage.disk.block_size)
-    proof total_falls(tree, old tree, chosen)
+
+    // This would be free if all but the last became stubs, and it's short of the target.
+    spec last = chosen[chosen.size - 1]
     spec without_last =
-      storage.disk.free_blocks + total_surplus(old tree, chosen) - surplus(old tree, last.file)
-    prove without_last * storage.disk.block_size < policy.free_target
+      storage.disk.free_blocks + total_surplus(old tree, chosen) - surplus(old tree, last)
+    prove without_last * storage.disk.block_size < policy.free_target by {
+      gains_add_up(picked, old tree, storage.disk.block_size)
+    }
+
+    proof total_falls(tree, old tree, chosen)
+
+    spec earlier = taken.keys()
     taken.extend(chosen)
+    prove every id: FileId { taken.keys().has(id) == (earlier.has(id) or chosen.has(id)) }
     companions.extend(migrate_files(edit tree, edit storage, chosen, policy, now))
-    prove total_surplus(tree, chosen) >= surplus(tree, last.file)
-    prove storage.disk.free_blocks - (surplus(old tree, last.file) - surplus(tree, last.file))
-      <= without_last
-    prove rules.is_last_needed(last.file, tree, storage, old tree, policy.free_target, now)
+    prove chosen.has(last) and total_surplus(tree, chosen) >= surplus(tree, last)
+    prove storage.disk.free_blocks - (surplus(old tree, last) - surplus(tree, last)) <= without_last
+    prove rules.is_last_needed(last, tree, storage, old tree, policy.free_target, now)
     report.add(tree, chosen)
   }
 
@@ -128,62 +113,6 @@ fn Migration.add(edit self, tree: Tree, chosen: [FileId]) {
   for id in chosen {
     edit list = if tree.file(id).releasable_blocks() == 0 { @migrated } else { @unfinished }
     list.push(tree.path_of(id))
-  }
-}
-
-// Whether a candidate is of an eligible file, and has the right numbers for it.
-spec fn describes(
-  candidate: Candidate,
-  tree: Tree,
-  storage: Storage,
-  policy: Policy,
-  now: Moment,
-) -> Bool {
-  is_eligible(tree, candidate.file, policy.min_idle, now)
-    and candidate.coldness == rules.score(tree, candidate.file, now)
-    and candidate.serial == tree.serial_of(candidate.file)
-    and candidate.gain == surplus(tree, candidate.file) * storage.disk.block_size
-}
-
-spec fn lists(candidates: [Candidate], id: FileId) -> Bool {
-  any candidate in candidates { candidate.file == id }
-}
-
-// Whether no file has gained a block, and only these have lost any.
-spec fn only_releases(tree: Tree, old_tree: Tree, files: [FileId]) -> Bool {
-  every id: FileId {
-    if files.has(id) {
-      surplus(tree, id) <= surplus(old_tree, id)
-    } else {
-      surplus(tree, id) == surplus(old_tree, id)
-    }
-  }
-}
-
-// How many blocks would be free if these files were stubs.
-spec fn most_free(tree: Tree, storage: Storage, files: [FileId]) -> Int {
-  storage.disk.free_blocks + total_surplus(tree, files)
-}
-
-spec fn total_surplus(tree: Tree, files: [FileId]) -> Int { files.sum(id => surplus(tree, id)) }
-
-proof fn total_falls(tree: Tree, old_tree: Tree, files: [FileId]) {
-  require every id: FileId { surplus(tree, id) <= surplus(old_tree, id) }
-  claim total_surplus(tree, files) <= total_surplus(old_tree, files)
-  claim every id in files {
-    total_surplus(tree, files) - surplus(tree, id)
-      <= total_surplus(old_tree, files) - surplus(old_tree, id)
-  }
-
-  if not files.is_empty() { total_falls(tree, old_tree, files[..files.size - 1]) }
-}
-
-proof fn gains_add_up(candidates: [Candidate], tree: Tree, block_size: Int) {
-  require every c in candidates { c.gain == surplus(tree, c.file) * block_size }
-  claim candidates.sum(c => c.gain) == total_surplus(tree, candidates.map(c => c.file)) * block_size
-
-  if not candidates.is_empty() {
-    gains_add_up(candidates[..candidates.size - 1], tree, block_size)
   }
 }
 
@@ -206,8 +135,9 @@ fn migrate_files(
     }
   }
 
-  // A copy that turns out to be damaged is made again, from the blocks that it didn't release.
   var copied = List<FileId>()
+
+  // A copy that turns out to be damaged is made again, from the blocks that it didn't release.
   loop {
     invariant storage.disk.block_size == old storage.disk.block_size
       and most_free(tree, storage, chosen) <= most_free(old tree, old storage, chosen)
@@ -348,6 +278,7 @@ fn copy_group(edit tree: Tree, edit storage: Storage, group: [FileId], preferred
 
 data Release { file: FileId, index: Size, id: CopyId }
 
+// Returns whether the copy was sound.
 fn Release.apply(self, edit tree: Tree, edit storage: Storage) -> Bool {
   claim keeps_bytes(tree, storage, old tree, old storage)
   claim storage.disk.block_size == old storage.disk.block_size

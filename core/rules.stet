@@ -34,7 +34,7 @@ pub spec fn keeps_bytes(
 
 spec fn idle_time(file: File, now: Moment) -> Int { now.micros() - file.last_used.micros() }
 
-// Whether a file was used less than min_idle ago, or later than now.
+// Whether a file has been idle for less than min_idle.
 pub spec fn is_warm(tree: Tree, id: FileId, min_idle: Duration, now: Moment) -> Bool {
   tree.has(id) and idle_time(tree.file(id), now) < min_idle.micros()
 }
