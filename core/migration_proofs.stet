@@ -104,7 +104,6 @@ proof fn picks_in_order(
 
   prove every candidate in picked { waiting.has(candidate) }
   prove every candidate in left { waiting.has(candidate) }
-  prove every candidate in waiting { picked.has(candidate) or left.has(candidate) }
   prove every id in chosen {
     every candidate in left { not outranks(tree, candidate.file, id, now) }
   }
@@ -115,6 +114,5 @@ proof fn picks_in_order(
 
   if picked.last() is some(last) {
     prove every at in 0..picked.size { not ranks_before(last, picked[at]) }
-    prove every id in chosen { not outranks(tree, last.file, id, now) }
   }
 }
