@@ -21,6 +21,19 @@ test "a group stays on one tape if any has room, and is otherwise split" {
   expect library.activity == Activity { mounts: 4, bytes_written: 22 }
 }
 
+test "the rest of a split group goes to the first tape that takes it all" {
+  var library = Library.new(4, 8, 1)
+  for text in ["abcde", "fghi"] { _ = library.store_group([text]) }
+  _ = library.store_group(["jklmnopq", "rs", "tu"])
+  expect library.usage().map(usage => usage.used_bytes) == [5, 8, 8, 0]
+}
+
+test "of the mounted tapes with room, the one that was used last is written to" {
+  var library = Library.new(2, 8, 2)
+  for text in ["abcde", "fghij"] { _ = library.store_group([text]) }
+  expect library.store_group(["k"])[0].tape == 1
+}
+
 test "the tape that has been idle the longest gives up its drive" {
   var library = Library.new(3, 2, 2)
   ids = library.store_group(["ab", "cd", "ef"])

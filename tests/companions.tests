@@ -35,6 +35,23 @@ test "a companion waits for its turn, and isn't copied twice" {
   expect fs.activity().bytes_written == written
 }
 
+test "a file that has its copy already brings no companions" {
+  var fs = sample()
+  _ = free_more(edit fs, 1)
+  _ = fs.read("run/sea", 0, 28, day(0))
+  add_file(edit fs, "run/late", 8, day(60))
+  expect free_more(edit fs, 1) == Migration { migrated: ["run/sea"] }
+}
+
+test "a companion that damage leaves no room for isn't reported as copied" {
+  var fs = FileSystem.new(Config { ..small, tape_count: 1 })
+  add_file(edit fs, "run/a", 12, day(0))
+  add_file(edit fs, "run/b", 12, day(1))
+  for position in 16..100 { fs.damage_tape(0, position) }
+  expect free_more(edit fs, 1) == Migration { migrated: ["run/a"] }
+  expect fs.copies_of("run/b").size == 1
+}
+
 test "a folder stays on one tape, though another's file ranks between its own" {
   var fs = sample(Config { ..small, tape_size: 80 })
   expect make_room(edit fs, 200).migrated == ["run/sea", "other/ice", "run/air"]

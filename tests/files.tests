@@ -38,6 +38,20 @@ test "a write that doesn't fit changes nothing, and says how much space it needs
   expect fs.free_bytes() == 0
 }
 
+test "a file's idle time runs from its latest use, even if an earlier one gave a later time" {
+  var fs = small_system()
+  add_file(edit fs, "a", 22, day(50))
+  match each(0..3) {
+    0 => _ = fs.read("a", 0, 1, day(7))
+    1 => fs.write("a", 0, "x", day(7))
+    else => fs.resize("a", 22, day(7))
+  }
+
+  // An empty write isn't a use.
+  fs.write("a", 0, [], day(9))
+  expect fs.info("a").last_used == day(7)
+}
+
 test "the largest offsets are safe" {
   var fs = small_system()
   add_file(edit fs, "a", 5, day(0))
@@ -54,5 +68,7 @@ test "a config that can't work is refused" {
   expect FileSystem.new(Config { ..small, segment_size: 2 }) fails :not_whole_blocks
   expect FileSystem.new(Config { ..small, disk_size: (4 << 32) + 4 }) fails :too_many_blocks
   expect FileSystem.new(Config { ..small, tape_size: 7 }) fails :tape_too_small
+  expect FileSystem.new(Config { ..small, header_size: 104 }) fails :tape_too_small
+  expect FileSystem.new(Config { ..small, header_size: 100 }).header_size() == 100
   expect FileSystem.new(Config { ..small, disk_size: 4 << 32 }).free_bytes() == 4 << 32
 }

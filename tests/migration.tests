@@ -86,6 +86,13 @@ test "when the tapes run out, the segments that fitted are released" {
   expect read_whole(edit fs, "b/big") == pattern(60, 60)
 }
 
+test "a file's copying stops at the first segment that has no room" {
+  var fs = FileSystem.new(Config { ..small, tape_count: 1, tape_size: 16 })
+  add_file(edit fs, "a", 21, day(0))
+  expect make_room(edit fs, 200).unfinished == ["a"]
+  expect fs.copies_of("a").map(entry => entry.label.offset) == [0, 4]
+}
+
 test "a write to a stub recalls only the segments that it covers in part" {
   var fs = sample()
   _ = make_room(edit fs, 89)

@@ -57,6 +57,31 @@ test "a tape isn't erased while it has a copy that can't be moved" {
   expect fs.tapes()[0].used_bytes == 60 and read_whole(edit fs, "a") == pattern(60, 60)
 }
 
+test "a repack can use the last byte of room, and with one byte less it moves nothing" {
+  tape_size = each(39, 40)
+  var fs = FileSystem.new(Config { ..small, tape_count: 2, tape_size })
+  for (path, size) in [("a", 28), ("b", 20)] {
+    add_file(edit fs, path, size, day(0))
+    _ = make_room(edit fs, 200)
+  }
+
+  fs.resize("a", 20, day(0))
+  before = fs.tapes()
+  if tape_size == 40 {
+    fs.repack(0)
+    expect fs.tapes().map(usage => usage.used_bytes) == [0, 40]
+  } else {
+    expect fs.repack(0) fails Error { path: "a", reason: :tapes_full }
+    expect fs.tapes() == before
+  }
+}
+
+test "repacked copies stay on one tape if any has room for them all" {
+  var fs = archive()
+  fs.repack(1)
+  expect tapes_of(fs, "b") == [3]
+}
+
 test "a damaged copy stops a repack, unless the disk still has its bytes" {
   var fs = archive()
   _ = fs.read("a", 20, 1, day(0))

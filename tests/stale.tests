@@ -1,5 +1,5 @@
-import hsm { FileSystem, Label, Staleness, TapeCopy }
-import ./helpers { archive, day, make_room, read_whole }
+import hsm { Config, FileSystem, Label, Staleness, TapeCopy }
+import ./helpers { add_file, archive, day, make_room, read_whole, small }
 
 fn stale(fs: FileSystem) -> List<(Size, Staleness?)> {
   fs.stale_copies().map(entry => (entry.label.offset, entry.staleness))
@@ -41,6 +41,16 @@ test "removing a stub makes all of its copies stale, with no mount" {
   before = fs.activity()
   fs.remove("a")
   expect fs.tapes()[0].stale_bytes == 60 and stale(fs).size == 8 and fs.activity() == before
+}
+
+test "by default, a tape is worth repacking once half of it is stale" {
+  var fs = FileSystem.new(Config { ..small, tape_size: 200 })
+  stale_size = each(49, 50)
+  add_file(edit fs, "a", stale_size, day(0))
+  add_file(edit fs, "b", 100 - stale_size, day(0))
+  _ = make_room(edit fs, 200)
+  fs.remove("a")
+  expect fs.worth_repacking().is_empty() == (stale_size == 49)
 }
 
 test "tapes that are stale enough are reported, with the largest gain first" {
