@@ -18,6 +18,10 @@ data Survivor { file: FileId, index: Size, id: CopyId }
 pub fn repack(edit tree: Tree, edit storage: Storage, tape: Size) fails Error {
   claim keeps_bytes(tree, storage, old tree, old storage)
 
+  // The tape is only erased once no segment has its copy there.
+  claim if succeeds { lists_all([], tree, tape) }
+  claim if fails { tapes.Library.erase never called }
+
   survivors = survivors_on(tree, tape)
   if survivors.first() is some(first) {
     var to = storage.library.destination_from(tape)
@@ -38,7 +42,6 @@ pub fn repack(edit tree: Tree, edit storage: Storage, tape: Size) fails Error {
     }
   }
 
-  // No segment has its copy there any more.
   prove lists_all([], tree, tape)
   storage.library.erase(tape)
 }
