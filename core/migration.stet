@@ -244,7 +244,7 @@ fn copy_files(
     }
 
     copy_group(edit tree, edit storage, group, folder_tapes[folder].keys())
-    folder_tapes[folder].add_all(tapes_of(tree, group))
+    if spare < 0 { folder_tapes[folder].add_all(tapes_of(tree, group)) }
     copied.append(group.filter(member => tree.file(member).uncopied_bytes() == 0))
   }
 
