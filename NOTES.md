@@ -4,6 +4,7 @@
 - **Is the disk simulated too?** The spec only says so of the tapes. Here both are in memory, and nothing outlives the program.
 - **What are "folder companions"?** Here they're the other cold files directly in the same folder. They're copied beside the chosen file, but keep their disk blocks until their own turn, since releasing them would break the rank order.
 - **How recently must a copy have been verified?** A tape can decay after it's written, so here a copy is read back and compared with the disk at the moment of release. That can cost a mount.
+- **May a companion cost a chosen file its room on a damaged tape?** Room is set aside before anything is written, and damage only shows afterward. So here it can, and the chosen file is then `unfinished`. Ruling that out would mean writing companions last, away from their folders.
 - **How do size and idle time combine?** Here the rank is their product.
 
 ## Rules that must always hold
@@ -19,12 +20,15 @@
 - Reading, writing and resizing make a file warm, even when the read fails on a damaged copy. `header`, `info`, `list`, `rename` and an empty write don't.
 - A file's idle time runs from the `now` of its latest use, even if an earlier call gave a later time.
 - A file that's no larger than its header is never migrated, but is copied as a companion.
+- A file that already has all of its copies brings no companions.
 - Companions only get tape that the chosen files surely don't need, so near the end of the tapes they're left out.
 - A folder's new copies go to a tape that already has some of its files, if they all fit there.
-- If the tapes run out partway through a file, the segments that were copied are released, the file is reported as `unfinished`, and migration goes on down the ranking.
+- A file's segments are copied in order, up to the first that no tape has room for. Then those that were copied are released, the file is reported as `unfinished`, and migration goes on down the ranking.
 - A recalled segment stays on the disk only if there's room. Otherwise it's read from tape each time.
 - One damaged segment fails a whole `read_many`, and the error names its file. The other segments still read, and overwriting the whole segment or removing the file gets rid of it.
 - A damaged copy is only marked stale if it's found as it's written or at release. A segment's only copy stays current, damaged or not.
+- A repack keeps the copies in their order, on one tape if any has room for them all. If the other tapes have too little room in all, it moves none.
+- A damaged position stays damaged after its tape is erased.
 - A repack that runs out of room keeps the copies that it has moved, and doesn't erase the tape. A damaged copy whose bytes are nowhere else stops it before it moves any.
 - A stale copy's label has the path that the file had when the copy was written.
 - `:disk_full(needed)` is about the file as it is now. If making room migrates that same file, the next try can need more.

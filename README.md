@@ -47,24 +47,49 @@ demo/main.stet is a longer tour. Build and run it with `stet run demo/main.stet`
 1. A file is eligible if it has been idle for `min_idle`, and has more than its header on the disk.
 2. Files rank by size times idle time. The one that was created first wins a tie.
 3. Each chosen file is copied with the other cold files of its folder, onto one tape if any has room. Those companions keep their blocks until their own turn.
-4. Each copy is verified as it's written, and compared with the disk again just before its blocks are released. A bad one is written afresh.
+4. Each copy is verified as it's written, and compared with the disk again just before its blocks are released, in one pass over the tapes. A bad one is written afresh.
 
 A change to a file makes only the changed segments' copies stale, and only those are copied again.
 
 ## What's proved
+The claims are on the calls in hsm.stet and in the modules below it, and core/rules.stet defines their terms. Each is about one call that returns or fails, so none rules out a panic or an endless loop.
+
+**Keeping your data**
+- `migrate` and `repack` leave every segment of every file with the bytes that it had, on the disk or else on tape. That holds even for a repack that's refused partway. If the only copy was already damaged, it's the damaged bytes that this speaks of.
 - Migration frees a segment's blocks only after finding that its tape copy has the same bytes, and the segment then keeps that copy. If they differ, the disk is left as it was.
-- Reading and repacking never free a disk block, and migration never erases a tape.
+- A copy that a repack writes has the segment's bytes, and a tape is erased only once no segment has its copy there. Nothing but a repack erases a tape.
+- Reading, writing and repacking never free a disk block.
 - A segment never gives up both its blocks and its copy, and a file's header is always on the disk.
 - A segment that's written to or cut short no longer counts its old copy as its own.
+- A refused `make_folders`, `create`, `rename` or `remove` changes nothing, and nor does a `write` or `resize` that fails with `:disk_full`.
+
+These stop at the segment. That a write puts the right bytes there, that a read puts the right pieces together, and that no two segments share a disk block are only tested.
+
+**Which files `migrate` takes**
+- A file that hasn't been idle for `min_idle` is left exactly as it was: it loses no block and isn't copied.
+- If the target is already met, nothing changes. If migration meets it, the lowest in rank of the files that gave up blocks was needed to do so. `shortfall` is exactly what's missing.
+- Unless the report lists a file as `unfinished`, no file gives up a block while an eligible file that outranks it keeps any past its header, and there's a shortfall only once every eligible file is a stub.
+
+The order when a file is `unfinished`, that this only happens when the tapes are full, and the paths in the report are only tested.
+
+**Mounts**
 - `list`, `info` and `header` never mount a tape, and nor does a read that stays within the header.
-- From a queue of eligible files, none is picked ahead of one that ranks higher, and picking stops with the first file that would meet the target. Finding the eligible files, scoring them and acting on the picks are only tested.
 
 ## What's checked at run time
-- A tape is erased only when all that's on it has been marked stale.
-- Bytes that are recalled must match their 64-bit checksum, or the call fails with `:damaged(tape)`.
+- Bytes that are recalled or repacked from tape must match their 64-bit checksum, or the call fails with `:damaged(tape)`.
+- A tape is erased only when all that's on it has been marked stale, and no copy is marked stale twice.
+- A segment that's about to be released has the right number of blocks for its size.
 
 ## What's only tested
-That files read back as they were written, that a read recalls no more and mounts no more than it needs, that the right copies are marked stale, and that a refused change leaves a file's bytes alone. tests/model.tests checks those against a plain model, with full disks, full tapes and damage. The placing of companions, the repacking report and the rules for names have example tests.
+tests/model.tests runs random work against a plain model, with full disks, full tapes and damage, and with blocks, headers and segments of many sizes. It checks:
+- that every file reads back as it was written after every step, or fails where its only copy is damaged
+- when a read, a write or a resize is refused, and that one which meets a damaged copy leaves the file's bytes alone
+- that a read recalls exactly the segments that it touches, and mounts no tape twice
+- how many mounts a migration takes, which companions it copies, and that they join their folder's tape
+- which copies go stale and why, and that a file's own copies are never among them
+- that a repack keeps the copies in their order, and is only refused for a real cause
+
+tests/names.tests does the same for changes to the names. The repacking report, the choice among tapes and the limits on a config have example tests.
 
 ## Speed
 test/large.stet times a large archive, and takes an argument that scales it. With 20, on one core:
