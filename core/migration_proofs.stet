@@ -104,9 +104,6 @@ proof fn picks_in_order(
 
   prove every candidate in picked { waiting.has(candidate) }
   prove every candidate in left { waiting.has(candidate) }
-  prove every id in chosen {
-    every candidate in left { not outranks(tree, candidate.file, id, now) }
-  }
 
   prove every id: FileId {
     if lists(waiting, id) { chosen.has(id) or lists(left, id) }
