@@ -113,3 +113,13 @@ test "a damaged segment is an error, and the rest of its file still works" {
   fs.write("o/old", 4, pattern(20, 20)[4..12], day(0))
   expect read_whole(edit fs, "o/old") == pattern(20, 20)
 }
+
+// This runs out of time if each file's turn goes through its whole folder.
+test "a large folder is soon found not to fit on full tapes" {
+  count = 20_000
+  var fs = FileSystem.new(Config { ..small, disk_size: 8 * count, tape_count: 1, tape_size: 8 })
+  for n in 0..count { add_file(edit fs, "run/{n}", 8, day(0)) }
+  expect make_room(edit fs, 4).migrated == ["run/0"]
+  report = make_room(edit fs, 8)
+  expect report.unfinished.size == count - 1 and report.shortfall == 4
+}
