@@ -28,6 +28,10 @@ pub data Migration {
   shortfall: Int = 0,
 }
 
+// The tapes of each folder that a migration has come to. These are kept from round to round, since
+// full tapes can mean a round for each file, and a large folder takes long to go through.
+type FolderTapes = Map<FolderId, Set<Size>>
+
 pub fn run(edit tree: Tree, edit storage: Storage, policy: Policy, now: Moment) -> Migration {
   claim keeps_bytes(tree, storage, old tree, old storage)
   claim spares_warm_files(tree, old tree, policy.min_idle, now)
@@ -46,7 +50,7 @@ pub fn run(edit tree: Tree, edit storage: Storage, policy: Policy, now: Moment) 
   var report = Migration {}
   if storage.free_bytes() >= policy.free_target { return report }
   var queue = Heap.of(candidates(tree, storage, policy, now), ranks_before)
-  var companions = Set<FileId>(), taken = Set<FileId>()
+  var companions = Set<FileId>(), taken = Set<FileId>(), folder_tapes = FolderTapes()
 
   // One round is enough, unless the tapes run out. Then a later file may be small enough to fit, or
   // have its copy already.
@@ -92,7 +96,9 @@ pub fn run(edit tree: Tree, edit storage: Storage, policy: Policy, now: Moment) 
     spec earlier = taken.keys()
     taken.extend(chosen)
     prove every id: FileId { taken.keys().has(id) == (earlier.has(id) or chosen.has(id)) }
-    companions.extend(migrate_files(edit tree, edit storage, chosen, policy, now))
+    companions.extend(
+      migrate_files(edit tree, edit storage, edit folder_tapes, chosen, policy, now)
+    )
     prove chosen.has(last) and total_surplus(tree, chosen) >= surplus(tree, last)
     prove storage.disk.free_blocks - (surplus(old tree, last) - surplus(tree, last)) <= without_last
     prove rules.is_last_needed(last, tree, storage, old tree, policy.free_target, now)
@@ -121,6 +127,7 @@ fn Migration.add(edit self, tree: Tree, chosen: [FileId]) {
 fn migrate_files(
   edit tree: Tree,
   edit storage: Storage,
+  edit folder_tapes: FolderTapes,
   chosen: [FileId],
   policy: Policy,
   now: Moment,
@@ -143,7 +150,7 @@ fn migrate_files(
       and most_free(tree, storage, chosen) <= most_free(old tree, old storage, chosen)
     invariant only_releases(tree, old tree, chosen)
 
-    copied.append(copy_files(edit tree, edit storage, chosen, policy, now))
+    copied.append(copy_files(edit tree, edit storage, edit folder_tapes, chosen, policy, now))
     if release_files(edit tree, edit storage, chosen) { return copied }
   }
 }
@@ -195,6 +202,7 @@ fn candidates(tree: Tree, storage: Storage, policy: Policy, now: Moment) -> List
 fn copy_files(
   edit tree: Tree,
   edit storage: Storage,
+  edit folder_tapes: FolderTapes,
   chosen: [FileId],
   policy: Policy,
   now: Moment,
@@ -211,7 +219,7 @@ fn copy_files(
   var spare = storage.library.sure_room(storage.layout.largest_segment())
     - chosen.sum(id => tree.file(id).uncopied_bytes())
   budgeted = Set.of(chosen)
-  var copied = List<FileId>(), folder_tapes = Map<FolderId, Set<Size>>()
+  var copied = List<FileId>()
   for id in chosen {
     invariant every other: FileId {
       if is_warm(old tree, other, policy.min_idle, now) and not chosen.has(other) {
@@ -244,7 +252,7 @@ fn copy_files(
     }
 
     copy_group(edit tree, edit storage, group, folder_tapes[folder].keys())
-    if spare < 0 { folder_tapes[folder].add_all(tapes_of(tree, group)) }
+    folder_tapes[folder].add_all(tapes_of(tree, group))
     copied.append(group.filter(member => tree.file(member).uncopied_bytes() == 0))
   }
 
