@@ -73,3 +73,12 @@ test "a retired copy is listed as stale, and still takes up its space" {
     TapeUsage { tape: 1, used_bytes: 0, stale_bytes: 0, is_mounted: false },
   ]
 }
+
+// This runs out of time if each write goes through all of the tape's flaws.
+test "a long scratch doesn't slow the writes that miss it" {
+  var library = Library.new(1, 1 << 20, 1)
+  for position in 100..200_000 { library.damage(0, position) }
+  _ = library.store_group(["a".repeat(200_000)])
+  for _ in 0..100_000 { _ = library.store_group(["b"]) }
+  expect library.usage()[0].used_bytes == 500_000 and library.stale_copies().size == 1
+}
