@@ -19,6 +19,8 @@ data Situation {
   tape_percent: Size,
   // How much more free space each migration is asked for.
   wanted: Size,
+  // How much of the start of each tape is damaged.
+  damaged_percent: Size,
 }
 
 fn day(number: Int) -> Moment { Moment.epoch() + 24h * number }
@@ -50,6 +52,14 @@ fn Situation.check(self) {
   })
 
   limit = writing * most_times_slower + pause
+  @check_time("damage_tape", limit, () => {
+    for tape in 0..tape_count {
+      for position in reverse 0..fs.tape_size() * @damaged_percent / 100 {
+        fs.damage_tape(tape, position)
+      }
+    }
+  })
+
   now = day(100)
   for wanted in [@wanted, largest_file * file_count, @wanted] {
     policy = Policy { free_target: fs.free_bytes() + wanted, min_idle: 0s }
@@ -80,7 +90,11 @@ fn Situation.check_time<E>(self, call: Str, limit: Duration, work: fn() fails E)
 fn main() {
   for files_per_folder in [1, 100, file_count] {
     for tape_percent in [1, 30, 200] {
-      for wanted in [1, 1000] { Situation { files_per_folder, tape_percent, wanted }.check() }
+      for wanted in [1, 1000] {
+        for damaged_percent in [0, 10] {
+          Situation { files_per_folder, tape_percent, wanted, damaged_percent }.check()
+        }
+      }
     }
   }
 }
