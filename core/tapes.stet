@@ -28,6 +28,8 @@ type Tape {
   stale_bytes: Size = 0,
   // The positions where the tape garbles what it's given.
   flaws: Set<Size> = Set(),
+  // Those that haven't been written to yet, so that a write only has to look at the ones it meets.
+  flaws_ahead: Heap<Size> = Heap(),
   head: Size = 0,
 }
 
@@ -126,6 +128,7 @@ pub fn Library.erase(edit self, number: Size) {
   }
 
   worn = replace(edit @tapes[number], Tape {})
+  @tapes[number].flaws_ahead = Heap.of(worn.flaws.keys(), is_nearer)
   @tapes[number].flaws = worn.flaws
 }
 
@@ -206,8 +209,15 @@ pub fn Library.loaded(self, id: CopyId) -> [u8] {
 // Spoils one position of a tape for good, along with the byte that's there now.
 pub fn Library.damage(edit self, number: Size, position: Size) {
   edit tape = @tapes[number]
-  if tape.flaws.add(position) and position < tape.bytes.size { tape.garble(position) }
+  if not tape.flaws.add(position) { return }
+  if position < tape.bytes.size {
+    tape.garble(position)
+  } else {
+    tape.flaws_ahead.push(position, is_nearer)
+  }
 }
+
+fn is_nearer(a: Size, b: Size) -> Bool { a < b }
 
 fn Tape.garble(edit self, position: Size) { @bytes[position] = ~@bytes[position] }
 
@@ -248,8 +258,10 @@ fn Library.append(edit self, number: Size, label: Label, bytes: [u8]) -> CopyId 
 
   edit tape = @tapes[number]
   tape.bytes.extend(bytes)
-  for flaw in tape.flaws.keys() {
-    if position <= flaw < tape.bytes.size { tape.garble(flaw) }
+  while tape.flaws_ahead.peek() is some(flaw) and flaw < tape.bytes.size {
+    if flaw < position { panic("no earlier write has met this flaw") }
+    tape.garble(flaw)
+    tape.flaws_ahead.pop(is_nearer)
   }
 
   entry = TapeCopy { label, tape: number, position, size: bytes.size, staleness: none }
