@@ -123,3 +123,13 @@ test "a large folder is soon found not to fit on full tapes" {
   report = make_room(edit fs, 8)
   expect report.unfinished.size == count - 1 and report.shortfall == 4
 }
+
+test "the last of the tape isn't spent on the headers of files that can't follow them" {
+  var fs = FileSystem.new(Config { ..small, segment_size: 16, tape_count: 2, tape_size: 32 })
+  for n in 0..8 { add_file(edit fs, "big/{n}", 20, day(0)) }
+  add_file(edit fs, "small", 8, day(0))
+
+  // Each tape takes one big file, and then has 12 bytes left.
+  expect make_room(edit fs, 200).migrated == ["big/0", "big/1", "small"]
+  expect fs.activity().bytes_written == 20 + 20 + 8
+}
