@@ -227,7 +227,21 @@ fn World.migrate(edit self, free_target: Size, idle_days: Int) {
   // No segment is left with only a damaged copy, however damaged the tapes are.
   expect released.all(entry => not @is_flawed(entry))
   @expect_companions(was, cold, taken, report)
-  if @flaws.is_empty() and report.unfinished.is_empty() { @expect_few_mounts(was, released) }
+  if not @flaws.is_empty() { return }
+  for path in report.unfinished { @expect_no_wasted_tape(was, path) }
+  if report.unfinished.is_empty() { @expect_few_mounts(was, released) }
+}
+
+// Tape that goes to an unfinished file has to free some of its blocks. The one exception is a
+// header that took the very room that the next segment would have had.
+fn World.expect_no_wasted_tape(self, was: FileSystem, path: Str) {
+  copies = @new_copies(was, path)
+  if copies.is_empty() or copies.any(entry => sole_copies(@fs, path).has(entry)) { return }
+  copied = @fs.copies_of(path).map(entry => entry.label.offset)
+  next = @segment_starts(path).first_where(start => not copied.has(start))
+    else panic("an unfinished file has a segment with no copy")
+  next_size = min(@segment_end(next), @files[path].bytes.size) - next
+  expect copies.size == 1 and copies[0].position + next_size <= @config.tape_size
 }
 
 fn folder_of(path: Str) -> Str { path[..path.find_last('/') else 0] }
