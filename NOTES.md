@@ -23,7 +23,7 @@
 - A file that already has all of its copies brings no companions.
 - Companions only get tape that the chosen files surely don't need, so near the end of the tapes they're left out.
 - A folder's new copies go to a tape that already has some of its files, if they all fit there.
-- A file's segments are copied in order, up to the first that no tape has room for. Then those that were copied are released, the file is reported as `unfinished`, and migration goes on down the ranking.
+- A file's segments are copied in order, up to the first that no tape has room for. Then those that were copied are released, the file is reported as `unfinished`, and migration goes on down the ranking. Its header is only copied if, just before, some tape had room for the next segment that needs a copy.
 - A recalled segment stays on the disk only if there's room. Otherwise it's read from tape each time.
 - One damaged segment fails a whole `read_many`, and the error names its file. The other segments still read, and overwriting the whole segment or removing the file gets rid of it.
 - A damaged copy is only marked stale if it's found as it's written or at release. A segment's only copy stays current, damaged or not.

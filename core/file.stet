@@ -44,6 +44,13 @@ pub fn File.copy_to_tape(edit self, edit storage: Storage, edit to: Destination,
   claim identical(storage.disk, old storage.disk)
   claim storage.library.keeps_copies_of(old storage.library)
 
+  // A header's copy frees no block, so it isn't worth any tape unless a segment could follow it.
+  body = @segments[min(1, @segments.size)..]
+  if body.first_where(segment => segment.on_tape is none) is some(next)
+      and not storage.library.has_room(to, next.size) {
+    return
+  }
+
   for index, edit segment in @segments {
     if segment.on_tape is not none { continue }
     label = Label { path, offset: storage.layout.start_of(index) }

@@ -107,6 +107,11 @@ pub fn Library.destination(self, size: Int, preferred: [Size] = []) -> Destinati
   Destination { tape, remaining: size }
 }
 
+// Whether a copy of this size could be stored, flaws aside.
+pub fn Library.has_room(self, to: Destination, size: Size) -> Bool {
+  @takes(to.tape, size) or @takes(@choose_tape(size, to.avoided), size)
+}
+
 // Chooses where the current copies of a tape go, or returns none if the others are plainly too
 // full.
 pub fn Library.destination_from(self, source: Size) -> Destination? {
@@ -143,7 +148,7 @@ pub fn Library.store(edit self, edit to: Destination, label: Label, bytes: [u8])
   loop {
     invariant @keeps_copies_of(old self)
 
-    if not (to.tape is some(current) and @room_on(current) >= bytes.size) {
+    if not @takes(to.tape, bytes.size) {
       to.tape = @choose_tape(max(to.remaining, bytes.size), to.avoided)
     }
 
@@ -229,6 +234,10 @@ fn Library.bytes_of(self, id: CopyId) -> [u8] {
 }
 
 fn Library.room_on(self, tape: Size) -> Int { @tape_size - @tapes[tape].bytes.size }
+
+fn Library.takes(self, tape: Size?, size: Size) -> Bool {
+  tape is some(number) and @room_on(number) >= size
+}
 
 // Prefers a tape that takes the whole group, and among those one that needs no mount. If the group
 // has to be split, the emptiest tapes split it least.
