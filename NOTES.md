@@ -4,7 +4,10 @@
 - **Is the disk simulated too?** The spec only says so of the tapes. Here both are in memory, and nothing outlives the program.
 - **What are "folder companions"?** Here they're the other cold files directly in the same folder. They're copied beside the chosen file, but keep their disk blocks until their own turn, since releasing them would break the rank order.
 - **How recently must a copy have been verified?** A tape can decay after it's written, so here a copy is read back and compared with the disk at the moment of release. That can cost a mount.
-- **May a companion cost a chosen file its room on a damaged tape?** Room is set aside before anything is written, and damage only shows afterward. So here it can, and the chosen file is then `unfinished`. Ruling that out would mean writing companions last, away from their folders.
+- **May a companion cost a chosen file its room on a damaged tape?** Room is set aside before anything is written, and damage only shows afterward. So here it can: the chosen file is then `unfinished`, and the companion may be released in its place. Ruling that out would mean writing companions last, away from their folders.
+- **May companions take tape that a later migration will need?** Here they only leave room for the files that the same call chose. So near the end of the tapes, a later call can find its top file `unfinished`, and release a lower one that was copied as a companion. The alternative is to keep room for every eligible file that outranks a companion, and so copy fewer.
+- **Should migration keep a tape free for repacking?** Here it fills them all. After that no tape with a current copy can be repacked, even if all are 90% stale and the disk has those bytes too, until every file on one tape is removed or overwritten. The alternative is a reserve, which holds no data.
+- **Should migration group its writes by tape?** The spec only asks that of reads. Here folders are written in rank order, each to its own tape, so with one drive a new file in each of 1,000 folders on 4 tapes can take 1,000 mounts. Grouping would take about 4, but damage near the end of the tapes could then leave any chosen file `unfinished`, whatever its rank.
 - **How do size and idle time combine?** Here the rank is their product.
 
 ## Rules that must always hold

@@ -35,11 +35,11 @@ demo/main.stet is a longer tour. Build and run it with `stet run demo/main.stet`
 | `make_folders`, `create`, `rename`, `remove` | Change the tree of names. |
 | `list`, `info`, `header` | Look at a folder, a file's details or its opening bytes, with no tape. |
 | `read`, `read_many` | Read ranges, recalling what they touch. A batch mounts each tape at most once, so put scattered reads in one. |
-| `write`, `resize` | Change a file, even a stub. They fail with `:disk_full(needed)` and don't migrate for you, so migrate with that target and try again. |
+| `write`, `resize` | Change a file, even a stub. They fail with `:disk_full(needed)` and don't migrate for you, so migrate with that target and try again, until it goes through or there's a shortfall. |
 | `migrate(policy, now)` | Turns cold files into stubs until `free_target` bytes are free. If it can't get there, the report's `shortfall` is above 0. |
 | `copies_of`, `stale_copies`, `tapes` | Say where a file's current copies are, which copies are stale and why, and how full each tape is. |
 | `worth_repacking(min_stale)` | Lists the tapes whose contents are at least 50% stale, or the share that you give. |
-| `repack(tape)` | Moves a tape's current copies elsewhere, and erases it. |
+| `repack(tape)` | Moves a tape's current copies to other tapes, and erases it. Do it before they're full, since `migrate` keeps no room for it. |
 | `free_bytes`, `activity` | Give the disk's free space, and count mounts, rewinds and bytes moved. |
 | `damage_tape(tape, position)` | Simulates a fault, to see how your program copes. |
 
@@ -63,17 +63,17 @@ The claims are on the calls in hsm.stet and in the modules below it, and core/ru
 - A segment that's written to or cut short no longer counts its old copy as its own.
 - A refused `make_folders`, `create`, `rename` or `remove` changes nothing, and nor does a `write` or `resize` that fails with `:disk_full`.
 
-These stop at the segment. That a write puts the right bytes there, that a read puts the right pieces together, and that no two segments share a disk block are only tested.
+These stop at the segment. That a write puts the right bytes there, that a read puts the right pieces together, that a sound copy passes its checksum and so can be recalled, and that no two segments share a disk block are only tested.
 
 **Which files `migrate` takes**
 - A file that hasn't been idle for `min_idle` is left exactly as it was: it loses no block and isn't copied.
 - If the target is already met, nothing changes. If migration meets it, the lowest in rank of the files that gave up blocks was needed to do so. `shortfall` is exactly what's missing.
 - Unless the report lists a file as `unfinished`, no file gives up a block while an eligible file that outranks it keeps any past its header, and there's a shortfall only once every eligible file is a stub.
 
-The order when a file is `unfinished`, that this only happens when the tapes are full, and the paths in the report are only tested.
+These are only tested: that reading or writing a file restarts its idle time, the order when a file is `unfinished`, that this only happens when the tapes are full, and the paths in the report.
 
 **Mounts**
-- `list`, `info` and `header` never mount a tape, and nor does a read that stays within the header.
+- `list`, `info` and `header` never mount a tape, and nor does a read that asks for nothing past the header.
 
 ## What's checked at run time
 - Bytes that are recalled or repacked from tape must match their 64-bit checksum, or the call fails with `:damaged(tape)`.
@@ -86,6 +86,7 @@ tests/model.tests runs random work against a plain model, with full disks, full 
 - when a read, a write or a resize is refused, and that one which meets a damaged copy leaves the file's bytes alone
 - that a read recalls exactly the segments that it touches, and mounts no tape twice
 - how many mounts a migration takes, which companions it copies, and that they join their folder's tape
+- that an unfinished file's copies free some of its blocks, unless its header took the last of the room
 - which copies go stale and why, and that a file's own copies are never among them
 - that a repack keeps the copies in their order, and is only refused for a real cause
 
@@ -104,3 +105,5 @@ test/large.stet times a large archive, and takes an argument that scales it. Wit
 | Recall them all in one batch | 1.2 s |
 
 Whatever is on the disk or a tape takes up memory, and that run peaks at 7 GB.
+
+test/strain.stet checks that migrating, recalling, removing and repacking don't slow down out of proportion with large folders, full tapes or damaged ones. Each `migrate` that has work to do and each `repack` looks at every file, and once the tapes are full, `migrate` looks at every tape for each eligible file.
