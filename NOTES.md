@@ -1,14 +1,7 @@
 # Notes
 
 ## Open questions about the spec
-- **Is the disk simulated too?** The spec only says so of the tapes. Here both are in memory, and nothing outlives the program.
-- **What are "folder companions"?** Here they're the other cold files directly in the same folder. They're copied beside the chosen file, but keep their disk blocks until their own turn, since releasing them would break the rank order.
-- **How recently must a copy have been verified?** A tape can decay after it's written, so here a copy is read back and compared with the disk at the moment of release. That can cost a mount.
-- **May a companion cost a chosen file its room on a damaged tape?** Room is set aside before anything is written, and damage only shows afterward. So here it can: the chosen file is then `unfinished`, and the companion may be released in its place. Ruling that out would mean writing companions last, away from their folders.
-- **May companions take tape that a later migration will need?** Here they only leave room for the files that the same call chose. So near the end of the tapes, a later call can find its top file `unfinished`, and release a lower one that was copied as a companion. The alternative is to keep room for every eligible file that outranks a companion, and so copy fewer.
-- **Should migration keep a tape free for repacking?** Here it fills them all. After that no tape with a current copy can be repacked, even if all are 90% stale and the disk has those bytes too, until every file on one tape is removed or overwritten. The alternative is a reserve, which holds no data.
-- **Should migration group its writes by tape?** The spec only asks that of reads. Here folders are written in rank order, each to its own tape, so with one drive a new file in each of 1,000 folders on 4 tapes can take 1,000 mounts. Grouping would take about 4, but damage near the end of the tapes could then leave any chosen file `unfinished`, whatever its rank.
-- **How do size and idle time combine?** Here the rank is their product.
+None.
 
 ## Rules that must always hold
 1. I read back exactly what I wrote, wherever it's kept. If the only copy is damaged I'm told so, and never given wrong bytes.
@@ -18,14 +11,27 @@
 5. A read recalls only the segments that it touches, and mounts no tape twice.
 6. A copy is reported as stale exactly when no file needs it any more.
 7. A change that's refused leaves my files as they were.
+8. Migration never takes the number of blank tapes below `spare_tapes`, or lowers it further if it's already below.
+9. With a spare, and no damage on any tape, a repack is never refused, and never leaves fewer blank tapes than it found.
 
 ## Other rules that a user would notice
+- The disk is simulated in memory, like the tapes, and nothing outlives the program.
+- A file's rank is its size times its idle time.
+- Companions are the other cold files directly in the same folder. They keep their disk blocks until their own turn.
+- A copy is read back and compared with the disk again at the moment of release, which can cost a mount.
+- `spare_tapes` is 1 unless it's set, or 0 in a library of fewer than two tapes. A value above 0 that leaves migration no tape is a `BadConfig`.
+- A tape is blank when its `used_bytes` is 0, and any blank tape counts as a spare. Migration begins one only if that leaves `spare_tapes` blank, and still fills those that are begun. A repack may use them all.
+- In every rule about migration, room that it may not use is no room.
 - Reading, writing and resizing make a file warm, even when the read fails on a damaged copy. `header`, `info`, `list`, `rename` and an empty write don't.
 - A file's idle time runs from the `now` of its latest use, even if an earlier call gave a later time.
 - A file that's no larger than its header is never migrated, but is copied as a companion.
 - A file that already has all of its copies brings no companions.
 - Companions only get tape that the chosen files surely don't need, so near the end of the tapes they're left out.
+- Companions may take tape that a later migration would have used, though never a spare. That call can then find its top file `unfinished`, and release a lower one that was copied as a companion.
+- Room is set aside before damage shows. So near the end of the tapes, damage may leave any chosen file `unfinished`, whatever its rank, and a companion that took its room may be released in its place.
 - A folder's new copies go to a tape that already has some of its files, if they all fit there.
+- When the tapes surely have room for all the chosen files, the folders that rejoin a tape are written one tape after another, and then the others. Rank decides between folders that want the same room. If every new copy rejoins in that way, and no damage is met, no tape is mounted more than twice.
+- The tapes surely have room if the chosen files would fit with just under a segment or a header unused at the end of each, or if each fits on a tape of its folder. Otherwise the chosen files get tape in rank order.
 - A file's segments are copied in order, up to the first that no tape has room for. Then those that were copied are released, the file is reported as `unfinished`, and migration goes on down the ranking. Its header is only copied if, just before, some tape had room for the next segment that needs a copy.
 - A recalled segment stays on the disk only if there's room. Otherwise it's read from tape each time.
 - One damaged segment fails a whole `read_many`, and the error names its file. The other segments still read, and overwriting the whole segment or removing the file gets rid of it.
