@@ -6,6 +6,9 @@ pub data Config {
   disk_size: Size,
   tape_count: Size,
   tape_size: Size,
+  // How many blank tapes migration leaves for repacking. If it isn't set, it's 1, or 0 in a library
+  // of fewer than two tapes.
+  spare_tapes: Size? = none,
   // How many tapes can be mounted at once.
   drive_count: Positive = 1,
   block_size: Positive = 4096,
@@ -15,7 +18,7 @@ pub data Config {
   segment_size: Positive = 1 << 20,
 }
 
-pub type BadConfig = not_whole_blocks | too_many_blocks | tape_too_small
+pub type BadConfig = not_whole_blocks | too_many_blocks | tape_too_small | too_many_spares
 
 BadConfig is Shown {
   fn text(self) -> Text {
@@ -23,8 +26,13 @@ BadConfig is Shown {
       :not_whole_blocks => "disk_size, header_size and segment_size must be multiples of block_size"
       :too_many_blocks => "a disk has at most 2^32 blocks, so this one needs a larger block_size"
       :tape_too_small => "tape_size must be at least header_size and segment_size"
+      :too_many_spares => "spare_tapes leaves migration no tape, so make it 0 or below tape_count"
     }
   }
+}
+
+pub fn Config.spare_count(self) -> Size {
+  @spare_tapes else if @tape_count < 2 { 0 } else { 1 }
 }
 
 pub fn Config.check(self) fails BadConfig {
@@ -34,4 +42,5 @@ pub fn Config.check(self) fails BadConfig {
 
   if BlockCount.of(@disk_size / @block_size) is none { fail :too_many_blocks }
   if @tape_size < max(@header_size, @segment_size) { fail :tape_too_small }
+  if @spare_count() > 0 and @spare_count() >= @tape_count { fail :too_many_spares }
 }

@@ -11,7 +11,12 @@ pub fn Storage.new(config: Config) -> Storage fails BadConfig {
   Storage {
     layout: Layout { header_size: config.header_size, segment_size: config.segment_size },
     disk: Disk.new(config.block_size, config.disk_size / config.block_size),
-    library: Library.new(config.tape_count, config.tape_size, config.drive_count),
+    library: Library.new(
+      config.tape_count,
+      config.tape_size,
+      config.drive_count,
+      config.spare_count(),
+    ),
   }
 }
 

@@ -37,6 +37,9 @@ pub type Library {
   tapes: List<Tape>,
   pub readonly tape_size: Size,
   drive_count: Positive,
+  // How many blank tapes migration leaves for repacking. No particular ones are set apart.
+  spare_tapes: Size,
+  blank_count: Size,
   // The tape that was used last is at the end.
   mounted: List<Size> = [],
   pub readonly activity: Activity = Activity {},
@@ -46,12 +49,24 @@ pub type Library {
 pub type Destination {
   pub readonly tape: Size?,
   remaining: Int,
+  // The tape that a repack is emptying. It's none in a migration.
   pub readonly avoided: Size? = none,
 }
   claim @tape is none or @tape != @avoided
 
-pub fn Library.new(tape_count: Size, tape_size: Size, drive_count: Positive) -> Library {
-  Library { tapes: List.filled(tape_count, Tape {}), tape_size, drive_count }
+pub fn Library.new(
+  tape_count: Size,
+  tape_size: Size,
+  drive_count: Positive,
+  spare_tapes: Size = 0,
+) -> Library {
+  Library {
+    tapes: List.filled(tape_count, Tape {}),
+    tape_size,
+    drive_count,
+    spare_tapes,
+    blank_count: tape_count,
+  }
 }
 
 pub fn Library.tape_count(self) -> Size { @tapes.size }
@@ -95,21 +110,23 @@ pub fn Library.retire(edit self, id: CopyId, why: Staleness) {
   @tapes[id.tape].stale_bytes += @describe(id).size
 }
 
-// How much can surely be stored, flaws aside, in copies of at most this size. A copy is never
+// How much migration can surely store, flaws aside, in copies of at most this size. A copy is never
 // split, so the end of each tape may go unused.
 pub fn Library.sure_room(self, largest_copy: Positive) -> i128 {
-  @tapes.sum(tape => i128(max(@tape_size - tape.bytes.size - (largest_copy - 1), 0)))
+  sure_size = max(@tape_size - (largest_copy - 1), 0)
+  on_spares = i128(min(@spare_tapes, @blank_count)) * sure_size
+  @tapes.sum(tape => i128(max(sure_size - tape.bytes.size, 0))) - on_spares
 }
 
-// Chooses a tape for a group of this size, trying the preferred ones first.
+// Chooses a tape for a group that's being migrated, trying the preferred ones first.
 pub fn Library.destination(self, size: Int, preferred: [Size] = []) -> Destination {
-  tape = preferred.first_where(tape => @room_on(tape) >= size) else @choose_tape(size)
+  tape = preferred.first_where(tape => @takes(tape, size)) else @choose_tape(size)
   Destination { tape, remaining: size }
 }
 
 // Whether a copy of this size could be stored, flaws aside.
 pub fn Library.has_room(self, to: Destination, size: Size) -> Bool {
-  @takes(to.tape, size) or @takes(@choose_tape(size, to.avoided), size)
+  @takes(to.tape, size, to.avoided) or @takes(@choose_tape(size, to.avoided), size, to.avoided)
 }
 
 // Chooses where the current copies of a tape go, or returns none if the others are plainly too
@@ -133,6 +150,7 @@ pub fn Library.erase(edit self, number: Size) {
   }
 
   worn = replace(edit @tapes[number], Tape {})
+  if not worn.is_blank() { @blank_count += 1 }
   @tapes[number].flaws_ahead = Heap.of(worn.flaws.keys(), is_nearer)
   @tapes[number].flaws = worn.flaws
 }
@@ -148,7 +166,7 @@ pub fn Library.store(edit self, edit to: Destination, label: Label, bytes: [u8])
   loop {
     invariant @keeps_copies_of(old self)
 
-    if not @takes(to.tape, bytes.size) {
+    if not @takes(to.tape, bytes.size, to.avoided) {
       to.tape = @choose_tape(max(to.remaining, bytes.size), to.avoided)
     }
 
@@ -224,6 +242,8 @@ pub fn Library.damage(edit self, number: Size, position: Size) {
 
 fn is_nearer(a: Size, b: Size) -> Bool { a < b }
 
+fn Tape.is_blank(self) -> Bool { @bytes.is_empty() }
+
 fn Tape.garble(edit self, position: Size) { @bytes[position] = ~@bytes[position] }
 
 fn Library.record(self, id: CopyId) -> edit Record { @tapes[id.tape].records[id.index] }
@@ -235,8 +255,16 @@ fn Library.bytes_of(self, id: CopyId) -> [u8] {
 
 fn Library.room_on(self, tape: Size) -> Int { @tape_size - @tapes[tape].bytes.size }
 
-fn Library.takes(self, tape: Size?, size: Size) -> Bool {
-  tape is some(number) and @room_on(number) >= size
+// A repack may write to any tape but its own, and migration to any but a spare.
+fn Library.is_open(self, tape: Size, avoided: Size?) -> Bool {
+  match avoided {
+    some(source) => tape != source
+    none => @blank_count > @spare_tapes or not @tapes[tape].is_blank()
+  }
+}
+
+fn Library.takes(self, tape: Size?, size: Int, avoided: Size? = none) -> Bool {
+  tape is some(number) and @room_on(number) >= size and @is_open(number, avoided)
 }
 
 // Prefers a tape that takes the whole group, and among those one that needs no mount. If the group
@@ -245,12 +273,12 @@ fn Library.choose_tape(self, size: Int, avoided: Size? = none) -> Size? {
   claim result is none or result != avoided
 
   for tape in reverse @mounted {
-    if tape != avoided and @room_on(tape) >= size { return tape }
+    if @takes(tape, size, avoided) { return tape }
   }
 
   var emptiest: Size? = none
   for tape in 0..@tapes.size {
-    if tape == avoided { continue }
+    if not @is_open(tape, avoided) { continue }
     if @room_on(tape) >= size { return tape }
     if not (emptiest is some(best) and @room_on(best) >= @room_on(tape)) { emptiest = tape }
   }
@@ -266,6 +294,7 @@ fn Library.append(edit self, number: Size, label: Label, bytes: [u8]) -> CopyId 
   @activity.bytes_written += bytes.size
 
   edit tape = @tapes[number]
+  if tape.is_blank() { @blank_count -= 1 }
   tape.bytes.extend(bytes)
   while tape.flaws_ahead.peek() is some(flaw) and flaw < tape.bytes.size {
     if flaw < position { panic("no earlier write has met this flaw") }

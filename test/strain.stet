@@ -17,6 +17,7 @@ data Situation {
   files_per_folder: Size,
   // How large the tapes are, as a share of the most that the files could need.
   tape_percent: Size,
+  spare_tapes: Size,
   // How much more free space each migration is asked for.
   wanted: Size,
   // How much of the start of each tape is damaged.
@@ -35,6 +36,7 @@ fn Situation.check(self) {
   var fs = FileSystem.new(Config {
     disk_size: largest_file * file_count,
     tape_count,
+    spare_tapes: @spare_tapes,
     tape_size: largest_file * file_count / tape_count * @tape_percent / 100,
     block_size: 16,
     header_size: 16,
@@ -89,10 +91,10 @@ fn Situation.check_time<E>(self, call: Str, limit: Duration, work: fn() fails E)
 
 fn main() {
   for files_per_folder in [1, 100, file_count] {
-    for tape_percent in [1, 30, 200] {
+    for (tape_percent, spare_tapes) in [(1, 0), (30, 0), (30, 1), (200, 0)] {
       for wanted in [1, 1000] {
         for damaged_percent in [0, 10] {
-          Situation { files_per_folder, tape_percent, wanted, damaged_percent }.check()
+          Situation { files_per_folder, tape_percent, spare_tapes, wanted, damaged_percent }.check()
         }
       }
     }

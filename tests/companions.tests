@@ -64,7 +64,13 @@ test "a folder stays on one tape, though another's file ranks between its own" {
 }
 
 test "a late file joins its folder's tape though another is mounted, however scarce tape is" {
-  var fs = FileSystem.new(Config { ..small, tape_count: each(2, 6), tape_size: each(36..56) })
+  var fs = FileSystem.new(Config {
+    ..small,
+    tape_count: each(2, 6),
+    spare_tapes: 0,
+    tape_size: each(36..56),
+  })
+
   for (path, size) in [("run/sea", 28), ("other/ice", 28), ("run/late", 8)] {
     add_file(edit fs, path, size, day(0))
     expect free_more(edit fs, 1).migrated == [path]
@@ -74,7 +80,7 @@ test "a late file joins its folder's tape though another is mounted, however sca
 }
 
 test "files that are copied singly follow the first of their folder" {
-  var fs = FileSystem.new(Config { ..small, tape_count: 2, tape_size: 36 })
+  var fs = FileSystem.new(Config { ..small, tape_count: 2, spare_tapes: 0, tape_size: 36 })
   add_file(edit fs, "run/sea", 28, day(0))
   add_file(edit fs, "other/ice", 28, day(10))
   add_file(edit fs, "run/air", 8, day(20))
@@ -95,6 +101,7 @@ test "companions leave room for a header that's larger than a segment" {
     header_size: 16,
     segment_size: 4,
     tape_count: 3,
+    spare_tapes: 0,
     tape_size: 31,
   })
 

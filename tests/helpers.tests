@@ -12,6 +12,16 @@ pub const small = Config {
   segment_size: 8,
 }
 
+// A file of 100 bytes is a header and one segment, and ten such files fill a tape.
+pub const decimal = Config {
+  disk_size: 10_000,
+  tape_count: 5,
+  tape_size: 1000,
+  block_size: 10,
+  header_size: 10,
+  segment_size: 90,
+}
+
 pub fn small_system() -> FileSystem { FileSystem.new(small) }
 
 // Bytes that differ from place to place and from seed to seed, and are never zero.
@@ -38,6 +48,8 @@ pub fn read_whole(edit fs: FileSystem, path: Str) -> List<u8> { fs.read(path, 0,
 pub fn tapes_of(fs: FileSystem, path: Str) -> List<Size> {
   Set.of(fs.copies_of(path).map(entry => entry.tape)).keys().sorted()
 }
+
+pub fn blank_tapes(fs: FileSystem) -> Int { fs.tapes().count(usage => usage.used_bytes == 0) }
 
 // Three stubs of 60 bytes: a is on tape 0, b on tape 1, and c on tape 2, which is still mounted.
 pub fn archive(config: Config = small) -> FileSystem {

@@ -69,7 +69,7 @@ test "a copy that decayed while its file was on disk is replaced before the bloc
 
 test "nothing is released to tapes that can't hold a byte" {
   tape_count = each(0, 2)
-  var fs = sample(Config { ..small, tape_count })
+  var fs = sample(Config { ..small, tape_count, spare_tapes: 0 })
   for tape in 0..tape_count {
     for position in 0..100 { fs.damage_tape(tape, position) }
   }
@@ -125,7 +125,14 @@ test "a large folder is soon found not to fit on full tapes" {
 }
 
 test "the last of the tape isn't spent on the headers of files that can't follow them" {
-  var fs = FileSystem.new(Config { ..small, segment_size: 16, tape_count: 2, tape_size: 32 })
+  var fs = FileSystem.new(Config {
+    ..small,
+    segment_size: 16,
+    tape_count: 2,
+    spare_tapes: 0,
+    tape_size: 32,
+  })
+
   for n in 0..8 { add_file(edit fs, "big/{n}", 20, day(0)) }
   add_file(edit fs, "small", 8, day(0))
 

@@ -4,7 +4,7 @@ import hsm {
   Config, Error, FileSystem, Label, Migration, Policy, Reason, Request, Staleness, TapeCopy,
 }
 import random { Rng }
-import ./helpers { day, pattern }
+import ./helpers { blank_tapes, day, pattern }
 
 const paths: List<Text> = ["x/a", "x/b", "x/c", "y/d", "y/e", "f"]
 
@@ -38,6 +38,16 @@ fn World.segment_starts(self, path: Str) -> List<Size> {
 
 fn World.is_stub(self, fs: FileSystem, path: Str) -> Bool {
   fs.info(path).disk_bytes <= @config.header_size
+}
+
+fn World.spare_tapes(self) -> Size { @config.spare_tapes else min(@config.tape_count - 1, 1) }
+
+// What's left of each tape that migration may use, which is those that are begun and the blank ones
+// beyond the spares.
+fn World.usable_room(self, fs: FileSystem) -> List<Int> {
+  begun = fs.tapes().filter(usage => usage.used_bytes > 0)
+  begun.map(usage => @config.tape_size - usage.used_bytes)
+    + List.filled(max(blank_tapes(fs) - @spare_tapes(), 0), Int(@config.tape_size))
 }
 
 fn World.is_flawed(self, entry: TapeCopy) -> Bool {
@@ -208,8 +218,8 @@ fn World.migrate(edit self, free_target: Size, idle_days: Int) {
   expect @fs.free_bytes() == free and report.shortfall == max(free_target - free, 0)
   expect free >= free_target or taken == ranked
   largest = max(@config.header_size, @config.segment_size)
-  expect report.unfinished.is_empty()
-    or @fs.tapes().all(usage => usage.used_bytes > @config.tape_size - largest)
+  expect report.unfinished.is_empty() or @usable_room(@fs).all(room => room < largest)
+  expect blank_tapes(@fs) >= min(blank_tapes(was), @spare_tapes())
 
   var released = List<TapeCopy>()
   for path in @files.keys() {
@@ -271,8 +281,8 @@ fn World.expect_companions(self, was: FileSystem, cold: [Text], taken: [Text], r
 
   // With tape to spare, no companion is left out.
   largest = max(@config.header_size, @config.segment_size)
-  room = was.tapes().map(usage => @config.tape_size - usage.used_bytes)
-  if room.sum(bytes => max(bytes - largest, 0)) >= cold.sum(path => uncopied_bytes(was, path)) {
+  sure_room = @usable_room(was).sum(bytes => max(bytes - largest, 0))
+  if sure_room >= cold.sum(path => uncopied_bytes(was, path)) {
     for path in cold {
       if taken.any(
         other => folder_of(other) == folder_of(path) and uncopied_bytes(was, other) > 0
@@ -287,6 +297,7 @@ fn World.expect_companions(self, was: FileSystem, cold: [Text], taken: [Text], r
   files = @files.keys().filter(path => folder_of(path) == folder)
   homes = files.flat_map(path => was.copies_of(path).map(entry => entry.tape))
   copies = copied.flat_map(path => @new_copies(was, path))
+  room = was.tapes().map(usage => @config.tape_size - usage.used_bytes)
   if homes.any(tape => room[tape] >= copied.sum(path => uncopied_bytes(was, path))) {
     expect copies.all(entry => homes.has(entry.tape))
   }
@@ -310,6 +321,9 @@ fn World.repack(edit self, tape: Size) {
   was = copy @fs
   var refusal: Error? = none
   @fs.repack(tape) catch error { refusal = error }
+  if @spare_tapes() > 0 and @flaws.is_empty() {
+    expect refusal is none and blank_tapes(@fs) >= blank_tapes(was)
+  }
 
   // Each is a current copy from the tape, and the one that now stands for it.
   var moves = List<(TapeCopy, TapeCopy)>(), damaged = List<Error>()
@@ -462,9 +476,17 @@ fn random_config(edit rng: Rng) -> Config {
   block_size = rng.between(1, 5)
   header_size = block_size * rng.between(1, 20 / block_size)
   segment_size = block_size * rng.between(1, 12 / block_size)
+  tape_count = rng.between(1, 12)
+  spare_tapes: Size? = match rng.below(3) {
+    0 => none
+    1 => 0
+    else => rng.below(tape_count)
+  }
+
   Config {
     disk_size: rng.between(60, 240).round_up(block_size),
-    tape_count: rng.between(1, 12),
+    tape_count,
+    spare_tapes,
     tape_size: rng.between(max(header_size, segment_size), 120),
     drive_count: rng.between(1, 3),
     block_size,

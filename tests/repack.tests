@@ -42,7 +42,7 @@ test "a damaged position is still damaged after its tape has been erased" {
 }
 
 test "a tape that's all stale is erased with no mount, and used again" {
-  var fs = archive(Config { ..small, tape_count: 3 })
+  var fs = archive(Config { ..small, tape_count: 3, spare_tapes: 0 })
   fs.write("a", 0, pattern(1, 60), day(0))
   before = fs.activity()
   fs.repack(0)
@@ -52,14 +52,14 @@ test "a tape that's all stale is erased with no mount, and used again" {
 
 test "a tape isn't erased while it has a copy that can't be moved" {
   // The other two tapes have 20, 60 or 62 bytes left, and a segment can't be split between them.
-  var fs = archive(Config { ..small, tape_count: 3, tape_size: each(70, 90, 91) })
+  var fs = archive(Config { ..small, tape_count: 3, spare_tapes: 0, tape_size: each(70, 90, 91) })
   expect fs.repack(0) fails Error { path: "a", reason: :tapes_full }
   expect fs.tapes()[0].used_bytes == 60 and read_whole(edit fs, "a") == pattern(60, 60)
 }
 
 test "a repack can use the last byte of room, and with one byte less it moves nothing" {
   tape_size = each(39, 40)
-  var fs = FileSystem.new(Config { ..small, tape_count: 2, tape_size })
+  var fs = FileSystem.new(Config { ..small, tape_count: 2, spare_tapes: 0, tape_size })
   for (path, size) in [("a", 28), ("b", 20)] {
     add_file(edit fs, path, size, day(0))
     _ = make_room(edit fs, 200)
