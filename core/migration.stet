@@ -194,11 +194,11 @@ fn candidates(tree: Tree, storage: Storage, policy: Policy, now: Moment) -> List
   found
 }
 
+// Files of one folder that are written one after another.
+data Group { folder: FolderId, files: List<FileId> }
+
 // Copies each chosen file with the cold files of its folder, and returns all that were copied
 // whole.
-//
-// Companions only get tape that the chosen files don't need. If there may not be enough even for
-// those, they're copied singly, so that it goes to them in rank order.
 fn copy_files(
   edit tree: Tree,
   edit storage: Storage,
@@ -216,47 +216,79 @@ fn copy_files(
     }
   }
 
-  var spare = storage.library.sure_room(storage.layout.largest_segment())
-    - chosen.sum(id => tree.file(id).uncopied_bytes())
-  budgeted = Set.of(chosen)
-  var copied = List<FileId>()
-  for id in chosen {
+  slack = storage.library.sure_room(storage.layout.largest_segment()) - uncopied_bytes(tree, chosen)
+  groups = gather(tree, edit folder_tapes, chosen, slack, policy, now)
+  for group in groups {
     invariant every other: FileId {
       if is_warm(old tree, other, policy.min_idle, now) and not chosen.has(other) {
         is_untouched(tree, old tree, other)
       }
     }
 
-    if tree.file(id).uncopied_bytes() == 0 { continue }
+    copy_group(edit tree, edit storage, group.files, folder_tapes[group.folder].keys())
+    folder_tapes[group.folder].add_all(tapes_of(tree, group.files))
+  }
+
+  groups.flat_map(group => group.files.filter(id => tree.file(id).uncopied_bytes() == 0))
+}
+
+// Groups the chosen files that need copies with their companions, in rank order.
+//
+// Companions only get the slack, which is the tape that the chosen files surely don't need. If
+// there may not be enough even for those, they're copied singly, so that it goes to them in rank
+// order.
+fn gather(
+  tree: Tree,
+  edit folder_tapes: FolderTapes,
+  chosen: [FileId],
+  slack: i128,
+  policy: Policy,
+  now: Moment,
+) -> List<Group> {
+  claim every group in result {
+    every id in group.files {
+      chosen.has(id) or not is_warm(tree, id, policy.min_idle, now)
+    }
+  }
+
+  budgeted = Set.of(chosen)
+  var groups = List<Group>(), gathered = Set<FolderId>(), slack_left = slack
+  for id in chosen {
     folder = tree.folder_of(id)
+    if gathered.has(folder) or tree.file(id).uncopied_bytes() == 0 { continue }
     var neighbors: List<FileId> = [id]
     if not folder_tapes.has(folder) {
       files = tree.files_in(folder)
       folder_tapes[folder] = tapes_of(tree, files)
-      if spare >= 0 { neighbors = files }
+      if slack >= 0 {
+        neighbors = files
+        gathered.add(folder)
+      }
     }
 
-    var group = List<FileId>()
+    var members = List<FileId>()
     for neighbor in neighbors {
-      invariant every member in group {
+      invariant every member in members {
         chosen.has(member) or not is_warm(tree, member, policy.min_idle, now)
       }
 
       size = tree.file(neighbor).uncopied_bytes()
       if budgeted.has(neighbor) {
-        group.push(neighbor)
-      } else if is_cold(tree.file(neighbor), policy, now) and 0 < size <= spare {
-        spare -= size
-        group.push(neighbor)
+        members.push(neighbor)
+      } else if is_cold(tree.file(neighbor), policy, now) and 0 < size <= slack_left {
+        slack_left -= size
+        members.push(neighbor)
       }
     }
 
-    copy_group(edit tree, edit storage, group, folder_tapes[folder].keys())
-    folder_tapes[folder].add_all(tapes_of(tree, group))
-    copied.append(group.filter(member => tree.file(member).uncopied_bytes() == 0))
+    groups.push(Group { folder, files: members })
   }
 
-  copied
+  groups
+}
+
+fn uncopied_bytes(tree: Tree, files: [FileId]) -> Int {
+  files.sum(id => tree.file(id).uncopied_bytes())
 }
 
 fn tapes_of(tree: Tree, files: [FileId]) -> Set<Size> {
@@ -275,7 +307,7 @@ fn copy_group(edit tree: Tree, edit storage: Storage, group: [FileId], preferred
   claim only_releases(tree, old tree, [])
   claim every other: FileId { group.has(other) or is_untouched(tree, old tree, other) }
 
-  var to = storage.library.destination(group.sum(id => tree.file(id).uncopied_bytes()), preferred)
+  var to = storage.library.destination(uncopied_bytes(tree, group), preferred)
   for id in group {
     invariant keeps_bytes(tree, storage, old tree, old storage)
 

@@ -26,6 +26,17 @@ test "a file's cold companions are copied beside it, and keep their blocks" {
   expect fs.copies_of(each("run/log", "run/inner/x", "other/ice")) == []
 }
 
+test "companions get tape, and are reported, in the rank order of the files that bring them" {
+  // This leaves room for two companions, and the folders rank as c, b, a.
+  var fs = FileSystem.new(Config { ..small, tape_count: 1, tape_size: 7 + 3 * 20 + 2 * 4 })
+  for at, folder in ["a", "b", "c"] {
+    add_file(edit fs, "{folder}/data", 20, day(2 - at))
+    add_file(edit fs, "{folder}/about", 4, day(0))
+  }
+
+  expect make_room(edit fs, 200).companions == ["c/about", "b/about"]
+}
+
 test "a companion waits for its turn, and isn't copied twice" {
   var fs = sample()
   _ = free_more(edit fs, 1)
