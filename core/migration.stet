@@ -7,7 +7,7 @@ import ./rules {
   is_eligible, is_untouched, is_warm, keeps_bytes, outranks, spares_warm_files, surplus,
 }
 import ./storage { Storage }
-import ./tapes { CopyId }
+import ./tapes { CopyId, Library }
 import ./tree { FileId, FolderId, Tree }
 
 pub data Policy {
@@ -218,14 +218,17 @@ fn copy_files(
 
   slack = storage.library.sure_room(storage.layout.largest_segment()) - uncopied_bytes(tree, chosen)
   groups = gather(tree, edit folder_tapes, chosen, slack, policy, now)
-  for group in groups {
+  for turn in schedule(tree, storage.library, folder_tapes, groups, slack >= 0) {
     invariant every other: FileId {
       if is_warm(old tree, other, policy.min_idle, now) and not chosen.has(other) {
         is_untouched(tree, old tree, other)
       }
     }
 
-    copy_group(edit tree, edit storage, group.files, folder_tapes[group.folder].keys())
+    group = groups[turn.group]
+    var preferred = folder_tapes[group.folder].keys()
+    if turn.home is some(tape) { preferred.insert(0, tape) }
+    copy_group(edit tree, edit storage, group.files, preferred)
     folder_tapes[group.folder].add_all(tapes_of(tree, group.files))
   }
 
@@ -285,6 +288,42 @@ fn gather(
   }
 
   groups
+}
+
+// A group's position in its list, and the tape of its folder where room has been set aside for it.
+data Turn { group: Size, home: Size? = none }
+
+// Chooses the order in which groups are written. Those that rejoin a tape of their folder go first,
+// one tape after another, beginning with those that are mounted.
+//
+// If they may not all find room, they stay in rank order. They surely do if each rejoins a tape.
+fn schedule(
+  tree: Tree,
+  library: Library,
+  folder_tapes: FolderTapes,
+  groups: [Group],
+  has_slack: Bool,
+) -> List<Turn> {
+  var turns = List<Turn>(), set_aside = Map<Size, Int>()
+  for at, group in groups {
+    size = uncopied_bytes(tree, group.files)
+    home = folder_tapes[group.folder].keys()
+      .first_where(tape => library.room_on(tape) - (set_aside.get(tape) else 0) >= size)
+    if home is some(tape) {
+      set_aside.get_or_insert(tape, 0) += size
+    } else if not has_slack {
+      return List.filled_by(groups.size, n => Turn { group: n })
+    }
+
+    turns.push(Turn { group: at, home })
+  }
+
+  turns.sort_by(turn => match turn.home {
+    some(tape) => (false, not library.is_mounted(tape), tape)
+    none => (true, true, 0)
+  })
+
+  turns
 }
 
 fn uncopied_bytes(tree: Tree, files: [FileId]) -> Int {

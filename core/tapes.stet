@@ -73,6 +73,8 @@ pub fn Library.tape_count(self) -> Size { @tapes.size }
 
 pub fn Library.is_mounted(self, tape: Size) -> Bool { @mounted.has(tape) }
 
+pub fn Library.room_on(self, tape: Size) -> Int { @tape_size - @tapes[tape].bytes.size }
+
 // Sorting copies by this lets them be read with no tape mounted twice or wound back between them.
 // The mounted tapes go first, before another can take their drives.
 pub fn Library.reading_order(self, id: CopyId) -> (Bool, Size, Size) {
@@ -252,8 +254,6 @@ fn Library.bytes_of(self, id: CopyId) -> [u8] {
   entry = @describe(id)
   @tapes[id.tape].bytes[entry.position..entry.position + entry.size]
 }
-
-fn Library.room_on(self, tape: Size) -> Int { @tape_size - @tapes[tape].bytes.size }
 
 // A repack may write to any tape but its own, and migration to any but a spare.
 fn Library.is_open(self, tape: Size, avoided: Size?) -> Bool {

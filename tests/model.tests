@@ -303,6 +303,20 @@ fn World.expect_companions(self, was: FileSystem, cold: [Text], taken: [Text], r
   }
 }
 
+// The tapes that were written to, if each folder's new copies all went to one that it had files on.
+fn World.tapes_rejoined(self, was: FileSystem) -> Set<Size>? {
+  var rejoined = Set<Size>()
+  for _, files in @files.keys().group_by(path => copy folder_of(path)) {
+    copies = files.flat_map(path => @new_copies(was, path))
+    first = copies.first() else continue
+    had_files = files.any(path => was.copies_of(path).any(entry => entry.tape == first.tape))
+    if not had_files or copies.any(entry => entry.tape != first.tape) { return none }
+    rejoined.add(first.tape)
+  }
+
+  rejoined
+}
+
 // Checks the cost of a migration that met no damage, and had room for all that it chose.
 fn World.expect_few_mounts(self, was: FileSystem, released: [TapeCopy]) {
   // Writing can cost a mount each time that a file starts or goes on to another tape.
@@ -312,6 +326,11 @@ fn World.expect_few_mounts(self, was: FileSystem, released: [TapeCopy]) {
   tapes = Set.of(released.map(entry => entry.tape))
   (before, after) = (was.activity(), @fs.activity())
   expect after.mounts - before.mounts <= runs + tapes.size
+  if @tapes_rejoined(was) is some(rejoined) {
+    unmounted = rejoined.count(tape => not was.tapes()[tape].is_mounted)
+    expect after.mounts - before.mounts <= unmounted + tapes.size
+  }
+
   expect after.rewinds - before.rewinds <= min(tapes.size, @config.drive_count)
   expect after.bytes_read - before.bytes_read == released.sum(entry => entry.size)
   expect @fs.stale_copies() == was.stale_copies()
