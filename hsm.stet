@@ -46,6 +46,14 @@ pub data Entry { name: Text, kind: Kind }
 pub type FileSystem { tree: Tree, storage: Storage }
 
 pub fn FileSystem.new(config: Config) -> FileSystem fails BadConfig {
+  // Every tape starts out blank, and unless there's none, migration has one that it may use.
+  claim if succeeds {
+    spares = result.storage.library.spare_tapes
+    spares == (config.spare_tapes else if config.tape_count >= 2 { 1 } else { 0 })
+      and (spares == 0 or spares < config.tape_count)
+      and result.storage.library.blank_tapes() == config.tape_count
+  }
+
   FileSystem { tree: Tree.new(), storage: Storage.new(config) }
 }
 
@@ -168,6 +176,9 @@ pub fn FileSystem.migrate(edit self, policy: Policy, now: Moment) -> Migration {
   // No byte of any file is lost or changed, and a file that isn't cold is left just as it was.
   claim rules.keeps_bytes(@tree, @storage, old @tree, old @storage)
   claim rules.spares_warm_files(@tree, old @tree, policy.min_idle, now)
+
+  // It never takes the blank tapes below spare_tapes, or any lower if they're below it already.
+  claim @storage.library.keeps_spares_of(old @storage.library)
 
   // Unless the tapes run out, files go in rank order, and it only falls short once all have gone.
   claim result.shortfall == max(policy.free_target - @free_bytes(), 0)

@@ -43,6 +43,8 @@ pub fn File.copy_to_tape(edit self, edit storage: Storage, edit to: Destination,
   claim every index, segment in @segments { segment.is_as_placed((old @segments)[index]) }
   claim identical(storage.disk, old storage.disk)
   claim storage.library.keeps_copies_of(old storage.library)
+  claim to.avoided == old to.avoided
+  claim if to.avoided is none { storage.library.keeps_spares_of(old storage.library) }
 
   // A header's copy frees no block, so it isn't worth any tape unless a segment could follow it.
   body = @segments[min(1, @segments.size)..]

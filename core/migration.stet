@@ -34,6 +34,7 @@ type FolderTapes = Map<FolderId, Set<Size>>
 
 pub fn run(edit tree: Tree, edit storage: Storage, policy: Policy, now: Moment) -> Migration {
   claim keeps_bytes(tree, storage, old tree, old storage)
+  claim storage.library.keeps_spares_of(old storage.library)
   claim spares_warm_files(tree, old tree, policy.min_idle, now)
   claim if result.unfinished.is_empty() { rules.follows_rank(tree, old tree, policy.min_idle, now) }
   claim result.shortfall == max(policy.free_target - storage.free_bytes(), 0)
@@ -133,6 +134,7 @@ fn migrate_files(
   now: Moment,
 ) -> List<FileId> {
   claim keeps_bytes(tree, storage, old tree, old storage)
+  claim storage.library.keeps_spares_of(old storage.library)
   claim storage.disk.block_size == old storage.disk.block_size
     and most_free(tree, storage, chosen) <= most_free(old tree, old storage, chosen)
   claim only_releases(tree, old tree, chosen)
@@ -208,6 +210,7 @@ fn copy_files(
   now: Moment,
 ) -> List<FileId> {
   claim keeps_bytes(tree, storage, old tree, old storage)
+  claim storage.library.keeps_spares_of(old storage.library)
   claim identical(storage.disk, old storage.disk)
   claim only_releases(tree, old tree, [])
   claim every other: FileId {
@@ -342,6 +345,7 @@ fn tapes_of(tree: Tree, files: [FileId]) -> Set<Size> {
 // Writes files one after another, on one tape if any has room for them all.
 fn copy_group(edit tree: Tree, edit storage: Storage, group: [FileId], preferred: [Size]) {
   claim keeps_bytes(tree, storage, old tree, old storage)
+  claim storage.library.keeps_spares_of(old storage.library)
   claim identical(storage.disk, old storage.disk)
   claim only_releases(tree, old tree, [])
   claim every other: FileId { group.has(other) or is_untouched(tree, old tree, other) }
@@ -360,6 +364,7 @@ data Release { file: FileId, index: Size, id: CopyId }
 // Returns whether the copy was sound.
 fn Release.apply(self, edit tree: Tree, edit storage: Storage) -> Bool {
   claim keeps_bytes(tree, storage, old tree, old storage)
+  claim storage.library.keeps_spares_of(old storage.library)
   claim storage.disk.block_size == old storage.disk.block_size
   claim every other: FileId { other == @file or is_untouched(tree, old tree, other) }
   claim only_releases(tree, old tree, [@file])
@@ -373,6 +378,7 @@ fn Release.apply(self, edit tree: Tree, edit storage: Storage) -> Bool {
 // copies were sound.
 fn release_files(edit tree: Tree, edit storage: Storage, chosen: [FileId]) -> Bool {
   claim keeps_bytes(tree, storage, old tree, old storage)
+  claim storage.library.keeps_spares_of(old storage.library)
   claim storage.disk.block_size == old storage.disk.block_size
     and most_free(tree, storage, chosen) <= most_free(old tree, old storage, chosen)
   claim only_releases(tree, old tree, chosen)

@@ -68,6 +68,8 @@ pub fn Segment.copy_to_tape(
 
   claim identical(@on_disk, old @on_disk) and identical(storage.disk, old storage.disk)
   claim storage.library.keeps_copies_of(old storage.library)
+  claim to.avoided == old to.avoided
+  claim if to.avoided is none { storage.library.keeps_spares_of(old storage.library) }
 
   bytes = @contents(storage)
   @on_tape = storage.library.store(edit to, label, bytes)

@@ -38,12 +38,13 @@ pub type Library {
   pub readonly tape_size: Size,
   drive_count: Positive,
   // How many blank tapes migration leaves for repacking. No particular ones are set apart.
-  spare_tapes: Size,
+  pub readonly spare_tapes: Size,
   blank_count: Size,
   // The tape that was used last is at the end.
   mounted: List<Size> = [],
   pub readonly activity: Activity = Activity {},
 }
+  claim @blank_count == @tapes.count(tape => tape.bytes.size == 0)
 
 // Where a group of copies that belong together is being written, and how much of it is left.
 pub type Destination {
@@ -164,9 +165,12 @@ pub fn Library.store(edit self, edit to: Destination, label: Label, bytes: [u8])
   claim if result is some(id) { @has_bytes(id, bytes) and id.tape != to.avoided }
   claim to.avoided == old to.avoided
   claim @keeps_copies_of(old self)
+  claim if to.avoided is none { @keeps_spares_of(old self) }
 
   loop {
     invariant @keeps_copies_of(old self)
+    invariant to.avoided == old to.avoided
+    invariant if to.avoided is none { @keeps_spares_of(old self) }
 
     if not @takes(to.tape, bytes.size, to.avoided) {
       to.tape = @choose_tape(max(to.remaining, bytes.size), to.avoided)
@@ -223,6 +227,15 @@ pub spec fn Library.keeps_copies_of(self, earlier: Library) -> Bool {
   }
 }
 
+// How many tapes have no used bytes.
+pub spec fn Library.blank_tapes(self) -> Int { @tapes.count(tape => tape.bytes.size == 0) }
+
+// Whether there are still as many blank tapes as should be spare, or as an earlier library had if
+// that's fewer.
+pub spec fn Library.keeps_spares_of(self, earlier: Library) -> Bool {
+  @spare_tapes == earlier.spare_tapes and @blank_tapes() >= min(earlier.blank_tapes(), @spare_tapes)
+}
+
 // The bytes of a copy that has just been loaded.
 pub fn Library.loaded(self, id: CopyId) -> [u8] {
   require @is_mounted(id.tape)
@@ -271,6 +284,7 @@ fn Library.takes(self, tape: Size?, size: Int, avoided: Size? = none) -> Bool {
 // has to be split, the emptiest tapes split it least.
 fn Library.choose_tape(self, size: Int, avoided: Size? = none) -> Size? {
   claim result is none or result != avoided
+  claim if result is some(tape) { tape < @tapes.size and @is_open(tape, avoided) }
 
   for tape in reverse @mounted {
     if @takes(tape, size, avoided) { return tape }
@@ -287,6 +301,8 @@ fn Library.choose_tape(self, size: Int, avoided: Size? = none) -> Size? {
 }
 
 fn Library.append(edit self, number: Size, label: Label, bytes: [u8]) -> CopyId {
+  proved require not bytes.is_empty()
+  claim @blank_count == old @blank_count - if (old @tapes)[number].is_blank() { 1 } else { 0 }
   claim @keeps_copies_of(old self)
 
   position = @tapes[number].bytes.size
