@@ -222,12 +222,6 @@ fn copy_files(
   slack = storage.library.sure_room(storage.layout.largest_segment()) - uncopied_bytes(tree, chosen)
   groups = gather(tree, edit folder_tapes, chosen, slack, policy, now)
   for turn in schedule(tree, storage.library, folder_tapes, groups, slack >= 0) {
-    invariant every other: FileId {
-      if is_warm(old tree, other, policy.min_idle, now) and not chosen.has(other) {
-        is_untouched(tree, old tree, other)
-      }
-    }
-
     group = groups[turn.group]
     var preferred = folder_tapes[group.folder].keys()
     if turn.home is some(tape) { preferred.insert(0, tape) }

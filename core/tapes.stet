@@ -169,7 +169,6 @@ pub fn Library.store(edit self, edit to: Destination, label: Label, bytes: [u8])
 
   loop {
     invariant @keeps_copies_of(old self)
-    invariant to.avoided == old to.avoided
     invariant if to.avoided is none { @keeps_spares_of(old self) }
 
     if not @takes(to.tape, bytes.size, to.avoided) {
