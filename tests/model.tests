@@ -386,6 +386,13 @@ fn World.repack(edit self, tape: Size) {
       .map(other => @config.tape_size - other.used_bytes)
     expect room.all(bytes => bytes < moves[moved.size].0.size)
       or (moved.is_empty() and room.sum() < usage.used_bytes - usage.stale_bytes)
+
+    // No blank tape could have taken them all, if each of its flaws spoiled a copy.
+    largest = max(@config.header_size, @config.segment_size)
+    for blank in was.tapes().filter(other => other.used_bytes == 0) {
+      spoiled = largest * @flaws.count(((flawed, _)) => flawed == blank.tape)
+      expect moves.sum(((from, _)) => from.size) + spoiled > @config.tape_size
+    }
   } else {
     expect damaged.has(error) and moved.is_empty()
   }

@@ -130,3 +130,19 @@ test "once damage has cost a spare, migration begins no blank tape, but fills th
   expect used_bytes(fs) == [0, 1000, 90, 0]
   expect migrate_all(edit fs).migrated == names(10, 19) and used_bytes(fs) == [0, 1000, 990, 0]
 }
+
+test "a damaged spare takes a repack only if it also has room for the copy that's spoiled" {
+  var fs = fifty_files(Config { ..decimal, tape_count: 2 })
+  _ = migrate_all(edit fs)
+  fs.damage_tape(1, 50)
+  if each(true, false) {
+    fs.remove("f0")
+    fs.repack(0)
+    expect used_bytes(fs) == [0, 990]
+  } else {
+    expect fs.repack(0) fails Error { path: "f9", reason: :tapes_full }
+    expect used_bytes(fs) == [1000, 1000]
+  }
+
+  for n in 1..10 { expect read_whole(edit fs, "f{n}") == pattern(n, 100) }
+}
