@@ -45,6 +45,7 @@ pub type Library {
   pub readonly activity: Activity = Activity {},
 }
   claim @blank_count == @tapes.count(tape => tape.bytes.size == 0)
+  claim every method except [record] { @spare_tapes == old @spare_tapes }
 
 // Where a group of copies that belong together is being written, and how much of it is left.
 pub type Destination {
