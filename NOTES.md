@@ -38,6 +38,7 @@ None.
 - A damaged copy is only marked stale if it's found as it's written or at release. A segment's only copy stays current, damaged or not.
 - A repack keeps the copies in their order, on one tape if any has room for them all. If the other tapes have too little room in all, it moves none.
 - A damaged position stays damaged after its tape is erased.
+- A repack that meets damage can leave fewer blank tapes than `spare_tapes`. A spare that it began is then an ordinary tape, which migration fills.
 - A repack that runs out of room keeps the copies that it has moved, and doesn't erase the tape. A damaged copy whose bytes are nowhere else stops it before it moves any.
 - A stale copy's label has the path that the file had when the copy was written.
 - `:disk_full(needed)` is about the file as it is now. If making room migrates that same file, the next try can need more.

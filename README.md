@@ -31,7 +31,7 @@ demo/main.stet is a longer tour. Build and run it with `stet run demo/main.stet`
 ## Calls
 | Call | What it does |
 |-|-|
-| `FileSystem.new(config)` | Sets up the disk and the tapes. By default there's one drive, a block and a header are 4 KiB, and a segment is 1 MiB. |
+| `FileSystem.new(config)` | Sets up the disk and the tapes. By default there's one drive and one spare tape, a block and a header are 4 KiB, and a segment is 1 MiB. |
 | `make_folders`, `create`, `rename`, `remove` | Change the tree of names. |
 | `list`, `info`, `header` | Look at a folder, a file's details or its opening bytes, with no tape. |
 | `read`, `read_many` | Read ranges, recalling what they touch. A batch mounts each tape at most once, so put scattered reads in one. |
@@ -39,7 +39,7 @@ demo/main.stet is a longer tour. Build and run it with `stet run demo/main.stet`
 | `migrate(policy, now)` | Turns cold files into stubs until `free_target` bytes are free. If it can't get there, the report's `shortfall` is above 0. |
 | `copies_of`, `stale_copies`, `tapes` | Say where a file's current copies are, which copies are stale and why, and how full each tape is. |
 | `worth_repacking(min_stale)` | Lists the tapes whose contents are at least 50% stale, or the share that you give. |
-| `repack(tape)` | Moves a tape's current copies to other tapes, and erases it. Do it before they're full, since `migrate` keeps no room for it. |
+| `repack(tape)` | Moves a tape's current copies to other tapes, and erases it. It may use the spare tapes. |
 | `free_bytes`, `activity` | Give the disk's free space, and count mounts, rewinds and bytes moved. |
 | `damage_tape(tape, position)` | Simulates a fault, to see how your program copes. |
 
@@ -47,9 +47,21 @@ demo/main.stet is a longer tour. Build and run it with `stet run demo/main.stet`
 1. A file is eligible if it has been idle for `min_idle`, and has more than its header on the disk.
 2. Files rank by size times idle time. The one that was created first wins a tie.
 3. Each chosen file is copied with the other cold files of its folder, onto one tape if any has room. Those companions keep their blocks until their own turn.
-4. Each copy is verified as it's written, and compared with the disk again just before its blocks are released, in one pass over the tapes. A bad one is written afresh.
+4. When the tapes surely have room for all the chosen files, the folders that rejoin a tape are written together, one tape after another. If all the new copies rejoin in that way, and no damage is met, each tape is mounted at most twice: once to write, and once to compare. When there may not be room, the files get tape in rank order.
+5. Each copy is verified as it's written, and compared with the disk again just before its blocks are released, in one pass over the tapes. A bad one is written afresh.
 
 A change to a file makes only the changed segments' copies stale, and only those are copied again.
+
+Damage near the end of the tapes may leave any chosen file `unfinished`, whatever its rank. It loses nothing, and the report lists it.
+
+## Spare tapes
+`migrate` leaves `Config.spare_tapes` tapes blank, so that full ones can still be repacked. If you don't set it, it's 1, or 0 in a library of fewer than two tapes. With 0, migration fills every tape. A value above 0 that leaves migration no tape fails with `:too_many_spares`.
+
+No particular tape is set apart: any whose `used_bytes` is 0 counts. Migration still fills the tapes that are begun, and a file that would need a spare is `unfinished`.
+
+With a spare, and no damage on any tape, a repack is never refused, and never leaves fewer blank tapes than it found.
+
+**Damage can make a spare too small.** Each damaged position can spoil one copy, which is then written again. So a spare is only sure to take a repack if the current bytes, plus the larger of `segment_size` and `header_size` for each of its damaged positions, fit in `tape_size`. Otherwise the repack may spill onto another tape, or fail with `:tapes_full`. It loses no data, but can leave fewer blank tapes than `spare_tapes`, or none. Migration then begins no blank tape until repacks have made up the number, but it does fill the former spare. If you expect damage, keep more than one.
 
 ## What's proved
 The claims are on the calls in hsm.stet and in the modules below it, and core/rules.stet defines their terms. Each is about one call that returns or fails, so none rules out a panic or an endless loop.
@@ -70,7 +82,13 @@ These stop at the segment. That a write puts the right bytes there, that a read 
 - If the target is already met, nothing changes. If migration meets it, the lowest in rank of the files that gave up blocks was needed to do so. `shortfall` is exactly what's missing.
 - Unless the report lists a file as `unfinished`, no file gives up a block while an eligible file that outranks it keeps any past its header, and there's a shortfall only once every eligible file is a stub.
 
-These are only tested: that reading or writing a file restarts its idle time, the order when a file is `unfinished`, that this only happens when the tapes are full, and the paths in the report.
+These are only tested: that reading or writing a file restarts its idle time, the order when a file is `unfinished`, that this only happens when the tapes that migration may use are full, and the paths in the report.
+
+**Spare tapes**
+- `migrate` never takes the number of blank tapes below `spare_tapes`, or lowers it further if it's already below, whatever damage it meets.
+- `spare_tapes` is what you set, or else the default above, and no file system is made whose spares leave migration no tape.
+
+That migration uses all the other tape, and that a spare lets a repack go through, are only tested.
 
 **Mounts**
 - `list`, `info` and `header` never mount a tape, and nor does a read that asks for nothing past the header.
@@ -81,16 +99,18 @@ These are only tested: that reading or writing a file restarts its idle time, th
 - A segment that's about to be released has the right number of blocks for its size.
 
 ## What's only tested
-tests/model.tests runs random work against a plain model, with full disks, full tapes and damage, and with blocks, headers and segments of many sizes. It checks:
+tests/model.tests runs random work against a plain model, with full disks, full tapes, spares and damage, and with blocks, headers and segments of many sizes. It checks:
 - that every file reads back as it was written after every step, or fails where its only copy is damaged
 - when a read, a write or a resize is refused, and that one which meets a damaged copy leaves the file's bytes alone
 - that a read recalls exactly the segments that it touches, and mounts no tape twice
 - how many mounts a migration takes, which companions it copies, and that they join their folder's tape
+- that when every folder rejoins its tape, a migration takes at most one mount for each tape that it writes, and one for each that it compares
 - that an unfinished file's copies free some of its blocks, unless its header took the last of the room
 - which copies go stale and why, and that a file's own copies are never among them
 - that a repack keeps the copies in their order, and is only refused for a real cause
+- that with a spare and no damage, a repack goes through and leaves as many blank tapes, and that a damaged spare keeps to the limit above
 
-tests/names.tests does the same for changes to the names. The repacking report, the choice among tapes and the limits on a config have example tests.
+tests/names.tests does the same for changes to the names. The repacking report, the choice among tapes, the order of writing and the limits on a config have example tests.
 
 ## Speed
 test/large.stet times a large archive, and takes an argument that scales it. With 20, on one core:

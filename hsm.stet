@@ -166,7 +166,8 @@ pub fn FileSystem.resize(edit self, path: Str, size: Size, now: Moment) fails Er
 }
 
 // Turns cold files into stubs, in rank order, until the disk has the free space that's asked for.
-// The other cold files in their folders are copied beside them, but keep their blocks.
+// The other cold files in their folders are copied beside them, but keep their blocks. It leaves
+// spare_tapes blank tapes for repacking, so a file that would need one of them is unfinished.
 pub fn FileSystem.migrate(edit self, policy: Policy, now: Moment) -> Migration {
   // The one way that migration frees a block is by comparing it with its copy.
   claim never uses disk.Disk.truncate except [segment.Segment.release]
@@ -221,8 +222,8 @@ pub fn FileSystem.worth_repacking(self, min_stale: Percent = 50) -> List<TapeUsa
   repacking.worthwhile(@tapes(), min_stale)
 }
 
-// Moves a tape's current copies to other tapes, and then erases it. If one can't be read or finds
-// no room, the tape isn't erased.
+// Moves a tape's current copies to other tapes, which may be spares, and then erases it. If one
+// can't be read or finds no room, the tape isn't erased.
 pub fn FileSystem.repack(edit self, tape: Size) fails Error {
   require tape < @tape_count()
   claim never uses disk.Disk.truncate
