@@ -1,27 +1,32 @@
 # Notes
 
 ## Open questions about the spec
-None.
+- A scrub mends "each segment that had a copy there". I took that to mean a copy that was current when the scrub began. So once a read has made A's copy stale, it's a scrub of B, which holds the other, that mends the segment. Should a scrub of A do so too?
+- Migration gives the missing copies to "each segment that it copies". I took those to be the segments on the disk. So a file that's at risk can be `migrated` and still be at risk, until it's scrubbed or recalled. Should migration read tapes to mend it?
 
 ## Rules that must always hold
-1. I read back exactly what I wrote, wherever it's kept. If the only copy is damaged I'm told so, and never given wrong bytes.
-2. Unless I delete the data myself, its disk blocks are released only when a verified, current copy is on tape.
+1. I read back exactly what I wrote, wherever it's kept. If every copy is damaged I'm told so, and never given wrong bytes.
+2. Unless I delete the data myself, its disk blocks are released only when it has as many verified, current copies on tape as I set.
 3. Listing a folder or reading a file's header never mounts a tape.
 4. Migration takes cold files in rank order, and stops as soon as I have the free space that I asked for.
-5. A read recalls only the segments that it touches, and mounts no tape twice.
-6. A copy is reported as stale exactly when no file needs it any more.
+5. A read recalls only the segments that it touches, and mounts no tape twice, even if it meets damage. It writes nothing to tape.
+6. A copy is reported as stale exactly when no file needs it any more. That includes one that was found damaged, once its segment's bytes are found sound elsewhere.
 7. A change that's refused leaves my files as they were.
-8. Migration never takes the number of blank tapes below `spare_tapes`, or lowers it further if it's already below.
+8. Neither migration nor a scrub takes the number of blank tapes below `spare_tapes`, or lowers it further if it's already below.
 9. With a spare, and no damage on any tape, a repack is never refused, and never leaves fewer blank tapes than it found.
+10. No two current copies of a segment are ever on the same tape.
+11. While a segment's bytes are sound on the disk or in any current copy, I can read them, and no scrub or repack loses them.
+12. A scrub mounts no tape more than twice, and changes no file's bytes, disk blocks or idle time. With nothing to mend, it writes nothing and mounts no other tape.
 
 ## Other rules that a user would notice
 - The disk is simulated in memory, like the tapes, and nothing outlives the program.
 - A file's rank is its size times its idle time.
 - Companions are the other cold files directly in the same folder. They keep their disk blocks until their own turn.
-- A copy is read back and compared with the disk again at the moment of release, which can cost a mount.
+- Each copy is read back and compared with the disk again in the call that releases the blocks, which can cost a mount. A header is never released, so its copies aren't.
 - `spare_tapes` is 1 unless it's set, or 0 in a library of fewer than two tapes. A value above 0 that leaves migration no tape is a `BadConfig`.
+- `copies` is 1 unless it's set. Any number but 1 or 2 is a `BadConfig`, and so is 2 if the spares leave migration fewer than two tapes.
 - A tape is blank when its `used_bytes` is 0, and any blank tape counts as a spare. Migration begins one only if that leaves `spare_tapes` blank, and still fills those that are begun. A repack may use them all.
-- In every rule about migration, room that it may not use is no room.
+- In every rule about migration, room that it may not use is no room. With two copies, a segment only has room if each copy that it lacks has room, on a tape of its own.
 - Reading, writing and resizing make a file warm, even when the read fails on a damaged copy. `header`, `info`, `list`, `rename` and an empty write don't.
 - A file's idle time runs from the `now` of its latest use, even if an earlier call gave a later time.
 - A file that's no larger than its header is never migrated, but is copied as a companion.
@@ -29,17 +34,24 @@ None.
 - Companions only get tape that the chosen files surely don't need, so near the end of the tapes they're left out.
 - Companions may take tape that a later migration would have used, though never a spare. That call can then find its top file `unfinished`, and release a lower one that was copied as a companion.
 - Room is set aside before damage shows. So near the end of the tapes, damage may leave any chosen file `unfinished`, whatever its rank, and a companion that took its room may be released in its place.
-- A folder's new copies go to a tape that already has some of its files, if they all fit there.
+- A folder's new copies go to a tape that already has some of its files, if they all fit there. With two copies, that goes for each of the two.
 - When the tapes surely have room for all the chosen files, the folders that rejoin a tape are written one tape after another, and then the others. Rank decides between folders that want the same room. If every new copy rejoins in that way, and no damage is met, no tape is mounted more than twice.
 - The tapes surely have room if the chosen files would fit with just under a segment or a header unused at the end of each, or if each fits on a tape of its folder. Otherwise the chosen files get tape in rank order.
+- With two copies, they'd have to fit in that way on each of two tapes, or twice over without the emptiest tape, or on their folders' tapes. Room is set aside in the same order as with one, and then all the folders are written tape by tape.
 - A file's segments are copied in order, up to the first that no tape has room for. Then those that were copied are released, the file is reported as `unfinished`, and migration goes on down the ranking. Its header is only copied if, just before, some tape had room for the next segment that needs a copy.
+- A file that has become a stub is `migrated`, even if its header's copies found no room.
 - A recalled segment stays on the disk only if there's room. Otherwise it's read from tape each time.
-- One damaged segment fails a whole `read_many`, and the error names its file. The other segments still read, and overwriting the whole segment or removing the file gets rid of it.
-- A damaged copy is only marked stale if it's found as it's written or at release. A segment's only copy stays current, damaged or not.
-- A repack keeps the copies in their order, on one tape if any has room for them all. If the other tapes have too little room in all, it moves none.
+- One segment with no sound copy fails a whole `read_many`, and the error names its file and the last tape that was tried. The other segments still read, and overwriting the whole segment or removing the file gets rid of it.
+- Of two copies, the one on a mounted tape is read first. If that doesn't decide, a repack reads its own tape, and otherwise it's the lower number.
+- Damage is only found in a copy that's written or read. If a call fails before it has read the other copy, the damaged one goes stale when a later call does.
+- A repack keeps the copies in their order, on one tape if any has room for them all and holds none of their twins. If the other tapes have too little room in all, or too little for the copies whose twins are on one of them, it moves none.
+- A repack replaces a copy that it finds damaged on its own tape, but not a twin that it finds damaged.
 - A damaged position stays damaged after its tape is erased.
 - A repack that meets damage can leave fewer blank tapes than `spare_tapes`. A spare that it began is then an ordinary tape, which migration fills.
 - A repack that runs out of room keeps the copies that it has moved, and doesn't erase the tape. A damaged copy whose bytes are nowhere else stops it before it moves any.
+- A scrub puts a new copy on the scrubbed tape if it can, then on a tape of its folder, and begins a blank tape last. Keeping to two mounts comes before rejoining a folder.
+- A scrub writes whatever fits, so a segment on the disk that lacks both copies may get just one. Its file is then `unmended`.
+- Paths in a scrub's report and in the files at risk are in order of their bytes.
 - A stale copy's label has the path that the file had when the copy was written.
 - `:disk_full(needed)` is about the file as it is now. If making room migrates that same file, the next try can need more.
 - A write past the end of a file fills the gap with zeros, which take up blocks.
