@@ -31,10 +31,15 @@ pub spec fn File.blocks_past_header(self) -> Int {
 
 // How much of the file has no current copy on tape.
 pub fn File.uncopied_bytes(self) -> Int {
-  @segments.sum(segment => if segment.on_tape is none { segment.size } else { 0 })
+  @segments.sum(segment => if segment.on_tape.is_empty() { segment.size } else { 0 })
 }
 
-pub fn File.copies(self) -> List<CopyId> { @segments.filter_map(segment => segment.on_tape) }
+pub fn File.copies(self) -> List<CopyId> {
+  var ids = List<CopyId>()
+  for segment in @segments { segment.on_tape.each_id(id => ids.push(id)) }
+
+  ids
+}
 
 // Copies the segments that need it, until the tapes run out.
 pub fn File.copy_to_tape(edit self, edit storage: Storage, edit to: Destination, path: Str) {
@@ -48,13 +53,13 @@ pub fn File.copy_to_tape(edit self, edit storage: Storage, edit to: Destination,
 
   // A header's copy frees no block, so it isn't worth any tape unless a segment could follow it.
   body = @segments[min(1, @segments.size)..]
-  if body.first_where(segment => segment.on_tape is none) is some(next)
+  if body.first_where(segment => segment.on_tape.is_empty()) is some(next)
       and not storage.library.has_room(to, next.size) {
     return
   }
 
   for index, edit segment in @segments {
-    if segment.on_tape is not none { continue }
+    if not segment.on_tape.is_empty() { continue }
     label = Label { path, offset: storage.layout.start_of(index) }
     if not segment.copy_to_tape(edit storage, edit to, label) { return }
   }

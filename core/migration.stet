@@ -399,9 +399,8 @@ fn copied_segments(tree: Tree, files: [FileId]) -> List<Release> {
   var releases = List<Release>()
   for file in files {
     for index, segment in tree.file(file).segments {
-      if index > 0 and segment.is_on_disk() and segment.on_tape is some(id) {
-        releases.push(Release { file, index, id })
-      }
+      if index == 0 or not segment.is_on_disk() { continue }
+      segment.on_tape.each_id(id => releases.push(Release { file, index, id }))
     }
   }
 

@@ -81,7 +81,7 @@ fn survivors_on(tree: Tree, tape: Size) -> List<Survivor> {
         if has_copy_on(tree, id, at, tape) { lists(found, id, at) }
       }
 
-      if segment.on_tape is some(copy_id) and copy_id.tape == tape {
+      if segment.on_tape.on(tape) is some(copy_id) {
         found.push(Survivor { file: id, index, id: copy_id })
       }
     }

@@ -8,10 +8,8 @@ pub spec fn has_bytes(tree: Tree, storage: Storage, id: FileId, index: Int, byte
   tree.segment(id, index) is some(segment) and segment.has_bytes(storage, bytes)
 }
 
-pub spec fn has_copy_on(tree: Tree, id: FileId, index: Int, tape: Int) -> Bool {
-  tree.segment(id, index) is some(segment)
-    and segment.on_tape is some(copy_id)
-    and copy_id.tape == tape
+pub spec fn has_copy_on(tree: Tree, id: FileId, index: Int, tape: Size) -> Bool {
+  tree.segment(id, index) is some(segment) and segment.on_tape.on(tape) is not none
 }
 
 // Whether every segment of every file still has the bytes that it had, wherever they are now.

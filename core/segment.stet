@@ -1,16 +1,19 @@
 // The unit that moves between disk and tape. Only this module can part a segment from its blocks or
-// from its copy, so it's the one to read for why no data is lost.
+// from its copies, so it's the one to read for why no data is lost.
+import ./copies { Copies }
 import ./disk { Extent }
 import ./storage { Storage }
 import ./tapes { CopyId, Destination, Label, Staleness }
 
 // A change drops `on_tape`, so a copy that's there is always current.
-pub type Segment { pub readonly size: Size, on_disk: Extent?, pub readonly on_tape: CopyId? }
+pub type Segment { pub readonly size: Size, on_disk: Extent?, pub readonly on_tape: Copies }
   // A segment is always somewhere.
-  claim @on_disk is not none or @on_tape is not none
+  claim @on_disk is not none or not @on_tape.is_empty()
   claim if @on_disk is some(extent) { extent.size == @size }
 
-pub fn Segment.new() -> Segment { Segment { size: 0, on_disk: Extent.new(), on_tape: none } }
+pub fn Segment.new() -> Segment {
+  Segment { size: 0, on_disk: Extent.new(), on_tape: Copies.new() }
+}
 
 pub fn Segment.is_on_disk(self) -> Bool { @on_disk is not none }
 
@@ -18,7 +21,7 @@ pub fn Segment.disk_blocks(self) -> Size { @on_disk.map(extent => extent.block_c
 
 // The tape copy, if the segment is nowhere else.
 pub fn Segment.sole_copy(self) -> CopyId? {
-  if @is_on_disk() { none } else { @on_tape }
+  if @is_on_disk() { none } else { @on_tape.first }
 }
 
 // Whether these are the bytes that a read would find: on the disk, or failing that on tape.
@@ -31,7 +34,7 @@ pub spec fn Segment.has_bytes(self, storage: Storage, bytes: [u8]) -> Bool {
 }
 
 pub spec fn Segment.copy_has_bytes(self, storage: Storage, bytes: [u8]) -> Bool {
-  @on_tape is some(id) and storage.library.has_bytes(id, bytes)
+  any id: CopyId { @on_tape.has(id) and storage.library.has_bytes(id, bytes) }
 }
 
 // Whether a read would go to the same blocks as for another segment, or else to the same copy.
@@ -60,8 +63,8 @@ pub fn Segment.copy_to_tape(
   edit to: Destination,
   label: Label,
 ) -> Bool {
-  require @on_tape is none, @size > 0
-  claim result == (@on_tape is not none)
+  require @on_tape.is_empty(), @size > 0
+  claim result == not @on_tape.is_empty()
   claim every bytes: List<u8> {
     if result and @has_bytes(storage, bytes) { @copy_has_bytes(storage, bytes) }
   }
@@ -72,8 +75,8 @@ pub fn Segment.copy_to_tape(
   claim if to.avoided is none { storage.library.keeps_spares_of(old storage.library) }
 
   bytes = @contents(storage)
-  @on_tape = storage.library.store(edit to, label, bytes)
-  @on_tape is not none
+  @on_tape.add(storage.library.store(edit to, label, bytes) else return false)
+  true
 }
 
 // Replaces the copy with a new one of the same bytes, which the caller has read. If no tape has
@@ -88,7 +91,7 @@ pub fn Segment.move_copy(
   require bytes.size == @size, @size > 0
   proved require @has_bytes(storage, bytes)
   claim if result {
-    @copy_has_bytes(storage, bytes) and @on_tape is some(moved) and moved.tape != to.avoided
+    @copy_has_bytes(storage, bytes) and to.avoided is some(source) and @on_tape.on(source) is none
   } else {
     @on_tape == old @on_tape
   }
@@ -98,7 +101,10 @@ pub fn Segment.move_copy(
   claim storage.library.keeps_copies_of(old storage.library)
 
   id = storage.library.store(edit to, label, bytes) else return false
-  if replace(edit @on_tape, id) is some(previous) { storage.library.retire(previous, :repacked) }
+  source = to.avoided else panic("only a repack moves a copy")
+  previous = @on_tape.remove(source)
+  @on_tape.add(id)
+  if previous is some(moved) { storage.library.retire(moved, :repacked) }
   true
 }
 
@@ -106,7 +112,7 @@ pub fn Segment.move_copy(
 // gives up the copy, which has decayed since it was written, and returns false.
 pub fn Segment.release(edit self, edit storage: Storage) -> Bool {
   // The blocks go exactly when the tape has the same bytes, and then the segment keeps that copy.
-  claim old @on_tape is some(kept)
+  claim (old @on_tape).first is some(kept)
     and old @on_disk is some(blocks)
     and result == (old storage.disk).has_bytes(blocks, storage.library.on_tape(kept))
   claim every bytes: List<u8> {
@@ -119,11 +125,11 @@ pub fn Segment.release(edit self, edit storage: Storage) -> Bool {
     identical(storage.disk, old storage.disk) and identical(@on_disk, old @on_disk)
   }
 
-  id = @on_tape else panic("the segment has a copy")
+  id = @on_tape.first else panic("the segment has a copy")
   edit extent = @on_disk else panic("the segment is on disk")
   storage.library.pass_over(id)
   if not storage.disk.holds(extent, storage.library.loaded(id)) {
-    @drop_copy(edit storage, :damaged)
+    @drop_copies(edit storage, :damaged)
     return false
   }
 
@@ -139,20 +145,20 @@ pub fn Segment.restore(edit self, edit storage: Storage) { @restore_start(edit s
 pub fn Segment.write(edit self, edit storage: Storage, offset: Size, bytes: [u8]) {
   require @is_on_disk() or (offset == 0 and bytes.size >= @size)
   require storage.disk.can_grow(if @is_on_disk() { @size } else { 0 }, offset + bytes.size)
-  claim @on_tape is none
+  claim @on_tape.is_empty()
 
   var extent = @on_disk.take() else Extent.new()
   storage.disk.write(edit extent, offset, bytes)
   @size = extent.size
   @on_disk = extent
-  @drop_copy(edit storage, :changed)
+  @drop_copies(edit storage, :changed)
 }
 
 // If the segment is only on tape and some of it is kept, its copy has just been loaded, and the
 // disk has room for that part.
 pub fn Segment.truncate(edit self, edit storage: Storage, size: Size) {
   require size < @size
-  claim @on_tape is none
+  claim @on_tape.is_empty()
 
   if edit @on_disk is some(extent) {
     storage.disk.truncate(edit extent, size)
@@ -163,7 +169,7 @@ pub fn Segment.truncate(edit self, edit storage: Storage, size: Size) {
   }
 
   @size = size
-  @drop_copy(edit storage, if size == 0 { :deleted } else { :changed })
+  @drop_copies(edit storage, if size == 0 { :deleted } else { :changed })
 }
 
 fn Segment.restore_start(edit self, edit storage: Storage, size: Size) {
@@ -174,8 +180,8 @@ fn Segment.restore_start(edit self, edit storage: Storage, size: Size) {
   @on_disk = extent
 }
 
-fn Segment.drop_copy(edit self, edit storage: Storage, why: Staleness) {
+fn Segment.drop_copies(edit self, edit storage: Storage, why: Staleness) {
   require @is_on_disk()
 
-  if @on_tape.take() is some(id) { storage.library.retire(id, why) }
+  replace(edit @on_tape, Copies.new()).each_id(id => storage.library.retire(id, why))
 }

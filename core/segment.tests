@@ -21,21 +21,21 @@ test "a segment goes to tape and comes back, keeping its copy" {
   expect segment.release(edit storage) and storage.free_bytes() == 16
   expect segment.sole_copy() is some(id) and storage.library.load(id)
   segment.restore(edit storage)
-  expect segment.text(storage) == "monsoon" and segment.on_tape is not none
+  expect segment.text(storage) == "monsoon" and not segment.on_tape.is_empty()
 }
 
 test "a segment keeps its blocks if any byte of its copy has decayed" {
   var (segment, storage) = copied("monsoon")
   storage.library.damage(0, each(0..7))
   expect not segment.release(edit storage)
-  expect segment.text(storage) == "monsoon" and segment.on_tape is none
+  expect segment.text(storage) == "monsoon" and segment.on_tape.is_empty()
   expect staleness(storage) == [:damaged]
 }
 
 test "a write makes the copy stale" {
   var (segment, storage) = copied("monsoon")
   segment.write(edit storage, 6, "N")
-  expect segment.text(storage) == "monsooN" and segment.on_tape is none
+  expect segment.text(storage) == "monsooN" and segment.on_tape.is_empty()
   expect staleness(storage) == [:changed]
 }
 
