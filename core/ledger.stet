@@ -1,0 +1,141 @@
+// Sets room aside for both copies of each segment before either is written. That way no first copy
+// is written without room for its second, and the writing can go tape by tape.
+import ./tapes { Library }
+
+// A segment that has fewer than two copies.
+pub data Need {
+  // Its file's position in a group of files that belong together.
+  file: Size,
+  index: Size,
+  size: Size,
+  // The tape of the copy that it has, if it has one.
+  held: Size? = none,
+  // The tapes where room has been set aside for it.
+  planned: List<Size> = [],
+}
+
+pub fn Need.is_met(self) -> Bool {
+  @planned.size == if @held is none { 2 } else { 1 }
+}
+
+fn Need.can_use(self, tape: Size) -> Bool {
+  not @is_met() and @held != tape and not @planned.has(tape)
+}
+
+pub type Ledger {
+  tape_size: Size,
+  // What will be left of each tape.
+  room: List<Int>,
+  // How many more blank tapes may be begun.
+  blanks_left: Int,
+  // The tapes that copies go on to when they rejoin none. At first, those that are mounted.
+  filling: List<Size>,
+}
+
+pub fn Ledger.new(library: Library) -> Ledger {
+  usage = library.usage()
+  Ledger {
+    tape_size: library.tape_size,
+    room: usage.map(tape => library.room_on(tape.tape)),
+    blanks_left: usage.count(tape => tape.used_bytes == 0) - library.spare_tapes,
+    filling: usage.filter(tape => tape.is_mounted).map(tape => tape.tape),
+  }
+}
+
+// Gives a group's copies to each of its folder's tapes that has room for all that it could hold.
+pub fn Ledger.rejoin(edit self, edit needs: [Need], homes: Set<Size>) {
+  for tape in homes {
+    if needs.all(need => need.is_met()) { return }
+    if not @takes_all(tape, needs) { continue }
+    for edit need in needs {
+      if need.can_use(tape) { @set_aside(edit need, tape) }
+    }
+  }
+}
+
+// Finds tapes for the rest of a group's copies. A file's segments get them in order, up to the
+// first that can't have both, and from there on nothing stays set aside for that file.
+pub fn Ledger.spread(edit self, edit needs: [Need]) {
+  var rest = needs.sum(need => if need.is_met() { 0 } else { need.size })
+  if rest == 0 { return }
+  @filling = @filling.filter(tape => @takes(tape, rest))
+
+  var stopped: Size? = none
+  for at in 0..needs.size {
+    (file, wanted) = (needs[at].file, rest)
+    if not needs[at].is_met() { rest -= needs[at].size }
+    if file == stopped
+        or @is_lone_header(needs[at..], wanted)
+        or not @meet(edit needs[at], wanted) {
+      stopped = file
+      @give_back(edit needs[at], 0)
+    }
+  }
+}
+
+// A header's copies free no block, so they aren't worth any tape unless a segment could follow.
+fn Ledger.is_lone_header(edit self, needs: [Need], rest: Int) -> Bool {
+  [header, next, ..] = needs else return false
+  if header.index > 0 or next.file != header.file { return false }
+  var trial = copy next
+  has_room = @meet(edit trial, rest)
+  @give_back(edit trial, next.planned.size)
+  not has_room
+}
+
+fn Ledger.meet(edit self, edit need: Need, rest: Int) -> Bool {
+  while not need.is_met() {
+    @filling.retain(tape => @room[tape] >= need.size)
+    tape = @filling.first_where(tape => need.can_use(tape) and @takes(tape, need.size))
+      else @choose_tape(need, rest)
+      else return false
+    @filling.push_unique(tape)
+    @set_aside(edit need, tape)
+  }
+
+  true
+}
+
+// Prefers a tape that takes the rest of the group. If that has to be split, the emptiest tapes
+// split it least.
+fn Ledger.choose_tape(self, need: Need, rest: Int) -> Size? {
+  var emptiest: Size? = none
+  for tape, room in @room {
+    if not (@takes(tape, need.size) and need.can_use(tape)) { continue }
+    if room >= rest { return tape }
+    if not (emptiest is some(best) and @room[best] >= room) { emptiest = tape }
+  }
+
+  emptiest
+}
+
+fn Ledger.is_blank(self, tape: Size) -> Bool { @room[tape] == @tape_size }
+
+fn Ledger.takes(self, tape: Size, size: Int) -> Bool {
+  @room[tape] >= size and (@blanks_left > 0 or not @is_blank(tape))
+}
+
+// This stops early at a full tape, since a large folder can have many of them.
+fn Ledger.takes_all(self, tape: Size, needs: [Need]) -> Bool {
+  var size = 0
+  for need in needs {
+    if need.can_use(tape) { size += need.size }
+    if not @takes(tape, size) { return false }
+  }
+
+  true
+}
+
+fn Ledger.set_aside(edit self, edit need: Need, tape: Size) {
+  if @is_blank(tape) { @blanks_left -= 1 }
+  @room[tape] -= need.size
+  need.planned.push(tape)
+}
+
+// Frees the room on all but the first few of the tapes that are planned for a segment.
+fn Ledger.give_back(edit self, edit need: Need, kept: Size) {
+  for tape in need.planned.split_off(kept) {
+    @room[tape] += need.size
+    if @is_blank(tape) { @blanks_left += 1 }
+  }
+}
