@@ -37,7 +37,8 @@
 - A folder's new copies go to a tape that already has some of its files, if they all fit there. With two copies, that goes for each of the two.
 - When the tapes surely have room for all the chosen files, the folders that rejoin a tape are written one tape after another, and then the others. Rank decides between folders that want the same room. If every new copy rejoins in that way, and no damage is met, no tape is mounted more than twice.
 - The tapes surely have room if the chosen files would fit with just under a segment or a header unused at the end of each, or if each fits on a tape of its folder. Otherwise the chosen files get tape in rank order.
-- With two copies, they'd have to fit in that way on each of two tapes, or twice over without the emptiest tape, or on their folders' tapes. Room is set aside in the same order as with one, and then all the folders are written tape by tape.
+- With two copies, room is set aside first for the folders that rejoin their tapes. If that leaves any segment short, it goes in rank order instead. Either way, all that's chosen together is written tape by tape.
+- With two copies, a companion is copied if it and the chosen files would fit on each of two tapes, or twice over without the emptiest tape, with just under a segment or a header unused at the end of each.
 - A file's segments are copied in order, up to the first that no tape has room for. Then those that were copied are released, the file is reported as `unfinished`, and migration goes on down the ranking. Its header is only copied if, just before, some tape had room for the next segment that needs a copy.
 - A file that has become a stub is `migrated`, even if its header's copies found no room.
 - A recalled segment stays on the disk only if there's room. Otherwise it's read from tape each time.

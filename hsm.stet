@@ -54,6 +54,13 @@ pub fn FileSystem.new(config: Config) -> FileSystem fails BadConfig {
       and result.storage.library.blank_tapes() == config.tape_count
   }
 
+  // A segment gets the one or two copies that were asked for, and two have a tape each.
+  claim if succeeds {
+    usable = config.tape_count - result.storage.library.spare_tapes
+    result.storage.library.copy_count == config.copies
+      and (config.copies == 1 or (config.copies == 2 and usable >= 2))
+  }
+
   FileSystem { tree: Tree.new(), storage: Storage.new(config) }
 }
 
@@ -201,7 +208,7 @@ pub fn FileSystem.migrate(edit self, policy: Policy, now: Moment) -> Migration {
   migration.run(edit @tree, edit @storage, policy, now)
 }
 
-// Returns where a file's current copies are, in order of offset.
+// Returns where a file's current copies are, by offset and then by tape.
 pub fn FileSystem.copies_of(self, path: Str) -> List<TapeCopy> fails Error {
   @tree.file(@tree.find_file(path)).copies().map(id => @storage.library.describe(id))
 }

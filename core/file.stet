@@ -29,9 +29,9 @@ pub spec fn File.blocks_past_header(self) -> Int {
   @segments[min(1, @segments.size)..].sum(segment => segment.disk_blocks())
 }
 
-// How much of the file has no current copy on tape.
-pub fn File.uncopied_bytes(self) -> Int {
-  @segments.sum(segment => if segment.on_tape.is_empty() { segment.size } else { 0 })
+// How much of the file is on the disk, and has fewer current copies than it should.
+pub fn File.uncopied_bytes(self, storage: Storage) -> Int {
+  @segments.sum(segment => if segment.awaits_copying(storage) { segment.size } else { 0 })
 }
 
 pub fn File.copies(self) -> List<CopyId> {
@@ -41,7 +41,7 @@ pub fn File.copies(self) -> List<CopyId> {
   ids
 }
 
-// Copies the segments that need it, until the tapes run out.
+// Gives each segment that has no copy its only one, until the tapes run out.
 pub fn File.copy_to_tape(edit self, edit storage: Storage, edit to: Destination, path: Str) {
   claim @segments.size == old @segments.size
     and @blocks_past_header() == (old self).blocks_past_header()
@@ -91,8 +91,29 @@ pub fn File.move_copy(
   @segments[index].move_copy(edit storage, edit to, label, bytes)
 }
 
-// Frees a segment's blocks, unless its copy turns out to be damaged. The header is never released.
-pub fn File.release(edit self, edit storage: Storage, index: Size) -> Bool {
+pub fn File.add_copy(
+  edit self,
+  edit storage: Storage,
+  tape: Size,
+  path: Str,
+  index: Size,
+  bytes: [u8],
+) -> Bool {
+  claim @blocks_past_header() == (old self).blocks_past_header()
+
+  label = Label { path, offset: storage.layout.start_of(index) }
+  @segments[index].add_copy(edit storage, tape, label, bytes)
+}
+
+pub fn File.compare(edit self, edit storage: Storage, index: Size, id: CopyId) -> Bool {
+  claim @blocks_past_header() == (old self).blocks_past_header()
+
+  @segments[index].compare(edit storage, id)
+}
+
+// Frees the blocks of a segment whose copies have been compared. The header is never released.
+pub fn File.release(edit self, edit storage: Storage, index: Size) {
+  proved require @segments.get(index) is some(segment) and segment.is_safe_on_tape(storage)
   require index >= 1
   claim @blocks_past_header() <= (old self).blocks_past_header()
   claim storage.disk.free_blocks + @blocks_past_header()

@@ -1,13 +1,14 @@
 // Frees disk space by copying cold files to tape and releasing their blocks.
-part migration_proofs
+part migration_pairs, migration_proofs
 
 import ./file { File }
+import ./ledger { Ledger, Need }
 import ./ranking { Candidate, coldness, ranks_before, take_enough }
 import ./rules {
   is_eligible, is_untouched, is_warm, keeps_bytes, outranks, spares_warm_files, surplus,
 }
 import ./storage { Storage }
-import ./tapes { CopyId, Library }
+import ./tapes { CopyId }
 import ./tree { FileId, FolderId, Tree }
 
 pub data Policy {
@@ -219,17 +220,22 @@ fn copy_files(
     }
   }
 
-  slack = storage.library.sure_room(storage.layout.largest_segment()) - uncopied_bytes(tree, chosen)
-  groups = gather(tree, edit folder_tapes, chosen, slack, policy, now)
-  for turn in schedule(tree, storage.library, folder_tapes, groups, slack >= 0) {
-    group = groups[turn.group]
-    var preferred = folder_tapes[group.folder].keys()
-    if turn.home is some(tape) { preferred.insert(0, tape) }
-    copy_group(edit tree, edit storage, group.files, preferred)
-    folder_tapes[group.folder].add_all(tapes_of(tree, group.files))
+  slack = storage.library.sure_room(storage.layout.largest_segment())
+    - uncopied_bytes(tree, storage, chosen)
+  groups = gather(tree, storage, edit folder_tapes, chosen, slack, policy, now)
+  if storage.library.copy_count == 2 {
+    copy_in_pairs(edit tree, edit storage, edit folder_tapes, groups)
+  } else {
+    for turn in schedule(tree, storage, folder_tapes, groups, slack >= 0) {
+      group = groups[turn.group]
+      var preferred = folder_tapes[group.folder].keys()
+      if turn.home is some(tape) { preferred.insert(0, tape) }
+      copy_group(edit tree, edit storage, group.files, preferred)
+      folder_tapes[group.folder].add_all(tapes_of(tree, group.files))
+    }
   }
 
-  groups.flat_map(group => group.files.filter(id => tree.file(id).uncopied_bytes() == 0))
+  groups.flat_map(group => group.files.filter(id => tree.file(id).uncopied_bytes(storage) == 0))
 }
 
 // Groups the chosen files that need copies with their companions, in rank order.
@@ -239,6 +245,7 @@ fn copy_files(
 // order.
 fn gather(
   tree: Tree,
+  storage: Storage,
   edit folder_tapes: FolderTapes,
   chosen: [FileId],
   slack: i128,
@@ -255,7 +262,7 @@ fn gather(
   var groups = List<Group>(), gathered = Set<FolderId>(), slack_left = slack
   for id in chosen {
     folder = tree.folder_of(id)
-    if gathered.has(folder) or tree.file(id).uncopied_bytes() == 0 { continue }
+    if gathered.has(folder) or tree.file(id).uncopied_bytes(storage) == 0 { continue }
     var neighbors: List<FileId> = [id]
     if not folder_tapes.has(folder) {
       files = tree.files_in(folder)
@@ -272,7 +279,7 @@ fn gather(
         chosen.has(member) or not is_warm(tree, member, policy.min_idle, now)
       }
 
-      size = tree.file(neighbor).uncopied_bytes()
+      size = tree.file(neighbor).uncopied_bytes(storage)
       if budgeted.has(neighbor) {
         members.push(neighbor)
       } else if is_cold(tree.file(neighbor), policy, now) and 0 < size <= slack_left {
@@ -296,16 +303,16 @@ data Turn { group: Size, home: Size? = none }
 // If they may not all find room, they stay in rank order. They surely do if each rejoins a tape.
 fn schedule(
   tree: Tree,
-  library: Library,
+  storage: Storage,
   folder_tapes: FolderTapes,
   groups: [Group],
   has_slack: Bool,
 ) -> List<Turn> {
   var turns = List<Turn>(), set_aside = Map<Size, Int>()
   for at, group in groups {
-    size = uncopied_bytes(tree, group.files)
+    size = uncopied_bytes(tree, storage, group.files)
     home = folder_tapes[group.folder].keys()
-      .first_where(tape => library.room_on(tape) - (set_aside.get(tape) else 0) >= size)
+      .first_where(tape => storage.library.room_on(tape) - (set_aside.get(tape) else 0) >= size)
     if home is some(tape) {
       set_aside.get_or_insert(tape, 0) += size
     } else if not has_slack {
@@ -316,15 +323,15 @@ fn schedule(
   }
 
   turns.sort_by(turn => match turn.home {
-    some(tape) => (false, not library.is_mounted(tape), tape)
+    some(tape) => (false, not storage.library.is_mounted(tape), tape)
     none => (true, true, 0)
   })
 
   turns
 }
 
-fn uncopied_bytes(tree: Tree, files: [FileId]) -> Int {
-  files.sum(id => tree.file(id).uncopied_bytes())
+fn uncopied_bytes(tree: Tree, storage: Storage, files: [FileId]) -> Int {
+  files.sum(id => tree.file(id).uncopied_bytes(storage))
 }
 
 fn tapes_of(tree: Tree, files: [FileId]) -> Set<Size> {
@@ -344,7 +351,7 @@ fn copy_group(edit tree: Tree, edit storage: Storage, group: [FileId], preferred
   claim only_releases(tree, old tree, [])
   claim every other: FileId { group.has(other) or is_untouched(tree, old tree, other) }
 
-  var to = storage.library.destination(uncopied_bytes(tree, group), preferred)
+  var to = storage.library.destination(uncopied_bytes(tree, storage, group), preferred)
   for id in group {
     invariant keeps_bytes(tree, storage, old tree, old storage)
 
@@ -355,8 +362,9 @@ fn copy_group(edit tree: Tree, edit storage: Storage, group: [FileId], preferred
 
 data Release { file: FileId, index: Size, id: CopyId }
 
-// Returns whether the copy was sound.
-fn Release.apply(self, edit tree: Tree, edit storage: Storage) -> Bool {
+// Compares a copy with the disk, and returns whether it was sound. The last of a segment's copies
+// to pass frees its blocks, and one that passes before its twin waits in `passed`.
+fn Release.apply(self, edit tree: Tree, edit storage: Storage, edit passed: Set<Release>) -> Bool {
   claim keeps_bytes(tree, storage, old tree, old storage)
   claim storage.library.keeps_spares_of(old storage.library)
   claim storage.disk.block_size == old storage.disk.block_size
@@ -365,11 +373,21 @@ fn Release.apply(self, edit tree: Tree, edit storage: Storage) -> Bool {
   claim storage.disk.free_blocks + surplus(tree, @file)
     == old storage.disk.free_blocks + surplus(old tree, @file)
 
-  tree.file(@file).release(edit storage, @index)
+  edit file = tree.file(@file)
+  if not file.compare(edit storage, @index, @id) { return false }
+  if file.segments[@index].lacks_copies(storage) { return true }
+  twin = file.segments[@index].on_tape.apart_from(@id.tape)
+  if twin is some(id) and not passed.has(Release { ..self, id }) {
+    passed.add(self)
+  } else {
+    file.release(edit storage, @index)
+  }
+
+  true
 }
 
-// Releases each segment that has a copy, in one pass over the tapes. Returns whether all of those
-// copies were sound.
+// Releases each segment that has all its copies, in one pass over the tapes. Returns whether all of
+// those copies were sound.
 fn release_files(edit tree: Tree, edit storage: Storage, chosen: [FileId]) -> Bool {
   claim keeps_bytes(tree, storage, old tree, old storage)
   claim storage.library.keeps_spares_of(old storage.library)
@@ -378,28 +396,28 @@ fn release_files(edit tree: Tree, edit storage: Storage, chosen: [FileId]) -> Bo
   claim only_releases(tree, old tree, chosen)
   claim every other: FileId { chosen.has(other) or is_untouched(tree, old tree, other) }
 
-  var releases = copied_segments(tree, chosen)
+  var releases = copied_segments(tree, storage, chosen)
   releases.sort_by(release => storage.library.reading_order(release.id))
-  var all_sound = true
+  var all_sound = true, passed = Set<Release>()
   for release in releases {
     invariant storage.disk.block_size == old storage.disk.block_size
       and most_free(tree, storage, chosen) <= most_free(old tree, old storage, chosen)
     invariant only_releases(tree, old tree, chosen)
 
-    if not release.apply(edit tree, edit storage) { all_sound = false }
+    if not release.apply(edit tree, edit storage, edit passed) { all_sound = false }
   }
 
   all_sound
 }
 
-// The segments that are on both the disk and a tape, apart from headers.
-fn copied_segments(tree: Tree, files: [FileId]) -> List<Release> {
+// The copies of the segments that are on the disk and have all their copies, apart from headers.
+fn copied_segments(tree: Tree, storage: Storage, files: [FileId]) -> List<Release> {
   claim every release in result { files.has(release.file) }
 
   var releases = List<Release>()
   for file in files {
     for index, segment in tree.file(file).segments {
-      if index == 0 or not segment.is_on_disk() { continue }
+      if index == 0 or not segment.is_on_disk() or segment.lacks_copies(storage) { continue }
       segment.on_tape.each_id(id => releases.push(Release { file, index, id }))
     }
   }

@@ -19,6 +19,15 @@ pub fn Segment.is_on_disk(self) -> Bool { @on_disk is not none }
 
 pub fn Segment.disk_blocks(self) -> Size { @on_disk.map(extent => extent.block_count()) else 0 }
 
+pub fn Segment.lacks_copies(self, storage: Storage) -> Bool {
+  @on_tape.size() < storage.library.copy_count
+}
+
+// Migration only copies what's on the disk.
+pub fn Segment.awaits_copying(self, storage: Storage) -> Bool {
+  @is_on_disk() and @lacks_copies(storage)
+}
+
 // The tape copy, if the segment is nowhere else.
 pub fn Segment.sole_copy(self) -> CopyId? {
   if @is_on_disk() { none } else { @on_tape.first }
@@ -35,6 +44,20 @@ pub spec fn Segment.has_bytes(self, storage: Storage, bytes: [u8]) -> Bool {
 
 pub spec fn Segment.copy_has_bytes(self, storage: Storage, bytes: [u8]) -> Bool {
   any id: CopyId { @on_tape.has(id) and storage.library.has_bytes(id, bytes) }
+}
+
+// Whether the segment is on the disk, and a copy has exactly the bytes that are there.
+pub spec fn Segment.matches(self, storage: Storage, id: CopyId) -> Bool {
+  @on_disk is some(extent) and every bytes: List<u8> {
+    if storage.disk.has_bytes(extent, bytes) { storage.library.has_bytes(id, bytes) }
+  }
+}
+
+// Whether it has as many copies as were asked for, and each matches the disk.
+pub spec fn Segment.is_safe_on_tape(self, storage: Storage) -> Bool {
+  @on_tape.size() >= storage.library.copy_count and every id: CopyId {
+    if @on_tape.has(id) { @matches(storage, id) }
+  }
 }
 
 // Whether a read would go to the same blocks as for another segment, or else to the same copy.
@@ -79,6 +102,30 @@ pub fn Segment.copy_to_tape(
   true
 }
 
+// Adds a copy of the segment's bytes, which the caller has read, on a tape that has none of it.
+// Returns false if that tape is a spare or has no room.
+pub fn Segment.add_copy(
+  edit self,
+  edit storage: Storage,
+  tape: Size,
+  label: Label,
+  bytes: [u8],
+) -> Bool {
+  require bytes.size == @size, @lacks_copies(storage), @on_tape.on(tape) is none
+  claim if result {
+    @on_tape.on(tape) is some(id) and storage.library.has_bytes(id, bytes)
+  } else {
+    @on_tape == old @on_tape
+  }
+
+  claim identical(@on_disk, old @on_disk) and identical(storage.disk, old storage.disk)
+  claim storage.library.keeps_copies_of(old storage.library)
+  claim storage.library.keeps_spares_of(old storage.library)
+
+  @on_tape.add(storage.library.store_on(tape, label, bytes) else return false)
+  true
+}
+
 // Replaces the copy with a new one of the same bytes, which the caller has read. If no tape has
 // room, it keeps the old one and returns false.
 pub fn Segment.move_copy(
@@ -108,34 +155,36 @@ pub fn Segment.move_copy(
   true
 }
 
-// Reads the copy back, and gives up the disk blocks if it has exactly their bytes. Otherwise it
-// gives up the copy, which has decayed since it was written, and returns false.
-pub fn Segment.release(edit self, edit storage: Storage) -> Bool {
-  // The blocks go exactly when the tape has the same bytes, and then the segment keeps that copy.
-  claim (old @on_tape).first is some(kept)
-    and old @on_disk is some(blocks)
-    and result == (old storage.disk).has_bytes(blocks, storage.library.on_tape(kept))
+// Reads a copy back, and returns whether it has exactly the bytes that are on the disk. If not, it
+// has decayed since it was written, and is given up.
+pub fn Segment.compare(edit self, edit storage: Storage, id: CopyId) -> Bool {
+  require @on_tape.has(id)
+  claim @on_disk is some(blocks)
+    and result == storage.disk.has_bytes(blocks, storage.library.on_tape(id))
+  claim if result { @matches(storage, id) and @on_tape == old @on_tape }
+  claim identical(@on_disk, old @on_disk) and identical(storage.disk, old storage.disk)
+  claim storage.library.keeps_copies_of(old storage.library)
+
+  extent = @on_disk else panic("the segment is on disk")
+  storage.library.pass_over(id)
+  if storage.disk.holds(extent, storage.library.loaded(id)) { return true }
+  @drop_damaged(edit storage, id)
+  false
+}
+
+// Gives up the disk blocks of a segment that has all its copies, each of which has been compared.
+pub fn Segment.release(edit self, edit storage: Storage) {
+  proved require @is_safe_on_tape(storage)
   claim every bytes: List<u8> {
     if (old self).has_bytes(old storage, bytes) { @has_bytes(storage, bytes) }
   }
 
   claim storage.keeps_bytes_of(old storage)
-  claim if result { @on_tape == old @on_tape and not @is_on_disk() }
-  claim if not result {
-    identical(storage.disk, old storage.disk) and identical(@on_disk, old @on_disk)
-  }
+  claim @on_tape == old @on_tape and not @is_on_disk()
 
-  id = @on_tape.first else panic("the segment has a copy")
   edit extent = @on_disk else panic("the segment is on disk")
-  storage.library.pass_over(id)
-  if not storage.disk.holds(extent, storage.library.loaded(id)) {
-    @drop_copies(edit storage, :damaged)
-    return false
-  }
-
   storage.disk.truncate(edit extent, 0)
   @on_disk = none
-  true
 }
 
 // Puts a copy that has just been loaded back on the disk, which has room for it.
@@ -178,6 +227,14 @@ fn Segment.restore_start(edit self, edit storage: Storage, size: Size) {
   storage.disk.write(edit extent, 0, storage.library.loaded(id)[..size])
   @size = size
   @on_disk = extent
+}
+
+fn Segment.drop_damaged(edit self, edit storage: Storage, id: CopyId) {
+  require @on_tape.has(id)
+  proved require @is_on_disk() or @on_tape.size() == 2
+
+  _ = @on_tape.remove(id.tape)
+  storage.library.retire(id, :damaged)
 }
 
 fn Segment.drop_copies(edit self, edit storage: Storage, why: Staleness) {

@@ -12,13 +12,19 @@ fn copied(text: Str) -> (Segment, Storage) {
 
 fn Segment.text(self, storage: Storage) -> Text { @contents(storage).utf8_lossy() }
 
+fn Segment.compare_and_release(edit self, edit storage: Storage) -> Bool {
+  is_sound = @compare(edit storage, @on_tape.first else panic("the segment has been copied"))
+  if is_sound { @release(edit storage) }
+  is_sound
+}
+
 fn staleness(storage: Storage) -> List<Staleness> {
   storage.library.stale_copies().filter_map(entry => entry.staleness)
 }
 
 test "a segment goes to tape and comes back, keeping its copy" {
   var (segment, storage) = copied("monsoon")
-  expect segment.release(edit storage) and storage.free_bytes() == 16
+  expect segment.compare_and_release(edit storage) and storage.free_bytes() == 16
   expect segment.sole_copy() is some(id) and storage.library.load(id)
   segment.restore(edit storage)
   expect segment.text(storage) == "monsoon" and not segment.on_tape.is_empty()
@@ -27,7 +33,7 @@ test "a segment goes to tape and comes back, keeping its copy" {
 test "a segment keeps its blocks if any byte of its copy has decayed" {
   var (segment, storage) = copied("monsoon")
   storage.library.damage(0, each(0..7))
-  expect not segment.release(edit storage)
+  expect not segment.compare_and_release(edit storage)
   expect segment.text(storage) == "monsoon" and segment.on_tape.is_empty()
   expect staleness(storage) == [:damaged]
 }
@@ -41,7 +47,7 @@ test "a write makes the copy stale" {
 
 test "a segment is cut short wherever it is" {
   var (segment, storage) = copied("monsoon")
-  if each(false, true) { expect segment.release(edit storage) }
+  if each(false, true) { expect segment.compare_and_release(edit storage) }
   segment.truncate(edit storage, 3)
   expect segment.text(storage) == "mon" and storage.free_bytes() == 12
   expect staleness(storage) == [:changed]

@@ -16,6 +16,7 @@ pub fn Storage.new(config: Config) -> Storage fails BadConfig {
       config.tape_size,
       config.drive_count,
       config.spare_count(),
+      config.copies,
     ),
   }
 }

@@ -20,6 +20,8 @@ pub data TapeCopy { label: Label, tape: Size, position: Size, size: Size, stalen
 
 pub data TapeUsage { tape: Size, used_bytes: Size, stale_bytes: Size, is_mounted: Bool }
 
+pub type CopyCount = Size where 1 <= it <= 2
+
 type Record { entry: TapeCopy, checksum: u64 }
 
 type Tape {
@@ -39,13 +41,17 @@ pub type Library {
   drive_count: Positive,
   // How many blank tapes migration leaves for repacking. No particular ones are set apart.
   pub readonly spare_tapes: Size,
+  // How many copies each segment gets.
+  pub readonly copy_count: CopyCount,
   blank_count: Size,
   // The tape that was used last is at the end.
   mounted: List<Size> = [],
   pub readonly activity: Activity = Activity {},
 }
   claim @blank_count == @tapes.count(tape => tape.bytes.size == 0)
-  claim every method except [record] { @spare_tapes == old @spare_tapes }
+  claim every method except [record] {
+    @spare_tapes == old @spare_tapes and @copy_count == old @copy_count
+  }
 
 // Where a group of copies that belong together is being written, and how much of it is left.
 pub type Destination {
@@ -61,12 +67,14 @@ pub fn Library.new(
   tape_size: Size,
   drive_count: Positive,
   spare_tapes: Size = 0,
+  copy_count: CopyCount = 1,
 ) -> Library {
   Library {
     tapes: List.filled(tape_count, Tape {}),
     tape_size,
     drive_count,
     spare_tapes,
+    copy_count,
     blank_count: tape_count,
   }
 }
@@ -114,12 +122,24 @@ pub fn Library.retire(edit self, id: CopyId, why: Staleness) {
   @tapes[id.tape].stale_bytes += @describe(id).size
 }
 
-// How much migration can surely store, flaws aside, in copies of at most this size. A copy is never
-// split, so the end of each tape may go unused.
+// How many bytes of segments migration can surely give all their copies, flaws aside, if none is
+// larger than this. A copy is never split, so the end of each tape may go unused.
 pub fn Library.sure_room(self, largest_copy: Positive) -> i128 {
   sure_size = max(@tape_size - (largest_copy - 1), 0)
   on_spares = i128(min(@spare_tapes, @blank_count)) * sure_size
-  @tapes.sum(tape => i128(max(sure_size - tape.bytes.size, 0))) - on_spares
+  total = @tapes.sum(tape => i128(max(sure_size - tape.bytes.size, 0))) - on_spares
+  if @copy_count == 1 { return total }
+
+  // A segment can have both copies until all the tapes but one are full. That takes more than
+  // either of the two emptiest would hold, and more than the others would hold between them.
+  rooms = @tapes.filter_map(tape => if tape.is_blank() {
+    none
+  } else {
+    max(sure_size - tape.bytes.size, 0)
+  }) + List.filled(max(@blank_count - @spare_tapes, 0), sure_size)
+
+  [.., second, emptiest] = rooms.sorted() else return 0
+  max(i128(second), (total - emptiest) / 2)
 }
 
 // Chooses a tape for a group that's being migrated, trying the preferred ones first.
@@ -178,16 +198,26 @@ pub fn Library.store(edit self, edit to: Destination, label: Label, bytes: [u8])
 
     tape = try to.tape
     if @room_on(tape) < bytes.size { return none }
-
-    // As on a real drive, a second head reads what the first has just written.
-    id = @append(tape, label, bytes)
-    if @bytes_of(id) == bytes {
+    if @append_verified(tape, label, bytes) is some(id) {
       to.remaining -= bytes.size
       return id
     }
-
-    @retire(id, :damaged)
   }
+}
+
+// Does the same on just one tape, and returns none if that's a spare or has no room.
+pub fn Library.store_on(edit self, tape: Size, label: Label, bytes: [u8]) -> CopyId? {
+  require not bytes.is_empty()
+  claim if result is some(id) { @has_bytes(id, bytes) and id.tape == tape }
+  claim @keeps_copies_of(old self) and @keeps_spares_of(old self)
+
+  while @takes(tape, bytes.size) {
+    invariant @keeps_copies_of(old self) and @keeps_spares_of(old self)
+
+    if @append_verified(tape, label, bytes) is some(id) { return id }
+  }
+
+  none
 }
 
 // Runs a copy through a drive, and returns whether it still matches its checksum.
@@ -298,6 +328,17 @@ fn Library.choose_tape(self, size: Int, avoided: Size? = none) -> Size? {
   }
 
   emptiest
+}
+
+// As on a real drive, a second head reads what the first has just written. A copy that doesn't read
+// back correctly is stale at once.
+fn Library.append_verified(edit self, tape: Size, label: Label, bytes: [u8]) -> CopyId? {
+  proved require not bytes.is_empty()
+
+  id = @append(tape, label, bytes)
+  if @bytes_of(id) == bytes { return id }
+  @retire(id, :damaged)
+  none
 }
 
 fn Library.append(edit self, number: Size, label: Label, bytes: [u8]) -> CopyId {

@@ -1,4 +1,4 @@
-import hsm { Config, FileSystem, Migration, Policy }
+import hsm { Config, FileSystem, Migration, Policy, Staleness }
 
 pub fn day(number: Int) -> Moment { Moment.epoch() + 24h * number }
 
@@ -60,4 +60,52 @@ pub fn archive(config: Config = small) -> FileSystem {
   }
 
   fs
+}
+
+// Two of these tapes are for migration, and one is spare.
+pub const twofold = Config { ..decimal, tape_count: 3, copies: 2 }
+
+// A stub named f, of 280 bytes, whose segments begin at 0, 10, 100 and 190. Its copies are on tape
+// 0, which is still mounted, and with two copies on tape 1 too.
+pub fn stub(config: Config = twofold) -> FileSystem {
+  var fs = FileSystem.new(config)
+  add_file(edit fs, "f", 280, day(0))
+  _ = migrate_all(edit fs)
+  fs
+}
+
+// Files f0 to f49, whose one copy each would fill five tapes. Each holds the pattern of its number.
+pub fn fifty_files(config: Config = decimal) -> FileSystem {
+  var fs = FileSystem.new(config)
+  for n, path in names(0, 50) {
+    fs.create(path, day(0))
+    fs.write(path, 0, pattern(n, 100), day(0))
+  }
+
+  fs
+}
+
+pub fn names(from: Int, to: Int) -> List<Text> { List.filled_by(to - from, n => "f{from + n}") }
+
+pub fn migrate_all(edit fs: FileSystem) -> Migration { make_room(edit fs, decimal.disk_size) }
+
+pub fn used_bytes(fs: FileSystem) -> List<Size> { fs.tapes().map(usage => usage.used_bytes) }
+
+// The offset and the tape of each of a file's current copies.
+pub fn places(fs: FileSystem, path: Str) -> List<(Size, Size)> {
+  fs.copies_of(path).map(entry => (entry.label.offset, entry.tape))
+}
+
+// The offset, the tape and the reason of each stale copy.
+pub fn stale_places(fs: FileSystem) -> List<(Size, Size, Staleness)> {
+  fs.stale_copies()
+    .filter_map(entry => entry.staleness.map(why => (entry.label.offset, entry.tape, why)))
+}
+
+// Damages the first position of the copy that a tape has of the segment at an offset.
+pub fn damage_copy(edit fs: FileSystem, path: Str, offset: Size, tape: Size) {
+  entry = fs.copies_of(path)
+      .first_where(entry => entry.label.offset == offset and entry.tape == tape)
+    else panic("the tape has a copy of that segment")
+  fs.damage_tape(tape, entry.position)
 }

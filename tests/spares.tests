@@ -1,22 +1,8 @@
 import hsm { Config, Error, FileSystem, Migration }
-import ./helpers { add_file, blank_tapes, day, decimal, make_room, pattern, read_whole, tapes_of }
-
-fn names(from: Int, to: Int) -> List<Text> { List.filled_by(to - from, n => "f{from + n}") }
-
-// Files f0 to f49, which would fill five tapes. Each holds the pattern of its number.
-fn fifty_files(config: Config = decimal) -> FileSystem {
-  var fs = FileSystem.new(config)
-  for n, path in names(0, 50) {
-    fs.create(path, day(0))
-    fs.write(path, 0, pattern(n, 100), day(0))
-  }
-
-  fs
+import ./helpers {
+  add_file, blank_tapes, day, decimal, fifty_files, make_room, migrate_all, names, pattern,
+  read_whole, tapes_of, used_bytes,
 }
-
-fn migrate_all(edit fs: FileSystem) -> Migration { make_room(edit fs, decimal.disk_size) }
-
-fn used_bytes(fs: FileSystem) -> List<Size> { fs.tapes().map(usage => usage.used_bytes) }
 
 test "migration leaves one tape blank" {
   var fs = fifty_files()

@@ -1,0 +1,95 @@
+// How migration writes when each segment gets two copies.
+part of migration
+
+// A copy that has room set aside, of a segment of one of a group's files.
+data Write { tape: Size, group: Size, file: Size, index: Size }
+
+// It's complete if every segment will have both its copies.
+data Plan { writes: List<Write> = [], is_complete: Bool = true }
+
+// Gives the groups' segments the copies that they lack, one tape after another, beginning with
+// those that are mounted.
+fn copy_in_pairs(
+  edit tree: Tree,
+  edit storage: Storage,
+  edit folder_tapes: FolderTapes,
+  groups: [Group],
+) {
+  // Damage may take some of the room that was set aside, and then what's missing needs a new plan.
+  loop {
+    // Folders that rejoin their tapes get room first. If that leaves any short, it goes by rank.
+    var plan = plan_pairs(tree, storage, folder_tapes, groups, true)
+    if not plan.is_complete {
+      plan = plan_pairs(tree, storage, folder_tapes, groups, false)
+    }
+
+    plan.writes.sort_by(write => (not storage.library.is_mounted(write.tape), write.tape))
+    var all_fitted = true
+    for write in plan.writes {
+      id = groups[write.group].files[write.file]
+      if not add_copy(edit tree, edit storage, id, write.index, write.tape) { all_fitted = false }
+    }
+
+    for group in groups {
+      folder_tapes[group.folder].add_all(tapes_of(tree, group.files))
+    }
+
+    if all_fitted { return }
+  }
+}
+
+fn plan_pairs(
+  tree: Tree,
+  storage: Storage,
+  folder_tapes: FolderTapes,
+  groups: [Group],
+  rejoins_first: Bool,
+) -> Plan {
+  var ledger = Ledger.new(storage.library)
+  var needs = groups.map(group => needs_of(tree, storage, group.files))
+  if rejoins_first {
+    for at, group in groups { ledger.rejoin(edit needs[at], folder_tapes[group.folder]) }
+  }
+
+  var plan = Plan {}, planned_tapes = FolderTapes()
+  for at, group in groups {
+    edit homes = planned_tapes.get_or_insert_by(group.folder, () => folder_tapes[group.folder])
+    ledger.rejoin(edit needs[at], homes)
+    ledger.spread(edit needs[at])
+    for need in needs[at] {
+      if not need.is_met() { plan.is_complete = false }
+      for tape in need.planned {
+        homes.add(tape)
+        plan.writes.push(Write { tape, group: at, file: need.file, index: need.index })
+      }
+    }
+  }
+
+  plan
+}
+
+fn needs_of(tree: Tree, storage: Storage, files: [FileId]) -> List<Need> {
+  var needs = List<Need>()
+  for file, id in files {
+    for index, segment in tree.file(id).segments {
+      if segment.awaits_copying(storage) {
+        needs.push(Need { file, index, size: segment.size, held: segment.on_tape.first?.tape })
+      }
+    }
+  }
+
+  needs
+}
+
+// Copies a segment from the disk to a tape, and returns whether it fitted.
+fn add_copy(edit tree: Tree, edit storage: Storage, id: FileId, index: Size, tape: Size) -> Bool {
+  claim keeps_bytes(tree, storage, old tree, old storage)
+  claim storage.library.keeps_spares_of(old storage.library)
+  claim identical(storage.disk, old storage.disk)
+  claim only_releases(tree, old tree, [])
+  claim every other: FileId { other == id or is_untouched(tree, old tree, other) }
+
+  path = tree.path_of(id)
+  bytes = tree.file(id).segments[index].contents(storage)
+  tree.file(id).add_copy(edit storage, tape, path, index, bytes)
+}
