@@ -131,7 +131,8 @@ pub fn FileSystem.read(edit self, path: Str, offset: Size, size: Size, now: Mome
 }
 
 // Does several reads together, and returns their results in the order they were asked for. It
-// mounts each tape at most once, and reads along it in one direction.
+// mounts each tape at most once, and reads along it in one direction, even if it has to turn from a
+// damaged copy to its twin.
 pub fn FileSystem.read_many(edit self, requests: [Request], now: Moment) -> List<List<u8>>
     fails Error {
   claim if requests.all(request => request.offset + request.size <= (old self).header_size()) {

@@ -21,6 +21,10 @@ pub fn Copies.each_id(self, visit: fn(CopyId)) {
   if @second is some(id) { visit(id) }
 }
 
+pub fn Copies.all(self, passes: fn(CopyId) -> Bool) -> Bool {
+  (@first.map(id => passes(id)) else true) and (@second.map(id => passes(id)) else true)
+}
+
 pub fn Copies.on(self, tape: Size) -> CopyId? {
   if @first?.tape == tape { @first } else if @second?.tape == tape { @second } else { none }
 }

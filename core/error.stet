@@ -12,7 +12,8 @@ pub type Reason =
   | inside_itself
   // The call would go through with this many bytes free.
   | disk_full(Int)
-  // The only copy of some of the bytes is on this tape, and doesn't match its checksum.
+  // Some of the bytes aren't on the disk, and no copy of them matches its checksum. The last that
+  // was tried is on this tape.
   | damaged(Size)
   | tapes_full
 
@@ -28,7 +29,7 @@ Error is Shown {
       :is_the_root => "the root can't be moved or removed"
       :inside_itself => "a folder can't be moved into itself"
       :disk_full(needed) => "this needs {needed} bytes free on the disk"
-      :damaged(tape) => "the only copy of a segment, on tape {tape}, is damaged"
+      :damaged(tape) => "a segment's copy on tape {tape} is damaged, and it has no sound one"
       :tapes_full => "the other tapes have no room for its copy"
     }
 

@@ -72,8 +72,9 @@ pub fn File.fetch(self, edit storage: Storage, index: Size) -> List<u8> fails Re
   claim storage.library.keeps_copies_of(old storage.library)
 
   segment = @segments[index]
-  id = segment.sole_copy() else return segment.contents(storage)
-  load(edit storage, segment)
+  if segment.is_on_disk() { return segment.contents(storage) }
+  id = segment.on_tape.first else panic("a segment is always somewhere")
+  if not storage.library.load(id) { fail :damaged(id.tape) }
   copy storage.library.loaded(id)
 }
 
@@ -122,11 +123,22 @@ pub fn File.release(edit self, edit storage: Storage, index: Size) {
   @segments[index].release(edit storage)
 }
 
-// Loads a segment that's only on tape, and keeps it on the disk too if there's room.
-pub fn File.recall(edit self, edit storage: Storage, index: Size) fails Reason {
+// Runs one of a segment's copies through a drive, and returns whether it's sound. Fails if it
+// isn't, and the bytes can't be anywhere else either.
+pub fn File.load(edit self, edit storage: Storage, index: Size, id: CopyId) -> Bool fails Reason {
   edit segment = @segments[index]
-  load(edit storage, segment)
-  if storage.disk.can_grow(0, segment.size) { segment.restore(edit storage) }
+  if segment.load(edit storage, id) { return true }
+  if segment.is_lost(storage) { fail :damaged(id.tape) }
+  false
+}
+
+// Loads a copy of a segment that's only on tape. If it's sound, it's kept on the disk too if
+// there's room.
+pub fn File.recall(edit self, edit storage: Storage, index: Size, id: CopyId) -> Bool fails Reason {
+  if not @load(edit storage, index, id) { return false }
+  edit segment = @segments[index]
+  if storage.disk.can_grow(0, segment.size) { segment.restore(edit storage, id) }
+  true
 }
 
 // The opening bytes, which stay on the disk even in a stub.
@@ -151,7 +163,10 @@ pub fn File.write(edit self, edit storage: Storage, offset: Size, bytes: [u8]) f
   }
 
   check_room(storage, needed)
-  for index in partly_kept { @recall(edit storage, index) }
+  for index in partly_kept {
+    loaded = @load_any(edit storage, index)
+    @segments[index].restore(edit storage, loaded)
+  }
 
   @segments.grow_to(storage.layout.count_for(new_size), Segment.new())
   for gap in storage.layout.pieces(@size, offset) {
@@ -172,17 +187,18 @@ pub fn File.truncate(edit self, edit storage: Storage, size: Size) fails Reason 
   cuts = storage.layout.pieces(size, @size).list()
 
   // If the new end is inside a segment that's on tape, the start of that segment is recalled.
+  var loaded: CopyId? = none
   if cuts.first() is some(cut)
       and cut.offset_in_segment > 0
       and not @segments[cut.index].is_on_disk() {
     freed = @segments[cut.index..].sum(segment => segment.disk_blocks())
     check_room(storage, storage.disk.blocks_for(cut.offset_in_segment) - freed)
-    load(edit storage, @segments[cut.index])
+    loaded = @load_any(edit storage, cut.index)
   }
 
   // Going backward frees those blocks before they're needed.
   for cut in reverse cuts {
-    @segments[cut.index].truncate(edit storage, cut.offset_in_segment)
+    @segments[cut.index].truncate(edit storage, cut.offset_in_segment, loaded)
   }
 
   @segments.truncate(storage.layout.count_for(size))
@@ -194,9 +210,16 @@ pub fn File.discard(take self, edit storage: Storage) {
   for edit segment in @segments { segment.truncate(edit storage, 0) }
 }
 
-fn load(edit storage: Storage, segment: Segment) fails Reason {
-  id = segment.sole_copy() else panic("the segment is only on tape")
-  if not storage.library.load(id) { fail :damaged(id.tape) }
+// Loads a sound copy of a segment that's only on tape, trying one on a mounted tape first.
+fn File.load_any(edit self, edit storage: Storage, index: Size) -> CopyId fails Reason {
+  var ids = List<CopyId>()
+  @segments[index].on_tape.each_id(id => ids.push(id))
+  ids.sort_by(id => storage.library.reading_order(id))
+  for id in ids {
+    if @load(edit storage, index, id) { return id }
+  }
+
+  panic("loading the last copy fails unless it's sound")
 }
 
 fn check_room(storage: Storage, blocks: Int) fails Reason {

@@ -28,9 +28,9 @@ pub fn Segment.awaits_copying(self, storage: Storage) -> Bool {
   @is_on_disk() and @lacks_copies(storage)
 }
 
-// The tape copy, if the segment is nowhere else.
-pub fn Segment.sole_copy(self) -> CopyId? {
-  if @is_on_disk() { none } else { @on_tape.first }
+// Whether it's off the disk, and every copy has been found damaged.
+pub fn Segment.is_lost(self, storage: Storage) -> Bool {
+  not @is_on_disk() and @on_tape.all(id => storage.library.is_found_damaged(id))
 }
 
 // Whether these are the bytes that a read would find: on the disk, or failing that on tape.
@@ -187,8 +187,27 @@ pub fn Segment.release(edit self, edit storage: Storage) {
   @on_disk = none
 }
 
+// Runs a copy through a drive, and returns whether it's sound. A copy that has been found damaged
+// is given up as soon as the bytes are known to be sound elsewhere, and no sooner.
+pub fn Segment.load(edit self, edit storage: Storage, id: CopyId) -> Bool {
+  require @on_tape.has(id)
+
+  if not storage.library.load(id) {
+    if @is_on_disk() { @drop_damaged(edit storage, id) }
+    return false
+  }
+
+  if @on_tape.apart_from(id.tape) is some(twin) and storage.library.is_found_damaged(twin) {
+    @drop_damaged(edit storage, twin)
+  }
+
+  true
+}
+
 // Puts a copy that has just been loaded back on the disk, which has room for it.
-pub fn Segment.restore(edit self, edit storage: Storage) { @restore_start(edit storage, @size) }
+pub fn Segment.restore(edit self, edit storage: Storage, loaded: CopyId) {
+  @restore_start(edit storage, loaded, @size)
+}
 
 // A segment that's only on tape has to be overwritten whole.
 pub fn Segment.write(edit self, edit storage: Storage, offset: Size, bytes: [u8]) {
@@ -203,9 +222,9 @@ pub fn Segment.write(edit self, edit storage: Storage, offset: Size, bytes: [u8]
   @drop_copies(edit storage, :changed)
 }
 
-// If the segment is only on tape and some of it is kept, its copy has just been loaded, and the
-// disk has room for that part.
-pub fn Segment.truncate(edit self, edit storage: Storage, size: Size) {
+// If the segment is only on tape and some of it is kept, a copy has just been loaded, and the disk
+// has room for that part.
+pub fn Segment.truncate(edit self, edit storage: Storage, size: Size, loaded: CopyId? = none) {
   require size < @size
   claim @on_tape.is_empty()
 
@@ -214,15 +233,16 @@ pub fn Segment.truncate(edit self, edit storage: Storage, size: Size) {
   } else if size == 0 {
     @on_disk = Extent.new()
   } else {
-    @restore_start(edit storage, size)
+    @restore_start(edit storage, loaded else panic("a copy has been loaded"), size)
   }
 
   @size = size
   @drop_copies(edit storage, if size == 0 { :deleted } else { :changed })
 }
 
-fn Segment.restore_start(edit self, edit storage: Storage, size: Size) {
-  id = @sole_copy() else panic("the segment is only on tape")
+fn Segment.restore_start(edit self, edit storage: Storage, id: CopyId, size: Size) {
+  require not @is_on_disk(), @on_tape.has(id)
+
   var extent = Extent.new()
   storage.disk.write(edit extent, 0, storage.library.loaded(id)[..size])
   @size = size

@@ -25,8 +25,10 @@ fn staleness(storage: Storage) -> List<Staleness> {
 test "a segment goes to tape and comes back, keeping its copy" {
   var (segment, storage) = copied("monsoon")
   expect segment.compare_and_release(edit storage) and storage.free_bytes() == 16
-  expect segment.sole_copy() is some(id) and storage.library.load(id)
-  segment.restore(edit storage)
+  expect not segment.is_on_disk()
+  id = segment.on_tape.first else panic("it has been copied")
+  expect segment.load(edit storage, id)
+  segment.restore(edit storage, id)
   expect segment.text(storage) == "monsoon" and not segment.on_tape.is_empty()
 }
 
@@ -48,7 +50,7 @@ test "a write makes the copy stale" {
 test "a segment is cut short wherever it is" {
   var (segment, storage) = copied("monsoon")
   if each(false, true) { expect segment.compare_and_release(edit storage) }
-  segment.truncate(edit storage, 3)
+  segment.truncate(edit storage, 3, segment.on_tape.first)
   expect segment.text(storage) == "mon" and storage.free_bytes() == 12
   expect staleness(storage) == [:changed]
 }

@@ -22,7 +22,7 @@ pub data TapeUsage { tape: Size, used_bytes: Size, stale_bytes: Size, is_mounted
 
 pub type CopyCount = Size where 1 <= it <= 2
 
-type Record { entry: TapeCopy, checksum: u64 }
+type Record { entry: TapeCopy, checksum: u64, is_found_damaged: Bool = false }
 
 type Tape {
   bytes: List<u8> = [],
@@ -222,11 +222,16 @@ pub fn Library.store_on(edit self, tape: Size, label: Label, bytes: [u8]) -> Cop
 
 // Runs a copy through a drive, and returns whether it still matches its checksum.
 pub fn Library.load(edit self, id: CopyId) -> Bool {
+  claim result == not (old self).is_spoiled(id)
   claim @keeps_copies_of(old self)
 
   @pass_over(id)
-  xxh.xxh64(@bytes_of(id)) == @record(id).checksum
+  if xxh.xxh64(@bytes_of(id)) != @record(id).checksum { @record(id).is_found_damaged = true }
+  not @is_found_damaged(id)
 }
+
+// Whether a copy has ever failed to load. This takes no mount.
+pub fn Library.is_found_damaged(self, id: CopyId) -> Bool { @record(id).is_found_damaged }
 
 // Runs a copy through a drive, for a caller that will check its bytes itself.
 pub fn Library.pass_over(edit self, id: CopyId) {
@@ -246,6 +251,14 @@ pub spec fn Library.has_bytes(self, id: CopyId, bytes: [u8]) -> Bool {
     and tape.records.get(id.index) is some(record)
     and record.entry.size == bytes.size
     and appears_at(tape.bytes, bytes, record.entry.position)
+}
+
+// Whether a tape has a copy with this id, which would fail to load.
+pub spec fn Library.is_spoiled(self, id: CopyId) -> Bool {
+  @tapes.get(id.tape) is some(tape)
+    and tape.records.get(id.index) is some(record)
+    and record.entry.position + record.entry.size <= tape.bytes.size
+    and (record.is_found_damaged or xxh.xxh64(@bytes_of(id)) != record.checksum)
 }
 
 // Whether every copy that an earlier library had is still there, with the same bytes.
