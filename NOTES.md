@@ -46,7 +46,7 @@
 - Of two copies, the one on a mounted tape is read first. If that doesn't decide, a repack reads its own tape, and otherwise it's the lower number.
 - Damage is only found in a copy that's written or read. If a call fails before it has read the other copy, the damaged one goes stale when a later call does.
 - A repack keeps the copies in their order, on one tape if any has room for them all and holds none of their twins. If the other tapes have too little room in all, or too little for the copies whose twins are on one of them, it moves none.
-- A repack replaces a copy that it finds damaged on its own tape, but not a twin that it finds damaged.
+- A repack replaces a copy that it finds damaged on its own tape, but not a twin that it finds damaged. If both are, the error names its own tape.
 - A damaged position stays damaged after its tape is erased.
 - A repack that meets damage can leave fewer blank tapes than `spare_tapes`. A spare that it began is then an ordinary tape, which migration fills.
 - A repack that runs out of room keeps the copies that it has moved, and doesn't erase the tape. A damaged copy whose bytes are nowhere else stops it before it moves any.

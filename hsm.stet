@@ -231,7 +231,7 @@ pub fn FileSystem.worth_repacking(self, min_stale: Percent = 50) -> List<TapeUsa
 }
 
 // Moves a tape's current copies to other tapes, which may be spares, and then erases it. If one
-// can't be read or finds no room, the tape isn't erased.
+// can't be read, even from its twin, or finds no room apart from its twin, the tape isn't erased.
 pub fn FileSystem.repack(edit self, tape: Size) fails Error {
   require tape < @tape_count()
   claim never uses disk.Disk.truncate

@@ -12,8 +12,8 @@ pub type Reason =
   | inside_itself
   // The call would go through with this many bytes free.
   | disk_full(Int)
-  // Some of the bytes aren't on the disk, and no copy of them matches its checksum. The last that
-  // was tried is on this tape.
+  // Some of the bytes aren't on the disk, and no copy of them matches its checksum. One of them is
+  // on this tape.
   | damaged(Size)
   | tapes_full
 

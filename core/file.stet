@@ -65,19 +65,6 @@ pub fn File.copy_to_tape(edit self, edit storage: Storage, edit to: Destination,
   }
 }
 
-// A segment's bytes, from the disk or else from tape. Nothing is put back on the disk.
-pub fn File.fetch(self, edit storage: Storage, index: Size) -> List<u8> fails Reason {
-  claim if succeeds { @segments[index].has_bytes(storage, result) }
-  claim identical(storage.disk, old storage.disk)
-  claim storage.library.keeps_copies_of(old storage.library)
-
-  segment = @segments[index]
-  if segment.is_on_disk() { return segment.contents(storage) }
-  id = segment.on_tape.first else panic("a segment is always somewhere")
-  if not storage.library.load(id) { fail :damaged(id.tape) }
-  copy storage.library.loaded(id)
-}
-
 pub fn File.move_copy(
   edit self,
   edit storage: Storage,
@@ -86,8 +73,6 @@ pub fn File.move_copy(
   index: Size,
   bytes: [u8],
 ) -> Bool {
-  proved require @segments.get(index) is some(segment) and segment.has_bytes(storage, bytes)
-
   label = Label { path, offset: storage.layout.start_of(index) }
   @segments[index].move_copy(edit storage, edit to, label, bytes)
 }

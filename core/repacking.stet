@@ -24,11 +24,11 @@ pub fn repack(edit tree: Tree, edit storage: Storage, tape: Size) fails Error {
 
   survivors = survivors_on(tree, tape)
   if survivors.first() is some(first) {
-    var to = storage.library.destination_from(tape)
+    var to = storage.library.destination_from(tape, twin_bytes(tree, survivors))
       else fail Error { path: tree.path_of(first.file), reason: :tapes_full }
 
     // Reading them all first saves a library with one drive from changing tapes for each segment.
-    contents = fetch_all(tree, edit storage, survivors)
+    contents = fetch_all(edit tree, edit storage, survivors, tape)
     for at, survivor in survivors {
       invariant to.avoided == tape
       invariant keeps_bytes(tree, storage, old tree, old storage)
@@ -96,29 +96,60 @@ fn survivors_on(tree: Tree, tape: Size) -> List<Survivor> {
   found.sorted_by(survivor => survivor.id.index)
 }
 
-fn fetch_all(tree: Tree, edit storage: Storage, survivors: [Survivor]) -> List<List<u8>>
-    fails Error {
-  claim keeps_bytes(tree, storage, tree, old storage)
-  claim if succeeds {
-    result.size == survivors.size and every at, survivor in survivors {
-      has_bytes(tree, storage, survivor.file, survivor.index, result[at])
+// How many of the survivors' bytes have their other copy on each tape.
+fn twin_bytes(tree: Tree, survivors: [Survivor]) -> Map<Size, Int> {
+  var twins = Map<Size, Int>()
+  for survivor in survivors {
+    segment = tree.file(survivor.file).segments[survivor.index]
+    if segment.on_tape.apart_from(survivor.id.tape) is some(twin) {
+      twins.get_or_insert(twin.tape, 0) += segment.size
     }
   }
 
-  var contents = List<List<u8>>()
+  twins
+}
+
+// Each survivor's bytes, from the disk or else from one of its copies. Nothing is put back on the
+// disk.
+fn fetch_all(
+  edit tree: Tree,
+  edit storage: Storage,
+  survivors: [Survivor],
+  tape: Size,
+) -> List<List<u8>> fails Error {
+  claim keeps_bytes(tree, storage, old tree, old storage)
+
+  var contents = List<List<u8>?>(), sources = List<(Size, CopyId)>()
   for at, survivor in survivors {
-    invariant contents.size == at and every n in 0..at {
-      has_bytes(tree, storage, survivors[n].file, survivors[n].index, contents[n])
+    segment = tree.file(survivor.file).segments[survivor.index]
+    if segment.is_on_disk() {
+      contents.push(segment.contents(storage))
+    } else {
+      contents.push(none)
+      segment.on_tape.each_id(id => sources.push((at, id)))
     }
-
-    bytes = tree.file(survivor.file).fetch(edit storage, survivor.index) catch reason {
-      fail Error { path: tree.path_of(survivor.file), reason }
-    }
-
-    contents.push(bytes)
   }
 
-  contents
+  // After the mounted tapes comes the one that's being repacked, since it has them all.
+  sources.sort_by(
+    ((_, id)) => (not storage.library.is_mounted(id.tape), id.tape != tape, id.tape, id.index)
+  )
+  for (at, id) in sources {
+    if contents[at] is not none { continue }
+    survivor = survivors[at]
+    is_sound = tree.file(survivor.file).load(edit storage, survivor.index, id) catch _ {
+      fail Error { path: tree.path_of(survivor.file), reason: :damaged(tape) }
+    }
+
+    if is_sound { contents[at] = copy storage.library.loaded(id) }
+  }
+
+  var fetched = List<List<u8>>()
+  for bytes in take contents {
+    fetched.push(bytes else panic("loading the last copy fails unless it's sound"))
+  }
+
+  fetched
 }
 
 // Gives a survivor a new copy of its bytes, in place of the one that it has.

@@ -42,8 +42,19 @@ pub spec fn Segment.has_bytes(self, storage: Storage, bytes: [u8]) -> Bool {
   }
 }
 
+// Whether a copy has these bytes, and any other either has them too or would fail to load.
 pub spec fn Segment.copy_has_bytes(self, storage: Storage, bytes: [u8]) -> Bool {
-  any id: CopyId { @on_tape.has(id) and storage.library.has_bytes(id, bytes) }
+  library = storage.library
+  @on_tape.first is some(first)
+    and if @on_tape.second is some(second) {
+      if library.has_bytes(first, bytes) {
+        library.has_bytes(second, bytes) or library.is_spoiled(second)
+      } else {
+        library.has_bytes(second, bytes) and library.is_spoiled(first)
+      }
+    } else {
+      library.has_bytes(first, bytes)
+    }
 }
 
 // Whether the segment is on the disk, and a copy has exactly the bytes that are there.
@@ -126,8 +137,8 @@ pub fn Segment.add_copy(
   true
 }
 
-// Replaces the copy with a new one of the same bytes, which the caller has read. If no tape has
-// room, it keeps the old one and returns false.
+// Writes a new copy of the segment's bytes, which the caller has read, in place of the one on the
+// tape that a repack is emptying. If no tape has room, it keeps the old one and returns false.
 pub fn Segment.move_copy(
   edit self,
   edit storage: Storage,
@@ -136,9 +147,9 @@ pub fn Segment.move_copy(
   bytes: [u8],
 ) -> Bool {
   require bytes.size == @size, @size > 0
-  proved require @has_bytes(storage, bytes)
+  claim if (old self).has_bytes(old storage, bytes) { @has_bytes(storage, bytes) }
   claim if result {
-    @copy_has_bytes(storage, bytes) and to.avoided is some(source) and @on_tape.on(source) is none
+    to.avoided is some(source) and @on_tape.on(source) is none
   } else {
     @on_tape == old @on_tape
   }
@@ -147,8 +158,11 @@ pub fn Segment.move_copy(
   claim identical(@on_disk, old @on_disk) and identical(storage.disk, old storage.disk)
   claim storage.library.keeps_copies_of(old storage.library)
 
-  id = storage.library.store(edit to, label, bytes) else return false
   source = to.avoided else panic("only a repack moves a copy")
+  twin = @on_tape.apart_from(source)?.tape
+  id = storage.library.store(edit to, label, bytes, twin) else return false
+
+  // The old one has gone already if it was found damaged.
   previous = @on_tape.remove(source)
   @on_tape.add(id)
   if previous is some(moved) { storage.library.retire(moved, :repacked) }

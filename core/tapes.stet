@@ -154,14 +154,14 @@ pub fn Library.has_room(self, to: Destination, size: Size) -> Bool {
 }
 
 // Chooses where the current copies of a tape go, or returns none if the others are plainly too
-// full.
-pub fn Library.destination_from(self, source: Size) -> Destination? {
+// full. `twins` says how many of those bytes have their other copy on each tape.
+pub fn Library.destination_from(self, source: Size, twins: Map<Size, Int>) -> Destination? {
   claim if result is some(to) { to.avoided == source }
 
   size = @tapes[source].bytes.size - @tapes[source].stale_bytes
   room = @tapes.sum(tape => i128(@tape_size - tape.bytes.size)) - @room_on(source)
-  if room < size { return none }
-  Destination { tape: @choose_tape(size, source), remaining: size, avoided: source }
+  if room < size or twins.any((tape, bytes) => room - @room_on(tape) < bytes) { return none }
+  Destination { tape: @choose_tape(size, source, twins.keys()), remaining: size, avoided: source }
 }
 
 // Makes a tape blank, once no file needs anything on it.
@@ -173,6 +173,10 @@ pub fn Library.erase(edit self, number: Size) {
     }
   }
 
+  claim every id: CopyId {
+    if id.tape != number and (old self).is_spoiled(id) { @is_spoiled(id) }
+  }
+
   worn = replace(edit @tapes[number], Tape {})
   if not worn.is_blank() { @blank_count += 1 }
   @tapes[number].flaws_ahead = Heap.of(worn.flaws.keys(), is_nearer)
@@ -180,10 +184,19 @@ pub fn Library.erase(edit self, number: Size) {
 }
 
 // Writes a copy and verifies it, trying again further along until it reads back correctly. Returns
-// none if no tape has room.
-pub fn Library.store(edit self, edit to: Destination, label: Label, bytes: [u8]) -> CopyId? {
+// none if no tape has room, apart from the one that holds its twin.
+pub fn Library.store(
+  edit self,
+  edit to: Destination,
+  label: Label,
+  bytes: [u8],
+  twin: Size? = none,
+) -> CopyId? {
   require not bytes.is_empty()
-  claim if result is some(id) { @has_bytes(id, bytes) and id.tape != to.avoided }
+  claim if result is some(id) {
+    @has_bytes(id, bytes) and id.tape != to.avoided and id.tape != twin
+  }
+
   claim to.avoided == old to.avoided
   claim @keeps_copies_of(old self)
   claim if to.avoided is none { @keeps_spares_of(old self) }
@@ -192,8 +205,9 @@ pub fn Library.store(edit self, edit to: Destination, label: Label, bytes: [u8])
     invariant @keeps_copies_of(old self)
     invariant if to.avoided is none { @keeps_spares_of(old self) }
 
-    if not @takes(to.tape, bytes.size, to.avoided) {
-      to.tape = @choose_tape(max(to.remaining, bytes.size), to.avoided)
+    if to.tape == twin or not @takes(to.tape, bytes.size, to.avoided) {
+      shunned: List<Size> = if twin is some(tape) { [tape] } else { [] }
+      to.tape = @choose_tape(max(to.remaining, bytes.size), to.avoided, shunned)
     }
 
     tape = try to.tape
@@ -261,12 +275,13 @@ pub spec fn Library.is_spoiled(self, id: CopyId) -> Bool {
     and (record.is_found_damaged or xxh.xxh64(@bytes_of(id)) != record.checksum)
 }
 
-// Whether every copy that an earlier library had is still there, with the same bytes.
+// Whether every copy that an earlier library had is still there, with the same bytes, and none
+// that was spoiled would now load.
 pub spec fn Library.keeps_copies_of(self, earlier: Library) -> Bool {
   every id: CopyId {
     every bytes: List<u8> {
       if earlier.has_bytes(id, bytes) { @has_bytes(id, bytes) }
-    }
+    } and if earlier.is_spoiled(id) { @is_spoiled(id) }
   }
 }
 
@@ -325,17 +340,19 @@ fn Library.takes(self, tape: Size?, size: Int, avoided: Size? = none) -> Bool {
 
 // Prefers a tape that takes the whole group, and among those one that needs no mount. If the group
 // has to be split, the emptiest tapes split it least.
-fn Library.choose_tape(self, size: Int, avoided: Size? = none) -> Size? {
+fn Library.choose_tape(self, size: Int, avoided: Size? = none, shunned: [Size] = []) -> Size? {
   claim result is none or result != avoided
-  claim if result is some(tape) { tape < @tapes.size and @is_open(tape, avoided) }
+  claim if result is some(tape) {
+    tape < @tapes.size and @is_open(tape, avoided) and not shunned.has(tape)
+  }
 
   for tape in reverse @mounted {
-    if @takes(tape, size, avoided) { return tape }
+    if @takes(tape, size, avoided) and not shunned.has(tape) { return tape }
   }
 
   var emptiest: Size? = none
   for tape in 0..@tapes.size {
-    if not @is_open(tape, avoided) { continue }
+    if not @is_open(tape, avoided) or shunned.has(tape) { continue }
     if @room_on(tape) >= size { return tape }
     if not (emptiest is some(best) and @room_on(best) >= @room_on(tape)) { emptiest = tape }
   }
