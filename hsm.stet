@@ -13,6 +13,7 @@ import ./core/migration
 import ./core/reading
 import ./core/repacking
 import ./core/rules
+import ./core/scrubbing
 import ./core/segment
 import ./core/storage { Storage }
 import ./core/tapes
@@ -30,6 +31,7 @@ pub type Reason = error.Reason
 pub type Request = reading.Request
 pub type Policy = migration.Policy
 pub type Migration = migration.Migration
+pub type Scrub = scrubbing.Scrub
 pub type Activity = tapes.Activity
 pub type TapeCopy = tapes.TapeCopy
 pub type Label = tapes.Label
@@ -240,6 +242,14 @@ pub fn FileSystem.repack(edit self, tape: Size) fails Error {
   claim rules.keeps_bytes(@tree, @storage, old @tree, old @storage)
 
   repacking.repack(edit @tree, edit @storage, tape)
+}
+
+// Checks each current copy on a tape, and gives those segments any copies that they lack, from the
+// disk or from their other copy. It leaves the spares blank, and mounts no tape more than twice.
+pub fn FileSystem.scrub(edit self, tape: Size) -> Scrub {
+  require tape < @tape_count()
+
+  scrubbing.scrub(edit @tree, edit @storage, tape)
 }
 
 pub fn FileSystem.activity(self) -> Activity { @storage.library.activity }

@@ -13,7 +13,8 @@ pub fn worthwhile(tapes: [TapeUsage], min_stale: Percent) -> List<TapeUsage> {
     .sorted_by(tape => -tape.stale_bytes)
 }
 
-data Survivor { file: FileId, index: Size, id: CopyId }
+// A current copy, and the segment that it's of.
+pub data Survivor { file: FileId, index: Size, id: CopyId }
 
 pub fn repack(edit tree: Tree, edit storage: Storage, tape: Size) fails Error {
   claim keeps_bytes(tree, storage, old tree, old storage)
@@ -60,7 +61,7 @@ spec fn lists_all(survivors: [Survivor], tree: Tree, tape: Size) -> Bool {
 }
 
 // The current copies on a tape, in their order there, which keeps companions together.
-fn survivors_on(tree: Tree, tape: Size) -> List<Survivor> {
+pub fn survivors_on(tree: Tree, tape: Size) -> List<Survivor> {
   claim lists_all(result, tree, tape)
 
   var found = List<Survivor>()

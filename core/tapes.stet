@@ -334,7 +334,7 @@ fn Library.is_open(self, tape: Size, avoided: Size?) -> Bool {
   }
 }
 
-fn Library.takes(self, tape: Size?, size: Int, avoided: Size? = none) -> Bool {
+pub fn Library.takes(self, tape: Size?, size: Int, avoided: Size? = none) -> Bool {
   tape is some(number) and @room_on(number) >= size and @is_open(number, avoided)
 }
 

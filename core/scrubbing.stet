@@ -1,0 +1,157 @@
+// Finds the damage on a tape before a reader does, and makes up the copies that are missing.
+import ./migration { tapes_of }
+import ./repacking { Survivor, survivors_on }
+import ./storage { Storage }
+import ./tapes { CopyId }
+import ./tree { FileId, FolderId, Tree }
+
+// Each list is in order of path, and a file is only in the first that applies to it.
+pub data Scrub {
+  // The files with a segment whose bytes are sound nowhere.
+  lost: List<Text> = [],
+  // The files with a segment whose new copy found no room.
+  unmended: List<Text> = [],
+  // The files that got new copies.
+  mended: List<Text> = [],
+}
+
+// A segment that lacks a copy, and its bytes.
+data Repair { file: FileId, index: Size, bytes: List<u8> }
+
+// What's known once the tapes have been read.
+data Findings {
+  repairs: List<Repair> = [],
+  lost: Set<FileId> = Set(),
+  // The other tapes that were read, for the twins of damaged copies.
+  twin_tapes: Set<Size> = Set(),
+}
+
+pub fn scrub(edit tree: Tree, edit storage: Storage, tape: Size) -> Scrub {
+  findings = inspect(edit tree, edit storage, tape)
+  mend(edit tree, edit storage, findings, tape)
+
+  var unmended = Set<FileId>(), repaired = Set<FileId>()
+  for repair in findings.repairs {
+    if findings.lost.has(repair.file) { continue }
+    repaired.add(repair.file)
+    if tree.file(repair.file).segments[repair.index].lacks_copies(storage) {
+      unmended.add(repair.file)
+    }
+  }
+
+  Scrub {
+    lost: sorted_paths(tree, findings.lost.keys()),
+    unmended: sorted_paths(tree, unmended.keys()),
+    mended: sorted_paths(tree, repaired.difference(unmended).keys()),
+  }
+}
+
+fn sorted_paths(tree: Tree, files: [FileId]) -> List<Text> {
+  files.map(id => tree.path_of(id)).sorted()
+}
+
+// Checks a tape's current copies in one pass. Then it reads the twins of those that are damaged and
+// not on the disk, in one pass over their tapes.
+fn inspect(edit tree: Tree, edit storage: Storage, tape: Size) -> Findings {
+  var findings = Findings {}, twins = List<Survivor>()
+  for survivor in survivors_on(tree, tape) {
+    if findings.check(edit tree, edit storage, survivor) is some(twin) {
+      twins.push(Survivor { ..survivor, id: twin })
+    }
+  }
+
+  twins.sort_by(twin => storage.library.reading_order(twin.id))
+  for twin in twins {
+    findings.twin_tapes.add(twin.id.tape)
+    _ = findings.check(edit tree, edit storage, twin)
+  }
+
+  findings
+}
+
+// Loads a copy, and notes what its segment needs. If that's still unknown, returns the twin to try.
+fn Findings.check(
+  edit self,
+  edit tree: Tree,
+  edit storage: Storage,
+  survivor: Survivor,
+) -> CopyId? {
+  Survivor { file, index, id } = survivor
+  is_sound = tree.file(file).load(edit storage, index, id) catch _ {
+    @lost.add(file)
+    return none
+  }
+
+  segment = tree.file(file).segments[index]
+  if not is_sound and not segment.is_on_disk() { return segment.on_tape.apart_from(id.tape) }
+  if segment.lacks_copies(storage) {
+    bytes = if segment.is_on_disk() {
+      segment.contents(storage)
+    } else {
+      copy storage.library.loaded(id)
+    }
+
+    @repairs.push(Repair { file, index, bytes })
+  }
+
+  none
+}
+
+// A visit to a tape, to write every copy that it can take, or just those of its own folders.
+data Visit { tape: Size, is_for_all: Bool }
+
+fn mend(edit tree: Tree, edit storage: Storage, findings: Findings, scrubbed: Size) {
+  var homes = Map<FolderId, Set<Size>>()
+  for repair in findings.repairs {
+    folder = tree.folder_of(repair.file)
+    if not homes.has(folder) { homes[folder] = tapes_of(tree, tree.files_in(folder)) }
+  }
+
+  var waiting = List.filled_by(findings.repairs.size, at => at)
+  for visit in route(storage, scrubbed, findings.twin_tapes, homes) {
+    var left = List<Int>()
+    for at in waiting {
+      repair = findings.repairs[at]
+      if visit.is_for_all or homes[tree.folder_of(repair.file)].has(visit.tape) {
+        repair.write(edit tree, edit storage, visit.tape)
+      }
+
+      if tree.file(repair.file).segments[repair.index].lacks_copies(storage) { left.push(at) }
+    }
+
+    waiting = left
+  }
+}
+
+// The order in which tapes are offered the new copies: the scrubbed one, those of their own
+// folders, and then the rest, with the blank ones last.
+//
+// Each tape has just one visit for all, so damage that's met in writing never sends a scrub back to
+// it. Only one that hasn't been read has a mount to spare for an earlier visit.
+fn route(
+  storage: Storage,
+  scrubbed: Size,
+  twin_tapes: Set<Size>,
+  homes: Map<FolderId, Set<Size>>,
+) -> List<Visit> {
+  var all_homes = Set<Size>()
+  for _, tapes in homes { all_homes.add_all(tapes) }
+  others = storage.library.usage()
+    .filter(usage => usage.tape != scrubbed)
+    .sorted_by(usage => (not all_homes.has(usage.tape), usage.used_bytes == 0))
+    .map(usage => usage.tape)
+  unread_homes = others.filter(tape => all_homes.has(tape) and not twin_tapes.has(tape))
+
+  var visits: List<Visit> = [Visit { tape: scrubbed, is_for_all: true }]
+  for tape in unread_homes { visits.push(Visit { tape, is_for_all: false }) }
+  for tape in others { visits.push(Visit { tape, is_for_all: true }) }
+  visits
+}
+
+// Adds a copy on a tape, unless that holds one already, is a spare or has no room.
+fn Repair.write(self, edit tree: Tree, edit storage: Storage, tape: Size) {
+  if tree.file(@file).segments[@index].on_tape.on(tape) is not none { return }
+  if not storage.library.takes(tape, @bytes.size) { return }
+  path = tree.path_of(@file)
+  _ = tree.file(@file).add_copy(edit storage, tape, path, @index, @bytes)
+}
