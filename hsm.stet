@@ -252,6 +252,14 @@ pub fn FileSystem.scrub(edit self, tape: Size) -> Scrub {
   scrubbing.scrub(edit @tree, edit @storage, tape)
 }
 
+// Returns the files with a segment that's off the disk and has fewer current copies than it should,
+// in order of path. Damage that nothing has found yet doesn't count.
+pub fn FileSystem.files_at_risk(self) -> List<Text> {
+  claim never uses tapes.Library.mount
+
+  scrubbing.at_risk(@tree, @storage)
+}
+
 pub fn FileSystem.activity(self) -> Activity { @storage.library.activity }
 
 // Simulates a fault. The byte at this position of a tape is garbled, as is any that's written there

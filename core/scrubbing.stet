@@ -46,6 +46,18 @@ pub fn scrub(edit tree: Tree, edit storage: Storage, tape: Size) -> Scrub {
   }
 }
 
+// The files with a segment that's off the disk and lacks a copy, in order of path.
+pub fn at_risk(tree: Tree, storage: Storage) -> List<Text> {
+  var files = List<FileId>()
+  tree.each_file((id, _, file) => {
+    if file.segments.any(segment => not segment.is_on_disk() and segment.lacks_copies(storage)) {
+      files.push(id)
+    }
+  })
+
+  sorted_paths(tree, files)
+}
+
 fn sorted_paths(tree: Tree, files: [FileId]) -> List<Text> {
   files.map(id => tree.path_of(id)).sorted()
 }

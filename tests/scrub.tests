@@ -49,9 +49,11 @@ test "a scrub leaves the spare blank, and mends once a repack has made room" {
   _ = migrate_all(edit fs)
   damage_copy(edit fs, "f3", 10, 0)
   expect fs.scrub(0) == Scrub { unmended: ["f3"] } and used_bytes(fs) == [1000, 1000, 0]
+  expect fs.files_at_risk() == ["f3"]
   fs.repack(0)
-  expect used_bytes(fs) == [0, 1000, 910]
+  expect used_bytes(fs) == [0, 1000, 910] and fs.files_at_risk() == ["f3"]
   expect fs.scrub(1) == Scrub { mended: ["f3"] } and used_bytes(fs) == [0, 1000, 1000]
+  expect fs.files_at_risk() == []
 }
 
 test "each file is reported once, in order of path" {
@@ -68,6 +70,7 @@ test "each file is reported once, in order of path" {
   }
 
   expect fs.scrub(0) == Scrub { lost: ["b", "z/a"], unmended: ["a", "y/a"], mended: ["c", "x/a"] }
+  expect fs.files_at_risk() == ["a", "b", "y/a", "z/a"]
 }
 
 test "a new copy rejoins its folder, and not the first tape that has room" {
@@ -99,4 +102,14 @@ test "a segment on the disk gets both copies again if its only one is damaged" {
   _ = read_whole(edit fs, "f")
   damage_copy(edit fs, "f", 10, 1)
   expect fs.scrub(1) == Scrub { mended: ["f"] } and used_bytes(fs) == [370, 370, 0]
+}
+
+test "a segment that lacks a copy is only at risk while it's off the disk" {
+  var fs = stub()
+  is_full = each(false, true)
+  if is_full { add_file(edit fs, "filler", fs.free_bytes(), day(100)) }
+  damage_copy(edit fs, "f", 10, 0)
+  expect fs.files_at_risk() == []
+  _ = read_whole(edit fs, "f")
+  expect fs.copies_of("f").size == 7 and fs.files_at_risk() == if is_full { ["f"] } else { [] }
 }
