@@ -4,7 +4,7 @@ import hsm {
   Config, Error, FileSystem, Label, Migration, Policy, Reason, Request, Staleness, TapeCopy,
 }
 import random { Rng }
-import ./helpers { blank_tapes, day, pattern }
+import ./helpers { blank_tapes, day, pattern, places }
 
 const paths: List<Text> = ["x/a", "x/b", "x/c", "y/d", "y/e", "f"]
 
@@ -16,6 +16,8 @@ type World {
   files: Map<Text, PlainFile> = Map(),
   // Each is a tape and a position.
   flaws: Set<(Size, Size)> = Set(),
+  // The damaged copies that a call may have found, before it failed with their twins unread.
+  suspects: Set<TapeCopy> = Set(),
   today: Int = 0,
 }
 
@@ -56,16 +58,63 @@ fn World.is_flawed(self, entry: TapeCopy) -> Bool {
   )
 }
 
+// Splits a file's copies into those of each segment.
+fn by_segment(copies: [TapeCopy]) -> List<List<TapeCopy>> {
+  copies.group_by(entry => entry.label.offset).values()
+}
+
 // The copies of the segments that aren't on the disk, found by seeing which reads go to a tape.
 fn sole_copies(take fs: FileSystem, path: Str) -> List<TapeCopy> {
   var sole = List<TapeCopy>()
-  for entry in fs.copies_of(path) {
+  for copies in by_segment(fs.copies_of(path)) {
     before = fs.activity()
-    _ = fs.read(path, entry.label.offset, 1, day(0)) catch Error { reason: :damaged(_), .. } { [] }
-    if fs.activity() != before { sole.push(entry) }
+    offset = copies[0].label.offset
+    _ = fs.read(path, offset, 1, day(0)) catch Error { reason: :damaged(_), .. } { [] }
+    if fs.activity() != before { sole.extend(copies) }
   }
 
   sole
+}
+
+// The disk space that the segments with these copies would take.
+fn World.blocks_of(self, copies: [TapeCopy]) -> Int {
+  by_segment(copies).sum(twins => @rounded_up(twins[0].size))
+}
+
+fn World.are_flawed(self, copies: [TapeCopy]) -> Bool { copies.all(entry => @is_flawed(entry)) }
+
+// Which of a segment's copies are read to get its bytes: the preferred one, and the other if that's
+// damaged.
+fn World.tried(self, fs: FileSystem, copies: [TapeCopy], repacked: Size? = none) -> List<TapeCopy> {
+  order = copies.sorted_by(
+    entry => (not fs.tapes()[entry.tape].is_mounted, entry.tape != repacked, entry.tape)
+  )
+  if @is_flawed(order[0]) { order } else { [order[0]] }
+}
+
+// Returns the copies of these segments that have gone stale as damaged, and checks that they're the
+// right ones for a call that needed the segments from tape.
+fn World.expect_damage_found(
+  edit self,
+  segments: [List<TapeCopy>],
+  tried: [TapeCopy],
+  has_read_all: Bool,
+) -> List<TapeCopy> {
+  stale = @fs.stale_copies()
+  var found = List<TapeCopy>()
+  for copies in segments {
+    for entry in copies {
+      if stale.has(TapeCopy { ..entry, staleness: :damaged }) {
+        expect not @are_flawed(copies) and (tried.has(entry) or @suspects.has(entry))
+        found.push(entry)
+      } else if @is_flawed(entry) and tried.has(entry) {
+        expect not has_read_all
+        @suspects.add(entry)
+      }
+    }
+  }
+
+  found
 }
 
 fn end_in_file(entry: TapeCopy) -> Int { entry.label.offset + entry.size }
@@ -97,29 +146,43 @@ fn World.change(
   )
   sole = sole_copies(was, path)
   left_on_tape = sole.filter(entry => not outdated.has(entry))
-  recalled = sole.filter(
-    entry => outdated.has(entry) and (entry.label.offset < start or end < end_in_file(entry))
+  recalled = by_segment(
+    sole.filter(
+      entry => outdated.has(entry) and (entry.label.offset < start or end < end_in_file(entry))
+    )
   )
-  needed = @rounded_up(bytes.size)
-    - left_on_tape.sum(entry => @rounded_up(entry.size))
-    - was.info(path).disk_bytes
-  refusal: Reason? = if needed > was.free_bytes() {
-    :disk_full(needed)
+  needed = @rounded_up(bytes.size) - @blocks_of(left_on_tape) - was.info(path).disk_bytes
+  refusals: List<Reason> = if needed > was.free_bytes() {
+    [:disk_full(needed)]
+  } else if recalled.first_where(copies => @are_flawed(copies)) is some(lost) {
+    lost.map(entry => Reason.damaged(entry.tape))
   } else {
-    recalled.first_where(entry => @is_flawed(entry)).map(entry => Reason.damaged(entry.tape))
+    []
+  }
+
+  // Recalling one segment can change which tapes are mounted for the next.
+  var tried = List<TapeCopy>(), midway = copy was
+  for copies in recalled {
+    tried.append(@tried(midway, copies))
+    _ = midway.read(path, copies[0].label.offset, 1, day(0)) catch _ { break }
   }
 
   call(edit @fs) catch error {
-    expect error.path == path and error.reason == refusal
-    expect @fs.copies_of(path) == was.copies_of(path) and @fs.stale_copies() == was.stale_copies()
+    expect error.path == path and refusals.has(error.reason)
+    found = @expect_damage_found(recalled, tried, false)
+    expect @fs.copies_of(path) == was.copies_of(path).filter(entry => not found.has(entry))
+    @expect_newly_stale(was, found, _ => :damaged)
     expect @fs.free_bytes() <= was.free_bytes()
     return
   }
 
-  expect refusal is none and sole_copies(@fs, path) == left_on_tape
+  expect refusals.is_empty() and sole_copies(@fs, path) == left_on_tape
   expect @fs.copies_of(path) == was.copies_of(path).filter(entry => not outdated.has(entry))
-  expect @fs.activity().bytes_read - was.activity().bytes_read == recalled.sum(entry => entry.size)
-  @expect_newly_stale(was, outdated, entry => if entry.label.offset < bytes.size {
+  expect @fs.activity().bytes_read - was.activity().bytes_read == tried.sum(entry => entry.size)
+  found = @expect_damage_found(recalled, tried, true)
+  @expect_newly_stale(was, outdated, entry => if found.has(entry) {
+    :damaged
+  } else if entry.label.offset < bytes.size {
     :changed
   } else {
     :deleted
@@ -150,37 +213,52 @@ fn World.resize(edit self, path: Str, size: Size) {
 
 fn World.read(edit self, requests: [Request]) {
   was = copy @fs
-  var recalled = List<TapeCopy>(), damaged = List<Error>()
+  var recalled = List<List<TapeCopy>>(), damaged = List<Error>()
   for request in requests {
     @files[request.path].last_used = @today
-    for entry in sole_copies(was, request.path) {
-      end = min(request.offset + request.size, end_in_file(entry))
-      if end <= max(request.offset, entry.label.offset) { continue }
-      recalled.push_unique(entry)
-      if @is_flawed(entry) {
-        damaged.push(Error { path: request.path, reason: :damaged(entry.tape) })
+    for copies in by_segment(sole_copies(was, request.path)) {
+      end = min(request.offset + request.size, end_in_file(copies[0]))
+      if end <= max(request.offset, copies[0].label.offset) { continue }
+      recalled.push_unique(copies)
+      if @are_flawed(copies) {
+        damaged.append(copies.map(entry => Error {
+          path: request.path,
+          reason: :damaged(entry.tape),
+        }))
       }
     }
   }
 
+  tried = recalled.flat_map(copies => @tried(was, copies))
   results = @fs.read_many(requests, day(@today)) catch error {
-    expect damaged.has(error) and @fs.stale_copies() == was.stale_copies()
+    expect damaged.has(error) and @fs.activity().bytes_written == was.activity().bytes_written
+    expect @fs.activity().mounts - was.activity().mounts <= unmounted(was, tapes_in(tried))
+    found = @expect_damage_found(recalled, tried, false)
+    @expect_newly_stale(was, found, _ => :damaged)
     return
   }
 
-  expect damaged.is_empty() and @fs.stale_copies() == was.stale_copies()
+  expect damaged.is_empty()
+  found = @expect_damage_found(recalled, tried, true)
+  @expect_newly_stale(was, found, _ => :damaged)
   for at, request in requests {
     bytes = @files[request.path].bytes
     expect results[at] == bytes[min(request.offset, bytes.size)..].first_items(request.size)
   }
 
-  @expect_one_pass(was, recalled)
+  @expect_one_pass(was, tried)
 
   // A recalled segment is only left off the disk if there's no room for it.
   for path in @files.keys() {
     expect sole_copies(@fs, path)
-      .all(entry => not recalled.has(entry) or @rounded_up(entry.size) > @fs.free_bytes())
+      .all(entry => not tried.has(entry) or @rounded_up(entry.size) > @fs.free_bytes())
   }
+}
+
+fn tapes_in(copies: [TapeCopy]) -> Set<Size> { Set.of(copies.map(entry => entry.tape)) }
+
+fn unmounted(fs: FileSystem, tapes: Set<Size>) -> Int {
+  tapes.count(tape => not fs.tapes()[tape].is_mounted)
 }
 
 // Checks that the drives have only read these copies since, with no mount that could be saved, and
@@ -218,7 +296,8 @@ fn World.migrate(edit self, free_target: Size, idle_days: Int) {
   expect @fs.free_bytes() == free and report.shortfall == max(free_target - free, 0)
   expect free >= free_target or taken == ranked
   largest = max(@config.header_size, @config.segment_size)
-  expect report.unfinished.is_empty() or @usable_room(@fs).all(room => room < largest)
+  expect report.unfinished.is_empty()
+    or @usable_room(@fs).count(room => room >= largest) < @config.copies
   expect blank_tapes(@fs) >= min(blank_tapes(was), @spare_tapes())
 
   var released = List<TapeCopy>()
@@ -226,15 +305,19 @@ fn World.migrate(edit self, free_target: Size, idle_days: Int) {
     sole = sole_copies(was, path)
     released.append(sole_copies(@fs, path).filter(entry => not sole.has(entry)))
     if taken.has(path) {
-      // Every segment that found room on a tape has left the disk, apart from the header.
-      expect sole_copies(@fs, path) == @fs.copies_of(path).filter(entry => entry.label.offset > 0)
+      // Every segment that found room for all its copies has left the disk, apart from the header.
+      expect sole_copies(@fs, path)
+        == by_segment(@fs.copies_of(path))
+          .filter(copies => copies[0].label.offset > 0)
+          .filter(copies => copies.size == @config.copies or sole.has(copies[0]))
+          .flat_map(copies => copies)
     } else {
       expect @fs.info(path) == was.info(path)
         and @fs.copies_of(path).size >= was.copies_of(path).size
     }
   }
 
-  // No segment is left with only a damaged copy, however damaged the tapes are.
+  // No segment is released with a damaged copy, however damaged the tapes are.
   expect released.all(entry => not @is_flawed(entry))
   @expect_companions(was, cold, taken, report)
   if not @flaws.is_empty() { return }
@@ -251,13 +334,18 @@ fn World.expect_no_wasted_tape(self, was: FileSystem, path: Str) {
   next = @segment_starts(path).first_where(start => not copied.has(start))
     else panic("an unfinished file has a segment with no copy")
   next_size = min(@segment_end(next), @files[path].bytes.size) - next
-  expect copies.size == 1 and copies[0].position + next_size <= @config.tape_size
+  expect copies.size == @config.copies and by_segment(copies).size == 1
+  expect copies.any(entry => entry.position + next_size <= @config.tape_size)
 }
 
 fn folder_of(path: Str) -> Str { path[..path.find_last('/') else 0] }
 
-fn uncopied_bytes(fs: FileSystem, path: Str) -> Int {
-  fs.info(path).size - fs.copies_of(path).sum(entry => entry.size)
+// How much of a file is on the disk and lacks a copy.
+fn World.uncopied_bytes(self, fs: FileSystem, path: Str) -> Int {
+  fs.info(path).size
+    - by_segment(fs.copies_of(path))
+      .filter(copies => copies.size == @config.copies or sole_copies(fs, path).has(copies[0]))
+      .sum(copies => copies[0].size)
 }
 
 fn World.new_copies(self, was: FileSystem, path: Str) -> List<TapeCopy> {
@@ -273,7 +361,7 @@ fn World.expect_companions(self, was: FileSystem, cold: [Text], taken: [Text], r
   }
 
   expect report.companions.sorted()
-    == copied.filter(path => not taken.has(path) and uncopied_bytes(@fs, path) == 0).sorted()
+    == copied.filter(path => not taken.has(path) and @uncopied_bytes(@fs, path) == 0).sorted()
 
   // The rest is about how much room there is, which nobody can know of a damaged tape.
   if not @flaws.is_empty() { return }
@@ -281,13 +369,19 @@ fn World.expect_companions(self, was: FileSystem, cold: [Text], taken: [Text], r
 
   // With tape to spare, no companion is left out.
   largest = max(@config.header_size, @config.segment_size)
-  sure_room = @usable_room(was).sum(bytes => max(bytes - largest, 0))
-  if sure_room >= cold.sum(path => uncopied_bytes(was, path)) {
+  rooms = @usable_room(was).map(bytes => max(bytes - largest, 0)).sorted().reversed()
+  sure_room = if @config.copies == 1 {
+    rooms.sum()
+  } else {
+    max(rooms.get(1) else 0, rooms[min(1, rooms.size)..].sum() / 2)
+  }
+
+  if sure_room >= cold.sum(path => @uncopied_bytes(was, path)) {
     for path in cold {
       if taken.any(
-        other => folder_of(other) == folder_of(path) and uncopied_bytes(was, other) > 0
+        other => folder_of(other) == folder_of(path) and @uncopied_bytes(was, other) > 0
       ) {
-        expect uncopied_bytes(@fs, path) == 0
+        expect @uncopied_bytes(@fs, path) == 0
       }
     }
   }
@@ -295,11 +389,13 @@ fn World.expect_companions(self, was: FileSystem, cold: [Text], taken: [Text], r
   // If one folder has the tapes to itself, its copies join its files wherever they all fit.
   [folder] = Set.of(copied.map(path => copy folder_of(path))).keys() else return
   files = @files.keys().filter(path => folder_of(path) == folder)
-  homes = files.flat_map(path => was.copies_of(path).map(entry => entry.tape))
-  copies = copied.flat_map(path => @new_copies(was, path))
+  homes = tapes_in(files.flat_map(path => was.copies_of(path)))
   room = was.tapes().map(usage => @config.tape_size - usage.used_bytes)
-  if homes.any(tape => room[tape] >= copied.sum(path => uncopied_bytes(was, path))) {
-    expect copies.all(entry => homes.has(entry.tape))
+  size = copied.sum(path => @uncopied_bytes(was, path))
+  rejoining = min(homes.count(tape => room[tape] >= size), @config.copies)
+  for path in copied {
+    expect by_segment(@new_copies(was, path))
+      .all(copies => copies.count(entry => homes.has(entry.tape)) >= rejoining)
   }
 }
 
@@ -327,8 +423,13 @@ fn World.expect_few_mounts(self, was: FileSystem, released: [TapeCopy]) {
   (before, after) = (was.activity(), @fs.activity())
   expect after.mounts - before.mounts <= runs + tapes.size
   if @tapes_rejoined(was) is some(rejoined) {
-    unmounted = rejoined.count(tape => not was.tapes()[tape].is_mounted)
-    expect after.mounts - before.mounts <= unmounted + tapes.size
+    expect after.mounts - before.mounts <= unmounted(was, rejoined) + tapes.size
+  }
+
+  // Two copies are always written tape by tape.
+  if @config.copies == 2 {
+    written = tapes_in(@files.keys().flat_map(path => @new_copies(was, path)))
+    expect after.mounts - before.mounts <= unmounted(was, written) + tapes.size
   }
 
   expect after.rewinds - before.rewinds <= min(tapes.size, @config.drive_count)
@@ -346,22 +447,46 @@ fn World.repack(edit self, tape: Size) {
 
   // Each is a current copy from the tape, and the one that now stands for it.
   var moves = List<(TapeCopy, TapeCopy)>(), damaged = List<Error>()
+  var fetched = List<List<TapeCopy>>()
+  var twins = Map<TapeCopy, TapeCopy>()
+  var dropped = List<TapeCopy>()
   for path in @files.keys() {
-    (before, after) = (was.copies_of(path), @fs.copies_of(path))
+    (before, after) = (by_segment(was.copies_of(path)), by_segment(@fs.copies_of(path)))
     expect @fs.info(path) == was.info(path) and after.size == before.size
-    for at, entry in before {
-      if entry.tape == tape { moves.push((entry, after[at])) }
-      expect after[at] == entry
-        or (entry.tape == tape
-          and after[at].tape != tape
-          and after[at].label == Label { path, offset: entry.label.offset }
-          and not @is_flawed(after[at]))
-    }
+    sole = sole_copies(was, path)
+    for at, copies in before {
+      from = copies.first_where(entry => entry.tape == tape) else {
+        expect after[at] == copies
+        continue
+      }
 
-    if sole_copies(was, path).any(entry => entry.tape == tape and @is_flawed(entry)) {
-      damaged.push(Error { path, reason: :damaged(tape) })
+      added = after[at].filter(entry => not copies.has(entry))
+      expect added.size <= 1
+      for to in added {
+        expect to.tape != tape and not @is_flawed(to) and not after[at].has(from)
+        expect to.label == Label { path, offset: from.label.offset }
+      }
+
+      moves.push((from, added.first() else from))
+      dropped.append(
+        copies.filter(entry => not after[at].has(entry) and (entry != from or added.is_empty()))
+      )
+      if copies.first_where(entry => entry != from) is some(twin) { twins[from] = twin }
+      if not sole.has(from) { continue }
+      fetched.push(copies)
+      if @are_flawed(copies) { damaged.push(Error { path, reason: :damaged(tape) }) }
     }
   }
+
+  // A copy is only given up with none in its place if it was found damaged. Once the tape is
+  // erased, there's no telling which of its own were.
+  tried = fetched.flat_map(copies => @tried(was, copies, tape))
+  found = @expect_damage_found(
+    fetched,
+    tried.filter(entry => refusal is not none or entry.tape != tape),
+    refusal is none,
+  )
+  expect dropped.all(entry => found.has(entry))
 
   // The copies go in order, so those that didn't are the last.
   moves.sort_by(((from, _)) => from.position)
@@ -374,18 +499,31 @@ fn World.repack(edit self, tape: Size) {
   usage = @fs.tapes()[tape]
   error = refusal else {
     expect usage.used_bytes == 0 and moved.size == moves.size and damaged.is_empty()
+    expect @fs.activity().bytes_read - was.activity().bytes_read == tried.sum(entry => entry.size)
     return
   }
 
   expect usage.used_bytes == was.tapes()[tape].used_bytes
-  expect moved.all(((from, _)) => @fs.stale_copies().has(TapeCopy { ..from, staleness: :repacked }))
+  expect moved.all(
+    ((from, _)) => found.has(from)
+      or @fs.stale_copies().has(TapeCopy { ..from, staleness: :repacked })
+  )
   if error.reason == :tapes_full {
-    // The other tapes have no room for the next copy, or never had enough for them all.
-    room = @fs.tapes()
-      .filter(other => other.tape != tape)
-      .map(other => @config.tape_size - other.used_bytes)
-    expect room.all(bytes => bytes < moves[moved.size].0.size)
-      or (moved.is_empty() and room.sum() < usage.used_bytes - usage.stale_bytes)
+    // The other tapes have no room for the next copy apart from its twin, or never had enough for
+    // them all, or for those whose twins share a tape.
+    room = Map.of(
+      @fs.tapes().filter(other => other.tape != tape),
+      other => (other.tape, @config.tape_size - other.used_bytes),
+    )
+    next = moves[moved.size].0
+    twin_tape = twins.get(next).map(twin => if found.has(twin) { tape } else { twin.tape })
+    total = room.values().sum()
+    is_too_little = total < moves.sum(((from, _)) => from.size) or room.any((other, bytes) => {
+      total - bytes < twins.values().sum(twin => if twin.tape == other { twin.size } else { 0 })
+    })
+
+    expect room.all((other, bytes) => bytes < next.size or other == twin_tape)
+      or (moved.is_empty() and is_too_little)
 
     // No blank tape could have taken them all, if each of its flaws spoiled a copy.
     largest = max(@config.header_size, @config.segment_size)
@@ -403,12 +541,13 @@ fn World.expect_contents(self, path: Str) {
   var fs = copy @fs
   bytes = @files[path].bytes
   sole = sole_copies(@fs, path)
-  expect fs.info(path).disk_bytes
-    == @rounded_up(bytes.size) - sole.sum(entry => @rounded_up(entry.size))
+  expect fs.info(path).disk_bytes == @rounded_up(bytes.size) - @blocks_of(sole)
   for start in @segment_starts(path) {
     size = @segment_end(start) - start
-    if sole.first_where(entry => entry.label.offset == start and @is_flawed(entry)) is some(entry) {
-      expect fs.read(path, start, size, day(0)) fails error and error.reason == :damaged(entry.tape)
+    copies = sole.filter(entry => entry.label.offset == start)
+    if not copies.is_empty() and @are_flawed(copies) {
+      expect fs.read(path, start, size, day(0)) fails error
+        and copies.any(entry => error.reason == :damaged(entry.tape))
     } else {
       expect fs.read(path, start, size, day(0)) == bytes[start..].first_items(size)
     }
@@ -426,6 +565,14 @@ fn World.audit(self) {
       <= @rounded_up(info.size)
     expect @fs.header(path) == file.bytes.first_items(@config.header_size)
     @expect_contents(path)
+
+    // A segment's copies are on different tapes, and only damage leaves it with some but not all.
+    listed = places(@fs, path)
+    expect listed.is_sorted() and Set.of(listed).size == listed.size
+    for copies in by_segment(@fs.copies_of(path)) {
+      expect copies.size == @config.copies or (copies.size == 1 and not @flaws.is_empty())
+    }
+
     disk_bytes += info.disk_bytes
     current.append(@fs.copies_of(path))
   }
@@ -452,6 +599,19 @@ fn World.audit(self) {
   }
 }
 
+fn World.damage(edit self, tape: Size, position: Size) {
+  @fs.damage_tape(tape, position)
+  @flaws.add((tape, position))
+}
+
+// Damage at random positions seldom hits both of a segment's copies, or several that one call
+// reads.
+fn World.damage_copies(edit self, edit rng: Rng, path: Str) {
+  for entry in @fs.copies_of(path) {
+    if rng.below(4) == 0 { @damage(entry.tape, entry.position + rng.below(entry.size)) }
+  }
+}
+
 fn World.step(edit self, edit rng: Rng, serial: Int, has_faults: Bool) {
   path = paths[rng.below(paths.size)]
   if not @files.has(path) {
@@ -459,7 +619,7 @@ fn World.step(edit self, edit rng: Rng, serial: Int, has_faults: Bool) {
     @files[path] = PlainFile { bytes: [], last_used: @today, serial }
   }
 
-  match rng.below(17) {
+  match rng.below(18) {
     0..=3 => @write(path, rng.below(30), 1 + rng.below(24))
     4 => @resize(path, rng.below(50))
     5..=8 => {
@@ -487,10 +647,9 @@ fn World.step(edit self, edit rng: Rng, serial: Int, has_faults: Bool) {
       expect @fs.activity() == was.activity()
     }
     14 => @repack(rng.below(@config.tape_count))
+    15 => if has_faults { @damage_copies(edit rng, path) }
     else => if has_faults {
-      flaw = (rng.below(@config.tape_count), rng.below(@config.tape_size))
-      @fs.damage_tape(flaw.0, flaw.1)
-      @flaws.add(flaw)
+      @damage(rng.below(@config.tape_count), rng.below(@config.tape_size))
     }
   }
 
@@ -498,21 +657,22 @@ fn World.step(edit self, edit rng: Rng, serial: Int, has_faults: Bool) {
 }
 
 // A header may be smaller than a segment, the same size or larger, and a tape may hold only one.
-fn random_config(edit rng: Rng) -> Config {
+fn random_config(edit rng: Rng, copies: Int) -> Config {
   block_size = rng.between(1, 5)
   header_size = block_size * rng.between(1, 20 / block_size)
   segment_size = block_size * rng.between(1, 12 / block_size)
-  tape_count = rng.between(1, 12)
+  tape_count = rng.between(copies, 12)
   spare_tapes: Size? = match rng.below(3) {
-    0 => none
+    0 if copies == 1 or tape_count > 2 => none
     1 => 0
-    else => rng.below(tape_count)
+    else => rng.below(tape_count - copies + 1)
   }
 
   Config {
     disk_size: rng.between(60, 240).round_up(block_size),
     tape_count,
     spare_tapes,
+    copies,
     tape_size: rng.between(max(header_size, segment_size), 120),
     drive_count: rng.between(1, 3),
     block_size,
@@ -521,13 +681,12 @@ fn random_config(edit rng: Rng) -> Config {
   }
 }
 
-test "the file system agrees with plain lists, and keeps every rule" (seed: u32, has_faults: Bool) {
-  set_time_limit(120s)
+fn run_random_work(seed: u32, has_faults: Bool, copies: Int) {
   var rng = random.new(seed)
-  config = random_config(edit rng)
+  config = random_config(edit rng, copies)
   var world = World { fs: FileSystem.new(config), config }
   for folder in ["x", "y"] { world.fs.make_folders(folder) }
-  for serial in 0..80 {
+  for serial in 0..90 {
     world.step(edit rng, serial, has_faults)
     world.audit()
   }
@@ -537,4 +696,14 @@ test "the file system agrees with plain lists, and keeps every rule" (seed: u32,
       world.read([Request { path, offset, size: config.block_size }])
     }
   }
+}
+
+test "the file system agrees with plain lists, and keeps every rule" (seed: u32, has_faults: Bool) {
+  set_time_limit(120s)
+  run_random_work(seed, has_faults, 1)
+}
+
+test "so it does with two copies" (seed: u32, has_faults: Bool) {
+  set_time_limit(120s)
+  run_random_work(seed, has_faults, 2)
 }
