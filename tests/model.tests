@@ -1,10 +1,10 @@
 // Runs random work against a plain model, in which a file is just a list of bytes, and checks each
 // of the rules in NOTES.md along the way. The disk and the tapes are small enough to fill up.
 import hsm {
-  Config, Error, FileSystem, Label, Migration, Policy, Reason, Request, Staleness, TapeCopy,
+  Config, Error, FileSystem, Label, Migration, Policy, Reason, Request, Scrub, Staleness, TapeCopy,
 }
 import random { Rng }
-import ./helpers { blank_tapes, day, pattern, places }
+import ./helpers { blank_tapes, day, pattern, places, tapes_of }
 
 const paths: List<Text> = ["x/a", "x/b", "x/c", "y/d", "y/e", "f"]
 
@@ -536,6 +536,82 @@ fn World.repack(edit self, tape: Size) {
   }
 }
 
+fn World.scrub(edit self, tape: Size) {
+  was = copy @fs
+  report = @fs.scrub(tape)
+  expect @fs.free_bytes() == was.free_bytes()
+  expect blank_tapes(@fs) >= min(blank_tapes(was), @spare_tapes())
+
+  var expected = Scrub {}, read = List<TapeCopy>()
+  for path in @files.keys().sorted() {
+    (before, after) = (by_segment(was.copies_of(path)), @fs.copies_of(path))
+    sole = sole_copies(was, path)
+    expect @fs.info(path) == was.info(path)
+    expect after.all(entry => before.any(copies => copies[0].label.offset == entry.label.offset))
+    var is_lost = false, is_short = false
+    for copies in before {
+      now = after.filter(entry => entry.label.offset == copies[0].label.offset)
+      checked = copies.first_where(entry => entry.tape == tape) else {
+        expect now == copies
+        continue
+      }
+
+      read.extend(if sole.has(checked) and @is_flawed(checked) { copies } else { [checked] })
+      if sole.has(checked) and @are_flawed(copies) {
+        expect now == copies
+        is_lost = true
+        continue
+      }
+
+      expect now.has(checked) == not @is_flawed(checked)
+      expect copies.all(entry => entry == checked or now.has(entry) or @suspects.has(entry))
+      if now.size < @config.copies {
+        @expect_no_room(checked.size, tapes_in(now))
+        is_short = true
+      }
+    }
+
+    added = @new_copies(was, path)
+    expect added.all(entry => entry.label.path == path and not @is_flawed(entry))
+    if is_lost {
+      expected.lost.push(path)
+    } else if is_short {
+      expected.unmended.push(path)
+    } else if not added.is_empty() {
+      expected.mended.push(path)
+    }
+  }
+
+  expect report == expected
+  (before, after) = (was.activity(), @fs.activity())
+  if report == Scrub {} {
+    @expect_one_pass(was, read)
+    return
+  }
+
+  // A tape is mounted once to be read and once to be written, or twice if it's only written.
+  written = Set.of(
+    @fs.tapes().filter_map(usage => if usage.used_bytes > was.tapes()[usage.tape].used_bytes {
+      usage.tape
+    } else {
+      none
+    })
+  )
+  expect after.mounts - before.mounts
+    <= tapes_in(read).size + written.size + written.difference(tapes_in(read)).size
+  expect after.bytes_read - before.bytes_read <= read.sum(entry => entry.size)
+}
+
+// Checks that no tape that migration may use, apart from these, has room for a copy.
+fn World.expect_no_room(self, size: Size, apart_from: Set<Size>) {
+  expect blank_tapes(@fs) <= @spare_tapes()
+  expect @fs.tapes().all(usage => {
+    usage.used_bytes == 0
+      or apart_from.has(usage.tape)
+      or usage.used_bytes + size > @config.tape_size
+  })
+}
+
 // Reads each segment of a file, in a copy of the file system, so that the model's stubs stay stubs.
 fn World.expect_contents(self, path: Str) {
   var fs = copy @fs
@@ -577,6 +653,12 @@ fn World.audit(self) {
     current.append(@fs.copies_of(path))
   }
 
+  expect @fs.files_at_risk()
+    == @files.keys()
+      .filter(
+        path => by_segment(sole_copies(@fs, path)).any(copies => copies.size < @config.copies)
+      )
+      .sorted()
   expect disk_bytes + @fs.free_bytes() == @config.disk_size
   expect @fs.tapes().count(usage => usage.is_mounted) <= @config.drive_count
 
@@ -619,7 +701,7 @@ fn World.step(edit self, edit rng: Rng, serial: Int, has_faults: Bool) {
     @files[path] = PlainFile { bytes: [], last_used: @today, serial }
   }
 
-  match rng.below(18) {
+  match rng.below(20) {
     0..=3 => @write(path, rng.below(30), 1 + rng.below(24))
     4 => @resize(path, rng.below(50))
     5..=8 => {
@@ -647,7 +729,11 @@ fn World.step(edit self, edit rng: Rng, serial: Int, has_faults: Bool) {
       expect @fs.activity() == was.activity()
     }
     14 => @repack(rng.below(@config.tape_count))
-    15 => if has_faults { @damage_copies(edit rng, path) }
+    15 | 16 => {
+      tapes = tapes_of(@fs, path) + [Size(rng.below(@config.tape_count))]
+      @scrub(tapes[rng.below(tapes.size)])
+    }
+    17 => if has_faults { @damage_copies(edit rng, path) }
     else => if has_faults {
       @damage(rng.below(@config.tape_count), rng.below(@config.tape_size))
     }
@@ -686,7 +772,7 @@ fn run_random_work(seed: u32, has_faults: Bool, copies: Int) {
   config = random_config(edit rng, copies)
   var world = World { fs: FileSystem.new(config), config }
   for folder in ["x", "y"] { world.fs.make_folders(folder) }
-  for serial in 0..90 {
+  for serial in 0..100 {
     world.step(edit rng, serial, has_faults)
     world.audit()
   }
