@@ -17,12 +17,27 @@ fn timed<E>(title: Str, work: fn() fails E) fails E {
   Console.print("{(Clock.monotonic() - start).ms().with_commas().pad_start(7)} ms  {title}")
 }
 
+// Damages the first copy on each of up to ten tapes, if it has a twin, and then scrubs that tape.
+fn scrub_some(edit fs: FileSystem, copies: Size) {
+  tapes = fs.tapes().filter(usage => usage.used_bytes > 0).first_items(10)
+  timed("scrub {tapes.size} tapes", () => {
+    for usage in tapes {
+      if copies == 2 { fs.damage_tape(usage.tape, 0) }
+      report = fs.scrub(usage.tape)
+      check(report.mended.size == copies - 1 and report.lost.is_empty(), "a scrub")
+    }
+  })
+
+  timed("list the files at risk", () => check(fs.files_at_risk().is_empty(), "none is at risk"))
+}
+
 // Eight times as much data as the disk holds, in files of 8 MiB.
-fn large_files(scale: Size) {
+fn large_files(scale: Size, copies: Size) {
   file_count = 32 * scale
   var fs = FileSystem.new(Config {
     disk_size: 32 * mib * scale,
-    tape_count: 12,
+    tape_count: 12 * copies,
+    copies,
     tape_size: 40 * mib * scale,
     drive_count: 2,
   })
@@ -57,6 +72,7 @@ fn large_files(scale: Size) {
 
   check(fs.activity().mounts - mounts <= fs.tapes().count(tape => tape.used_bytes > 0), "mounts")
   _ = fs.migrate(everything, now)
+  scrub_some(edit fs, copies)
   for path in paths {
     fs.resize(path, 3 * mib, now)
     _ = fs.migrate(everything, now)
@@ -76,11 +92,12 @@ fn large_files(scale: Size) {
 }
 
 // Half of the files are in one folder, and the rest in folders of ten.
-fn small_files(scale: Size) {
+fn small_files(scale: Size, copies: Size) {
   file_count = 50_000 * scale
   var fs = FileSystem.new(Config {
     disk_size: 256 * file_count,
-    tape_count: 1000,
+    tape_count: 1000 * copies,
+    copies,
     tape_size: file_count / 2,
     block_size: 64,
     header_size: 64,
@@ -113,6 +130,8 @@ fn small_files(scale: Size) {
     check(report.migrated.size == file_count - 2 and report.shortfall == 0, "the rest")
   })
 
+  scrub_some(edit fs, copies)
+
   before = fs.activity()
   timed("read every header", () => {
     for path in paths {
@@ -143,7 +162,11 @@ fn main() -> u8 {
     }
   }
 
-  large_files(scale)
-  small_files(scale)
+  for copies in 1..=2 {
+    Console.print("With {copies.with_noun("copy", "copies")}:")
+    large_files(scale, copies)
+    small_files(scale, copies)
+  }
+
   0
 }

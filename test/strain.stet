@@ -18,6 +18,7 @@ data Situation {
   // How large the tapes are, as a share of the most that the files could need.
   tape_percent: Size,
   spare_tapes: Size,
+  copies: Size,
   // How much more free space each migration is asked for.
   wanted: Size,
   // How much of the start of each tape is damaged.
@@ -37,7 +38,8 @@ fn Situation.check(self) {
     disk_size: largest_file * file_count,
     tape_count,
     spare_tapes: @spare_tapes,
-    tape_size: largest_file * file_count / tape_count * @tape_percent / 100,
+    copies: @copies,
+    tape_size: @copies * largest_file * file_count / tape_count * @tape_percent / 100,
     block_size: 16,
     header_size: 16,
     segment_size: 128,
@@ -68,6 +70,18 @@ fn Situation.check(self) {
     @check_time("migrate", limit, () => { _ = fs.migrate(policy, now) })
   }
 
+  // Scratches spoil some of what has been written, and some of where it would be written again.
+  var scratched = copy fs
+  if @damaged_percent > 0 {
+    for tape in 0..tape_count {
+      for position in 0..fs.tape_size() by 500 + tape { scratched.damage_tape(tape, position) }
+    }
+  }
+
+  @check_time("scrub", limit, () => {
+    for tape in 0..tape_count { _ = scratched.scrub(tape) }
+  })
+
   requests = paths.map(path => Request { path, offset: 0, size: largest_file })
   @check_time("read_many", limit, () => { _ = fs.read_many(requests, now) })
   @check_time("remove", limit, () => {
@@ -94,7 +108,16 @@ fn main() {
     for (tape_percent, spare_tapes) in [(1, 0), (30, 0), (30, 1), (200, 0)] {
       for wanted in [1, 1000] {
         for damaged_percent in [0, 10] {
-          Situation { files_per_folder, tape_percent, spare_tapes, wanted, damaged_percent }.check()
+          for copies in 1..=2 {
+            Situation {
+              files_per_folder,
+              tape_percent,
+              spare_tapes,
+              copies,
+              wanted,
+              damaged_percent,
+            }.check()
+          }
         }
       }
     }
