@@ -238,8 +238,10 @@ pub fn FileSystem.repack(edit self, tape: Size) fails Error {
   require tape < @tape_count()
   claim never uses disk.Disk.truncate
 
-  // Whether or not it goes through, no byte of any file is lost or changed.
+  // Whether or not it goes through, no byte of any file is lost or changed, and a copy that it
+  // writes has its segment's bytes.
   claim rules.keeps_bytes(@tree, @storage, old @tree, old @storage)
+  claim rules.adds_true_copies(@tree, @storage, old @tree, old @storage)
 
   repacking.repack(edit @tree, edit @storage, tape)
 }
@@ -248,6 +250,16 @@ pub fn FileSystem.repack(edit self, tape: Size) fails Error {
 // disk or from their other copy. It leaves the spares blank, and mounts no tape more than twice.
 pub fn FileSystem.scrub(edit self, tape: Size) -> Scrub {
   require tape < @tape_count()
+  claim never uses disk.Disk.truncate
+  claim never uses disk.Disk.write
+
+  // No byte of any file is lost or changed, and a copy that it writes has its segment's bytes.
+  claim rules.keeps_bytes(@tree, @storage, old @tree, old @storage)
+  claim rules.adds_true_copies(@tree, @storage, old @tree, old @storage)
+
+  // It changes no file's blocks or idle time, and leaves the spares as migration does.
+  claim identical(@storage.disk, old @storage.disk) and rules.changes_only_copies(@tree, old @tree)
+  claim @storage.library.keeps_spares_of(old @storage.library)
 
   scrubbing.scrub(edit @tree, edit @storage, tape)
 }

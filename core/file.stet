@@ -29,6 +29,13 @@ pub spec fn File.blocks_past_header(self) -> Int {
   @segments[min(1, @segments.size)..].sum(segment => segment.disk_blocks())
 }
 
+pub spec fn File.differs_only_in_copies(self, other: File) -> Bool {
+  @size == other.size
+    and @last_used == other.last_used
+    and @segments.size == other.segments.size
+    and every index, segment in @segments { segment.has_blocks_of(other.segments[index]) }
+}
+
 // How much of the file is on the disk, and has fewer current copies than it should.
 pub fn File.uncopied_bytes(self, storage: Storage) -> Int {
   @segments.sum(segment => if segment.awaits_copying(storage) { segment.size } else { 0 })

@@ -365,6 +365,8 @@ data Release { file: FileId, index: Size, id: CopyId }
 // Compares a copy with the disk, and returns whether it was sound. The last of a segment's copies
 // to pass frees its blocks, and one that passes before its twin waits in `passed`.
 fn Release.apply(self, edit tree: Tree, edit storage: Storage, edit passed: Set<Release>) -> Bool {
+  proved require every release in passed { release.has_passed(tree, storage) }
+  claim every release in passed { release.has_passed(tree, storage) }
   claim keeps_bytes(tree, storage, old tree, old storage)
   claim storage.library.keeps_spares_of(old storage.library)
   claim storage.disk.block_size == old storage.disk.block_size
@@ -403,6 +405,7 @@ fn release_files(edit tree: Tree, edit storage: Storage, chosen: [FileId]) -> Bo
     invariant storage.disk.block_size == old storage.disk.block_size
       and most_free(tree, storage, chosen) <= most_free(old tree, old storage, chosen)
     invariant only_releases(tree, old tree, chosen)
+    invariant every other in passed { other.has_passed(tree, storage) }
 
     if not release.apply(edit tree, edit storage, edit passed) { all_sound = false }
   }

@@ -30,6 +30,12 @@ spec fn only_releases(tree: Tree, old_tree: Tree, files: [FileId]) -> Bool {
   }
 }
 
+// Whether a copy matches the disk, unless its segment has left it.
+spec fn Release.has_passed(self, tree: Tree, storage: Storage) -> Bool {
+  tree.segment(@file, @index) is some(segment)
+    and if segment.is_on_disk() { segment.matches(storage, @id) }
+}
+
 // How many blocks would be free if these files were stubs.
 spec fn most_free(tree: Tree, storage: Storage, files: [FileId]) -> Int {
   storage.disk.free_blocks + total_surplus(tree, files)

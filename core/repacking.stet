@@ -1,6 +1,6 @@
 // Finds the tapes that are mostly stale, and gets their space back.
 import ./error { Error }
-import ./rules { has_bytes, has_copy_on, keeps_bytes }
+import ./rules { adds_true_copies, has_bytes, has_copy, has_copy_on, has_only, keeps_bytes }
 import ./storage { Storage }
 import ./tapes { CopyId, Destination, TapeUsage }
 import ./tree { FileId, Tree }
@@ -18,6 +18,7 @@ pub data Survivor { file: FileId, index: Size, id: CopyId }
 
 pub fn repack(edit tree: Tree, edit storage: Storage, tape: Size) fails Error {
   claim keeps_bytes(tree, storage, old tree, old storage)
+  claim adds_true_copies(tree, storage, old tree, old storage)
 
   // The tape is only erased once no segment has its copy there.
   claim if succeeds { lists_all([], tree, tape) }
@@ -33,10 +34,7 @@ pub fn repack(edit tree: Tree, edit storage: Storage, tape: Size) fails Error {
     for at, survivor in survivors {
       invariant to.avoided == tape
       invariant keeps_bytes(tree, storage, old tree, old storage)
-      invariant every n, other in survivors {
-        has_bytes(tree, storage, other.file, other.index, contents[n])
-      }
-
+      invariant adds_true_copies(tree, storage, old tree, old storage)
       invariant lists_all(survivors[at..], tree, tape)
 
       move(edit tree, edit storage, edit to, survivor, contents[at])
@@ -110,6 +108,20 @@ fn twin_bytes(tree: Tree, survivors: [Survivor]) -> Map<Size, Int> {
   twins
 }
 
+// Whether the bytes that have been fetched so far are those of their survivors.
+spec fn has_fetched(
+  contents: [List<u8>?],
+  survivors: [Survivor],
+  tree: Tree,
+  storage: Storage,
+) -> Bool {
+  every at, survivor in survivors {
+    if contents.get(at) is some(some(bytes)) {
+      has_only(tree, storage, survivor.file, survivor.index, bytes)
+    }
+  }
+}
+
 // Each survivor's bytes, from the disk or else from one of its copies. Nothing is put back on the
 // disk.
 fn fetch_all(
@@ -119,9 +131,17 @@ fn fetch_all(
   tape: Size,
 ) -> List<List<u8>> fails Error {
   claim keeps_bytes(tree, storage, old tree, old storage)
+  claim rules.adds_no_copy(tree, old tree)
+  claim if succeeds {
+    result.size == survivors.size and every at, survivor in survivors {
+      has_only(old tree, old storage, survivor.file, survivor.index, result[at])
+    }
+  }
 
   var contents = List<List<u8>?>(), sources = List<(Size, CopyId)>()
   for at, survivor in survivors {
+    invariant contents.size == at and has_fetched(contents, survivors, tree, storage)
+
     segment = tree.file(survivor.file).segments[survivor.index]
     if segment.is_on_disk() {
       contents.push(segment.contents(storage))
@@ -136,13 +156,20 @@ fn fetch_all(
     ((_, id)) => (not storage.library.is_mounted(id.tape), id.tape != tape, id.tape, id.index)
   )
   for (at, id) in sources {
+    invariant keeps_bytes(tree, storage, old tree, old storage)
+    invariant rules.adds_no_copy(tree, old tree)
+    invariant contents.size == survivors.size
+    invariant has_fetched(contents, survivors, old tree, old storage)
+
     if contents[at] is not none { continue }
     survivor = survivors[at]
     is_sound = tree.file(survivor.file).load(edit storage, survivor.index, id) catch _ {
       fail Error { path: tree.path_of(survivor.file), reason: :damaged(tape) }
     }
 
-    if is_sound { contents[at] = copy storage.library.loaded(id) }
+    if is_sound {
+      contents[at] = tree.file(survivor.file).segments[survivor.index].contents_or_copy(storage, id)
+    }
   }
 
   var fetched = List<List<u8>>()
@@ -161,8 +188,7 @@ fn move(
   survivor: Survivor,
   bytes: [u8],
 ) fails Error {
-  proved require has_bytes(tree, storage, survivor.file, survivor.index, bytes)
-  claim keeps_bytes(tree, storage, old tree, old storage)
+  claim rules.only_adds(survivor.file, survivor.index, bytes, tree, storage, old tree, old storage)
   claim to.avoided == old to.avoided
   claim if succeeds and to.avoided is some(tape) {
     every id: FileId {

@@ -1,6 +1,7 @@
 // The terms in which the claims about a whole file system are stated. Nothing here is ever run.
 import ./file { File }
 import ./storage { Storage }
+import ./tapes { CopyId }
 import ./tree { FileId, Tree }
 
 // Whether a file has this segment, and these are the bytes that a read of it would find.
@@ -27,6 +28,85 @@ pub spec fn keeps_bytes(
         }
       }
     }
+  }
+}
+
+pub spec fn has_copy(tree: Tree, id: FileId, index: Int, copy_id: CopyId) -> Bool {
+  tree.segment(id, index) is some(segment) and segment.on_tape.has(copy_id)
+}
+
+// Whether a segment has no bytes but these.
+pub spec fn has_only(tree: Tree, storage: Storage, id: FileId, index: Int, bytes: [u8]) -> Bool {
+  every other: List<u8> {
+    if has_bytes(tree, storage, id, index, other) { other == bytes }
+  }
+}
+
+// Whether each copy that a segment has gained holds the bytes that the segment had.
+pub spec fn adds_true_copies(
+  tree: Tree,
+  storage: Storage,
+  old_tree: Tree,
+  old_storage: Storage,
+) -> Bool {
+  every id: FileId {
+    every index: Size {
+      every copy_id: CopyId {
+        every bytes: List<u8> {
+          if has_copy(tree, id, index, copy_id)
+              and has_bytes(old_tree, old_storage, id, index, bytes) {
+            has_copy(old_tree, id, index, copy_id) or storage.library.has_bytes(copy_id, bytes)
+          }
+        }
+      }
+    }
+  }
+}
+
+pub spec fn adds_no_copy(tree: Tree, old_tree: Tree) -> Bool {
+  every id: FileId {
+    every index: Size {
+      every copy_id: CopyId {
+        if has_copy(tree, id, index, copy_id) { has_copy(old_tree, id, index, copy_id) }
+      }
+    }
+  }
+}
+
+// Whether any new copy is of one segment and holds what was written, and no bytes are lost unless
+// that segment had others.
+pub spec fn only_adds(
+  file: FileId,
+  at: Size,
+  written: [u8],
+  tree: Tree,
+  storage: Storage,
+  old_tree: Tree,
+  old_storage: Storage,
+) -> Bool {
+  storage.library.keeps_copies_of(old_storage.library) and every id: FileId {
+    every index: Size {
+      is_target = id == file and index == at
+      every bytes: List<u8> {
+        if has_bytes(old_tree, old_storage, id, index, bytes)
+            and (not is_target or bytes == written) {
+          has_bytes(tree, storage, id, index, bytes)
+        }
+      }
+        and every copy_id: CopyId {
+          if has_copy(tree, id, index, copy_id) and not has_copy(old_tree, id, index, copy_id) {
+            is_target and storage.library.has_bytes(copy_id, written)
+          }
+        }
+    }
+  }
+}
+
+// Whether every file has the size, the blocks and the time of last use that it had.
+pub spec fn changes_only_copies(tree: Tree, old_tree: Tree) -> Bool {
+  every id: FileId {
+    tree.has(id) == old_tree.has(id)
+      and if tree.has(id) { tree.file(id).differs_only_in_copies(old_tree.file(id)) }
   }
 }
 

@@ -1,6 +1,9 @@
 // Finds the damage on a tape before a reader does, and makes up the copies that are missing.
+part scrubbing_proofs
+
 import ./migration { tapes_of }
 import ./repacking { Survivor, survivors_on }
+import ./rules { has_bytes, has_copy, has_only, keeps_bytes }
 import ./storage { Storage }
 import ./tapes { CopyId }
 import ./tree { FileId, FolderId, Tree }
@@ -27,6 +30,10 @@ data Findings {
 }
 
 pub fn scrub(edit tree: Tree, edit storage: Storage, tape: Size) -> Scrub {
+  claim keeps_bytes(tree, storage, old tree, old storage)
+  claim rules.adds_true_copies(tree, storage, old tree, old storage)
+  claim leaves_the_rest(tree, storage, old tree, old storage)
+
   findings = inspect(edit tree, edit storage, tape)
   mend(edit tree, edit storage, findings, tape)
 
@@ -65,8 +72,14 @@ fn sorted_paths(tree: Tree, files: [FileId]) -> List<Text> {
 // Checks a tape's current copies in one pass. Then it reads the twins of those that are damaged and
 // not on the disk, in one pass over their tapes.
 fn inspect(edit tree: Tree, edit storage: Storage, tape: Size) -> Findings {
+  claim only_looks(tree, storage, old tree, old storage)
+  claim every repair in result.repairs { repair.is_true(old tree, old storage) }
+
   var findings = Findings {}, twins = List<Survivor>()
   for survivor in survivors_on(tree, tape) {
+    invariant only_looks(tree, storage, old tree, old storage)
+    invariant every repair in findings.repairs { repair.is_true(old tree, old storage) }
+
     if findings.check(edit tree, edit storage, survivor) is some(twin) {
       twins.push(Survivor { ..survivor, id: twin })
     }
@@ -74,6 +87,9 @@ fn inspect(edit tree: Tree, edit storage: Storage, tape: Size) -> Findings {
 
   twins.sort_by(twin => storage.library.reading_order(twin.id))
   for twin in twins {
+    invariant only_looks(tree, storage, old tree, old storage)
+    invariant every repair in findings.repairs { repair.is_true(old tree, old storage) }
+
     findings.twin_tapes.add(twin.id.tape)
     _ = findings.check(edit tree, edit storage, twin)
   }
@@ -88,6 +104,11 @@ fn Findings.check(
   edit storage: Storage,
   survivor: Survivor,
 ) -> CopyId? {
+  claim only_looks(tree, storage, old tree, old storage)
+  claim every repair in @repairs {
+    (old @repairs).has(repair) or repair.is_true(old tree, old storage)
+  }
+
   Survivor { file, index, id } = survivor
   is_sound = tree.file(file).load(edit storage, index, id) catch _ {
     @lost.add(file)
@@ -97,13 +118,7 @@ fn Findings.check(
   segment = tree.file(file).segments[index]
   if not is_sound and not segment.is_on_disk() { return segment.on_tape.apart_from(id.tape) }
   if segment.lacks_copies(storage) {
-    bytes = if segment.is_on_disk() {
-      segment.contents(storage)
-    } else {
-      copy storage.library.loaded(id)
-    }
-
-    @repairs.push(Repair { file, index, bytes })
+    @repairs.push(Repair { file, index, bytes: segment.contents_or_copy(storage, id) })
   }
 
   none
@@ -113,6 +128,9 @@ fn Findings.check(
 data Visit { tape: Size, is_for_all: Bool }
 
 fn mend(edit tree: Tree, edit storage: Storage, findings: Findings, scrubbed: Size) {
+  claim only_writes(findings.repairs, tree, storage, old tree, old storage)
+  claim leaves_the_rest(tree, storage, old tree, old storage)
+
   var homes = Map<FolderId, Set<Size>>()
   for repair in findings.repairs {
     folder = tree.folder_of(repair.file)
@@ -121,8 +139,14 @@ fn mend(edit tree: Tree, edit storage: Storage, findings: Findings, scrubbed: Si
 
   var waiting = List.filled_by(findings.repairs.size, at => at)
   for visit in route(storage, scrubbed, findings.twin_tapes, homes) {
+    invariant only_writes(findings.repairs, tree, storage, old tree, old storage)
+    invariant leaves_the_rest(tree, storage, old tree, old storage)
+
     var left = List<Int>()
     for at in waiting {
+      invariant only_writes(findings.repairs, tree, storage, old tree, old storage)
+      invariant leaves_the_rest(tree, storage, old tree, old storage)
+
       repair = findings.repairs[at]
       if visit.is_for_all or homes[tree.folder_of(repair.file)].has(visit.tape) {
         repair.write(edit tree, edit storage, visit.tape)
@@ -162,6 +186,9 @@ fn route(
 
 // Adds a copy on a tape, unless that holds one already, is a spare or has no room.
 fn Repair.write(self, edit tree: Tree, edit storage: Storage, tape: Size) {
+  claim rules.only_adds(@file, @index, @bytes, tree, storage, old tree, old storage)
+  claim leaves_the_rest(tree, storage, old tree, old storage)
+
   if tree.file(@file).segments[@index].on_tape.on(tape) is not none { return }
   if not storage.library.takes(tape, @bytes.size) { return }
   path = tree.path_of(@file)

@@ -71,6 +71,10 @@ pub spec fn Segment.is_safe_on_tape(self, storage: Storage) -> Bool {
   }
 }
 
+pub spec fn Segment.has_blocks_of(self, other: Segment) -> Bool {
+  @size == other.size and identical(@on_disk, other.on_disk)
+}
+
 // Whether a read would go to the same blocks as for another segment, or else to the same copy.
 pub spec fn Segment.is_as_placed(self, other: Segment) -> Bool {
   identical(@on_disk, other.on_disk) and (@on_disk is not none or @on_tape == other.on_tape)
@@ -88,6 +92,11 @@ pub fn Segment.contents(self, storage: Storage) -> List<u8> {
   var bytes = List.filled(@size, u8(0))
   @read(storage, 0, edit bytes)
   bytes
+}
+
+// The segment's bytes, from the disk or else from a sound copy that has just been loaded.
+pub fn Segment.contents_or_copy(self, storage: Storage, loaded: CopyId) -> List<u8> {
+  if @is_on_disk() { @contents(storage) } else { copy storage.library.loaded(loaded) }
 }
 
 // Copies a segment that has no copy yet. Returns false if no tape has room.
@@ -123,13 +132,14 @@ pub fn Segment.add_copy(
   bytes: [u8],
 ) -> Bool {
   require bytes.size == @size, @lacks_copies(storage), @on_tape.on(tape) is none
-  claim if result {
-    @on_tape.on(tape) is some(id) and storage.library.has_bytes(id, bytes)
-  } else {
-    @on_tape == old @on_tape
+  claim if (old self).has_bytes(old storage, bytes) { @has_bytes(storage, bytes) }
+  claim every id: CopyId {
+    if @on_tape.has(id) {
+      (old @on_tape).has(id) or storage.library.has_bytes(id, bytes)
+    }
   }
 
-  claim identical(@on_disk, old @on_disk) and identical(storage.disk, old storage.disk)
+  claim @has_blocks_of(old self) and identical(storage.disk, old storage.disk)
   claim storage.library.keeps_copies_of(old storage.library)
   claim storage.library.keeps_spares_of(old storage.library)
 
@@ -147,7 +157,14 @@ pub fn Segment.move_copy(
   bytes: [u8],
 ) -> Bool {
   require bytes.size == @size, @size > 0
+  require to.avoided is some(source) and (@on_tape.size() < 2 or @on_tape.on(source) is not none)
   claim if (old self).has_bytes(old storage, bytes) { @has_bytes(storage, bytes) }
+  claim every id: CopyId {
+    if @on_tape.has(id) {
+      (old @on_tape).has(id) or storage.library.has_bytes(id, bytes)
+    }
+  }
+
   claim if result {
     to.avoided is some(source) and @on_tape.on(source) is none
   } else {
@@ -176,6 +193,7 @@ pub fn Segment.compare(edit self, edit storage: Storage, id: CopyId) -> Bool {
   claim @on_disk is some(blocks)
     and result == storage.disk.has_bytes(blocks, storage.library.on_tape(id))
   claim if result { @matches(storage, id) and @on_tape == old @on_tape }
+  claim storage.library.keeps_spares_of(old storage.library)
   claim identical(@on_disk, old @on_disk) and identical(storage.disk, old storage.disk)
   claim storage.library.keeps_copies_of(old storage.library)
 
@@ -205,6 +223,20 @@ pub fn Segment.release(edit self, edit storage: Storage) {
 // is given up as soon as the bytes are known to be sound elsewhere, and no sooner.
 pub fn Segment.load(edit self, edit storage: Storage, id: CopyId) -> Bool {
   require @on_tape.has(id)
+  claim every bytes: List<u8> {
+    if (old self).has_bytes(old storage, bytes) {
+      @has_bytes(storage, bytes)
+        and if result and not @is_on_disk() { storage.library.has_bytes(id, bytes) }
+    }
+  }
+
+  claim every kept: CopyId {
+    if @on_tape.has(kept) { (old @on_tape).has(kept) }
+  }
+
+  claim @has_blocks_of(old self) and identical(storage.disk, old storage.disk)
+  claim storage.library.keeps_copies_of(old storage.library)
+  claim storage.library.keeps_spares_of(old storage.library)
 
   if not storage.library.load(id) {
     if @is_on_disk() { @drop_damaged(edit storage, id) }

@@ -384,6 +384,8 @@ fn Library.append(edit self, number: Size, label: Label, bytes: [u8]) -> CopyId 
   if tape.is_blank() { @blank_count -= 1 }
   tape.bytes.extend(bytes)
   while tape.flaws_ahead.peek() is some(flaw) and flaw < tape.bytes.size {
+    invariant tape.bytes.size >= position and tape.bytes[..position] == (old @tapes)[number].bytes
+
     if flaw < position { panic("no earlier write has met this flaw") }
     tape.garble(flaw)
     tape.flaws_ahead.pop(is_nearer)
