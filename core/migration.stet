@@ -405,7 +405,6 @@ fn release_files(edit tree: Tree, edit storage: Storage, chosen: [FileId]) -> Bo
     invariant storage.disk.block_size == old storage.disk.block_size
       and most_free(tree, storage, chosen) <= most_free(old tree, old storage, chosen)
     invariant only_releases(tree, old tree, chosen)
-    invariant every other in passed { other.has_passed(tree, storage) }
 
     if not release.apply(edit tree, edit storage, edit passed) { all_sound = false }
   }

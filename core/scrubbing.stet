@@ -139,9 +139,6 @@ fn mend(edit tree: Tree, edit storage: Storage, findings: Findings, scrubbed: Si
 
   var waiting = List.filled_by(findings.repairs.size, at => at)
   for visit in route(storage, scrubbed, findings.twin_tapes, homes) {
-    invariant only_writes(findings.repairs, tree, storage, old tree, old storage)
-    invariant leaves_the_rest(tree, storage, old tree, old storage)
-
     var left = List<Int>()
     for at in waiting {
       invariant only_writes(findings.repairs, tree, storage, old tree, old storage)

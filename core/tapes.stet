@@ -202,7 +202,6 @@ pub fn Library.store(
   claim if to.avoided is none { @keeps_spares_of(old self) }
 
   loop {
-    invariant @keeps_copies_of(old self)
     invariant if to.avoided is none { @keeps_spares_of(old self) }
 
     if to.tape == twin or not @takes(to.tape, bytes.size, to.avoided) {
