@@ -3,6 +3,7 @@
 ## Open questions about the spec
 - A scrub mends "each segment that had a copy there". I took that to mean a copy that was current when the scrub began. So once a read has made A's copy stale, it's a scrub of B, which holds the other, that mends the segment. Should a scrub of A do so too?
 - Migration gives the missing copies to "each segment that it copies". I took those to be the segments on the disk. So a file that's at risk can be `migrated` and still be at risk, until it's scrubbed or recalled. Should migration read tapes to mend it?
+- A header never leaves the disk, so a file that has become a stub is `migrated` even if its header's new copies found no room, as with one copy. Should that file be `unfinished` when there are two?
 
 ## Rules that must always hold
 1. I read back exactly what I wrote, wherever it's kept. If every copy is damaged I'm told so, and never given wrong bytes.
@@ -35,12 +36,11 @@
 - Companions may take tape that a later migration would have used, though never a spare. That call can then find its top file `unfinished`, and release a lower one that was copied as a companion.
 - Room is set aside before damage shows. So near the end of the tapes, damage may leave any chosen file `unfinished`, whatever its rank, and a companion that took its room may be released in its place.
 - A folder's new copies go to a tape that already has some of its files, if they all fit there. With two copies, that goes for each of the two.
-- When the tapes surely have room for all the chosen files, the folders that rejoin a tape are written one tape after another, and then the others. Rank decides between folders that want the same room. If every new copy rejoins in that way, and no damage is met, no tape is mounted more than twice.
-- The tapes surely have room if the chosen files would fit with just under a segment or a header unused at the end of each, or if each fits on a tape of its folder. Otherwise the chosen files get tape in rank order.
+- With one copy, when the tapes surely have room for all the chosen files, the folders that rejoin a tape are written one tape after another, and then the others. Rank decides between folders that want the same room. If every new copy rejoins in that way, and no damage is met, no tape is mounted more than twice.
+- With one copy, the tapes surely have room if the chosen files would fit with just under a segment or a header unused at the end of each, or if each fits on a tape of its folder. Otherwise the chosen files get tape in rank order.
 - With two copies, room is set aside first for the folders that rejoin their tapes. If that leaves any segment short, it goes in rank order instead. Either way, all that's chosen together is written tape by tape.
 - With two copies, a companion is copied if it and the chosen files would fit on each of two tapes, or twice over without the emptiest tape, with just under a segment or a header unused at the end of each.
 - A file's segments are copied in order, up to the first that no tape has room for. Then those that were copied are released, the file is reported as `unfinished`, and migration goes on down the ranking. Its header is only copied if, just before, some tape had room for the next segment that needs a copy.
-- A file that has become a stub is `migrated`, even if its header's copies found no room.
 - A recalled segment stays on the disk only if there's room. Otherwise it's read from tape each time.
 - One segment with no sound copy fails a whole `read_many`, and the error names its file and the last tape that was tried. The other segments still read, and overwriting the whole segment or removing the file gets rid of it.
 - Of two copies, the one on a mounted tape is read first. If that doesn't decide, a repack reads its own tape, and otherwise it's the lower number.

@@ -31,7 +31,7 @@ demo/main.stet is a longer tour. Build and run it with `stet run demo/main.stet`
 ## Calls
 | Call | What it does |
 |-|-|
-| `FileSystem.new(config)` | Sets up the disk and the tapes. By default there's one drive and one spare tape, a block and a header are 4 KiB, and a segment is 1 MiB. |
+| `FileSystem.new(config)` | Sets up the disk and the tapes. By default there's one drive, one spare tape and one copy of each segment, a block and a header are 4 KiB, and a segment is 1 MiB. |
 | `make_folders`, `create`, `rename`, `remove` | Change the tree of names. |
 | `list`, `info`, `header` | Look at a folder, a file's details or its opening bytes, with no tape. |
 | `read`, `read_many` | Read ranges, recalling what they touch. A batch mounts each tape at most once, so put scattered reads in one. |
@@ -40,6 +40,8 @@ demo/main.stet is a longer tour. Build and run it with `stet run demo/main.stet`
 | `copies_of`, `stale_copies`, `tapes` | Say where a file's current copies are, which copies are stale and why, and how full each tape is. |
 | `worth_repacking(min_stale)` | Lists the tapes whose contents are at least 50% stale, or the share that you give. |
 | `repack(tape)` | Moves a tape's current copies to other tapes, and erases it. It may use the spare tapes. |
+| `scrub(tape)` | Checks a tape's current copies, and gives their segments any copies that they lack. It reports the files that are `lost`, `unmended` and `mended`. |
+| `files_at_risk` | Lists the files with a segment that's off the disk and lacks a copy, with no tape. |
 | `free_bytes`, `activity` | Give the disk's free space, and count mounts, rewinds and bytes moved. |
 | `damage_tape(tape, position)` | Simulates a fault, to see how your program copes. |
 
@@ -47,7 +49,7 @@ demo/main.stet is a longer tour. Build and run it with `stet run demo/main.stet`
 1. A file is eligible if it has been idle for `min_idle`, and has more than its header on the disk.
 2. Files rank by size times idle time. The one that was created first wins a tie.
 3. Each chosen file is copied with the other cold files of its folder, onto one tape if any has room. Those companions keep their blocks until their own turn.
-4. When the tapes surely have room for all the chosen files, the folders that rejoin a tape are written together, one tape after another. If all the new copies rejoin in that way, and no damage is met, each tape is mounted at most twice: once to write, and once to compare. When there may not be room, the files get tape in rank order.
+4. With one copy, when the tapes surely have room for all the chosen files, the folders that rejoin a tape are written together, one tape after another. If all the new copies rejoin in that way, and no damage is met, each tape is mounted at most twice: once to write, and once to compare. When there may not be room, the files get tape in rank order.
 5. Each copy is verified as it's written, and compared with the disk again just before its blocks are released, in one pass over the tapes. A bad one is written afresh.
 
 A change to a file makes only the changed segments' copies stale, and only those are copied again.
@@ -55,7 +57,7 @@ A change to a file makes only the changed segments' copies stale, and only those
 Damage near the end of the tapes may leave any chosen file `unfinished`, whatever its rank. It loses nothing, and the report lists it.
 
 ## Spare tapes
-`migrate` leaves `Config.spare_tapes` tapes blank, so that full ones can still be repacked. If you don't set it, it's 1, or 0 in a library of fewer than two tapes. With 0, migration fills every tape. A value above 0 that leaves migration no tape fails with `:too_many_spares`.
+`migrate` and `scrub` leave `Config.spare_tapes` tapes blank, so that full ones can still be repacked. If you don't set it, it's 1, or 0 in a library of fewer than two tapes. With 0, migration fills every tape. A value above 0 that leaves migration no tape fails with `:too_many_spares`.
 
 No particular tape is set apart: any whose `used_bytes` is 0 counts. Migration still fills the tapes that are begun, and a file that would need a spare is `unfinished`.
 
@@ -63,67 +65,96 @@ With a spare, and no damage on any tape, a repack is never refused, and never le
 
 **Damage can make a spare too small.** Each damaged position can spoil one copy, which is then written again. So a spare is only sure to take a repack if the current bytes, plus the larger of `segment_size` and `header_size` for each of its damaged positions, fit in `tape_size`. Otherwise the repack may spill onto another tape, or fail with `:tapes_full`. It loses no data, but can leave fewer blank tapes than `spare_tapes`, or none. Migration then begins no blank tape until repacks have made up the number, but it does fill the former spare. If you expect damage, keep more than one.
 
+## Two copies
+Set `Config.copies` to 2, and each segment gets two copies, on different tapes. Any number but 1 or 2 fails with `:not_one_or_two_copies`, and 2 fails with `:too_few_tapes` if the spares leave migration fewer than two.
+
+- **Migration** sets room aside for both copies before it writes either, and then writes tape by tape. Both are compared with the disk before the blocks go. A segment that can't have both keeps its blocks, and its file is `unfinished`. If the tapes have room for all that's chosen and no damage is met, each is mounted at most twice.
+- **Reads, writes, resizes and repacks** read one copy, from a mounted tape if they can, and turn to the other if it's damaged. The damaged one then goes stale, and they don't make up for it, except that a repack replaces one on its own tape. If both are damaged, both stay current and the call fails with `:damaged(tape)`.
+- **A repack** never puts a copy on its twin's tape, and counts no room there.
+
+**Up to a whole tape can go unused.** Damage aside, migration writes no first copy without room for a second, so it stops when only one of the tapes that it may use has room. However much that one has left stays unused, along with less than a segment or a header at the end of each of the others. Tapes tend to fill in pairs, so three of them besides the spares may hold no more than two would. Give migration an even number.
+
+## Scrubbing
+`scrub(tape)` finds damage before a reader does, under either setting. It checks each current copy on the tape in one forward pass. Each of those segments then gets any copies that it lacks, from the disk or its other copy, whether the damage was found now or earlier. With one copy, that only helps a segment that's still on the disk.
+
+The report lists each affected file once, in order of path, under the first of these that applies:
+
+| List | What it means | What to do |
+|-|-|-|
+| `lost` | A segment's bytes are sound nowhere. The file's other segments are still mended. | Overwrite that segment, or remove the file. |
+| `unmended` | A new copy found no room. | Repack to make some, and scrub the tape that has the other copy. |
+| `mended` | It got new copies. | Nothing. |
+
+A scrub mounts no tape more than twice, and with nothing to mend it writes nothing and mounts no other tape.
+
+`files_at_risk()` only knows of damage that has been found. To mend a file that it lists, scrub the tape that `copies_of` gives for the segment's remaining copy. Migration only copies what's on the disk, so it doesn't do that for you.
+
 ## What's proved
 The claims are on the calls in hsm.stet and in the modules below it, and core/rules.stet defines their terms. Each is about one call that returns or fails, so none rules out a panic or an endless loop.
 
 **Keeping your data**
-- `migrate` and `repack` leave every segment of every file with the bytes that it had, on the disk or else on tape. That holds even for a repack that's refused partway. If the only copy was already damaged, it's the damaged bytes that this speaks of.
-- Migration frees a segment's blocks only after finding that its tape copy has the same bytes, and the segment then keeps that copy. If they differ, the disk is left as it was.
-- A copy that a repack writes has the segment's bytes, and a tape is erased only once no segment has its copy there. Nothing but a repack erases a tape.
-- Reading, writing and repacking never free a disk block.
-- A segment never gives up both its blocks and its copy, and a file's header is always on the disk.
-- A segment that's written to or cut short no longer counts its old copy as its own.
+- `migrate`, `repack` and `scrub` leave every segment of every file with the bytes that it had, on the disk or else in a current copy. That holds even for a repack that's refused partway. Off the disk, its bytes are those of a copy that passes its checksum, or if none does, the damaged bytes. This says nothing of two copies that differ and both pass.
+- Migration frees a segment's blocks only when it has as many copies as you set, and each has the same bytes as the disk. The segment then keeps those copies.
+- A segment's two copies are never on the same tape. For a repack that's proved outright, and in migration and scrubs it's checked as each copy is added.
+- A copy that a repack or a scrub gives a segment has that segment's bytes, and a tape is erased only once no segment has a copy there. Nothing but a repack erases a tape.
+- Reading, writing and repacking never free a disk block. A scrub leaves the disk as it was, and every file's size, blocks and time of last use.
+- A segment never gives up both its blocks and its last copy, and a file's header is always on the disk.
+- A segment that's written to or cut short no longer counts its old copies as its own.
 - A refused `make_folders`, `create`, `rename` or `remove` changes nothing, and nor does a `write` or `resize` that fails with `:disk_full`.
 
-These stop at the segment. That a write puts the right bytes there, that a read puts the right pieces together, that a sound copy passes its checksum and so can be recalled, and that no two segments share a disk block are only tested.
+These stop at the segment. That a write puts the right bytes there, that a read puts the right pieces together, that a sound copy passes its checksum and so can be recalled, that a read turns to the other copy, that a scrub finds and mends all that it can, and that no two segments share a disk block are only tested.
 
 **Which files `migrate` takes**
 - A file that hasn't been idle for `min_idle` is left exactly as it was: it loses no block and isn't copied.
 - If the target is already met, nothing changes. If migration meets it, the lowest in rank of the files that gave up blocks was needed to do so. `shortfall` is exactly what's missing.
 - Unless the report lists a file as `unfinished`, no file gives up a block while an eligible file that outranks it keeps any past its header, and there's a shortfall only once every eligible file is a stub.
 
-These are only tested: that reading or writing a file restarts its idle time, the order when a file is `unfinished`, that this only happens when the tapes that migration may use are full, and the paths in the report.
+These are only tested: that reading or writing a file restarts its idle time, the order when a file is `unfinished`, that this only happens when the tapes that migration may use are full, or all but one with two copies, and the paths in the report.
 
 **Spare tapes**
-- `migrate` never takes the number of blank tapes below `spare_tapes`, or lowers it further if it's already below, whatever damage it meets.
-- `spare_tapes` is what you set, or else the default above, and no file system is made whose spares leave migration no tape.
+- `migrate` and `scrub` never take the number of blank tapes below `spare_tapes`, or lower it further if it's already below, whatever damage they meet.
+- `spare_tapes` is what you set, or else the default above, and no file system is made whose spares leave migration no tape, or fewer than two for two copies.
 
-That migration uses all the other tape, and that a spare lets a repack go through, are only tested.
+That migration uses the other tape as far as it can, and that a spare lets a repack go through, are only tested.
 
 **Mounts**
-- `list`, `info` and `header` never mount a tape, and nor does a read that asks for nothing past the header.
+- `list`, `info`, `header` and `files_at_risk` never mount a tape, and nor does a read that asks for nothing past the header.
 
 ## What's checked at run time
-- Bytes that are recalled or repacked from tape must match their 64-bit checksum, or the call fails with `:damaged(tape)`.
+- Bytes that are recalled, repacked or mended from tape must match their 64-bit checksum. If no copy does, the call fails with `:damaged(tape)`, or a scrub reports the file as lost.
 - A tape is erased only when all that's on it has been marked stale, and no copy is marked stale twice.
 - A segment that's about to be released has the right number of blocks for its size.
 
 ## What's only tested
-tests/model.tests runs random work against a plain model, with full disks, full tapes, spares and damage, and with blocks, headers and segments of many sizes. It checks:
-- that every file reads back as it was written after every step, or fails where its only copy is damaged
+tests/model.tests runs random work against a plain model, with one copy and with two, with full disks, full tapes, spares and damage, and with blocks, headers and segments of many sizes. It checks:
+- that every file reads back as it was written after every step, or fails where every copy is damaged
 - when a read, a write or a resize is refused, and that one which meets a damaged copy leaves the file's bytes alone
-- that a read recalls exactly the segments that it touches, and mounts no tape twice
+- that a read recalls exactly the segments that it touches, reads the other copy only if the first is damaged, and mounts no tape twice
 - how many mounts a migration takes, which companions it copies, and that they join their folder's tape
-- that when every folder rejoins its tape, a migration takes at most one mount for each tape that it writes, and one for each that it compares
+- that with two copies, or when every folder rejoins its tape, a migration takes at most one mount for each tape that it writes, and one for each that it compares
+- that only damage leaves a segment with one copy of two
 - that an unfinished file's copies free some of its blocks, unless its header took the last of the room
 - which copies go stale and why, and that a file's own copies are never among them
 - that a repack keeps the copies in their order, and is only refused for a real cause
 - that with a spare and no damage, a repack goes through and leaves as many blank tapes, and that a damaged spare keeps to the limit above
+- what a scrub reports, that a file is only unmended when no tape has room, how many mounts a scrub takes in all, and which files are at risk
 
 tests/names.tests does the same for changes to the names. The repacking report, the choice among tapes, the order of writing and the limits on a config have example tests.
 
 ## Speed
 test/large.stet times a large archive, and takes an argument that scales it. With 20, on one core:
 
-| Work | Time |
-|-|-|
-| Write and migrate 5 GiB through a 640 MiB disk | 5.3 s |
-| Read 20,000 scattered ranges of it in one batch | 0.7 s |
-| Create a million files | 0.7 s |
-| Rank them all, to migrate one | 0.08 s |
-| Migrate them all | 2.3 s |
-| Recall them all in one batch | 1.2 s |
+| Work | One copy | Two copies |
+|-|-|-|
+| Write and migrate 5 GiB through a 640 MiB disk | 3.4 s | 10 s |
+| Read 20,000 scattered ranges of it in one batch | 0.7 s | 0.7 s |
+| Scrub up to ten of its tapes | 0.6 s | 0.9 s |
+| Create a million files | 0.4 s | 0.5 s |
+| Rank them all, to migrate one | 0.05 s | 0.05 s |
+| Migrate them all | 2.2 s | 3.7 s |
+| Scrub ten of their tapes | 0.3 s | 1.7 s |
+| Recall them all in one batch | 0.9 s | 1.2 s |
 
-Whatever is on the disk or a tape takes up memory, and that run peaks at 7 GB.
+Whatever is on the disk or a tape takes up memory, and that run peaks at 13 GB, with two copies.
 
-test/strain.stet checks that migrating, recalling, removing and repacking don't slow down out of proportion with large folders, full tapes or damaged ones. Each `migrate` that has work to do and each `repack` looks at every file, and once the tapes are full, `migrate` looks at every tape for each eligible file.
+test/strain.stet checks that migrating, scrubbing, recalling, removing and repacking don't slow down out of proportion with large folders, full tapes or damaged ones. Each `migrate` that has work to do looks at every file, as do `repack`, `scrub` and `files_at_risk`, and once the tapes are full, `migrate` looks at every tape for each eligible file.

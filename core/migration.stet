@@ -297,8 +297,8 @@ fn gather(
 // A group's position in its list, and the tape of its folder where room has been set aside for it.
 data Turn { group: Size, home: Size? = none }
 
-// Chooses the order in which groups are written. Those that rejoin a tape of their folder go first,
-// one tape after another, beginning with those that are mounted.
+// Chooses the order in which groups get their one copy. Those that rejoin a tape of their folder go
+// first, one tape after another, beginning with those that are mounted.
 //
 // If they may not all find room, they stay in rank order. They surely do if each rejoins a tape.
 fn schedule(
