@@ -68,7 +68,7 @@ With a spare, and no damage on any tape, a repack is never refused, and never le
 ## Two copies
 Set `Config.copies` to 2, and each segment gets two copies, on different tapes. Any number but 1 or 2 fails with `:not_one_or_two_copies`, and 2 fails with `:too_few_tapes` if the spares leave migration fewer than two.
 
-- **Migration** sets room aside for both copies before it writes either, and then writes tape by tape. Both are compared with the disk before the blocks go. A segment that can't have both keeps its blocks, and its file is `unfinished`. If the tapes have room for all that's chosen and no damage is met, each is mounted at most twice.
+- **Migration** sets room aside for both copies before it writes either, and then writes tape by tape. Both are compared with the disk before the blocks go. A segment that can't have both keeps its blocks, and its file is `unfinished`. A call that leaves no file unfinished and meets no damage mounts each tape at most twice.
 - **Reads, writes, resizes and repacks** read one copy, from a mounted tape if they can, and turn to the other if it's damaged. The damaged one then goes stale, and they don't make up for it, except that a repack replaces one on its own tape. If both are damaged, both stay current and the call fails with `:damaged(tape)`.
 - **A repack** never puts a copy on its twin's tape, and counts no room there.
 
@@ -95,7 +95,7 @@ The claims are on the calls in hsm.stet and in the modules below it, and core/ru
 **Keeping your data**
 - `migrate`, `repack` and `scrub` leave every segment of every file with the bytes that it had, on the disk or else in a current copy. That holds even for a repack that's refused partway. Off the disk, its bytes are those of a copy that passes its checksum, or if none does, the damaged bytes. This says nothing of two copies that differ and both pass.
 - Migration frees a segment's blocks only when it has as many copies as you set, and each has the same bytes as the disk. The segment then keeps those copies.
-- A segment's two copies are never on the same tape. For a repack that's proved outright, and in migration and scrubs it's checked as each copy is added.
+- A segment's two copies are never on the same tape. That proof rests on a check that runs as each copy is added, and that the check never fails is only tested.
 - A copy that a repack or a scrub gives a segment has that segment's bytes, and a tape is erased only once no segment has a copy there. Nothing but a repack erases a tape.
 - Reading, writing and repacking never free a disk block. A scrub leaves the disk as it was, and every file's size, blocks and time of last use.
 - A segment never gives up both its blocks and its last copy, and a file's header is always on the disk.
