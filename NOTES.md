@@ -1,9 +1,7 @@
 # Notes
 
 ## Open questions about the spec
-- A scrub mends "each segment that had a copy there". I took that to mean a copy that was current when the scrub began. So once a read has made A's copy stale, it's a scrub of B, which holds the other, that mends the segment. Should a scrub of A do so too?
-- Migration gives the missing copies to "each segment that it copies". I took those to be the segments on the disk. So a file that's at risk can be `migrated` and still be at risk, until it's scrubbed or recalled. Should migration read tapes to mend it?
-- A header never leaves the disk, so a file that has become a stub is `migrated` even if its header's new copies found no room, as with one copy. Should that file be `unfinished` when there are two?
+- Evicting is to make each file a stub at once and write nothing to tape, but rule 2 forbids that for a segment that's new or changed, lacks a copy, or has a damaged one. I kept rule 2: such a segment keeps its blocks, the file's other segments go, and the call returns what it did free. Only `info` shows which files kept blocks. Should the call name them, or fail?
 
 ## Rules that must always hold
 1. I read back exactly what I wrote, wherever it's kept. If every copy is damaged I'm told so, and never given wrong bytes.
@@ -18,17 +16,19 @@
 10. No two current copies of a segment are ever on the same tape.
 11. While a segment's bytes are sound on the disk or in any current copy, I can read them, and no scrub or repack loses them.
 12. A scrub mounts no tape more than twice, and changes no file's bytes, disk blocks or idle time. With nothing to mend, it writes nothing and mounts no other tape.
+13. Evicting writes nothing to tape, mounts no tape more than once, and leaves the files that I didn't name exactly as they were.
 
 ## Other rules that a user would notice
 - The disk is simulated in memory, like the tapes, and nothing outlives the program.
 - A file's rank is its size times its idle time.
 - Companions are the other cold files directly in the same folder. They keep their disk blocks until their own turn.
 - Each copy is read back and compared with the disk again in the call that releases the blocks, which can cost a mount. A header is never released, so its copies aren't.
+- Evicting reads no copy of a segment that lacks one. A copy that it finds damaged goes stale, and it still compares that copy's twin.
 - `spare_tapes` is 1 unless it's set, or 0 in a library of fewer than two tapes. A value above 0 that leaves migration no tape is a `BadConfig`.
 - `copies` is 1 unless it's set. Any number but 1 or 2 is a `BadConfig`, and so is 2 if the spares leave migration fewer than two tapes.
 - A tape is blank when its `used_bytes` is 0, and any blank tape counts as a spare. Migration begins one only if that leaves `spare_tapes` blank, and still fills those that are begun. A repack may use them all.
 - In every rule about migration, room that it may not use is no room. With two copies, a segment only has room if each copy that it lacks has room, on a tape of its own.
-- Reading, writing and resizing make a file warm, even when the read fails on a damaged copy. `header`, `info`, `list`, `rename` and an empty write don't.
+- Reading, writing and resizing make a file warm, even when the read fails on a damaged copy. `header`, `info`, `list`, `rename`, `evict` and an empty write don't.
 - A file's idle time runs from the `now` of its latest use, even if an earlier call gave a later time.
 - A file that's no larger than its header is never migrated, but is copied as a companion.
 - A file that already has all of its copies brings no companions.
@@ -41,6 +41,8 @@
 - With two copies, room is set aside first for the folders that rejoin their tapes. If that leaves any segment short, it goes in rank order instead. Either way, all that's chosen together is written tape by tape.
 - With two copies, a companion is copied if it and the chosen files would fit on each of two tapes, or twice over without the emptiest tape, with just under a segment or a header unused at the end of each.
 - A file's segments are copied in order, up to the first that no tape has room for. Then those that were copied are released, the file is reported as `unfinished`, and migration goes on down the ranking. Its header is only copied if, just before, some tape had room for the next segment that needs a copy.
+- A file that has become a stub is `migrated` even if its header's new copies found no room, with one copy or two.
+- Migration only gives missing copies to the segments that are on the disk, and reads no tape to mend the others. So a file can be `migrated` and still be at risk, until it's scrubbed or recalled.
 - A recalled segment stays on the disk only if there's room. Otherwise it's read from tape each time.
 - One segment with no sound copy fails a whole `read_many`, and the error names its file and the last tape that was tried. The other segments still read, and overwriting the whole segment or removing the file gets rid of it.
 - Of two copies, the one on a mounted tape is read first. If that doesn't decide, a repack reads its own tape, and otherwise it's the lower number.
@@ -50,6 +52,7 @@
 - A damaged position stays damaged after its tape is erased.
 - A repack that meets damage can leave fewer blank tapes than `spare_tapes`. A spare that it began is then an ordinary tape, which migration fills.
 - A repack that runs out of room keeps the copies that it has moved, and doesn't erase the tape. A damaged copy whose bytes are nowhere else stops it before it moves any.
+- A scrub mends the segments that had a current copy on its tape when it began. So once a read has made A's copy stale, it's a scrub of B, which holds the other, that mends the segment.
 - A scrub puts a new copy on the scrubbed tape if it can, then on a tape of its folder, and begins a blank tape last. Keeping to two mounts comes before rejoining a folder.
 - A scrub writes whatever fits, so a segment on the disk that lacks both copies may get just one. Its file is then `unmended`.
 - Paths in a scrub's report and in the files at risk are in order of their bytes.
