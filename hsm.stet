@@ -7,6 +7,7 @@ pub module
 import ./core/config
 import ./core/disk
 import ./core/error
+import ./core/eviction
 import ./core/file { File }
 import ./core/layout
 import ./core/migration
@@ -209,6 +210,13 @@ pub fn FileSystem.migrate(edit self, policy: Policy, now: Moment) -> Migration {
   }
 
   migration.run(edit @tree, edit @storage, policy, now)
+}
+
+// Turns these files back into stubs at once, and returns how many bytes of the disk that freed. It
+// writes nothing to tape, so a segment that lacks a copy, or has a damaged one, keeps its blocks.
+// It mounts each tape at most once, and doesn't count as using the files.
+pub fn FileSystem.evict(edit self, paths: [Str]) -> Int fails Error {
+  eviction.evict(edit @tree, edit @storage, paths)
 }
 
 // Returns where a file's current copies are, by offset and then by tape.

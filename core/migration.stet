@@ -390,7 +390,7 @@ fn Release.apply(self, edit tree: Tree, edit storage: Storage, edit passed: Set<
 
 // Releases each segment that has all its copies, in one pass over the tapes. Returns whether all of
 // those copies were sound.
-fn release_files(edit tree: Tree, edit storage: Storage, chosen: [FileId]) -> Bool {
+pub fn release_files(edit tree: Tree, edit storage: Storage, chosen: [FileId]) -> Bool {
   claim keeps_bytes(tree, storage, old tree, old storage)
   claim storage.library.keeps_spares_of(old storage.library)
   claim storage.disk.block_size == old storage.disk.block_size
