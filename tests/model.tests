@@ -437,6 +437,32 @@ fn World.expect_few_mounts(self, was: FileSystem, released: [TapeCopy]) {
   expect @fs.stale_copies() == was.stale_copies()
 }
 
+fn World.evict(edit self, named: [Text]) {
+  was = copy @fs
+  freed = @fs.evict(named)
+  var compared = List<TapeCopy>(), released = List<TapeCopy>()
+  for path in @files.keys() {
+    (before, sole) = (was.copies_of(path), sole_copies(was, path))
+
+    // A segment past the header leaves the disk if it has all its copies, and none is damaged.
+    for copies in by_segment(before) {
+      if not named.has(path) or copies[0].label.offset == 0 { continue }
+      if sole.has(copies[0]) or copies.size < @config.copies { continue }
+      compared.extend(copies)
+      if not copies.any(entry => @is_flawed(entry)) { released.extend(copies) }
+    }
+
+    expect sole_copies(@fs, path) == before.filter(entry => sole.has(entry) or released.has(entry))
+    expect @fs.copies_of(path)
+      == before.filter(entry => not (compared.has(entry) and @is_flawed(entry)))
+  }
+
+  expect freed == released.sum(entry => @rounded_up(entry.size)) / @config.copies
+  expect @fs.free_bytes() == was.free_bytes() + freed
+  @expect_newly_stale(was, compared.filter(entry => @is_flawed(entry)), _ => :damaged)
+  @expect_one_pass(was, compared)
+}
+
 fn World.repack(edit self, tape: Size) {
   was = copy @fs
   var refusal: Error? = none
@@ -701,7 +727,7 @@ fn World.step(edit self, edit rng: Rng, serial: Int, has_faults: Bool) {
     @files[path] = PlainFile { bytes: [], last_used: @today, serial }
   }
 
-  match rng.below(20) {
+  match rng.below(22) {
     0..=3 => @write(path, rng.below(30), 1 + rng.below(24))
     4 => @resize(path, rng.below(50))
     5..=8 => {
@@ -733,7 +759,11 @@ fn World.step(edit self, edit rng: Rng, serial: Int, has_faults: Bool) {
       tapes = tapes_of(@fs, path) + [Size(rng.below(@config.tape_count))]
       @scrub(tapes[rng.below(tapes.size)])
     }
-    17 => if has_faults { @damage_copies(edit rng, path) }
+    17 | 18 => {
+      names = @files.keys()
+      @evict(List.filled_by(rng.below(8), _ => names[rng.below(names.size)]))
+    }
+    19 => if has_faults { @damage_copies(edit rng, path) }
     else => if has_faults {
       @damage(rng.below(@config.tape_count), rng.below(@config.tape_size))
     }
