@@ -31,6 +31,21 @@ fn scrub_some(edit fs: FileSystem, copies: Size) {
   timed("list the files at risk", () => check(fs.files_at_risk().is_empty(), "none is at risk"))
 }
 
+// Evicts files that have all their copies.
+fn evict_all(edit fs: FileSystem, paths: [Text]) {
+  before = fs.activity()
+  recalled = paths.sum(path => fs.info(path).disk_bytes - fs.header_size())
+  timed("evict {recalled / mib} MiB of {paths.size} files", () => {
+    check(fs.evict(paths) == recalled, "only the headers are left")
+  })
+
+  check(fs.activity().bytes_written == before.bytes_written, "evicting writes nothing")
+  check(
+    fs.activity().mounts - before.mounts <= fs.tapes().count(tape => tape.used_bytes > 0),
+    "the mounts of an eviction",
+  )
+}
+
 // Eight times as much data as the disk holds, in files of 8 MiB.
 fn large_files(scale: Size, copies: Size) {
   file_count = 32 * scale
@@ -63,14 +78,16 @@ fn large_files(scale: Size, copies: Size) {
   everything = Policy { free_target: 1 << 56, min_idle: 0s }
   _ = fs.migrate(everything, now)
   picks = List.filled_by(1000 * scale, _ => (rng.below(file_count), rng.below(8 * mib - 100)))
+  requests = picks.map(((n, offset)) => Request { path: paths[n], offset, size: 100 })
   mounts = fs.activity().mounts
   timed("read {picks.size} scattered ranges in one batch", () => {
-    results =
-      fs.read_many(picks.map(((n, offset)) => Request { path: paths[n], offset, size: 100 }), now)
+    results = fs.read_many(requests, now)
     for at, (n, offset) in picks { check(results[at] == noise[n + offset..][..100], "a range") }
   })
 
   check(fs.activity().mounts - mounts <= fs.tapes().count(tape => tape.used_bytes > 0), "mounts")
+  evict_all(edit fs, paths)
+  _ = fs.read_many(requests, now)
   _ = fs.migrate(everything, now)
   scrub_some(edit fs, copies)
   for path in paths {
@@ -140,11 +157,14 @@ fn small_files(scale: Size, copies: Size) {
   })
 
   check(fs.activity() == before, "headers need no tape")
+  requests = paths.map(path => Request { path, offset: 0, size: 256 })
   timed("recall them all in one batch", () => {
-    results = fs.read_many(paths.map(path => Request { path, offset: 0, size: 256 }), day(1000))
+    results = fs.read_many(requests, day(1000))
     check(results.all(bytes => bytes == contents), "the batch")
   })
 
+  evict_all(edit fs, paths)
+  _ = fs.read_many(requests, day(1000))
   timed("remove them all", () => {
     for path in paths { fs.remove(path) }
   })
