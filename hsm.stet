@@ -216,6 +216,24 @@ pub fn FileSystem.migrate(edit self, policy: Policy, now: Moment) -> Migration {
 // writes nothing to tape, so a segment that lacks a copy, or has a damaged one, keeps its blocks.
 // It mounts each tape at most once, and doesn't count as using the files.
 pub fn FileSystem.evict(edit self, paths: [Str]) -> Int fails Error {
+  // It writes nothing, and only frees a block by comparing it with its copies.
+  claim never uses disk.Disk.truncate except [segment.Segment.release]
+  claim never uses disk.Disk.write
+  claim never uses tapes.Library.append
+
+  // No byte of any file is lost or changed, and a file that isn't named is left just as it was.
+  claim rules.keeps_bytes(@tree, @storage, old @tree, old @storage)
+  claim rules.spares_unnamed_files(@tree, old @tree, paths)
+  claim rules.keeps_sizes_and_times(@tree, old @tree)
+
+  // Only a bad path is refused, and then nothing changes.
+  claim fails == not paths.all(path => (old @tree).find_file(path) returns _)
+  claim if succeeds {
+    result == @free_bytes() - (old self).free_bytes()
+  } else {
+    identical(self, old self)
+  }
+
   eviction.evict(edit @tree, edit @storage, paths)
 }
 

@@ -129,6 +129,25 @@ pub spec fn spares_warm_files(tree: Tree, old_tree: Tree, min_idle: Duration, no
   }
 }
 
+// Whether every file that none of these paths leads to is untouched.
+pub spec fn spares_unnamed_files(tree: Tree, old_tree: Tree, paths: [Str]) -> Bool {
+  every id: FileId {
+    is_untouched(tree, old_tree, id)
+      or any path in paths { old_tree.find_file(path) returns named and named == id }
+  }
+}
+
+// Whether every file has the size and the time of last use that it had.
+pub spec fn keeps_sizes_and_times(tree: Tree, old_tree: Tree) -> Bool {
+  every id: FileId {
+    tree.has(id) == old_tree.has(id)
+      and if tree.has(id) {
+        tree.file(id).size == old_tree.file(id).size
+          and tree.file(id).last_used == old_tree.file(id).last_used
+      }
+  }
+}
+
 // The blocks that a file holds, and that its stub wouldn't.
 pub spec fn surplus(tree: Tree, id: FileId) -> Int {
   claim result >= 0
