@@ -720,6 +720,14 @@ fn World.damage_copies(edit self, edit rng: Rng, path: Str) {
   }
 }
 
+// Reads some files whole, and then evicts them. Damage seldom falls between the two by chance.
+fn World.run_job(edit self, edit rng: Rng, has_faults: Bool) {
+  inputs = @files.keys().filter(_ => rng.below(2) == 0)
+  @read(inputs.map(path => Request { path, offset: 0, size: @files[path].bytes.size }))
+  if has_faults and inputs.first() is some(path) { @damage_copies(edit rng, path) }
+  @evict(inputs)
+}
+
 fn World.step(edit self, edit rng: Rng, serial: Int, has_faults: Bool) {
   path = paths[rng.below(paths.size)]
   if not @files.has(path) {
@@ -759,10 +767,11 @@ fn World.step(edit self, edit rng: Rng, serial: Int, has_faults: Bool) {
       tapes = tapes_of(@fs, path) + [Size(rng.below(@config.tape_count))]
       @scrub(tapes[rng.below(tapes.size)])
     }
-    17 | 18 => {
+    17 => {
       names = @files.keys()
       @evict(List.filled_by(rng.below(8), _ => names[rng.below(names.size)]))
     }
+    18 => @run_job(edit rng, has_faults)
     19 => if has_faults { @damage_copies(edit rng, path) }
     else => if has_faults {
       @damage(rng.below(@config.tape_count), rng.below(@config.tape_size))
