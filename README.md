@@ -37,6 +37,7 @@ demo/main.stet is a longer tour. Build and run it with `stet run demo/main.stet`
 | `read`, `read_many` | Read ranges, recalling what they touch. A batch mounts each tape at most once, so put scattered reads in one. |
 | `write`, `resize` | Change a file, even a stub. They fail with `:disk_full(needed)` and don't migrate for you, so migrate with that target and try again, until it goes through or there's a shortfall. |
 | `migrate(policy, now)` | Turns cold files into stubs until `free_target` bytes are free. If it can't get there, the report's `shortfall` is above 0. |
+| `evict(paths)` | Turns the files that you've finished with back into stubs, and returns how many bytes of the disk that freed. What isn't safe on tape stays on the disk. |
 | `copies_of`, `stale_copies`, `tapes` | Say where a file's current copies are, which copies are stale and why, and how full each tape is. |
 | `worth_repacking(min_stale)` | Lists the tapes whose contents are at least 50% stale, or the share that you give. |
 | `repack(tape)` | Moves a tape's current copies to other tapes, and erases it. It may use the spare tapes. |
@@ -55,6 +56,13 @@ demo/main.stet is a longer tour. Build and run it with `stet run demo/main.stet`
 A change to a file makes only the changed segments' copies stale, and only those are copied again.
 
 Damage near the end of the tapes may leave any chosen file `unfinished`, whatever its rank. It loses nothing, and the report lists it.
+
+## Evicting
+Recalled segments stay on the disk until their files go cold. `evict(paths)` frees them at once, however recently the files were used and however much of the disk is free. Their headers stay, and so do their times of last use. It brings no companions, and writes nothing to tape.
+
+As in migration, each copy is compared with the disk before its blocks go. That takes one pass, which mounts each tape at most once, so name all of a job's files in one call. A file that's named twice counts once, and one that's already a stub takes no mount. A path that's missing, invalid or a folder fails as in `read_many`, and no file is evicted.
+
+**A segment that isn't safe on tape keeps its blocks,** and the call doesn't fail for it. That's one that's new or changed, lacks one of its two copies, or has a copy that turns out to be damaged, which then goes stale. The file's other segments still go, and a migration copies the rest once the file is cold. To see whether a file kept any, look for an `info(path).disk_bytes` above `header_size()`.
 
 ## Spare tapes
 `migrate` and `scrub` leave `Config.spare_tapes` tapes blank, so that full ones can still be repacked. If you don't set it, it's 1, or 0 in a library of fewer than two tapes. With 0, migration fills every tape. A value above 0 that leaves migration no tape fails with `:too_many_spares`.
@@ -93,14 +101,14 @@ A scrub mounts no tape more than twice, and with nothing to mend it writes nothi
 The claims are on the calls in hsm.stet and in the modules below it, and core/rules.stet defines their terms. Each is about one call that returns or fails, so none rules out a panic or an endless loop.
 
 **Keeping your data**
-- `migrate`, `repack` and `scrub` leave every segment of every file with the bytes that it had, on the disk or else in a current copy. That holds even for a repack that's refused partway. Off the disk, its bytes are those of a copy that passes its checksum, or if none does, the damaged bytes. This says nothing of two copies that differ and both pass.
-- Migration frees a segment's blocks only when it has as many copies as you set, and each has the same bytes as the disk. The segment then keeps those copies.
+- `migrate`, `evict`, `repack` and `scrub` leave every segment of every file with the bytes that it had, on the disk or else in a current copy. That holds even for a repack that's refused partway. Off the disk, its bytes are those of a copy that passes its checksum, or if none does, the damaged bytes. This says nothing of two copies that differ and both pass.
+- Migration or eviction frees a segment's blocks only when it has as many copies as you set, and each has the same bytes as the disk. The segment then keeps those copies.
 - A segment's two copies are never on the same tape. That proof rests on a check that runs as each copy is added, and that the check never fails is only tested.
 - A copy that a repack or a scrub gives a segment has that segment's bytes, and a tape is erased only once no segment has a copy there. Nothing but a repack erases a tape.
 - Reading, writing and repacking never free a disk block. A scrub leaves the disk as it was, and every file's size, blocks and time of last use.
 - A segment never gives up both its blocks and its last copy, and a file's header is always on the disk.
 - A segment that's written to or cut short no longer counts its old copies as its own.
-- A refused `make_folders`, `create`, `rename` or `remove` changes nothing, and nor does a `write` or `resize` that fails with `:disk_full`.
+- A refused `make_folders`, `create`, `rename`, `remove` or `evict` changes nothing, and nor does a `write` or `resize` that fails with `:disk_full`.
 
 These stop at the segment. That a write puts the right bytes there, that a read puts the right pieces together, that a sound copy passes its checksum and so can be recalled, that a read turns to the other copy, that a scrub finds and mends all that it can, and that no two segments share a disk block are only tested.
 
@@ -110,6 +118,12 @@ These stop at the segment. That a write puts the right bytes there, that a read 
 - Unless the report lists a file as `unfinished`, no file gives up a block while an eligible file that outranks it keeps any past its header, and there's a shortfall only once every eligible file is a stub.
 
 These are only tested: that reading or writing a file restarts its idle time, the order when a file is `unfinished`, that this only happens when the tapes that migration may use are full, or all but one with two copies, and the paths in the report.
+
+**Evicting**
+- `evict` writes nothing to tape, changes no file's size or time of last use, and leaves the files that you didn't name exactly as they were.
+- It fails exactly when a path doesn't lead to a file, and otherwise returns how much the disk's free space grew.
+
+That it frees every segment that's safe on tape, that it mounts no tape twice, and which file a path leads to are only tested.
 
 **Spare tapes**
 - `migrate` and `scrub` never take the number of blank tapes below `spare_tapes`, or lower it further if it's already below, whatever damage they meet.
@@ -132,6 +146,7 @@ tests/model.tests runs random work against a plain model, with one copy and with
 - that a read recalls exactly the segments that it touches, reads the other copy only if the first is damaged, and mounts no tape twice
 - how many mounts a migration takes, which companions it copies, and that they join their folder's tape
 - that with two copies, or when every folder rejoins its tape, a migration takes at most one mount for each tape that it writes, and one for each that it compares
+- that an eviction frees exactly the named files' segments that have all their copies sound, apart from headers, and mounts each of their tapes at most once
 - that only damage leaves a segment with one copy of two
 - that an unfinished file's copies free some of its blocks, unless its header took the last of the room
 - which copies go stale and why, and that a file's own copies are never among them
@@ -154,6 +169,7 @@ test/large.stet times a large archive, and takes an argument that scales it. Wit
 | Migrate them all | 2.2 s | 3.7 s |
 | Scrub ten of their tapes | 0.3 s | 1.7 s |
 | Recall them all in one batch | 0.9 s | 1.2 s |
+| Evict them all in one call | 0.6 s | 1.2 s |
 
 Whatever is on the disk or a tape takes up memory, and that run peaks at 13 GB, with two copies.
 
