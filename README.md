@@ -98,41 +98,51 @@ A scrub mounts no tape more than twice, and with nothing to mend it writes nothi
 `files_at_risk()` only knows of damage that has been found. To mend a file that it lists, scrub the tape that `copies_of` gives for the segment's remaining copy. Migration only copies what's on the disk, so it doesn't do that for you.
 
 ## What's proved
-The claims are on the calls in hsm.stet and in the modules below it, and core/rules.stet defines their terms. Each is about one call that returns or fails, so none rules out a panic or an endless loop.
+The claims are on the calls in hsm.stet and in the modules below it, and core/rules.stet defines their terms. Each is about one call that returns or fails, so none rules out a panic or an endless loop. That a path leads to the right file is only tested.
 
 **Keeping your data**
-- `migrate`, `evict`, `repack` and `scrub` leave every segment of every file with the bytes that it had, on the disk or else in a current copy. That holds even for a repack that's refused partway. Off the disk, its bytes are those of a copy that passes its checksum, or if none does, the damaged bytes. This says nothing of two copies that differ and both pass.
+- `migrate`, `evict`, `repack` and `scrub` leave every segment of every file with the bytes that it had, on the disk or else in a current copy. That holds even for a repack that's refused partway. It doesn't cover damage that a checksum misses.
 - Migration or eviction frees a segment's blocks only when it has as many copies as you set, and each has the same bytes as the disk. The segment then keeps those copies.
-- A segment's two copies are never on the same tape. That proof rests on a check that runs as each copy is added, and that the check never fails is only tested.
-- A copy that a repack or a scrub gives a segment has that segment's bytes, and a tape is erased only once no segment has a copy there. Nothing but a repack erases a tape.
+- A segment's two copies are never on the same tape. This is checked as each copy is added, and the call would panic rather than break it. That it never has to is only tested.
+- Each new copy from a repack or a scrub has its segment's bytes.
+- Only a repack erases a tape, and only once no segment has a copy there.
 - Reading, writing and repacking never free a disk block. A scrub leaves the disk as it was, and every file's size, blocks and time of last use.
 - A segment never gives up both its blocks and its last copy, and a file's header is always on the disk.
 - A segment that's written to or cut short no longer counts its old copies as its own.
-- A refused `make_folders`, `create`, `rename`, `remove` or `evict` changes nothing, and nor does a `write` or `resize` that fails with `:disk_full`.
+- A refused `make_folders`, `create`, `rename`, `remove` or `evict` changes nothing, and nor does a `write` or `resize` that fails with `:disk_full`. One that fails with `:damaged` isn't covered, and a write may leave a recalled segment on the disk.
 
-These stop at the segment. That a write puts the right bytes there, that a read puts the right pieces together, that a sound copy passes its checksum and so can be recalled, that a read turns to the other copy, that a scrub finds and mends all that it can, and that no two segments share a disk block are only tested.
+That you read back what you wrote isn't proved from end to end. These parts are only tested:
+- A write or a recall puts the right bytes on the disk, and a read returns them.
+- Reading, changing or removing one file leaves the other files' bytes alone.
+- A sound copy passes its checksum, and a read turns to it when the other copy is damaged.
+- A scrub finds and mends all that it can.
 
 **Which files `migrate` takes**
 - A file that hasn't been idle for `min_idle` is left exactly as it was: it loses no block and isn't copied.
-- If the target is already met, nothing changes. If migration meets it, the lowest in rank of the files that gave up blocks was needed to do so. `shortfall` is exactly what's missing.
-- Unless the report lists a file as `unfinished`, no file gives up a block while an eligible file that outranks it keeps any past its header, and there's a shortfall only once every eligible file is a stub.
+- If the target is already met, nothing changes. If migration meets it, it stops there: without the lowest-ranked file that it took, it would have fallen short. `shortfall` is exactly what's missing.
+- Unless the report lists a file as `unfinished`, files go in rank order: one gives up blocks only if every eligible file above it ends up as a stub. There's then a shortfall only once every eligible file is a stub.
 
-These are only tested: that reading or writing a file restarts its idle time, the order when a file is `unfinished`, that this only happens when the tapes that migration may use are full, or all but one with two copies, and the paths in the report.
+These are only tested:
+- Reading or writing a file restarts its idle time.
+- A file is only `unfinished` when the tapes that migration may use are full, or all but one of them with two copies. Files still take their turns in rank order then.
+- The report has the right paths.
 
 **Evicting**
 - `evict` writes nothing to tape, changes no file's size or time of last use, and leaves the files that you didn't name exactly as they were.
 - It fails exactly when a path doesn't lead to a file, and otherwise returns how much the disk's free space grew.
 
-That it frees every segment that's safe on tape, that it mounts no tape twice, and which file a path leads to are only tested.
+That it frees every segment that's safe on tape is only tested.
 
 **Spare tapes**
 - `migrate` and `scrub` never take the number of blank tapes below `spare_tapes`, or lower it further if it's already below, whatever damage they meet.
 - `spare_tapes` is what you set, or else the default above, and no file system is made whose spares leave migration no tape, or fewer than two for two copies.
 
-That migration uses the other tape as far as it can, and that a spare lets a repack go through, are only tested.
+That migration fills the other tapes as far as it can, and that a spare lets a repack go through, are only tested.
 
 **Mounts**
 - `list`, `info`, `header` and `files_at_risk` never mount a tape, and nor does a read that asks for nothing past the header.
+
+Every other limit on mounts is only tested, such as that a batch of reads or an eviction mounts no tape twice. So is the rule that a read recalls only the segments that it touches.
 
 ## What's checked at run time
 - Bytes that are recalled, repacked or mended from tape must match their 64-bit checksum. If no copy does, the call fails with `:damaged(tape)`, or a scrub reports the file as lost.
