@@ -110,6 +110,19 @@ pub spec fn changes_only_copies(tree: Tree, old_tree: Tree) -> Bool {
   }
 }
 
+// Whether a file has a segment that's off the disk, and has fewer current copies than were asked
+// for, not counting any that has been found damaged.
+pub spec fn is_at_risk(tree: Tree, storage: Storage, id: FileId) -> Bool {
+  tree.has(id) and any segment in tree.file(id).segments {
+    counted = counts(segment.on_tape.first, storage) + counts(segment.on_tape.second, storage)
+    not segment.is_on_disk() and counted < storage.library.copy_count
+  }
+}
+
+spec fn counts(copy_id: CopyId?, storage: Storage) -> Int {
+  if copy_id is some(id) and not storage.library.has_found_damaged(id) { 1 } else { 0 }
+}
+
 spec fn idle_time(file: File, now: Moment) -> Int { now.micros() - file.last_used.micros() }
 
 // Whether a file has been idle for less than min_idle.

@@ -55,14 +55,29 @@ pub fn scrub(edit tree: Tree, edit storage: Storage, tape: Size) -> Scrub {
 
 // The files with a segment that's off the disk and lacks a copy, in order of path.
 pub fn at_risk(tree: Tree, storage: Storage) -> List<Text> {
+  sorted_paths(tree, files_at_risk(tree, storage))
+}
+
+fn files_at_risk(tree: Tree, storage: Storage) -> List<FileId> {
+  claim every id: FileId { result.has(id) == rules.is_at_risk(tree, storage, id) }
+
   var files = List<FileId>()
+  spec var visited = 0
   tree.each_file((id, _, file) => {
+    invariant every other: FileId {
+      files.has(other)
+        == (rules.is_at_risk(tree, storage, other) and tree.position_of(other) < visited)
+    }
+
+    prove tree.has(id) and identical(file, tree.file(id)) and tree.position_of(id) == visited
+
+    spec visited += 1
     if file.segments.any(segment => not segment.is_on_disk() and segment.lacks_copies(storage)) {
       files.push(id)
     }
   })
 
-  sorted_paths(tree, files)
+  files
 }
 
 fn sorted_paths(tree: Tree, files: [FileId]) -> List<Text> {

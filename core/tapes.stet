@@ -266,6 +266,13 @@ pub spec fn Library.has_bytes(self, id: CopyId, bytes: [u8]) -> Bool {
     and appears_at(tape.bytes, bytes, record.entry.position)
 }
 
+// Whether a tape has a copy with this id, which has been found damaged.
+pub spec fn Library.has_found_damaged(self, id: CopyId) -> Bool {
+  @tapes.get(id.tape) is some(tape)
+    and tape.records.get(id.index) is some(record)
+    and record.is_found_damaged
+}
+
 // Whether a tape has a copy with this id, which would fail to load.
 pub spec fn Library.is_spoiled(self, id: CopyId) -> Bool {
   @tapes.get(id.tape) is some(tape)

@@ -16,8 +16,8 @@ type World {
   files: Map<Text, PlainFile> = Map(),
   // Each is a tape and a position.
   flaws: Set<(Size, Size)> = Set(),
-  // The damaged copies that a call may have found, before it failed with their twins unread.
-  suspects: Set<TapeCopy> = Set(),
+  // The damaged copies that a call has read, on the tapes that haven't been erased since.
+  found_damaged: Set<TapeCopy> = Set(),
   today: Int = 0,
 }
 
@@ -86,30 +86,42 @@ fn World.are_flawed(self, copies: [TapeCopy]) -> Bool { copies.all(entry => @is_
 // Which of a segment's copies are read to get its bytes: the preferred one, and the other if that's
 // damaged.
 fn World.tried(self, fs: FileSystem, copies: [TapeCopy], repacked: Size? = none) -> List<TapeCopy> {
-  order = copies.sorted_by(
-    entry => (not fs.tapes()[entry.tape].is_mounted, entry.tape != repacked, entry.tape)
-  )
+  order = in_reading_order(fs, copies, repacked)
   if @is_flawed(order[0]) { order } else { [order[0]] }
 }
 
+fn in_reading_order(fs: FileSystem, copies: [TapeCopy], repacked: Size? = none) -> List<TapeCopy> {
+  copies.sorted_by(entry => {
+    (not fs.tapes()[entry.tape].is_mounted, entry.tape != repacked, entry.tape, entry.position)
+  })
+}
+
 // Returns the copies of these segments that have gone stale as damaged, and checks that they're the
-// right ones for a call that needed the segments from tape.
+// right ones for a call that needed the segments from tape, and would try their copies in this
+// order.
 fn World.expect_damage_found(
   edit self,
+  was: FileSystem,
   segments: [List<TapeCopy>],
   tried: [TapeCopy],
   has_read_all: Bool,
 ) -> List<TapeCopy> {
+  // A call that fails may only have got to the first few.
+  var bytes_read = @fs.activity().bytes_read - was.activity().bytes_read
+  for entry in tried {
+    if bytes_read > 0 and @is_flawed(entry) { @found_damaged.add(entry) }
+    bytes_read -= entry.size
+  }
+
   stale = @fs.stale_copies()
   var found = List<TapeCopy>()
   for copies in segments {
     for entry in copies {
       if stale.has(TapeCopy { ..entry, staleness: :damaged }) {
-        expect not @are_flawed(copies) and (tried.has(entry) or @suspects.has(entry))
+        expect not @are_flawed(copies) and @found_damaged.has(entry)
         found.push(entry)
       } else if @is_flawed(entry) and tried.has(entry) {
         expect not has_read_all
-        @suspects.add(entry)
       }
     }
   }
@@ -169,7 +181,7 @@ fn World.change(
 
   call(edit @fs) catch error {
     expect error.path == path and refusals.has(error.reason)
-    found = @expect_damage_found(recalled, tried, false)
+    found = @expect_damage_found(was, recalled, tried, false)
     expect @fs.copies_of(path) == was.copies_of(path).filter(entry => not found.has(entry))
     @expect_newly_stale(was, found, _ => :damaged)
     expect @fs.free_bytes() <= was.free_bytes()
@@ -179,7 +191,7 @@ fn World.change(
   expect refusals.is_empty() and sole_copies(@fs, path) == left_on_tape
   expect @fs.copies_of(path) == was.copies_of(path).filter(entry => not outdated.has(entry))
   expect @fs.activity().bytes_read - was.activity().bytes_read == tried.sum(entry => entry.size)
-  found = @expect_damage_found(recalled, tried, true)
+  found = @expect_damage_found(was, recalled, tried, true)
   @expect_newly_stale(was, outdated, entry => if found.has(entry) {
     :damaged
   } else if entry.label.offset < bytes.size {
@@ -229,17 +241,17 @@ fn World.read(edit self, requests: [Request]) {
     }
   }
 
-  tried = recalled.flat_map(copies => @tried(was, copies))
+  tried = in_reading_order(was, recalled.flat_map(copies => @tried(was, copies)))
   results = @fs.read_many(requests, day(@today)) catch error {
     expect damaged.has(error) and @fs.activity().bytes_written == was.activity().bytes_written
     expect @fs.activity().mounts - was.activity().mounts <= unmounted(was, tapes_in(tried))
-    found = @expect_damage_found(recalled, tried, false)
+    found = @expect_damage_found(was, recalled, tried, false)
     @expect_newly_stale(was, found, _ => :damaged)
     return
   }
 
   expect damaged.is_empty()
-  found = @expect_damage_found(recalled, tried, true)
+  found = @expect_damage_found(was, recalled, tried, true)
   @expect_newly_stale(was, found, _ => :damaged)
   for at, request in requests {
     bytes = @files[request.path].bytes
@@ -506,8 +518,9 @@ fn World.repack(edit self, tape: Size) {
 
   // A copy is only given up with none in its place if it was found damaged. Once the tape is
   // erased, there's no telling which of its own were.
-  tried = fetched.flat_map(copies => @tried(was, copies, tape))
+  tried = in_reading_order(was, fetched.flat_map(copies => @tried(was, copies, tape)), tape)
   found = @expect_damage_found(
+    was,
     fetched,
     tried.filter(entry => refusal is not none or entry.tape != tape),
     refusal is none,
@@ -526,6 +539,7 @@ fn World.repack(edit self, tape: Size) {
   error = refusal else {
     expect usage.used_bytes == 0 and moved.size == moves.size and damaged.is_empty()
     expect @fs.activity().bytes_read - was.activity().bytes_read == tried.sum(entry => entry.size)
+    @found_damaged.retain(entry => entry.tape != tape)
     return
   }
 
@@ -590,7 +604,7 @@ fn World.scrub(edit self, tape: Size) {
       }
 
       expect now.has(checked) == not @is_flawed(checked)
-      expect copies.all(entry => entry == checked or now.has(entry) or @suspects.has(entry))
+      expect copies.all(entry => entry == checked or now.has(entry) or @found_damaged.has(entry))
       if now.size < @config.copies {
         @expect_no_room(checked.size, tapes_in(now))
         is_short = true
@@ -609,6 +623,7 @@ fn World.scrub(edit self, tape: Size) {
   }
 
   expect report == expected
+  @found_damaged.extend(read.filter(entry => @is_flawed(entry)))
   (before, after) = (was.activity(), @fs.activity())
   if report == Scrub {} {
     @expect_one_pass(was, read)
@@ -656,6 +671,11 @@ fn World.expect_contents(self, path: Str) {
   }
 }
 
+fn World.is_at_risk(self, path: Str) -> Bool {
+  by_segment(sole_copies(@fs, path))
+    .any(copies => copies.count(entry => not @found_damaged.has(entry)) < @config.copies)
+}
+
 // What has to be true after every step.
 fn World.audit(self) {
   var disk_bytes = 0, current = List<TapeCopy>()
@@ -679,12 +699,7 @@ fn World.audit(self) {
     current.append(@fs.copies_of(path))
   }
 
-  expect @fs.files_at_risk()
-    == @files.keys()
-      .filter(
-        path => by_segment(sole_copies(@fs, path)).any(copies => copies.size < @config.copies)
-      )
-      .sorted()
+  expect @fs.files_at_risk() == @files.keys().filter(path => @is_at_risk(path)).sorted()
   expect disk_bytes + @fs.free_bytes() == @config.disk_size
   expect @fs.tapes().count(usage => usage.is_mounted) <= @config.drive_count
 
