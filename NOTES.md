@@ -17,6 +17,7 @@
 11. While a segment's bytes are sound on the disk or in any current copy, I can read them, and no scrub or repack loses them.
 12. A scrub mounts no tape more than twice, and changes no file's bytes, disk blocks or idle time. With nothing to mend, it writes nothing and mounts no other tape.
 13. Evicting writes nothing to tape, mounts no tape more than once, and leaves the files that I didn't name exactly as they were.
+14. A file is at risk exactly when a segment that's off the disk has fewer current copies than I set, not counting any found damaged.
 
 ## Other rules that a user would notice
 - The disk is simulated in memory, like the tapes, and nothing outlives the program.
@@ -46,7 +47,7 @@
 - A recalled segment stays on the disk only if there's room. Otherwise it's read from tape each time.
 - One segment with no sound copy fails a whole `read_many`, and the error names its file and the last tape that was tried. The other segments still read, and overwriting the whole segment or removing the file gets rid of it.
 - Of two copies, the one on a mounted tape is read first. If that doesn't decide, a repack reads its own tape, and otherwise it's the lower number.
-- Damage is only found in a copy that's written or read. If a call fails before it has read the other copy, the damaged one goes stale when a later call does.
+- Damage is only found in a copy that's written or read. If a call fails before it has read the other copy, the damaged one goes stale when a later call does. A stale copy still shows whether it was found damaged.
 - A repack keeps the copies in their order, on one tape if any has room for them all and holds none of their twins. If the other tapes have too little room in all, or too little for the copies whose twins are on one of them, it moves none.
 - A repack replaces a copy that it finds damaged on its own tape, but not a twin that it finds damaged. If both are, the error names its own tape.
 - A damaged position stays damaged after its tape is erased.

@@ -38,11 +38,11 @@ demo/main.stet is a longer tour. Build and run it with `stet run demo/main.stet`
 | `write`, `resize` | Change a file, even a stub. They fail with `:disk_full(needed)` and don't migrate for you, so migrate with that target and try again, until it goes through or there's a shortfall. |
 | `migrate(policy, now)` | Turns cold files into stubs until `free_target` bytes are free. If it can't get there, the report's `shortfall` is above 0. |
 | `evict(paths)` | Turns the files that you've finished with back into stubs, and returns how many bytes of the disk that freed. What isn't safe on tape stays on the disk. |
-| `copies_of`, `stale_copies`, `tapes` | Say where a file's current copies are, which copies are stale and why, and how full each tape is. |
+| `copies_of`, `stale_copies`, `tapes` | Say where a file's current copies are and which have been found damaged, which copies are stale and why, and how full each tape is. |
 | `worth_repacking(min_stale)` | Lists the tapes whose contents are at least 50% stale, or the share that you give. |
 | `repack(tape)` | Moves a tape's current copies to other tapes, and erases it. It may use the spare tapes. |
 | `scrub(tape)` | Checks a tape's current copies, and gives their segments any copies that they lack. It reports the files that are `lost`, `unmended` and `mended`. |
-| `files_at_risk` | Lists the files with a segment that's off the disk and lacks a copy, with no tape. |
+| `files_at_risk` | Lists the files with a segment that's off the disk and lacks a copy, with no tape. A copy that any call has found damaged doesn't count. |
 | `free_bytes`, `activity` | Give the disk's free space, and count mounts, rewinds and bytes moved. |
 | `damage_tape(tape, position)` | Simulates a fault, to see how your program copes. |
 
@@ -95,7 +95,7 @@ The report lists each affected file once, in order of path, under the first of t
 
 A scrub mounts no tape more than twice, and with nothing to mend it writes nothing and mounts no other tape.
 
-`files_at_risk()` only knows of damage that has been found. To mend a file that it lists, scrub the tape that `copies_of` gives for the segment's remaining copy. Migration only copies what's on the disk, so it doesn't do that for you.
+`files_at_risk()` only knows of damage that has been found. For a file that it lists, look at `copies_of`, where each copy has its segment's `label.offset`, its `size` and `is_found_damaged`. If the segment has a copy that hasn't been found damaged, scrub that copy's tape. Migration only copies what's on the disk, so it doesn't do that for you. If it has none, the segment is lost, so overwrite all of it in one write.
 
 ## What's proved
 The claims are on the calls in hsm.stet and in the modules below it, and core/rules.stet defines their terms. Each is about one call that returns or fails, so none rules out a panic or an endless loop. That a path leads to the right file is only tested.
@@ -133,6 +133,11 @@ These are only tested:
 
 That it frees every segment that's safe on tape is only tested.
 
+**Files at risk**
+- `files_at_risk` picks exactly the files with a segment that's off the disk and has fewer current copies than you set, not counting any that's marked as found damaged.
+
+That a copy is marked exactly when a call has found it damaged, and that the list has those files' paths, are only tested.
+
 **Spare tapes**
 - `migrate` and `scrub` never take the number of blank tapes below `spare_tapes`, or lower it further if it's already below, whatever damage they meet.
 - `spare_tapes` is what you set, or else the default above, and no file system is made whose spares leave migration no tape, or fewer than two for two copies.
@@ -140,7 +145,7 @@ That it frees every segment that's safe on tape is only tested.
 That migration fills the other tapes as far as it can, and that a spare lets a repack go through, are only tested.
 
 **Mounts**
-- `list`, `info`, `header` and `files_at_risk` never mount a tape, and nor does a read that asks for nothing past the header.
+- `list`, `info`, `header`, `copies_of` and `files_at_risk` never mount a tape, and nor does a read that asks for nothing past the header.
 
 Every other limit on mounts is only tested, such as that a batch of reads or an eviction mounts no tape twice. So is the rule that a read recalls only the segments that it touches.
 
@@ -163,6 +168,7 @@ tests/model.tests runs random work against a plain model, with one copy and with
 - that a repack keeps the copies in their order, and is only refused for a real cause
 - that with a spare and no damage, a repack goes through and leaves as many blank tapes, and that a damaged spare keeps to the limit above
 - what a scrub reports, that a file is only unmended when no tape has room, how many mounts a scrub takes in all, and which files are at risk
+- which copies have been found damaged, even by a call that then failed
 
 tests/names.tests does the same for changes to the names. The repacking report, the choice among tapes, the order of writing and the limits on a config have example tests.
 

@@ -237,8 +237,11 @@ pub fn FileSystem.evict(edit self, paths: [Str]) -> Int fails Error {
   eviction.evict(edit @tree, edit @storage, paths)
 }
 
-// Returns where a file's current copies are, by offset and then by tape.
+// Returns where a file's current copies are, by offset and then by tape, and which of them have
+// been found damaged.
 pub fn FileSystem.copies_of(self, path: Str) -> List<TapeCopy> fails Error {
+  claim never uses tapes.Library.mount
+
   @tree.file(@tree.find_file(path)).copies().map(id => @storage.library.describe(id))
 }
 
@@ -291,7 +294,7 @@ pub fn FileSystem.scrub(edit self, tape: Size) -> Scrub {
 }
 
 // Returns the files with a segment that's off the disk and has fewer current copies than it should,
-// in order of path. Damage that nothing has found yet doesn't count.
+// in order of path. A copy counts until some call has found it damaged.
 pub fn FileSystem.files_at_risk(self) -> List<Text> {
   claim never uses tapes.Library.mount
 

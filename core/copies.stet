@@ -25,6 +25,12 @@ pub fn Copies.all(self, passes: fn(CopyId) -> Bool) -> Bool {
   (@first.map(id => passes(id)) else true) and (@second.map(id => passes(id)) else true)
 }
 
+pub fn Copies.count(self, passes: fn(CopyId) -> Bool) -> Int {
+  var count = 0
+  @each_id(id => if passes(id) { count += 1 })
+  count
+}
+
 pub fn Copies.on(self, tape: Size) -> CopyId? {
   if @first?.tape == tape { @first } else if @second?.tape == tape { @second } else { none }
 }

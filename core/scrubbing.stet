@@ -53,7 +53,7 @@ pub fn scrub(edit tree: Tree, edit storage: Storage, tape: Size) -> Scrub {
   }
 }
 
-// The files with a segment that's off the disk and lacks a copy, in order of path.
+// The files with a segment that's at risk, in order of path.
 pub fn at_risk(tree: Tree, storage: Storage) -> List<Text> {
   sorted_paths(tree, files_at_risk(tree, storage))
 }
@@ -72,9 +72,7 @@ fn files_at_risk(tree: Tree, storage: Storage) -> List<FileId> {
     prove tree.has(id) and identical(file, tree.file(id)) and tree.position_of(id) == visited
 
     spec visited += 1
-    if file.segments.any(segment => not segment.is_on_disk() and segment.lacks_copies(storage)) {
-      files.push(id)
-    }
+    if file.segments.any(segment => segment.is_at_risk(storage)) { files.push(id) }
   })
 
   files

@@ -28,6 +28,12 @@ pub fn Segment.awaits_copying(self, storage: Storage) -> Bool {
   @is_on_disk() and @lacks_copies(storage)
 }
 
+// Whether it's off the disk, and has too few copies besides those that have been found damaged.
+pub fn Segment.is_at_risk(self, storage: Storage) -> Bool {
+  not @is_on_disk()
+    and @on_tape.count(id => not storage.library.is_found_damaged(id)) < storage.library.copy_count
+}
+
 // Whether it's off the disk, and every copy has been found damaged.
 pub fn Segment.is_lost(self, storage: Storage) -> Bool {
   not @is_on_disk() and @on_tape.all(id => storage.library.is_found_damaged(id))

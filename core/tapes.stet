@@ -16,13 +16,21 @@ pub data Label { path: Text, offset: Size }
 pub type Staleness = changed | deleted | damaged | repacked
 
 // One segment's copy on a tape. It's current for as long as `staleness` is none.
-pub data TapeCopy { label: Label, tape: Size, position: Size, size: Size, staleness: Staleness? }
+pub data TapeCopy {
+  label: Label,
+  tape: Size,
+  position: Size,
+  size: Size,
+  staleness: Staleness?,
+  // A copy that has been found damaged stays current until its bytes are found sound elsewhere.
+  is_found_damaged: Bool = false,
+}
 
 pub data TapeUsage { tape: Size, used_bytes: Size, stale_bytes: Size, is_mounted: Bool }
 
 pub type CopyCount = Size where 1 <= it <= 2
 
-type Record { entry: TapeCopy, checksum: u64, is_found_damaged: Bool = false }
+type Record { entry: TapeCopy, checksum: u64 }
 
 type Tape {
   bytes: List<u8> = [],
@@ -119,6 +127,7 @@ pub fn Library.retire(edit self, id: CopyId, why: Staleness) {
   claim @keeps_copies_of(old self)
 
   @record(id).entry.staleness = why
+  if why == :damaged { @record(id).entry.is_found_damaged = true }
   @tapes[id.tape].stale_bytes += @describe(id).size
 }
 
@@ -239,12 +248,12 @@ pub fn Library.load(edit self, id: CopyId) -> Bool {
   claim @keeps_copies_of(old self)
 
   @pass_over(id)
-  if xxh.xxh64(@bytes_of(id)) != @record(id).checksum { @record(id).is_found_damaged = true }
+  if xxh.xxh64(@bytes_of(id)) != @record(id).checksum { @record(id).entry.is_found_damaged = true }
   not @is_found_damaged(id)
 }
 
-// Whether a copy has ever failed to load. This takes no mount.
-pub fn Library.is_found_damaged(self, id: CopyId) -> Bool { @record(id).is_found_damaged }
+// This takes no mount.
+pub fn Library.is_found_damaged(self, id: CopyId) -> Bool { @describe(id).is_found_damaged }
 
 // Runs a copy through a drive, for a caller that will check its bytes itself.
 pub fn Library.pass_over(edit self, id: CopyId) {
@@ -270,7 +279,7 @@ pub spec fn Library.has_bytes(self, id: CopyId, bytes: [u8]) -> Bool {
 pub spec fn Library.has_found_damaged(self, id: CopyId) -> Bool {
   @tapes.get(id.tape) is some(tape)
     and tape.records.get(id.index) is some(record)
-    and record.is_found_damaged
+    and record.entry.is_found_damaged
 }
 
 // Whether a tape has a copy with this id, which would fail to load.
@@ -278,7 +287,7 @@ pub spec fn Library.is_spoiled(self, id: CopyId) -> Bool {
   @tapes.get(id.tape) is some(tape)
     and tape.records.get(id.index) is some(record)
     and record.entry.position + record.entry.size <= tape.bytes.size
-    and (record.is_found_damaged or xxh.xxh64(@bytes_of(id)) != record.checksum)
+    and (record.entry.is_found_damaged or xxh.xxh64(@bytes_of(id)) != record.checksum)
 }
 
 // Whether every copy that an earlier library had is still there, with the same bytes, and none

@@ -58,6 +58,14 @@ fn World.is_flawed(self, entry: TapeCopy) -> Bool {
   )
 }
 
+// These leave out whether a copy has been found damaged, so that it's still equal to itself
+// afterward. The audit checks that part.
+fn copies_in(fs: FileSystem, path: Str) -> List<TapeCopy> { fs.copies_of(path).map(unmarked) }
+
+fn stale_in(fs: FileSystem) -> List<TapeCopy> { fs.stale_copies().map(unmarked) }
+
+fn unmarked(entry: TapeCopy) -> TapeCopy { TapeCopy { ..entry, is_found_damaged: false } }
+
 // Splits a file's copies into those of each segment.
 fn by_segment(copies: [TapeCopy]) -> List<List<TapeCopy>> {
   copies.group_by(entry => entry.label.offset).values()
@@ -66,7 +74,7 @@ fn by_segment(copies: [TapeCopy]) -> List<List<TapeCopy>> {
 // The copies of the segments that aren't on the disk, found by seeing which reads go to a tape.
 fn sole_copies(take fs: FileSystem, path: Str) -> List<TapeCopy> {
   var sole = List<TapeCopy>()
-  for copies in by_segment(fs.copies_of(path)) {
+  for copies in by_segment(copies_in(fs, path)) {
     before = fs.activity()
     offset = copies[0].label.offset
     _ = fs.read(path, offset, 1, day(0)) catch Error { reason: :damaged(_), .. } { [] }
@@ -113,7 +121,7 @@ fn World.expect_damage_found(
     bytes_read -= entry.size
   }
 
-  stale = @fs.stale_copies()
+  stale = stale_in(@fs)
   var found = List<TapeCopy>()
   for copies in segments {
     for entry in copies {
@@ -138,8 +146,8 @@ fn World.expect_newly_stale(
   copies: [TapeCopy],
   why: fn(TapeCopy) -> Staleness,
 ) {
-  stale = was.stale_copies() + copies.map(entry => TapeCopy { ..entry, staleness: why(entry) })
-  expect @fs.stale_copies() == stale.sorted_by(entry => (entry.tape, entry.position))
+  stale = stale_in(was) + copies.map(entry => TapeCopy { ..entry, staleness: why(entry) })
+  expect stale_in(@fs) == stale.sorted_by(entry => (entry.tape, entry.position))
 }
 
 // Makes a call that changes a range of a file and leaves it with these bytes, unless it has to be
@@ -153,7 +161,7 @@ fn World.change(
   call: fn(edit FileSystem) fails Error,
 ) {
   was = copy @fs
-  outdated = was.copies_of(path).filter(
+  outdated = copies_in(was, path).filter(
     entry => start < end and start < @segment_end(entry.label.offset) and entry.label.offset < end
   )
   sole = sole_copies(was, path)
@@ -182,14 +190,14 @@ fn World.change(
   call(edit @fs) catch error {
     expect error.path == path and refusals.has(error.reason)
     found = @expect_damage_found(was, recalled, tried, false)
-    expect @fs.copies_of(path) == was.copies_of(path).filter(entry => not found.has(entry))
+    expect copies_in(@fs, path) == copies_in(was, path).filter(entry => not found.has(entry))
     @expect_newly_stale(was, found, _ => :damaged)
     expect @fs.free_bytes() <= was.free_bytes()
     return
   }
 
   expect refusals.is_empty() and sole_copies(@fs, path) == left_on_tape
-  expect @fs.copies_of(path) == was.copies_of(path).filter(entry => not outdated.has(entry))
+  expect copies_in(@fs, path) == copies_in(was, path).filter(entry => not outdated.has(entry))
   expect @fs.activity().bytes_read - was.activity().bytes_read == tried.sum(entry => entry.size)
   found = @expect_damage_found(was, recalled, tried, true)
   @expect_newly_stale(was, outdated, entry => if found.has(entry) {
@@ -319,13 +327,13 @@ fn World.migrate(edit self, free_target: Size, idle_days: Int) {
     if taken.has(path) {
       // Every segment that found room for all its copies has left the disk, apart from the header.
       expect sole_copies(@fs, path)
-        == by_segment(@fs.copies_of(path))
+        == by_segment(copies_in(@fs, path))
           .filter(copies => copies[0].label.offset > 0)
           .filter(copies => copies.size == @config.copies or sole.has(copies[0]))
           .flat_map(copies => copies)
     } else {
       expect @fs.info(path) == was.info(path)
-        and @fs.copies_of(path).size >= was.copies_of(path).size
+        and copies_in(@fs, path).size >= copies_in(was, path).size
     }
   }
 
@@ -342,7 +350,7 @@ fn World.migrate(edit self, free_target: Size, idle_days: Int) {
 fn World.expect_no_wasted_tape(self, was: FileSystem, path: Str) {
   copies = @new_copies(was, path)
   if copies.is_empty() or copies.any(entry => sole_copies(@fs, path).has(entry)) { return }
-  copied = @fs.copies_of(path).map(entry => entry.label.offset)
+  copied = copies_in(@fs, path).map(entry => entry.label.offset)
   next = @segment_starts(path).first_where(start => not copied.has(start))
     else panic("an unfinished file has a segment with no copy")
   next_size = min(@segment_end(next), @files[path].bytes.size) - next
@@ -355,13 +363,13 @@ fn folder_of(path: Str) -> Str { path[..path.find_last('/') else 0] }
 // How much of a file is on the disk and lacks a copy.
 fn World.uncopied_bytes(self, fs: FileSystem, path: Str) -> Int {
   fs.info(path).size
-    - by_segment(fs.copies_of(path))
+    - by_segment(copies_in(fs, path))
       .filter(copies => copies.size == @config.copies or sole_copies(fs, path).has(copies[0]))
       .sum(copies => copies[0].size)
 }
 
 fn World.new_copies(self, was: FileSystem, path: Str) -> List<TapeCopy> {
-  @fs.copies_of(path).filter(entry => not was.copies_of(path).has(entry))
+  copies_in(@fs, path).filter(entry => not copies_in(was, path).has(entry))
 }
 
 // Checks which files a migration copied, and where it put them.
@@ -401,7 +409,7 @@ fn World.expect_companions(self, was: FileSystem, cold: [Text], taken: [Text], r
   // If one folder has the tapes to itself, its copies join its files wherever they all fit.
   [folder] = Set.of(copied.map(path => copy folder_of(path))).keys() else return
   files = @files.keys().filter(path => folder_of(path) == folder)
-  homes = tapes_in(files.flat_map(path => was.copies_of(path)))
+  homes = tapes_in(files.flat_map(path => copies_in(was, path)))
   room = was.tapes().map(usage => @config.tape_size - usage.used_bytes)
   size = copied.sum(path => @uncopied_bytes(was, path))
   rejoining = min(homes.count(tape => room[tape] >= size), @config.copies)
@@ -417,7 +425,7 @@ fn World.tapes_rejoined(self, was: FileSystem) -> Set<Size>? {
   for _, files in @files.keys().group_by(path => copy folder_of(path)) {
     copies = files.flat_map(path => @new_copies(was, path))
     first = copies.first() else continue
-    had_files = files.any(path => was.copies_of(path).any(entry => entry.tape == first.tape))
+    had_files = files.any(path => copies_in(was, path).any(entry => entry.tape == first.tape))
     if not had_files or copies.any(entry => entry.tape != first.tape) { return none }
     rejoined.add(first.tape)
   }
@@ -446,7 +454,7 @@ fn World.expect_few_mounts(self, was: FileSystem, released: [TapeCopy]) {
 
   expect after.rewinds - before.rewinds <= min(tapes.size, @config.drive_count)
   expect after.bytes_read - before.bytes_read == released.sum(entry => entry.size)
-  expect @fs.stale_copies() == was.stale_copies()
+  expect stale_in(@fs) == stale_in(was)
 }
 
 fn World.evict(edit self, named: [Text]) {
@@ -454,7 +462,7 @@ fn World.evict(edit self, named: [Text]) {
   freed = @fs.evict(named)
   var compared = List<TapeCopy>(), released = List<TapeCopy>()
   for path in @files.keys() {
-    (before, sole) = (was.copies_of(path), sole_copies(was, path))
+    (before, sole) = (copies_in(was, path), sole_copies(was, path))
 
     // A segment past the header leaves the disk if it has all its copies, and none is damaged.
     for copies in by_segment(before) {
@@ -465,7 +473,7 @@ fn World.evict(edit self, named: [Text]) {
     }
 
     expect sole_copies(@fs, path) == before.filter(entry => sole.has(entry) or released.has(entry))
-    expect @fs.copies_of(path)
+    expect copies_in(@fs, path)
       == before.filter(entry => not (compared.has(entry) and @is_flawed(entry)))
   }
 
@@ -489,7 +497,7 @@ fn World.repack(edit self, tape: Size) {
   var twins = Map<TapeCopy, TapeCopy>()
   var dropped = List<TapeCopy>()
   for path in @files.keys() {
-    (before, after) = (by_segment(was.copies_of(path)), by_segment(@fs.copies_of(path)))
+    (before, after) = (by_segment(copies_in(was, path)), by_segment(copies_in(@fs, path)))
     expect @fs.info(path) == was.info(path) and after.size == before.size
     sole = sole_copies(was, path)
     for at, copies in before {
@@ -545,8 +553,7 @@ fn World.repack(edit self, tape: Size) {
 
   expect usage.used_bytes == was.tapes()[tape].used_bytes
   expect moved.all(
-    ((from, _)) => found.has(from)
-      or @fs.stale_copies().has(TapeCopy { ..from, staleness: :repacked })
+    ((from, _)) => found.has(from) or stale_in(@fs).has(TapeCopy { ..from, staleness: :repacked })
   )
   if error.reason == :tapes_full {
     // The other tapes have no room for the next copy apart from its twin, or never had enough for
@@ -584,7 +591,7 @@ fn World.scrub(edit self, tape: Size) {
 
   var expected = Scrub {}, read = List<TapeCopy>()
   for path in @files.keys().sorted() {
-    (before, after) = (by_segment(was.copies_of(path)), @fs.copies_of(path))
+    (before, after) = (by_segment(copies_in(was, path)), copies_in(@fs, path))
     sole = sole_copies(was, path)
     expect @fs.info(path) == was.info(path)
     expect after.all(entry => before.any(copies => copies[0].label.offset == entry.label.offset))
@@ -691,20 +698,25 @@ fn World.audit(self) {
     // A segment's copies are on different tapes, and only damage leaves it with some but not all.
     listed = places(@fs, path)
     expect listed.is_sorted() and Set.of(listed).size == listed.size
-    for copies in by_segment(@fs.copies_of(path)) {
+    for copies in by_segment(copies_in(@fs, path)) {
       expect copies.size == @config.copies or (copies.size == 1 and not @flaws.is_empty())
     }
 
     disk_bytes += info.disk_bytes
-    current.append(@fs.copies_of(path))
+    current.append(copies_in(@fs, path))
   }
 
   expect @fs.files_at_risk() == @files.keys().filter(path => @is_at_risk(path)).sorted()
+  for entry in @files.keys().flat_map(path => @fs.copies_of(path)) + @fs.stale_copies() {
+    was_read = @found_damaged.has(TapeCopy { ..unmarked(entry), staleness: none })
+    expect entry.is_found_damaged == (was_read or entry.staleness == :damaged)
+  }
+
   expect disk_bytes + @fs.free_bytes() == @config.disk_size
   expect @fs.tapes().count(usage => usage.is_mounted) <= @config.drive_count
 
   // Every byte of every tape is in one file's current copy or in one stale copy, and never in both.
-  stale = @fs.stale_copies()
+  stale = stale_in(@fs)
   expect stale.all(entry => entry.staleness != :damaged or @is_flawed(entry))
   expect current.all(entry => entry.staleness is none)
   for usage in @fs.tapes() {
@@ -730,7 +742,7 @@ fn World.damage(edit self, tape: Size, position: Size) {
 // Damage at random positions seldom hits both of a segment's copies, or several that one call
 // reads.
 fn World.damage_copies(edit self, edit rng: Rng, path: Str) {
-  for entry in @fs.copies_of(path) {
+  for entry in copies_in(@fs, path) {
     if rng.below(4) == 0 { @damage(entry.tape, entry.position + rng.below(entry.size)) }
   }
 }
@@ -768,11 +780,11 @@ fn World.step(edit self, edit rng: Rng, serial: Int, has_faults: Bool) {
       was = copy @fs
       if new_path == path or @files.has(new_path) {
         @fs.remove(path)
-        @expect_newly_stale(was, was.copies_of(path), _ => :deleted)
+        @expect_newly_stale(was, copies_in(was, path), _ => :deleted)
       } else {
         @fs.rename(path, new_path)
         @files[new_path] = file
-        expect @fs.copies_of(new_path) == was.copies_of(path)
+        expect copies_in(@fs, new_path) == copies_in(was, path)
       }
 
       expect @fs.activity() == was.activity()
