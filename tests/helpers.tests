@@ -109,3 +109,19 @@ pub fn damage_copy(edit fs: FileSystem, path: Str, offset: Size, tape: Size) {
     else panic("the tape has a copy of that segment")
   fs.damage_tape(tape, entry.position)
 }
+
+// Whether copies from a tape would fit on the others if each were as large as the largest. Each is a
+// size and its twin's tape. By Hall's theorem, they do unless there are too few places for them all,
+// or for those whose twins share a tape.
+pub fn fit_as_largest(fs: FileSystem, source: Size, copies: [(Size, Size?)]) -> Bool {
+  largest = copies.map(((size, _)) => size).max() else return true
+  places = fs.tapes().map(usage => if usage.tape == source {
+    0
+  } else {
+    (fs.tape_size() - usage.used_bytes) / largest
+  })
+
+  copies.size <= places.sum() and fs.tapes().all(usage => {
+    copies.count(((_, twin)) => twin == usage.tape) <= places.sum() - places[usage.tape]
+  })
+}

@@ -4,7 +4,7 @@ import hsm {
   Config, Error, FileSystem, Label, Migration, Policy, Reason, Request, Scrub, Staleness, TapeCopy,
 }
 import random { Rng }
-import ./helpers { blank_tapes, day, pattern, places, tapes_of }
+import ./helpers { blank_tapes, day, fit_as_largest, pattern, places, tapes_of }
 
 const paths: List<Text> = ["x/a", "x/b", "x/c", "y/d", "y/e", "f"]
 
@@ -555,7 +555,14 @@ fn World.repack(edit self, tape: Size) {
   expect moved.all(
     ((from, _)) => found.has(from) or stale_in(@fs).has(TapeCopy { ..from, staleness: :repacked })
   )
+
+  // It writes nothing unless a copy that it writes is spoiled.
+  is_spoiled = stale_in(@fs).any(entry => entry.position >= was.tapes()[entry.tape].used_bytes)
+  expect is_spoiled or @fs.activity().bytes_written == was.activity().bytes_written
   if error.reason == :tapes_full {
+    expect is_spoiled
+      or not fit_as_largest(was, tape, moves.map(((from, _)) => (from.size, twins.get(from)?.tape)))
+
     // The other tapes have no room for the next copy apart from its twin, or never had enough for
     // them all, or for those whose twins share a tape.
     room = Map.of(
