@@ -2,6 +2,7 @@
 
 ## Open questions about the spec
 - Evicting is to make each file a stub at once and write nothing to tape, but rule 2 forbids that for a segment that's new or changed, lacks a copy, or has a damaged one. I kept rule 2: such a segment keeps its blocks, the file's other segments go, and the call returns what it did free. Only `info` shows which files kept blocks. Should the call name them, or fail?
+- Any repack that used to go through still must, and one that's refused without meeting damage must write nothing. A few (13 of 7 million that I drew) only go through because a spoiled copy turns the rest to better tapes, and would be refused if that flaw weren't there. To keep both rules, a repack that seems to have no room looks ahead at the simulated flaws, which real tapes wouldn't allow. Would you rather have those few refused? Then `with_flaws` in `Library.rehearse` can go.
 
 ## Rules that must always hold
 1. I read back exactly what I wrote, wherever it's kept. If every copy is damaged I'm told so, and never given wrong bytes.
@@ -18,6 +19,8 @@
 12. A scrub mounts no tape more than twice, and changes no file's bytes, disk blocks or idle time. With nothing to mend, it writes nothing and mounts no other tape.
 13. Evicting writes nothing to tape, mounts no tape more than once, and leaves the files that I didn't name exactly as they were.
 14. A file is at risk exactly when a segment that's off the disk has fewer current copies than I set, not counting any found damaged.
+15. A repack that's refused without meeting damage writes nothing to tape.
+16. A repack that meets no damage goes through if its copies would fit on the other tapes, apart from their twins, with each counted as large as the largest of them.
 
 ## Other rules that a user would notice
 - The disk is simulated in memory, like the tapes, and nothing outlives the program.
@@ -48,11 +51,12 @@
 - One segment with no sound copy fails a whole `read_many`, and the error names its file and the last tape that was tried. The other segments still read, and overwriting the whole segment or removing the file gets rid of it.
 - Of two copies, the one on a mounted tape is read first. If that doesn't decide, a repack reads its own tape, and otherwise it's the lower number.
 - Damage is only found in a copy that's written or read. If a call fails before it has read the other copy, the damaged one goes stale when a later call does. A stale copy still shows whether it was found damaged.
-- A repack keeps the copies in their order, on one tape if any has room for them all and holds none of their twins. If the other tapes have too little room in all, or too little for the copies whose twins are on one of them, it moves none.
+- A repack keeps the copies in their order, on one tape if any has room for them all and holds none of their twins. Otherwise each goes to the same tape as the last if it can, and else to one that takes all the rest, or to the emptiest. Only if that would leave one without room are they placed by counting each as large as the largest.
+- A repack is refused with no mount if the other tapes have too little room in all, or too little for the copies whose twins are on one of them. Any other refusal comes after it has read its copies.
 - A repack replaces a copy that it finds damaged on its own tape, but not a twin that it finds damaged. If both are, the error names its own tape.
 - A damaged position stays damaged after its tape is erased.
 - A repack that meets damage can leave fewer blank tapes than `spare_tapes`. A spare that it began is then an ordinary tape, which migration fills.
-- A repack that runs out of room keeps the copies that it has moved, and doesn't erase the tape. A damaged copy whose bytes are nowhere else stops it before it moves any.
+- A repack that runs out of room because a copy was spoiled as it was written keeps the copies that it has moved, and doesn't erase the tape. A damaged copy whose bytes are nowhere else stops it before it moves any.
 - A scrub mends the segments that had a current copy on its tape when it began. So once a read has made A's copy stale, it's a scrub of B, which holds the other, that mends the segment.
 - A scrub puts a new copy on the scrubbed tape if it can, then on a tape of its folder, and begins a blank tape last. Keeping to two mounts comes before rejoining a folder.
 - A scrub writes whatever fits, so a segment on the disk that lacks both copies may get just one. Its file is then `unmended`.

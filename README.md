@@ -73,6 +73,11 @@ With a spare, and no damage on any tape, a repack is never refused, and never le
 
 **Damage can make a spare too small.** Each damaged position can spoil one copy, which is then written again. So a spare is only sure to take a repack if the current bytes, plus the larger of `segment_size` and `header_size` for each of its damaged positions, fit in `tape_size`. Otherwise the repack may spill onto another tape, or fail with `:tapes_full`. It loses no data, but can leave fewer blank tapes than `spare_tapes`, or none. Migration then begins no blank tape until repacks have made up the number, but it does fill the former spare. If you expect damage, keep more than one.
 
+## When a repack has room
+A repack that meets no damage **goes through if its copies would fit on the other tapes, apart from their twins, with each counted as large as the largest of them.** For example, if the largest is 90 bytes, a tape with 200 left counts as having room for two copies, however small. That's the limit of what's promised. Copies of different sizes often go through with less room, but a repack doesn't try every way of packing them, and may fail with `:tapes_full` when one would do.
+
+A repack that's refused without meeting damage writes nothing, though it may have read its copies. One that runs out of room because copies were spoiled as it wrote them keeps those that it has moved.
+
 ## Two copies
 Set `Config.copies` to 2, and each segment gets two copies, on different tapes. Any number but 1 or 2 fails with `:not_one_or_two_copies`, and 2 fails with `:too_few_tapes` if the spares leave migration fewer than two.
 
@@ -165,12 +170,12 @@ tests/model.tests runs random work against a plain model, with one copy and with
 - that only damage leaves a segment with one copy of two
 - that an unfinished file's copies free some of its blocks, unless its header took the last of the room
 - which copies go stale and why, and that a file's own copies are never among them
-- that a repack keeps the copies in their order, and is only refused for a real cause
+- that a repack keeps the copies in their order on each tape, is only refused for a real cause and within the limit above, and then writes nothing unless a copy is spoiled
 - that with a spare and no damage, a repack goes through and leaves as many blank tapes, and that a damaged spare keeps to the limit above
 - what a scrub reports, that a file is only unmended when no tape has room, how many mounts a scrub takes in all, and which files are at risk
 - which copies have been found damaged, even by a call that then failed
 
-tests/names.tests does the same for changes to the names. The repacking report, the choice among tapes, the order of writing and the limits on a config have example tests.
+tests/names.tests does the same for changes to the names, and tests/repack_room.tests for repacks on crowded tapes with no spare. The repacking report, the choice among tapes, the order of writing and the limits on a config have example tests.
 
 ## Speed
 test/large.stet times a large archive, and takes an argument that scales it. With 20, on one core:

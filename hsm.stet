@@ -263,6 +263,8 @@ pub fn FileSystem.worth_repacking(self, min_stale: Percent = 50) -> List<TapeUsa
 
 // Moves a tape's current copies to other tapes, which may be spares, and then erases it. If one
 // can't be read, even from its twin, or finds no room apart from its twin, the tape isn't erased.
+// Unless it meets damage, it goes through if the copies would fit with each as large as the
+// largest, and writes nothing if it's refused.
 pub fn FileSystem.repack(edit self, tape: Size) fails Error {
   require tape < @tape_count()
   claim never uses disk.Disk.truncate

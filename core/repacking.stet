@@ -1,8 +1,9 @@
 // Finds the tapes that are mostly stale, and gets their space back.
 import ./error { Error }
 import ./rules { adds_true_copies, has_bytes, has_copy, has_copy_on, has_only, keeps_bytes }
+import ./seating { seat_all }
 import ./storage { Storage }
-import ./tapes { CopyId, Destination, TapeUsage }
+import ./tapes { CopyId, Destination, Move, TapeUsage }
 import ./tree { FileId, Tree }
 
 pub type Percent = Int where 0 <= it <= 100
@@ -26,17 +27,21 @@ pub fn repack(edit tree: Tree, edit storage: Storage, tape: Size) fails Error {
 
   survivors = survivors_on(tree, tape)
   if survivors.first() is some(first) {
-    var to = storage.library.destination_from(tape, twin_bytes(tree, survivors))
+    var to = storage.library.destination_from(tape, twin_bytes(moves_of(tree, survivors)))
       else fail Error { path: tree.path_of(first.file), reason: :tapes_full }
 
     // Reading them all first saves a library with one drive from changing tapes for each segment.
     contents = fetch_all(edit tree, edit storage, survivors, tape)
+
+    // The plan has to come second, since reading can change the mounted tapes and give up a twin.
+    seats = plan(tree, storage, to, survivors)
     for at, survivor in survivors {
       invariant to.avoided == tape
       invariant keeps_bytes(tree, storage, old tree, old storage)
       invariant adds_true_copies(tree, storage, old tree, old storage)
       invariant lists_all(survivors[at..], tree, tape)
 
+      if seats is some(tapes) { to.turn_to(tapes[at]) }
       move(edit tree, edit storage, edit to, survivor, contents[at])
     }
   }
@@ -95,17 +100,37 @@ pub fn survivors_on(tree: Tree, tape: Size) -> List<Survivor> {
   found.sorted_by(survivor => survivor.id.index)
 }
 
-// How many of the survivors' bytes have their other copy on each tape.
-fn twin_bytes(tree: Tree, survivors: [Survivor]) -> Map<Size, Int> {
-  var twins = Map<Size, Int>()
-  for survivor in survivors {
+fn moves_of(tree: Tree, survivors: [Survivor]) -> List<Move> {
+  survivors.map(survivor => {
     segment = tree.file(survivor.file).segments[survivor.index]
-    if segment.on_tape.apart_from(survivor.id.tape) is some(twin) {
-      twins.get_or_insert(twin.tape, 0) += segment.size
-    }
+    Move { size: segment.size, twin: segment.on_tape.apart_from(survivor.id.tape)?.tape }
+  })
+}
+
+// How many of the bytes have their other copy on each tape.
+fn twin_bytes(moves: [Move]) -> Map<Size, Int> {
+  var twins = Map<Size, Int>()
+  for move in moves {
+    if move.twin is some(tape) { twins.get_or_insert(tape, 0) += move.size }
   }
 
   twins
+}
+
+// Makes sure that every copy has room before any is written. Returns a tape for each, or none if
+// they can simply choose their own as they go.
+fn plan(tree: Tree, storage: Storage, to: Destination, survivors: [Survivor]) -> List<Size>?
+    fails Error {
+  moves = moves_of(tree, survivors)
+  stuck = try storage.library.rehearse(to, moves)
+
+  // Once in a while a spoiled copy turns the rest to better tapes, and that repack has to go
+  // through too. Nothing else looks at damage that hasn't been found. See the open questions in
+  // NOTES.md.
+  if storage.library.rehearse(to, moves, with_flaws: true) is none { return none }
+  seats = seat_all(moves, storage.library.room_for(to))
+    else fail Error { path: tree.path_of(survivors[stuck].file), reason: :tapes_full }
+  seats
 }
 
 // Whether the bytes that have been fetched so far are those of their survivors.

@@ -70,6 +70,16 @@ pub type Destination {
 }
   claim @tape is none or @tape != @avoided
 
+// A copy that a repack has to write, and the tape that holds its twin.
+pub data Move { size: Positive, twin: Size? }
+
+// Has the next copy go to this tape, if that still has room for it.
+pub fn Destination.turn_to(edit self, tape: Size) {
+  require tape != @avoided
+
+  @tape = tape
+}
+
 pub fn Library.new(
   tape_count: Size,
   tape_size: Size,
@@ -171,6 +181,39 @@ pub fn Library.destination_from(self, source: Size, twins: Map<Size, Int>) -> De
   room = @tapes.sum(tape => i128(@tape_size - tape.bytes.size)) - @room_on(source)
   if room < size or twins.any((tape, bytes) => room - @room_on(tape) < bytes) { return none }
   Destination { tape: @choose_tape(size, source, twins.keys()), remaining: size, avoided: source }
+}
+
+// Goes through what `store` would do with each of a repack's copies in turn, and writes nothing.
+// Returns the position of the first that would find no room.
+pub fn Library.rehearse(self, to: Destination, moves: [Move], with_flaws: Bool = false) -> Size? {
+  var room = @room_for(to), mounted = copy @mounted, flaws = Map<Size, Heap<Size>>()
+  var chosen = to.tape, remaining = to.remaining, at = 0
+  while moves.get(at) is some(Move { size, twin }) {
+    if not (chosen is some(last) and last != twin and room[last] >= size) {
+      chosen = choose_among(room.size, mounted, max(remaining, size), tape => {
+        if tape == to.avoided or tape == twin { none } else { room[tape] }
+      })
+    }
+
+    tape = chosen else return at
+    if room[tape] < size { return at }
+    room[tape] -= size
+    use_drive(edit mounted, @drive_count, tape)
+    if with_flaws {
+      edit ahead = flaws.get_or_insert_by(tape, () => @tapes[tape].flaws_ahead)
+      if passes_flaw(edit ahead, @tape_size - room[tape]) { continue }
+    }
+
+    remaining -= size
+    at += 1
+  }
+
+  none
+}
+
+// How much of each tape a repack can use.
+pub fn Library.room_for(self, to: Destination) -> List<Int> {
+  List.filled_by(@tapes.size, tape => if tape == to.avoided { 0 } else { @room_on(tape) })
 }
 
 // Makes a tape blank, once no file needs anything on it.
@@ -330,6 +373,13 @@ pub fn Library.damage(edit self, number: Size, position: Size) {
 
 fn is_nearer(a: Size, b: Size) -> Bool { a < b }
 
+// Drops the flaws that are before a position, and returns whether there were any.
+fn passes_flaw(edit ahead: Heap<Size>, position: Int) -> Bool {
+  count = ahead.size
+  while ahead.peek() is some(flaw) and flaw < position { ahead.pop(is_nearer) }
+  ahead.size < count
+}
+
 fn Tape.is_blank(self) -> Bool { @bytes.is_empty() }
 
 fn Tape.garble(edit self, position: Size) { @bytes[position] = ~@bytes[position] }
@@ -353,23 +403,34 @@ pub fn Library.takes(self, tape: Size?, size: Int, avoided: Size? = none) -> Boo
   tape is some(number) and @room_on(number) >= size and @is_open(number, avoided)
 }
 
-// Prefers a tape that takes the whole group, and among those one that needs no mount. If the group
-// has to be split, the emptiest tapes split it least.
 fn Library.choose_tape(self, size: Int, avoided: Size? = none, shunned: [Size] = []) -> Size? {
   claim result is none or result != avoided
   claim if result is some(tape) {
     tape < @tapes.size and @is_open(tape, avoided) and not shunned.has(tape)
   }
 
-  for tape in reverse @mounted {
-    if @takes(tape, size, avoided) and not shunned.has(tape) { return tape }
+  choose_among(@tapes.size, @mounted, size, tape => {
+    room = @room_on(tape)
+    if @is_open(tape, avoided) and not shunned.has(tape) { room } else { none }
+  })
+}
+
+// Prefers a tape that takes the whole group, and among those one that needs no mount. If the group
+// has to be split, the emptiest tapes split it least. A tape that can't be used has none for its
+// room.
+fn choose_among(tape_count: Size, mounted: [Size], size: Int, room_on: fn(Size) -> Int?) -> Size? {
+  for tape in reverse mounted {
+    if room_on(tape) is some(room) and room >= size { return tape }
   }
 
-  var emptiest: Size? = none
-  for tape in 0..@tapes.size {
-    if not @is_open(tape, avoided) or shunned.has(tape) { continue }
-    if @room_on(tape) >= size { return tape }
-    if not (emptiest is some(best) and @room_on(best) >= @room_on(tape)) { emptiest = tape }
+  var emptiest: Size? = none, most_room = 0
+  for tape in 0..tape_count {
+    room = room_on(tape) else continue
+    if room >= size { return tape }
+    if emptiest is none or room > most_room {
+      emptiest = tape
+      most_room = room
+    }
   }
 
   emptiest
@@ -417,15 +478,22 @@ fn Library.move_head(edit self, tape: Size, position: Size, size: Size) {
   @tapes[tape].head = position + size
 }
 
-// If every drive is taken, this unloads the tape that has been idle the longest.
 fn Library.mount(edit self, tape: Size) {
-  if @mounted.find(tape) is some(at) {
-    @mounted.remove(at)
-  } else {
-    if @mounted.size == @drive_count { @mounted.remove(0) }
+  if not @is_mounted(tape) {
     @tapes[tape].head = 0
     @activity.mounts += 1
   }
 
-  @mounted.push(tape)
+  use_drive(edit @mounted, @drive_count, tape)
+}
+
+// If every drive is taken, this unloads the tape that has been idle the longest.
+fn use_drive(edit mounted: List<Size>, drive_count: Positive, tape: Size) {
+  if mounted.find(tape) is some(at) {
+    mounted.remove(at)
+  } else if mounted.size == drive_count {
+    mounted.remove(0)
+  }
+
+  mounted.push(tape)
 }

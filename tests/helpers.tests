@@ -110,9 +110,9 @@ pub fn damage_copy(edit fs: FileSystem, path: Str, offset: Size, tape: Size) {
   fs.damage_tape(tape, entry.position)
 }
 
-// Whether copies from a tape would fit on the others if each were as large as the largest. Each is a
-// size and its twin's tape. By Hall's theorem, they do unless there are too few places for them all,
-// or for those whose twins share a tape.
+// Whether copies from a tape would fit on the others if each were as large as the largest. Each is
+// a size and its twin's tape. By Hall's theorem, they do unless there are too few places for them
+// all, or for those whose twins share a tape.
 pub fn fit_as_largest(fs: FileSystem, source: Size, copies: [(Size, Size?)]) -> Bool {
   largest = copies.map(((size, _)) => size).max() else return true
   places = fs.tapes().map(usage => if usage.tape == source {

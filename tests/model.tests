@@ -564,20 +564,29 @@ fn World.repack(edit self, tape: Size) {
       or not fit_as_largest(was, tape, moves.map(((from, _)) => (from.size, twins.get(from)?.tape)))
 
     // The other tapes have no room for the next copy apart from its twin, or never had enough for
-    // them all, or for those whose twins share a tape.
+    // them all, or for those whose twins share a tape. If it wrote nothing, the copies that go
+    // before one of the file's could have taken that one's room.
     room = Map.of(
       @fs.tapes().filter(other => other.tape != tape),
       other => (other.tape, @config.tape_size - other.used_bytes),
     )
-    next = moves[moved.size].0
-    twin_tape = twins.get(next).map(twin => if found.has(twin) { tape } else { twin.tape })
+    var is_crowded_out = false, ahead = 0
+    for (next, _) in moves[moved.size..] {
+      twin_tape = twins.get(next).map(twin => if found.has(twin) { tape } else { twin.tape })
+      to_crowd_out = room
+        .map((other, bytes) => if other == twin_tape { 0 } else { max(bytes - next.size + 1, 0) })
+        .sum()
+      if to_crowd_out <= ahead and copies_in(was, error.path).has(next) { is_crowded_out = true }
+      if is_spoiled { break }
+      ahead += next.size
+    }
+
     total = room.values().sum()
     is_too_little = total < moves.sum(((from, _)) => from.size) or room.any((other, bytes) => {
       total - bytes < twins.values().sum(twin => if twin.tape == other { twin.size } else { 0 })
     })
 
-    expect room.all((other, bytes) => bytes < next.size or other == twin_tape)
-      or (moved.is_empty() and is_too_little)
+    expect is_crowded_out or (moved.is_empty() and is_too_little)
 
     // No blank tape could have taken them all, if each of its flaws spoiled a copy.
     largest = max(@config.header_size, @config.segment_size)

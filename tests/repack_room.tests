@@ -2,7 +2,8 @@
 import hsm { Config, Error, FileSystem }
 import random { Rng }
 import ./helpers {
-  add_file, day, decimal, fit_as_largest, migrate_all, pattern, read_whole, tapes_of, used_bytes,
+  add_file, damage_copy, day, decimal, fit_as_largest, migrate_all, pattern, read_whole, tapes_of,
+  used_bytes,
 }
 
 // Writes and migrates a/f, b/f and so on, one at a time, and then removes a/f.
@@ -34,6 +35,40 @@ test "a header doesn't move when its segment has no room" {
   copies = fs.copies_of("b/f")
   expect fs.repack(0) fails Error { path: "b/f", reason: :tapes_full }
   expect used_bytes(fs) == [1000, 940, 940] and fs.copies_of("b/f") == copies
+}
+
+test "copies of different sizes still go through when they fit in their order" {
+  var fs = without_the_first(Config { ..decimal, tape_count: 3 }, [800, 190, 900, 910])
+  fs.repack(0)
+  expect used_bytes(fs) == [0, 1000, 1000]
+}
+
+test "a twin that's found damaged leaves its tape free for the new copy" {
+  var fs = without_the_first(Config { ..decimal, tape_count: 4, copies: 2 }, [200, 100, 940])
+
+  // This mounts the twins' tape, so that they're read first.
+  _ = fs.scrub(0)
+  if each(true, false) {
+    damage_copy(edit fs, "b/f", 10, 0)
+    fs.repack(1)
+    expect used_bytes(fs) == [390, 0, 950, 940]
+  } else {
+    expect fs.repack(1) fails Error { path: "b/f", reason: :tapes_full }
+    expect used_bytes(fs) == [300, 300, 940, 940]
+  }
+}
+
+test "a repack still goes through when it takes a spoiled copy to turn the rest to better tapes" {
+  config = Config { ..decimal, tape_count: 4, tape_size: 300, copies: 2 }
+  var fs = without_the_first(config, [30, 190, 110, 80, 20])
+  if each(true, false) {
+    fs.damage_tape(3, 110)
+    fs.repack(0)
+    expect used_bytes(fs) == [0, 240, 300, 300]
+  } else {
+    expect fs.repack(0) fails Error { reason: :tapes_full, .. }
+    expect used_bytes(fs) == [300, 240, 210, 110]
+  }
 }
 
 // A file's segments are all the same size, or else its header and its last may be smaller.
