@@ -1,5 +1,7 @@
 import hsm { Config, FileSystem, Label, Staleness, TapeCopy }
-import ./helpers { add_file, archive, day, make_room, read_whole, small }
+import ./helpers {
+  add_file, archive, damage_copy, day, decimal, make_room, migrate_all, read_whole, small, stub,
+}
 
 fn stale(fs: FileSystem) -> List<(Size, Staleness?)> {
   fs.stale_copies().map(entry => (entry.label.offset, entry.staleness))
@@ -62,4 +64,41 @@ test "tapes that are stale enough are reported, with the largest gain first" {
   expect fs.worth_repacking(each(0, 40)).map(usage => usage.tape) == [2, 1, 0]
   expect fs.worth_repacking(41).map(usage => usage.tape) == [2, 1]
   expect fs.worth_repacking(100).map(usage => usage.tape) == [2]
+}
+
+test "a tape with nothing stale but copies that were spoiled as they were written isn't listed" {
+  var fs = FileSystem.new(decimal)
+  for tape in 0..2 {
+    for position in [50, 150] { fs.damage_tape(tape, position) }
+  }
+
+  add_file(edit fs, "f", 100, day(0))
+  _ = migrate_all(edit fs)
+  expect fs.tapes()[0].used_bytes == 280 and fs.tapes()[0].stale_bytes == 180
+  expect stale(fs) == [(10, :damaged), (10, :damaged)]
+  expect fs.worth_repacking(each(0, 50)) == []
+  fs.remove("f")
+  expect fs.worth_repacking(100) == [fs.tapes()[0]]
+}
+
+test "such copies count neither for a tape's share nor for its place in the order" {
+  var fs = FileSystem.new(decimal)
+  fs.damage_tape(0, 50)
+  for (folder, f_size, g_size) in [("a", 100, 810), ("b", 180, 820)] {
+    add_file(edit fs, "{folder}/f", f_size, day(0))
+    add_file(edit fs, "{folder}/g", g_size, day(0))
+    _ = migrate_all(edit fs)
+  }
+
+  for path in ["a/f", "b/f"] { fs.remove(path) }
+  expect fs.worth_repacking(10).map(usage => (usage.tape, usage.used_bytes, usage.stale_bytes))
+    == [(1, 1000, 180), (0, 1000, 190)]
+  expect fs.worth_repacking(11).map(usage => usage.tape) == [1]
+}
+
+test "a copy that's damaged after it was written does count" {
+  var fs = stub()
+  damage_copy(edit fs, "f", 10, 0)
+  _ = read_whole(edit fs, "f")
+  expect fs.worth_repacking(32).map(usage => usage.tape) == [0] and fs.worth_repacking(33) == []
 }
