@@ -1,7 +1,8 @@
 // Runs random work against a plain model, in which a file is just a list of bytes, and checks each
 // of the rules in NOTES.md along the way. The disk and the tapes are small enough to fill up.
 import hsm {
-  Config, Error, FileSystem, Label, Migration, Policy, Reason, Request, Scrub, Staleness, TapeCopy,
+  Config, Error, FileSystem, Label, Migration, Percent, Policy, Reason, Request, Scrub, Staleness,
+  TapeCopy,
 }
 import random { Rng }
 import ./helpers { blank_tapes, day, fit_as_largest, pattern, places, tapes_of }
@@ -16,6 +17,8 @@ type World {
   files: Map<Text, PlainFile> = Map(),
   // Each is a tape and a position.
   flaws: Set<(Size, Size)> = Set(),
+  // Those that came after their position was last written.
+  late_flaws: Set<(Size, Size)> = Set(),
   // The damaged copies that a call has read, on the tapes that haven't been erased since.
   found_damaged: Set<TapeCopy> = Set(),
   today: Int = 0,
@@ -52,8 +55,10 @@ fn World.usable_room(self, fs: FileSystem) -> List<Int> {
     + List.filled(max(blank_tapes(fs) - @spare_tapes(), 0), Int(@config.tape_size))
 }
 
-fn World.is_flawed(self, entry: TapeCopy) -> Bool {
-  @flaws.any(
+fn World.is_flawed(self, entry: TapeCopy) -> Bool { covers(entry, @flaws) }
+
+fn covers(entry: TapeCopy, flaws: Set<(Size, Size)>) -> Bool {
+  flaws.any(
     ((tape, at)) => tape == entry.tape and entry.position <= at < entry.position + entry.size
   )
 }
@@ -548,6 +553,7 @@ fn World.repack(edit self, tape: Size) {
     expect usage.used_bytes == 0 and moved.size == moves.size and damaged.is_empty()
     expect @fs.activity().bytes_read - was.activity().bytes_read == tried.sum(entry => entry.size)
     @found_damaged.retain(entry => entry.tape != tape)
+    @late_flaws.retain(((flawed, _)) => flawed != tape)
     return
   }
 
@@ -597,6 +603,34 @@ fn World.repack(edit self, tape: Size) {
   } else {
     expect damaged.has(error) and moved.is_empty()
   }
+}
+
+// A tape is judged as if the copies that were spoiled as they were written weren't on it.
+fn World.expect_worth_repacking(self, share: Percent) {
+  early_flaws = @flaws.difference(@late_flaws)
+  spoiled = stale_in(@fs).filter(entry => covers(entry, early_flaws))
+  var listed = List<(Int, Size)>()
+  for usage in @fs.tapes() {
+    left_out = spoiled.sum(entry => if entry.tape == usage.tape { entry.size } else { 0 })
+    (stale, used) = (usage.stale_bytes - left_out, usage.used_bytes - left_out)
+    if stale > 0 and stale * 100 / used >= share { listed.push((-stale, usage.tape)) }
+  }
+
+  expect @fs.worth_repacking(share) == listed.sorted().map(((_, tape)) => @fs.tapes()[tape])
+}
+
+// Repacks listed tapes, in a copy of the file system, until none is left or one is refused. A tape
+// is only listed again if a repack finds a copy on it that was damaged already.
+fn World.expect_repacking_ends(self, edit rng: Rng, share: Percent) {
+  var fs = copy @fs
+  damaged = @files.keys().sum(path => copies_in(fs, path).count(entry => @is_flawed(entry)))
+  for _ in 0..@config.tape_count + damaged {
+    listed = fs.worth_repacking(share)
+    if listed.is_empty() { return }
+    fs.repack(listed[rng.below(listed.size)].tape) catch _ { return }
+  }
+
+  expect fs.worth_repacking(share) == []
 }
 
 fn World.scrub(edit self, tape: Size) {
@@ -752,7 +786,9 @@ fn World.audit(self) {
 
 fn World.damage(edit self, tape: Size, position: Size) {
   @fs.damage_tape(tape, position)
-  @flaws.add((tape, position))
+  if @flaws.add((tape, position)) and position < @fs.tapes()[tape].used_bytes {
+    @late_flaws.add((tape, position))
+  }
 }
 
 // Damage at random positions seldom hits both of a segment's copies, or several that one call
@@ -805,7 +841,12 @@ fn World.step(edit self, edit rng: Rng, serial: Int, has_faults: Bool) {
 
       expect @fs.activity() == was.activity()
     }
-    14 => @repack(rng.below(@config.tape_count))
+    14 => {
+      @repack(rng.below(@config.tape_count))
+      share = max(Int(rng.below(151)) - 50, 0)
+      @expect_repacking_ends(edit rng, share)
+      @expect_worth_repacking(share)
+    }
     15 | 16 => {
       tapes = tapes_of(@fs, path) + [Size(rng.below(@config.tape_count))]
       @scrub(tapes[rng.below(tapes.size)])
