@@ -21,6 +21,7 @@
 14. A file is at risk exactly when a segment that's off the disk has fewer current copies than I set, not counting any found damaged.
 15. A repack that's refused without meeting damage writes nothing to tape.
 16. A repack that meets no damage goes through if its copies would fit on the other tapes, apart from their twins, with each counted as large as the largest of them.
+17. With no new damage, repacking listed tapes always ends in an empty list or a refusal.
 
 ## Other rules that a user would notice
 - The disk is simulated in memory, like the tapes, and nothing outlives the program.
@@ -54,6 +55,7 @@
 - A repack keeps the copies in their order, on one tape if any has room for them all and holds none of their twins. Otherwise each goes to the same tape as the last if it can, and else to one that takes all the rest, or to the emptiest. Only if that would leave one without room are they placed by counting each as large as the largest.
 - A repack is refused with no mount if the other tapes have too little room in all, or too little for the copies whose twins are on one of them. Any other refusal comes after it has read its copies.
 - A repack replaces a copy that it finds damaged on its own tape, but not a twin that it finds damaged. If both are, the error names its own tape.
+- A tape with nothing stale but copies that were spoiled as they were written is never worth repacking, even at 0%. A copy that's damaged after it was written counts once it has gone stale.
 - A damaged position stays damaged after its tape is erased.
 - A repack that meets damage can leave fewer blank tapes than `spare_tapes`. A spare that it began is then an ordinary tape, which migration fills.
 - A repack that runs out of room because a copy was spoiled as it was written keeps the copies that it has moved, and doesn't erase the tape. A damaged copy whose bytes are nowhere else stops it before it moves any.

@@ -39,7 +39,7 @@ demo/main.stet is a longer tour. Build and run it with `stet run demo/main.stet`
 | `migrate(policy, now)` | Turns cold files into stubs until `free_target` bytes are free. If it can't get there, the report's `shortfall` is above 0. |
 | `evict(paths)` | Turns the files that you've finished with back into stubs, and returns how many bytes of the disk that freed. What isn't safe on tape stays on the disk. |
 | `copies_of`, `stale_copies`, `tapes` | Say where a file's current copies are and which have been found damaged, which copies are stale and why, and how full each tape is. |
-| `worth_repacking(min_stale)` | Lists the tapes whose contents are at least 50% stale, or the share that you give. |
+| `worth_repacking(min_stale)` | Lists the tapes whose contents are at least 50% stale, or the share that you give, with the most stale bytes first. Copies that were spoiled as they were written count as neither stale nor used for this, though the bytes that it reports include them. So with no new damage, repacking listed tapes ends in an empty list or a refusal. |
 | `repack(tape)` | Moves a tape's current copies to other tapes, and erases it. It may use the spare tapes. |
 | `scrub(tape)` | Checks a tape's current copies, and gives their segments any copies that they lack. It reports the files that are `lost`, `unmended` and `mended`. |
 | `files_at_risk` | Lists the files with a segment that's off the disk and lacks a copy, with no tape. A copy that any call has found damaged doesn't count. |
@@ -171,11 +171,12 @@ tests/model.tests runs random work against a plain model, with one copy and with
 - that an unfinished file's copies free some of its blocks, unless its header took the last of the room
 - which copies go stale and why, and that a file's own copies are never among them
 - that a repack keeps the copies in their order on each tape, is only refused for a real cause and within the limit above, and then writes nothing unless a copy is spoiled
+- which tapes are worth repacking, and that repacking those ends in an empty list or a refusal
 - that with a spare and no damage, a repack goes through and leaves as many blank tapes, and that a damaged spare keeps to the limit above
 - what a scrub reports, that a file is only unmended when no tape has room, how many mounts a scrub takes in all, and which files are at risk
 - which copies have been found damaged, even by a call that then failed
 
-tests/names.tests does the same for changes to the names, and tests/repack_room.tests for repacks on crowded tapes with no spare. The repacking report, the choice among tapes, the order of writing and the limits on a config have example tests.
+tests/names.tests does the same for changes to the names, and tests/repack_room.tests for repacks on crowded tapes with no spare. The choice among tapes, the order of writing and the limits on a config have example tests.
 
 ## Speed
 test/large.stet times a large archive, and takes an argument that scales it. With 20, on one core:

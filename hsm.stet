@@ -256,9 +256,10 @@ pub fn FileSystem.tape_size(self) -> Size { @storage.library.tape_size }
 pub fn FileSystem.tapes(self) -> List<TapeUsage> { @storage.library.usage() }
 
 // Returns the tapes where at least this share of what's written is stale. Those that would give
-// back the most space come first.
+// back the most space come first. Copies that were spoiled as they were written don't count in
+// judging a tape, though its usage includes them.
 pub fn FileSystem.worth_repacking(self, min_stale: Percent = 50) -> List<TapeUsage> {
-  repacking.worthwhile(@tapes(), min_stale)
+  repacking.worthwhile(@storage.library, min_stale)
 }
 
 // Moves a tape's current copies to other tapes, which may be spares, and then erases it. If one

@@ -3,15 +3,21 @@ import ./error { Error }
 import ./rules { adds_true_copies, has_bytes, has_copy, has_copy_on, has_only, keeps_bytes }
 import ./seating { seat_all }
 import ./storage { Storage }
-import ./tapes { CopyId, Destination, Move, TapeUsage }
+import ./tapes { CopyId, Destination, Library, Move, TapeUsage }
 import ./tree { FileId, Tree }
 
 pub type Percent = Int where 0 <= it <= 100
 
-pub fn worthwhile(tapes: [TapeUsage], min_stale: Percent) -> List<TapeUsage> {
-  tapes
-    .filter(tape => tape.stale_bytes > 0 and tape.stale_bytes * 100 >= tape.used_bytes * min_stale)
-    .sorted_by(tape => -tape.stale_bytes)
+// Copies that were spoiled as they were written are left out. A repack may write more of those, so
+// if they counted, repacking could go on forever.
+pub fn worthwhile(library: Library, min_stale: Percent) -> List<TapeUsage> {
+  library.usage()
+    .filter(usage => {
+      miswritten = library.miswritten_bytes(usage.tape)
+      (stale, used) = (usage.stale_bytes - miswritten, usage.used_bytes - miswritten)
+      stale > 0 and stale * 100 >= used * min_stale
+    })
+    .sorted_by(usage => library.miswritten_bytes(usage.tape) - usage.stale_bytes)
 }
 
 // A current copy, and the segment that it's of.

@@ -36,6 +36,8 @@ type Tape {
   bytes: List<u8> = [],
   records: List<Record> = [],
   stale_bytes: Size = 0,
+  // How many of those are in copies that were spoiled as they were written.
+  miswritten_bytes: Size = 0,
   // The positions where the tape garbles what it's given.
   flaws: Set<Size> = Set(),
   // Those that haven't been written to yet, so that a write only has to look at the ones it meets.
@@ -119,6 +121,8 @@ pub fn Library.usage(self) -> List<TapeUsage> {
     is_mounted: @is_mounted(tape),
   })
 }
+
+pub fn Library.miswritten_bytes(self, tape: Size) -> Size { @tapes[tape].miswritten_bytes }
 
 pub fn Library.stale_copies(self) -> List<TapeCopy> {
   var stale = List<TapeCopy>()
@@ -444,6 +448,7 @@ fn Library.append_verified(edit self, tape: Size, label: Label, bytes: [u8]) -> 
   id = @append(tape, label, bytes)
   if @bytes_of(id) == bytes { return id }
   @retire(id, :damaged)
+  @tapes[tape].miswritten_bytes += bytes.size
   none
 }
 
