@@ -35,7 +35,7 @@ demo/main.stet is a longer tour. Build and run it with `stet run demo/main.stet`
 | `make_folders`, `create`, `rename`, `remove` | Change the tree of names. |
 | `list`, `info`, `header` | Look at a folder, a file's details or its opening bytes, with no tape. |
 | `read`, `read_many` | Read ranges, recalling what they touch. A batch mounts each tape at most once, so put scattered reads in one. |
-| `write`, `resize` | Change a file, even a stub. They fail with `:disk_full(needed)` and don't migrate for you, so migrate with that target and try again, until it goes through or there's a shortfall. |
+| `write`, `resize` | Change a file, even a stub. They fail with `:disk_full(needed)` and don't migrate for you, so make room as the next section shows. |
 | `migrate(policy, now)` | Turns cold files into stubs until `free_target` bytes are free. If it can't get there, the report's `shortfall` is above 0. |
 | `evict(paths)` | Turns the files that you've finished with back into stubs, and returns how many bytes of the disk that freed. What isn't safe on tape stays on the disk. |
 | `copies_of`, `stale_copies`, `tapes` | Say where a file's current copies are and which have been found damaged, which copies are stale and why, and how full each tape is. |
@@ -45,6 +45,43 @@ demo/main.stet is a longer tour. Build and run it with `stet run demo/main.stet`
 | `files_at_risk` | Lists the files with a segment that's off the disk and lacks a copy, with no tape. A copy that any call has found damaged doesn't count. |
 | `free_bytes`, `activity` | Give the disk's free space, and count mounts, rewinds and bytes moved. |
 | `damage_tape(tape, position)` | Simulates a fault, to see how your program copes. |
+
+## When the disk is full
+Migrate with the target that `:disk_full` gives, and try again, until the write goes through or there's a shortfall. **Then migrate once more, to leave some headroom.** Each `migrate` ranks every file, so without that step a full disk costs a ranking for each write, and 200,000 small files take minutes. With it they take seconds. The same goes for `resize`.
+
+```stet
+// Fails with :disk_full if migration can't make room. A good headroom is 5% of the disk.
+pub fn write_making_room(
+  edit fs: FileSystem,
+  path: Str,
+  offset: Size,
+  bytes: [u8],
+  headroom: Size,
+  min_idle: Duration,
+  now: Moment,
+) {
+  var was_full = false
+  loop {
+    fs.write(path, offset, bytes, now) catch error {
+      :disk_full(needed) = error.reason else fail error
+      if fs.migrate(Policy { free_target: needed, min_idle }, now).shortfall > 0 { fail error }
+      was_full = true
+      continue
+    }
+
+    break
+  }
+
+  // This is for the writes to come, so it doesn't matter if it falls short.
+  if was_full {
+    _ = fs.migrate(Policy { free_target: headroom, min_idle }, now)
+  }
+}
+```
+
+This is demo/room.stet, and test/filling.stet fills archives with it. Build that with `stet build test/filling.stet -o tmp/filling`, and run it from this folder.
+
+The headroom comes after the write, so from the same state, this gets a write through exactly when migrating just enough would. It does send files to tape a little sooner, so if you then change or remove one there's more to repack, and tapes that run out may do so a few writes earlier or later. And it only helps as far as files are cold: if `min_idle` keeps nearly the whole disk warm, each write still needs a migration.
 
 ## How migration works
 1. A file is eligible if it has been idle for `min_idle`, and has more than its header on the disk.

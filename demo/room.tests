@@ -38,7 +38,7 @@ test "a write goes through whenever migrating just enough would get it through" 
     (n, now) = (rng.below(12), Moment.epoch() + 1h * step)
     (offset, bytes) = (rng.below(30), rng.bytes(rng.between(1, 40)))
     expected = can_be_written(fs, "{n}", offset, bytes, now)
-    write_making_room(edit fs, "{n}", offset, bytes, 2h, now) catch _ {
+    write_making_room(edit fs, "{n}", offset, bytes, rng.below(200), 2h, now) catch _ {
       expect not expected
       continue
     }

@@ -1,5 +1,6 @@
 // Fills archives through a small disk as README.md advises, and checks that each takes seconds.
 import hsm { Config, FileSystem, Request }
+import io
 import ../demo/room { write_making_room }
 
 const disk_size = 4_000_000
@@ -29,7 +30,7 @@ fn Situation.check(self) {
   for n, path in paths {
     fs.make_folders(path.cut_last('/').0)
     fs.create(path, hour(n))
-    write_making_room(edit fs, path, 0, contents(n), @min_idle, hour(n))
+    write_making_room(edit fs, path, 0, contents(n), disk_size / 20, @min_idle, hour(n))
     if Clock.monotonic() - start > limit {
       Log.line("only {n} files were written in {limit}, in {self}")
       panic("filling was too slow")
@@ -44,6 +45,11 @@ fn Situation.check(self) {
 }
 
 fn main() {
+  advice = io.read_text("demo/room.stet")
+  if not io.read_text("README.md").contains(advice.cut_text("\n\n").1 else advice) {
+    panic("README.md doesn't show the function in demo/room.stet")
+  }
+
   for files_per_folder in [100, 1, file_count] {
     for (copies, min_idle) in [(1, 0s), (2, 1h * 20_000)] {
       Situation { files_per_folder, copies, min_idle }.check()
