@@ -334,7 +334,7 @@ fn uncopied_bytes(tree: Tree, storage: Storage, files: [FileId]) -> Int {
   files.sum(id => tree.file(id).uncopied_bytes(storage))
 }
 
-pub fn tapes_of(tree: Tree, files: [FileId]) -> Set<Size> {
+fn tapes_of(tree: Tree, files: [FileId]) -> Set<Size> {
   var tapes = Set<Size>()
   for file in files {
     for id in tree.file(file).copies() { tapes.add(id.tape) }

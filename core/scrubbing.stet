@@ -1,7 +1,6 @@
 // Finds the damage on a tape before a reader does, and makes up the copies that are missing.
 part scrubbing_proofs
 
-import ./migration { tapes_of }
 import ./repacking { Survivor, survivors_on }
 import ./rules { has_bytes, has_copy, has_only, keeps_bytes }
 import ./storage { Storage }
@@ -147,7 +146,7 @@ fn mend(edit tree: Tree, edit storage: Storage, findings: Findings, scrubbed: Si
   var homes = Map<FolderId, Set<Size>>()
   for repair in findings.repairs {
     folder = tree.folder_of(repair.file)
-    if not homes.has(folder) { homes[folder] = tapes_of(tree, tree.files_in(folder)) }
+    if not homes.has(folder) { homes[folder] = homes_of(tree, storage, folder) }
   }
 
   var waiting = List.filled_by(findings.repairs.size, at => at)
@@ -167,6 +166,21 @@ fn mend(edit tree: Tree, edit storage: Storage, findings: Findings, scrubbed: Si
 
     waiting = left
   }
+}
+
+// The tapes that a folder has copies on. One flaw can call for this, so for each file it has to
+// cost no more than finding the scrubbed tape's copies did, with no sorting, allocating or hashing.
+fn homes_of(tree: Tree, storage: Storage, folder: FolderId) -> Set<Size> {
+  var homes = Set<Size>(), is_home = List.filled(storage.library.tape_count(), false)
+  tree.each_file_in(folder, file => {
+    for segment in file.segments {
+      segment.on_tape.each_id(id => {
+        if not replace(edit is_home[id.tape], true) { homes.add(id.tape) }
+      })
+    }
+  })
+
+  homes
 }
 
 // The order in which tapes are offered the new copies: the scrubbed one, those of their own

@@ -81,6 +81,13 @@ pub fn Tree.path_of(self, id: FileId) -> Text {
 
 pub fn Tree.folder_of(self, id: FileId) -> FolderId { @files.at(id).link.folder }
 
+// Visits the files that are directly in a folder, in no particular order.
+pub fn Tree.each_file_in(self, folder: FolderId, visit: fn(File)) {
+  for _, node in @entries(folder) {
+    if node is :file(id) { visit(@file(id)) }
+  }
+}
+
 // The files that are directly in a folder, in order of name.
 pub fn Tree.files_in(self, folder: FolderId) -> List<FileId> {
   @entries(folder)

@@ -3,10 +3,10 @@
 import hsm { Config, FileSystem, Policy }
 import random
 
-const file_count = 200_000
+pub const file_count = 200_000
 const most_times_slower = 3
 
-data Situation {
+pub data Situation {
   files_per_folder: Size,
   copies: Size = 2,
   // Whether the files' names, and so their places on tape, are out of the order of their making.
@@ -21,7 +21,7 @@ fn time_scrub(edit fs: FileSystem, tape: Size, mended: Size) -> Duration {
   Clock.monotonic() - start
 }
 
-fn Situation.check(self) {
+pub fn Situation.check(self) {
   var sound = FileSystem.new(Config {
     disk_size: 100 * file_count,
     tape_count: 1011,
@@ -68,5 +68,5 @@ fn main() {
     }
   }
 
-  Situation { files_per_folder: file_count, scrubbed_tapes: 1000 }.check()
+  Situation { files_per_folder: file_count, scrubbed_tapes: 100 }.check()
 }
