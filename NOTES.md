@@ -1,7 +1,6 @@
 # Notes
 
 ## Open questions about the spec
-- Evicting is to make each file a stub at once and write nothing to tape, but rule 2 forbids that for a segment that's new or changed, lacks a copy, or has a damaged one. I kept rule 2: such a segment keeps its blocks, the file's other segments go, and the call returns what it did free. Only `info` shows which files kept blocks. Should the call name them, or fail?
 - Any repack that used to go through still must, and one that's refused without meeting damage must write nothing. A few (13 of 7 million that I drew) only go through because a spoiled copy turns the rest to better tapes, and would be refused if that flaw weren't there. To keep both rules, a repack that seems to have no room looks ahead at the simulated flaws, which real tapes wouldn't allow. Would you rather have those few refused? Then `with_flaws` in `Library.rehearse` can go.
 - The new advice for a full disk must get every write through that the old did. I took that write by write: from the same state, it does. Over a whole history, any headroom sends files to tape sooner and in another order, so tapes that run out may do so a few writes earlier or later (each in about 1 of 40 small archives that I drew). Is that enough? The other way is an index that makes each small migration fast.
 
@@ -12,7 +11,7 @@
 4. Migration takes cold files in rank order, and stops as soon as I have the free space that I asked for.
 5. A read recalls only the segments that it touches, and mounts no tape twice, even if it meets damage. It writes nothing to tape.
 6. A copy is reported as stale exactly when no file needs it any more. That includes one that was found damaged, once its segment's bytes are found sound elsewhere.
-7. A change that's refused leaves my files as they were.
+7. A change that's refused leaves my files as they were, except that a write which fails as damaged may leave a recalled segment on the disk. The file's bytes and size are still as they were.
 8. Neither migration nor a scrub takes the number of blank tapes below `spare_tapes`, or lowers it further if it's already below.
 9. With a spare, and no damage on any tape, a repack is never refused, and never leaves fewer blank tapes than it found.
 10. No two current copies of a segment are ever on the same tape.
