@@ -79,7 +79,7 @@ pub fn write_making_room(
 }
 ```
 
-This is demo/room.stet, and test/filling.stet fills archives with it. Build that with `stet build test/filling.stet -o tmp/filling`, and run it from this folder.
+This is demo/room.stet, and bench/filling.stet fills archives with it. To build and run that, run test/filling.sh from this folder.
 
 The headroom comes after the write, so from the same state, this gets a write through exactly when migrating just enough would. It does send files to tape a little sooner, so if you then change or remove one there's more to repack, and tapes that run out may do so a few writes earlier or later. And it only helps as far as files are cold: if `min_idle` keeps nearly the whole disk warm, each write still needs a migration.
 
@@ -232,4 +232,4 @@ test/large.stet times a large archive, and takes an argument that scales it. Wit
 
 Whatever is on the disk or a tape takes up memory, and that run peaks at 13 GB, with two copies.
 
-test/strain.stet checks that migrating, scrubbing, recalling, removing and repacking don't slow down out of proportion with large folders, full tapes or damaged ones. test/scrubbing.stet checks that scrubs which each mend one flaw take at most three times as long as scrubs which find none, even in a folder of 200,000 files, where it's about twice. slow/all_scrubs.stet does that for all 1,000 of the folder's tapes, and `stet test --scripts` doesn't run it. Each `migrate` that has work to do looks at every file, as do `repack`, `scrub` and `files_at_risk`, and once the tapes are full, `migrate` looks at every tape for each eligible file.
+test/strain.stet checks that migrating, scrubbing, recalling, removing and repacking don't slow down out of proportion with large folders, full tapes or damaged ones. test/scrubbing.sh checks that scrubs which each mend one flaw take at most three times as long as scrubs which find none, even in a folder of 200,000 files, where it's about twice. slow/all_scrubs.stet does that for all 1,000 of the folder's tapes, and `stet test --scripts` doesn't run it. Each `migrate` that has work to do looks at every file, as do `repack`, `scrub` and `files_at_risk`, and once the tapes are full, `migrate` looks at every tape for each eligible file.
