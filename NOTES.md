@@ -1,9 +1,5 @@
 # Notes
 
-## Open questions about the spec
-- Any repack that used to go through still must, and one that's refused without meeting damage must write nothing. A few (13 of 7 million that I drew) only go through because a spoiled copy turns the rest to better tapes, and would be refused if that flaw weren't there. To keep both rules, a repack that seems to have no room looks ahead at the simulated flaws, which real tapes wouldn't allow. Would you rather have those few refused? Then `with_flaws` in `Library.rehearse` can go.
-- The new advice for a full disk must get every write through that the old did. I took that write by write: from the same state, it does. Over a whole history, any headroom sends files to tape sooner and in another order, so tapes that run out may do so a few writes earlier or later (each in about 1 of 40 small archives that I drew). Is that enough? The other way is an index that makes each small migration fast.
-
 ## Rules that must always hold
 1. I read back exactly what I wrote, wherever it's kept. If every copy is damaged I'm told so, and never given wrong bytes.
 2. Unless I delete the data myself, its disk blocks are released only when it has as many verified, current copies on tape as I set.

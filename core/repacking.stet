@@ -130,9 +130,10 @@ fn plan(tree: Tree, storage: Storage, to: Destination, survivors: [Survivor]) ->
   moves = moves_of(tree, survivors)
   stuck = try storage.library.rehearse(to, moves)
 
-  // Once in a while a spoiled copy turns the rest to better tapes, and that repack has to go
-  // through too. Nothing else looks at damage that hasn't been found. See the open questions in
-  // NOTES.md.
+  // Once in a while the copies only fit because one is spoiled as it's written, which turns the
+  // rest to better tapes. That repack has to go through, yet one that's refused without meeting
+  // damage must write nothing, so it can't just try. The only way to tell them apart is to look
+  // ahead at the simulated flaws, which real tapes wouldn't allow. No other choice does that.
   if storage.library.rehearse(to, moves, with_flaws: true) is none { return none }
   seats = seat_all(moves, storage.library.room_for(to))
     else fail Error { path: tree.path_of(survivors[stuck].file), reason: :tapes_full }
