@@ -89,6 +89,12 @@ pub fn names(from: Int, to: Int) -> List<Text> { List.filled_by(to - from, n => 
 
 pub fn migrate_all(edit fs: FileSystem) -> Migration { make_room(edit fs, decimal.disk_size) }
 
+// Adds files of 100 bytes, and migrates them together.
+pub fn add_stubs(edit fs: FileSystem, paths: [Str]) {
+  for path in paths { add_file(edit fs, path, 100, day(0)) }
+  _ = migrate_all(edit fs)
+}
+
 pub fn used_bytes(fs: FileSystem) -> List<Size> { fs.tapes().map(usage => usage.used_bytes) }
 
 // The offset and the tape of each of a file's current copies.

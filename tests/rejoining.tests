@@ -1,6 +1,6 @@
 // The order in which migration writes folders that already have files on tape.
 import hsm { Config, FileSystem, Migration }
-import ./helpers { add_file, day, decimal, make_room, pattern, read_whole, tapes_of }
+import ./helpers { add_file, add_stubs, day, decimal, make_room, pattern, read_whole, tapes_of }
 
 fn migrate_all(edit fs: FileSystem) -> Migration { make_room(edit fs, 1 << 56) }
 
@@ -78,6 +78,18 @@ test "a folder takes its second tape when one that outranks it needs the first" 
   for path in ["d0/second", "d4/second"] { add_file(edit fs, path, 100, day(0)) }
   _ = migrate_all(edit fs)
   expect tapes_of(fs, "d0/second") == [0] and tapes_of(fs, "d4/second") == [3]
+}
+
+test "two folders can't both count on the last room of the tape that they share" {
+  var fs = FileSystem.new(decimal)
+  for (path, size) in [("a/f", 450), ("b/f", 900), ("c/f", 450)] {
+    add_file(edit fs, path, size, day(0))
+    _ = migrate_all(edit fs)
+  }
+
+  // If c took its turn with tape 0's folders, it would spill into the room that b needs on tape 1.
+  add_stubs(edit fs, ["a/g", "b/g", "c/g"])
+  expect ["a/g", "b/g", "c/g"].map(path => tapes_of(fs, path)) == [[0], [1], [2]]
 }
 
 test "if there may not be room for all, tape goes by rank, and not to the folders that rejoin" {

@@ -1,7 +1,7 @@
 import hsm { Config, Error, FileSystem, Scrub }
 import ./helpers {
-  add_file, damage_copy, day, fifty_files, migrate_all, pattern, places, read_whole, stale_places,
-  stub, tapes_of, twofold, used_bytes,
+  add_file, add_stubs, damage_copy, day, fifty_files, migrate_all, pattern, places, read_whole,
+  stale_places, stub, tapes_of, twofold, used_bytes,
 }
 
 test "a scrub with nothing to mend makes one pass over its tape, and writes nothing" {
@@ -94,6 +94,38 @@ test "new copies that meet damage go on to the next tape, and none is mounted th
   before = fs.activity()
   expect fs.scrub(0) == Scrub { mended: ["f"] } and fs.activity().mounts - before.mounts == 4
   expect places(fs, "f")[2..] == [(10, 0), (10, 1), (100, 1), (100, 2), (190, 1), (190, 3)]
+}
+
+// Tape 2 is full, with a copy of every file. The twins of folders a, c and e are on tape 1, and
+// those of b, d and f are on tape 0.
+fn alternating_twins() -> FileSystem {
+  var fs = FileSystem.new(Config { ..twofold, spare_tapes: 0 })
+  for path in ["a/f", "c/f", "e/f"] { add_stubs(edit fs, [path]) }
+  fs.repack(0)
+  for path in ["b/f", "d/f", "f/f"] { add_stubs(edit fs, [path]) }
+  add_stubs(edit fs, ["a/g", "b/g", "c/g", "d/g"])
+  expect used_bytes(fs) == [500, 500, 1000]
+  expect tapes_of(fs, "a/g") == [1, 2] and tapes_of(fs, "b/g") == [0, 2]
+  fs
+}
+
+test "the twins of damaged copies are read tape by tape" {
+  var fs = alternating_twins()
+  paths: List<Text> = ["a/f", "a/g", "b/f", "b/g", "c/g", "d/g"]
+  for path in paths { damage_copy(edit fs, path, 10, 2) }
+  before = fs.activity()
+  expect fs.scrub(2) == Scrub { mended: paths } and used_bytes(fs) == [770, 770, 1000]
+  expect fs.activity().mounts - before.mounts == 4
+}
+
+test "a tape that was read for a twin gets all of its new copies in one visit" {
+  var fs = alternating_twins()
+  fs.rename("b/f", "a/h")
+  paths: List<Text> = ["a/f", "a/h", "c/f"]
+  for path in paths { damage_copy(edit fs, path, 10, 2) }
+  before = fs.activity()
+  expect fs.scrub(2) == Scrub { mended: paths } and used_bytes(fs) == [680, 590, 1000]
+  expect fs.activity().mounts - before.mounts == 4
 }
 
 test "a segment on the disk gets both copies again if its only one is damaged" {

@@ -117,6 +117,20 @@ test "once damage has cost a spare, migration begins no blank tape, but fills th
   expect migrate_all(edit fs).migrated == names(10, 19) and used_bytes(fs) == [0, 1000, 990, 0]
 }
 
+test "once damage has cost a spare, companions can count on that tape's room" {
+  var fs = FileSystem.new(Config { ..decimal, tape_count: 4, spare_tapes: 3 })
+  add_file(edit fs, "f", 1000, day(0))
+  _ = migrate_all(edit fs)
+  fs.damage_tape(1, 50)
+  fs.repack(0)
+  expect used_bytes(fs) == [0, 1000, 90, 0]
+
+  for (path, size) in [("a/f", 280), ("a/g", 100)] { add_file(edit fs, path, size, day(0)) }
+  expect make_room(edit fs, fs.free_bytes() + 1)
+    == Migration { migrated: ["a/f"], companions: ["a/g"] }
+  expect used_bytes(fs) == [0, 1000, 470, 0]
+}
+
 test "a damaged spare takes a repack only if it also has room for the copy that's spoiled" {
   var fs = fifty_files(Config { ..decimal, tape_count: 2 })
   _ = migrate_all(edit fs)

@@ -64,6 +64,16 @@ test "a folder rejoins both its tapes, even to the last byte and behind a new fo
   expect tapes_of(fs, "g") == [0, 1] and tapes_of(fs, "other/b") == [2, 3]
 }
 
+test "without room for all, tape goes by rank, and not to the folder that rejoins" {
+  var fs = FileSystem.new(twofold)
+  add_file(edit fs, "a/f", 900, day(0))
+  _ = migrate_all(edit fs)
+  for path in ["b/f", "a/g"] { add_file(edit fs, path, 100, day(0)) }
+  expect migrate_all(edit fs)
+    == Migration { migrated: ["b/f"], unfinished: ["a/g"], shortfall: 120 }
+  expect fs.copies_of("a/g") == []
+}
+
 test "a companion gets two copies, or none if the chosen files may need the room" {
   var fs = FileSystem.new(Config { ..twofold, tape_count: each(3, 4) })
   for (path, size) in [("a", 600), ("b", 500), ("c", 100)] { add_file(edit fs, path, size, day(0)) }
