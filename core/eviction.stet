@@ -1,6 +1,6 @@
 // Frees the disk blocks of the files that a caller has finished with, by the copies that they have.
 import ./error { Error }
-import ./migration { release_files }
+import ./releasing { release_files }
 import ./storage { Storage }
 import ./tree { Tree }
 

@@ -4,11 +4,12 @@ part migration_pairs, migration_proofs
 import ./file { File }
 import ./ledger { Ledger, Need }
 import ./ranking { Candidate, coldness, ranks_before, take_enough }
+import ./releasing { release_files }
 import ./rules {
-  is_eligible, is_untouched, is_warm, keeps_bytes, outranks, spares_warm_files, surplus,
+  is_eligible, is_untouched, is_warm, keeps_bytes, most_free, only_releases, outranks,
+  spares_warm_files, surplus, total_surplus,
 }
 import ./storage { Storage }
-import ./tapes { CopyId }
 import ./tree { FileId, FolderId, Tree }
 
 pub data Policy {
@@ -358,71 +359,4 @@ fn copy_group(edit tree: Tree, edit storage: Storage, group: [FileId], preferred
     path = tree.path_of(id)
     tree.file(id).copy_to_tape(edit storage, edit to, path)
   }
-}
-
-data Release { file: FileId, index: Size, id: CopyId }
-
-// Compares a copy with the disk, and returns whether it was sound. The last of a segment's copies
-// to pass frees its blocks, and one that passes before its twin waits in `passed`.
-fn Release.apply(self, edit tree: Tree, edit storage: Storage, edit passed: Set<Release>) -> Bool {
-  proved require every release in passed { release.has_passed(tree, storage) }
-  claim every release in passed { release.has_passed(tree, storage) }
-  claim keeps_bytes(tree, storage, old tree, old storage)
-  claim storage.library.keeps_spares_of(old storage.library)
-  claim storage.disk.block_size == old storage.disk.block_size
-  claim every other: FileId { other == @file or is_untouched(tree, old tree, other) }
-  claim only_releases(tree, old tree, [@file])
-  claim storage.disk.free_blocks + surplus(tree, @file)
-    == old storage.disk.free_blocks + surplus(old tree, @file)
-
-  edit file = tree.file(@file)
-  if not file.compare(edit storage, @index, @id) { return false }
-  if file.segments[@index].lacks_copies(storage) { return true }
-  twin = file.segments[@index].on_tape.apart_from(@id.tape)
-  if twin is some(id) and not passed.has(Release { ..self, id }) {
-    passed.add(self)
-  } else {
-    file.release(edit storage, @index)
-  }
-
-  true
-}
-
-// Releases each segment that has all its copies, in one pass over the tapes. Returns whether all of
-// those copies were sound.
-pub fn release_files(edit tree: Tree, edit storage: Storage, chosen: [FileId]) -> Bool {
-  claim keeps_bytes(tree, storage, old tree, old storage)
-  claim storage.library.keeps_spares_of(old storage.library)
-  claim storage.disk.block_size == old storage.disk.block_size
-    and most_free(tree, storage, chosen) <= most_free(old tree, old storage, chosen)
-  claim only_releases(tree, old tree, chosen)
-  claim every other: FileId { chosen.has(other) or is_untouched(tree, old tree, other) }
-
-  var releases = copied_segments(tree, storage, chosen)
-  releases.sort_by(release => storage.library.reading_order(release.id))
-  var all_sound = true, passed = Set<Release>()
-  for release in releases {
-    invariant storage.disk.block_size == old storage.disk.block_size
-      and most_free(tree, storage, chosen) <= most_free(old tree, old storage, chosen)
-    invariant only_releases(tree, old tree, chosen)
-
-    if not release.apply(edit tree, edit storage, edit passed) { all_sound = false }
-  }
-
-  all_sound
-}
-
-// The copies of the segments that are on the disk and have all their copies, apart from headers.
-fn copied_segments(tree: Tree, storage: Storage, files: [FileId]) -> List<Release> {
-  claim every release in result { files.has(release.file) }
-
-  var releases = List<Release>()
-  for file in files {
-    for index, segment in tree.file(file).segments {
-      if index == 0 or not segment.is_on_disk() or segment.lacks_copies(storage) { continue }
-      segment.on_tape.each_id(id => releases.push(Release { file, index, id }))
-    }
-  }
-
-  releases
 }

@@ -19,30 +19,6 @@ spec fn lists(candidates: [Candidate], id: FileId) -> Bool {
   any candidate in candidates { candidate.file == id }
 }
 
-// Whether no file has gained a block, and only these have lost any.
-spec fn only_releases(tree: Tree, old_tree: Tree, files: [FileId]) -> Bool {
-  every id: FileId {
-    if files.has(id) {
-      surplus(tree, id) <= surplus(old_tree, id)
-    } else {
-      surplus(tree, id) == surplus(old_tree, id)
-    }
-  }
-}
-
-// Whether a copy matches the disk, unless its segment has left it.
-spec fn Release.has_passed(self, tree: Tree, storage: Storage) -> Bool {
-  tree.segment(@file, @index) is some(segment)
-    and if segment.is_on_disk() { segment.matches(storage, @id) }
-}
-
-// How many blocks would be free if these files were stubs.
-spec fn most_free(tree: Tree, storage: Storage, files: [FileId]) -> Int {
-  storage.disk.free_blocks + total_surplus(tree, files)
-}
-
-spec fn total_surplus(tree: Tree, files: [FileId]) -> Int { files.sum(id => surplus(tree, id)) }
-
 proof fn total_falls(tree: Tree, old_tree: Tree, files: [FileId]) {
   require every id: FileId { surplus(tree, id) <= surplus(old_tree, id) }
   claim total_surplus(tree, files) <= total_surplus(old_tree, files)

@@ -2,6 +2,7 @@
 import ./error { Error }
 import ./rules { adds_true_copies, has_bytes, has_copy, has_copy_on, has_only, keeps_bytes }
 import ./seating { seat_all }
+import ./segment_copy { SegmentCopy, copies_on, lists_all }
 import ./storage { Storage }
 import ./tapes { CopyId, Destination, Library, Move, TapeUsage }
 import ./tree { FileId, Tree }
@@ -20,9 +21,6 @@ pub fn worthwhile(library: Library, min_stale: Percent) -> List<TapeUsage> {
     .sorted_by(usage => library.miswritten_bytes(usage.tape) - usage.stale_bytes)
 }
 
-// A current copy, and the segment that it's of.
-pub data Survivor { file: FileId, index: Size, id: CopyId }
-
 pub fn repack(edit tree: Tree, edit storage: Storage, tape: Size) fails Error {
   claim keeps_bytes(tree, storage, old tree, old storage)
   claim adds_true_copies(tree, storage, old tree, old storage)
@@ -31,7 +29,8 @@ pub fn repack(edit tree: Tree, edit storage: Storage, tape: Size) fails Error {
   claim if succeeds { lists_all([], tree, tape) }
   claim if fails { tapes.Library.erase never called }
 
-  survivors = survivors_on(tree, tape)
+  // The survivors are the copies that have to outlive the tape.
+  survivors = copies_on(tree, tape)
   if survivors.first() is some(first) {
     var to = storage.library.destination_from(tape, twin_bytes(moves_of(tree, survivors)))
       else fail Error { path: tree.path_of(first.file), reason: :tapes_full }
@@ -56,57 +55,7 @@ pub fn repack(edit tree: Tree, edit storage: Storage, tape: Size) fails Error {
   storage.library.erase(tape)
 }
 
-spec fn lists(survivors: [Survivor], id: FileId, index: Int) -> Bool {
-  any survivor in survivors { survivor.file == id and survivor.index == index }
-}
-
-// Whether every segment that has its copy on a tape is among these.
-spec fn lists_all(survivors: [Survivor], tree: Tree, tape: Size) -> Bool {
-  every id: FileId {
-    every index: Size {
-      if has_copy_on(tree, id, index, tape) { lists(survivors, id, index) }
-    }
-  }
-}
-
-// The current copies on a tape, in their order there, which keeps companions together.
-pub fn survivors_on(tree: Tree, tape: Size) -> List<Survivor> {
-  claim lists_all(result, tree, tape)
-
-  var found = List<Survivor>()
-  spec var visited = 0
-  tree.each_file((id, _, file) => {
-    invariant every other: FileId {
-      every at: Size {
-        if has_copy_on(tree, other, at, tape) and tree.position_of(other) < visited {
-          lists(found, other, at)
-        }
-      }
-    }
-
-    prove tree.position_of(id) == visited
-
-    for index, segment in file.segments {
-      invariant every at in 0..index {
-        if has_copy_on(tree, id, at, tape) { lists(found, id, at) }
-      }
-
-      if segment.on_tape.on(tape) is some(copy_id) {
-        found.push(Survivor { file: id, index, id: copy_id })
-      }
-    }
-
-    spec visited += 1
-  })
-
-  prove every other: FileId {
-    if tree.has(other) { tree.position_of(other) < visited }
-  }
-
-  found.sorted_by(survivor => survivor.id.index)
-}
-
-fn moves_of(tree: Tree, survivors: [Survivor]) -> List<Move> {
+fn moves_of(tree: Tree, survivors: [SegmentCopy]) -> List<Move> {
   survivors.map(survivor => {
     segment = tree.file(survivor.file).segments[survivor.index]
     Move { size: segment.size, twin: segment.on_tape.apart_from(survivor.id.tape)?.tape }
@@ -125,7 +74,7 @@ fn twin_bytes(moves: [Move]) -> Map<Size, Int> {
 
 // Makes sure that every copy has room before any is written. Returns a tape for each, or none if
 // they can simply choose their own as they go.
-fn plan(tree: Tree, storage: Storage, to: Destination, survivors: [Survivor]) -> List<Size>?
+fn plan(tree: Tree, storage: Storage, to: Destination, survivors: [SegmentCopy]) -> List<Size>?
     fails Error {
   moves = moves_of(tree, survivors)
   stuck = try storage.library.rehearse(to, moves)
@@ -143,7 +92,7 @@ fn plan(tree: Tree, storage: Storage, to: Destination, survivors: [Survivor]) ->
 // Whether the bytes that have been fetched so far are those of their survivors.
 spec fn has_fetched(
   contents: [List<u8>?],
-  survivors: [Survivor],
+  survivors: [SegmentCopy],
   tree: Tree,
   storage: Storage,
 ) -> Bool {
@@ -159,7 +108,7 @@ spec fn has_fetched(
 fn fetch_all(
   edit tree: Tree,
   edit storage: Storage,
-  survivors: [Survivor],
+  survivors: [SegmentCopy],
   tape: Size,
 ) -> List<List<u8>> fails Error {
   claim keeps_bytes(tree, storage, old tree, old storage)
@@ -217,7 +166,7 @@ fn move(
   edit tree: Tree,
   edit storage: Storage,
   edit to: Destination,
-  survivor: Survivor,
+  survivor: SegmentCopy,
   bytes: [u8],
 ) fails Error {
   claim rules.only_adds(survivor.file, survivor.index, bytes, tree, storage, old tree, old storage)

@@ -168,6 +168,24 @@ pub spec fn surplus(tree: Tree, id: FileId) -> Int {
   if tree.has(id) { tree.file(id).blocks_past_header() } else { 0 }
 }
 
+// Whether no file has gained a block, and only these have lost any.
+pub spec fn only_releases(tree: Tree, old_tree: Tree, files: [FileId]) -> Bool {
+  every id: FileId {
+    if files.has(id) {
+      surplus(tree, id) <= surplus(old_tree, id)
+    } else {
+      surplus(tree, id) == surplus(old_tree, id)
+    }
+  }
+}
+
+// How many blocks would be free if these files were stubs.
+pub spec fn most_free(tree: Tree, storage: Storage, files: [FileId]) -> Int {
+  storage.disk.free_blocks + total_surplus(tree, files)
+}
+
+pub spec fn total_surplus(tree: Tree, files: [FileId]) -> Int { files.sum(id => surplus(tree, id)) }
+
 pub spec fn is_eligible(tree: Tree, id: FileId, min_idle: Duration, now: Moment) -> Bool {
   surplus(tree, id) > 0 and not is_warm(tree, id, min_idle, now)
 }

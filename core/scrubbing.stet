@@ -1,8 +1,8 @@
 // Finds the damage on a tape before a reader does, and makes up the copies that are missing.
 part scrubbing_proofs
 
-import ./repacking { Survivor, survivors_on }
 import ./rules { has_bytes, has_copy, has_only, keeps_bytes }
+import ./segment_copy { SegmentCopy, copies_on }
 import ./storage { Storage }
 import ./tapes { CopyId }
 import ./tree { FileId, FolderId, Tree }
@@ -87,13 +87,13 @@ fn inspect(edit tree: Tree, edit storage: Storage, tape: Size) -> Findings {
   claim only_looks(tree, storage, old tree, old storage)
   claim every repair in result.repairs { repair.is_true(old tree, old storage) }
 
-  var findings = Findings {}, twins = List<Survivor>()
-  for survivor in survivors_on(tree, tape) {
+  var findings = Findings {}, twins = List<SegmentCopy>()
+  for entry in copies_on(tree, tape) {
     invariant only_looks(tree, storage, old tree, old storage)
     invariant every repair in findings.repairs { repair.is_true(old tree, old storage) }
 
-    if findings.check(edit tree, edit storage, survivor) is some(twin) {
-      twins.push(Survivor { ..survivor, id: twin })
+    if findings.check(edit tree, edit storage, entry) is some(twin) {
+      twins.push(SegmentCopy { ..entry, id: twin })
     }
   }
 
@@ -114,14 +114,14 @@ fn Findings.check(
   edit self,
   edit tree: Tree,
   edit storage: Storage,
-  survivor: Survivor,
+  entry: SegmentCopy,
 ) -> CopyId? {
   claim only_looks(tree, storage, old tree, old storage)
   claim every repair in @repairs {
     (old @repairs).has(repair) or repair.is_true(old tree, old storage)
   }
 
-  Survivor { file, index, id } = survivor
+  SegmentCopy { file, index, id } = entry
   is_sound = tree.file(file).load(edit storage, index, id) catch _ {
     @lost.add(file)
     return none
