@@ -2,6 +2,7 @@
 part migration_pairs, migration_proofs
 
 import ./file { File }
+import ./homes { Homes }
 import ./ledger { Ledger, Need }
 import ./ranking { Candidate, coldness, ranks_before, take_enough }
 import ./releasing { release_files }
@@ -30,10 +31,6 @@ pub data Migration {
   shortfall: Int = 0,
 }
 
-// The tapes of each folder that a migration has come to. These are kept from round to round, since
-// full tapes can mean a round for each file, and a large folder takes long to go through.
-type FolderTapes = Map<FolderId, Set<Size>>
-
 pub fn run(edit tree: Tree, edit storage: Storage, policy: Policy, now: Moment) -> Migration {
   claim keeps_bytes(tree, storage, old tree, old storage)
   claim storage.library.keeps_spares_of(old storage.library)
@@ -53,7 +50,11 @@ pub fn run(edit tree: Tree, edit storage: Storage, policy: Policy, now: Moment) 
   var report = Migration {}
   if storage.free_bytes() >= policy.free_target { return report }
   var queue = Heap.of(candidates(tree, storage, policy, now), ranks_before)
-  var companions = Set<FileId>(), taken = Set<FileId>(), folder_tapes = FolderTapes()
+  var companions = Set<FileId>(), taken = Set<FileId>()
+
+  // These are kept from round to round, since full tapes can mean a round for each file, and a
+  // large folder takes long to go through.
+  var homes = Homes.new(storage.library.tape_count())
 
   // One round is enough, unless the tapes run out. Then a later file may be small enough to fit, or
   // have its copy already.
@@ -99,9 +100,7 @@ pub fn run(edit tree: Tree, edit storage: Storage, policy: Policy, now: Moment) 
     spec earlier = taken.keys()
     taken.extend(chosen)
     prove every id: FileId { taken.keys().has(id) == (earlier.has(id) or chosen.has(id)) }
-    companions.extend(
-      migrate_files(edit tree, edit storage, edit folder_tapes, chosen, policy, now)
-    )
+    companions.extend(migrate_files(edit tree, edit storage, edit homes, chosen, policy, now))
     prove chosen.has(last) and total_surplus(tree, chosen) >= surplus(tree, last)
     prove storage.disk.free_blocks - (surplus(old tree, last) - surplus(tree, last)) <= without_last
     prove rules.is_last_needed(last, tree, storage, old tree, policy.free_target, now)
@@ -130,7 +129,7 @@ fn Migration.add(edit self, tree: Tree, chosen: [FileId]) {
 fn migrate_files(
   edit tree: Tree,
   edit storage: Storage,
-  edit folder_tapes: FolderTapes,
+  edit homes: Homes,
   chosen: [FileId],
   policy: Policy,
   now: Moment,
@@ -154,7 +153,7 @@ fn migrate_files(
       and most_free(tree, storage, chosen) <= most_free(old tree, old storage, chosen)
     invariant only_releases(tree, old tree, chosen)
 
-    copied.append(copy_files(edit tree, edit storage, edit folder_tapes, chosen, policy, now))
+    copied.append(copy_files(edit tree, edit storage, edit homes, chosen, policy, now))
     if release_files(edit tree, edit storage, chosen) { return copied }
   }
 }
@@ -206,7 +205,7 @@ data Group { folder: FolderId, files: List<FileId> }
 fn copy_files(
   edit tree: Tree,
   edit storage: Storage,
-  edit folder_tapes: FolderTapes,
+  edit homes: Homes,
   chosen: [FileId],
   policy: Policy,
   now: Moment,
@@ -223,16 +222,16 @@ fn copy_files(
 
   slack = storage.library.sure_room(storage.layout.largest_segment())
     - uncopied_bytes(tree, storage, chosen)
-  groups = gather(tree, storage, edit folder_tapes, chosen, slack, policy, now)
+  groups = gather(tree, storage, edit homes, chosen, slack, policy, now)
   if storage.library.copy_count == 2 {
-    copy_in_pairs(edit tree, edit storage, edit folder_tapes, groups)
+    copy_in_pairs(edit tree, edit storage, edit homes, groups)
   } else {
-    for turn in schedule(tree, storage, folder_tapes, groups, slack >= 0) {
+    for turn in schedule(tree, storage, homes, groups, slack >= 0) {
       group = groups[turn.group]
-      var preferred = folder_tapes[group.folder].keys()
+      var preferred = homes.of(group.folder).keys()
       if turn.home is some(tape) { preferred.insert(0, tape) }
       copy_group(edit tree, edit storage, group.files, preferred)
-      folder_tapes[group.folder].add_all(tapes_of(tree, group.files))
+      homes.add_files(tree, group.folder, group.files)
     }
   }
 
@@ -247,7 +246,7 @@ fn copy_files(
 fn gather(
   tree: Tree,
   storage: Storage,
-  edit folder_tapes: FolderTapes,
+  edit homes: Homes,
   chosen: [FileId],
   slack: i128,
   policy: Policy,
@@ -265,9 +264,9 @@ fn gather(
     folder = tree.folder_of(id)
     if gathered.has(folder) or tree.file(id).uncopied_bytes(storage) == 0 { continue }
     var neighbors: List<FileId> = [id]
-    if not folder_tapes.has(folder) {
+    if not homes.knows(folder) {
       files = tree.files_in(folder)
-      folder_tapes[folder] = tapes_of(tree, files)
+      homes.add_files(tree, folder, files)
       if slack >= 0 {
         neighbors = files
         gathered.add(folder)
@@ -305,14 +304,15 @@ data Turn { group: Size, home: Size? = none }
 fn schedule(
   tree: Tree,
   storage: Storage,
-  folder_tapes: FolderTapes,
+  homes: Homes,
   groups: [Group],
   has_slack: Bool,
 ) -> List<Turn> {
   var turns = List<Turn>(), set_aside = Map<Size, Int>()
   for at, group in groups {
     size = uncopied_bytes(tree, storage, group.files)
-    home = folder_tapes[group.folder].keys()
+    home = homes.of(group.folder)
+      .keys()
       .first_where(tape => storage.library.room_on(tape) - (set_aside.get(tape) else 0) >= size)
     if home is some(tape) {
       set_aside.get_or_insert(tape, 0) += size
@@ -333,15 +333,6 @@ fn schedule(
 
 fn uncopied_bytes(tree: Tree, storage: Storage, files: [FileId]) -> Int {
   files.sum(id => tree.file(id).uncopied_bytes(storage))
-}
-
-fn tapes_of(tree: Tree, files: [FileId]) -> Set<Size> {
-  var tapes = Set<Size>()
-  for file in files {
-    for id in tree.file(file).copies() { tapes.add(id.tape) }
-  }
-
-  tapes
 }
 
 // Writes files one after another, on one tape if any has room for them all.

@@ -9,19 +9,12 @@ data Plan { writes: List<Write> = [], is_complete: Bool = true }
 
 // Gives the groups' segments the copies that they lack, one tape after another, beginning with
 // those that are mounted.
-fn copy_in_pairs(
-  edit tree: Tree,
-  edit storage: Storage,
-  edit folder_tapes: FolderTapes,
-  groups: [Group],
-) {
+fn copy_in_pairs(edit tree: Tree, edit storage: Storage, edit homes: Homes, groups: [Group]) {
   // Damage may take some of the room that was set aside, and then what's missing needs a new plan.
   loop {
     // Folders that rejoin their tapes get room first. If that leaves any short, it goes by rank.
-    var plan = plan_pairs(tree, storage, folder_tapes, groups, true)
-    if not plan.is_complete {
-      plan = plan_pairs(tree, storage, folder_tapes, groups, false)
-    }
+    var plan = plan_pairs(tree, storage, homes, groups, true)
+    if not plan.is_complete { plan = plan_pairs(tree, storage, homes, groups, false) }
 
     plan.writes.sort_by(write => (not storage.library.is_mounted(write.tape), write.tape))
     var all_fitted = true
@@ -30,9 +23,7 @@ fn copy_in_pairs(
       if not add_copy(edit tree, edit storage, id, write.index, write.tape) { all_fitted = false }
     }
 
-    for group in groups {
-      folder_tapes[group.folder].add_all(tapes_of(tree, group.files))
-    }
+    for group in groups { homes.add_files(tree, group.folder, group.files) }
 
     if all_fitted { return }
   }
@@ -41,25 +32,25 @@ fn copy_in_pairs(
 fn plan_pairs(
   tree: Tree,
   storage: Storage,
-  folder_tapes: FolderTapes,
+  homes: Homes,
   groups: [Group],
   rejoins_first: Bool,
 ) -> Plan {
   var ledger = Ledger.new(storage.library)
   var needs = groups.map(group => needs_of(tree, storage, group.files))
   if rejoins_first {
-    for at, group in groups { ledger.rejoin(edit needs[at], folder_tapes[group.folder]) }
+    for at, group in groups { ledger.rejoin(edit needs[at], homes.of(group.folder)) }
   }
 
-  var plan = Plan {}, planned_tapes = FolderTapes()
+  var plan = Plan {}, planned_homes = Map<FolderId, Set<Size>>()
   for at, group in groups {
-    edit homes = planned_tapes.get_or_insert_by(group.folder, () => folder_tapes[group.folder])
-    ledger.rejoin(edit needs[at], homes)
+    edit tapes = planned_homes.get_or_insert_by(group.folder, () => homes.of(group.folder))
+    ledger.rejoin(edit needs[at], tapes)
     ledger.spread(edit needs[at])
     for need in needs[at] {
       if not need.is_met() { plan.is_complete = false }
       for tape in need.planned {
-        homes.add(tape)
+        tapes.add(tape)
         plan.writes.push(Write { tape, group: at, file: need.file, index: need.index })
       }
     }

@@ -1,11 +1,12 @@
 // Finds the damage on a tape before a reader does, and makes up the copies that are missing.
 part scrubbing_proofs
 
+import ./homes { Homes }
 import ./rules { has_bytes, has_copy, has_only, keeps_bytes }
 import ./segment_copy { SegmentCopy, copies_on }
 import ./storage { Storage }
 import ./tapes { CopyId }
-import ./tree { FileId, FolderId, Tree }
+import ./tree { FileId, Tree }
 
 // Each list is in order of path, and a file is only in the first that applies to it.
 pub data Scrub {
@@ -143,10 +144,10 @@ fn mend(edit tree: Tree, edit storage: Storage, findings: Findings, scrubbed: Si
   claim only_writes(findings.repairs, tree, storage, old tree, old storage)
   claim leaves_the_rest(tree, storage, old tree, old storage)
 
-  var homes = Map<FolderId, Set<Size>>()
+  var homes = Homes.new(storage.library.tape_count())
   for repair in findings.repairs {
     folder = tree.folder_of(repair.file)
-    if not homes.has(folder) { homes[folder] = homes_of(tree, storage, folder) }
+    if not homes.knows(folder) { homes.add_folder(tree, folder) }
   }
 
   var waiting = List.filled_by(findings.repairs.size, at => at)
@@ -157,7 +158,7 @@ fn mend(edit tree: Tree, edit storage: Storage, findings: Findings, scrubbed: Si
       invariant leaves_the_rest(tree, storage, old tree, old storage)
 
       repair = findings.repairs[at]
-      if visit.is_for_all or homes[tree.folder_of(repair.file)].has(visit.tape) {
+      if visit.is_for_all or homes.of(tree.folder_of(repair.file)).has(visit.tape) {
         repair.write(edit tree, edit storage, visit.tape)
       }
 
@@ -168,39 +169,17 @@ fn mend(edit tree: Tree, edit storage: Storage, findings: Findings, scrubbed: Si
   }
 }
 
-// The tapes that a folder has copies on. One flaw can call for this, so for each file it has to
-// cost no more than finding the scrubbed tape's copies did, with no sorting, allocating or hashing.
-fn homes_of(tree: Tree, storage: Storage, folder: FolderId) -> Set<Size> {
-  var homes = Set<Size>(), is_home = List.filled(storage.library.tape_count(), false)
-  tree.each_file_in(folder, file => {
-    for segment in file.segments {
-      segment.on_tape.each_id(id => {
-        if not replace(edit is_home[id.tape], true) { homes.add(id.tape) }
-      })
-    }
-  })
-
-  homes
-}
-
 // The order in which tapes are offered the new copies: the scrubbed one, those of their own
 // folders, and then the rest, with the blank ones last.
 //
 // Each tape has just one visit for all, so damage that's met in writing never sends a scrub back to
 // it. Only one that hasn't been read has a mount to spare for an earlier visit.
-fn route(
-  storage: Storage,
-  scrubbed: Size,
-  twin_tapes: Set<Size>,
-  homes: Map<FolderId, Set<Size>>,
-) -> List<Visit> {
-  var all_homes = Set<Size>()
-  for _, tapes in homes { all_homes.add_all(tapes) }
+fn route(storage: Storage, scrubbed: Size, twin_tapes: Set<Size>, homes: Homes) -> List<Visit> {
   others = storage.library.usage()
     .filter(usage => usage.tape != scrubbed)
-    .sorted_by(usage => (not all_homes.has(usage.tape), usage.used_bytes == 0))
+    .sorted_by(usage => (not homes.is_any_home(usage.tape), usage.used_bytes == 0))
     .map(usage => usage.tape)
-  unread_homes = others.filter(tape => all_homes.has(tape) and not twin_tapes.has(tape))
+  unread_homes = others.filter(tape => homes.is_any_home(tape) and not twin_tapes.has(tape))
 
   var visits: List<Visit> = [Visit { tape: scrubbed, is_for_all: true }]
   for tape in unread_homes { visits.push(Visit { tape, is_for_all: false }) }
