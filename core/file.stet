@@ -49,7 +49,7 @@ pub fn File.copies(self) -> List<CopyId> {
 }
 
 // Gives each segment that has no copy its only one, until the tapes run out.
-pub fn File.copy_to_tape(edit self, edit storage: Storage, edit to: Destination, path: Str) {
+pub fn File.copy_once(edit self, edit storage: Storage, edit to: Destination, path: Str) {
   claim @segments.size == old @segments.size
     and @blocks_past_header() == (old self).blocks_past_header()
   claim every index, segment in @segments { segment.is_as_placed((old @segments)[index]) }
@@ -68,7 +68,7 @@ pub fn File.copy_to_tape(edit self, edit storage: Storage, edit to: Destination,
   for index, edit segment in @segments {
     if not segment.on_tape.is_empty() { continue }
     label = Label { path, offset: storage.layout.start_of(index) }
-    if not segment.copy_to_tape(edit storage, edit to, label) { return }
+    if not segment.copy_once(edit storage, edit to, label) { return }
   }
 }
 

@@ -1,5 +1,6 @@
-// Frees disk space by copying cold files to tape and releasing their blocks.
-part migration_pairs, migration_proofs
+// Frees disk space by copying cold files to tape and releasing their blocks. This file has the
+// rounds, each of which takes the next files in rank, copies them and releases them.
+part migration_companions, migration_one_copy, migration_two_copies, migration_proofs
 
 import ./file { File }
 import ./homes { Homes }
@@ -197,9 +198,6 @@ fn candidates(tree: Tree, storage: Storage, policy: Policy, now: Moment) -> List
   found
 }
 
-// Files of one folder that are written one after another.
-data Group { folder: FolderId, files: List<FileId> }
-
 // Copies each chosen file with the cold files of its folder, and returns all that were copied
 // whole.
 fn copy_files(
@@ -226,128 +224,8 @@ fn copy_files(
   if storage.library.copy_count == 2 {
     copy_in_pairs(edit tree, edit storage, edit homes, groups)
   } else {
-    for turn in schedule(tree, storage, homes, groups, slack >= 0) {
-      group = groups[turn.group]
-      var preferred = homes.of(group.folder).keys()
-      if turn.home is some(tape) { preferred.insert(0, tape) }
-      copy_group(edit tree, edit storage, group.files, preferred)
-      homes.add_files(tree, group.folder, group.files)
-    }
+    copy_groups_once(edit tree, edit storage, edit homes, groups, slack >= 0)
   }
 
   groups.flat_map(group => group.files.filter(id => tree.file(id).uncopied_bytes(storage) == 0))
-}
-
-// Groups the chosen files that need copies with their companions, in rank order.
-//
-// Companions only get the slack, which is the tape that the chosen files surely don't need. If
-// there may not be enough even for those, they're copied singly, so that it goes to them in rank
-// order.
-fn gather(
-  tree: Tree,
-  storage: Storage,
-  edit homes: Homes,
-  chosen: [FileId],
-  slack: i128,
-  policy: Policy,
-  now: Moment,
-) -> List<Group> {
-  claim every group in result {
-    every id in group.files {
-      chosen.has(id) or not is_warm(tree, id, policy.min_idle, now)
-    }
-  }
-
-  budgeted = Set.of(chosen)
-  var groups = List<Group>(), gathered = Set<FolderId>(), slack_left = slack
-  for id in chosen {
-    folder = tree.folder_of(id)
-    if gathered.has(folder) or tree.file(id).uncopied_bytes(storage) == 0 { continue }
-    var neighbors: List<FileId> = [id]
-    if not homes.knows(folder) {
-      files = tree.files_in(folder)
-      homes.add_files(tree, folder, files)
-      if slack >= 0 {
-        neighbors = files
-        gathered.add(folder)
-      }
-    }
-
-    var members = List<FileId>()
-    for neighbor in neighbors {
-      invariant every member in members {
-        chosen.has(member) or not is_warm(tree, member, policy.min_idle, now)
-      }
-
-      size = tree.file(neighbor).uncopied_bytes(storage)
-      if budgeted.has(neighbor) {
-        members.push(neighbor)
-      } else if is_cold(tree.file(neighbor), policy, now) and 0 < size <= slack_left {
-        slack_left -= size
-        members.push(neighbor)
-      }
-    }
-
-    groups.push(Group { folder, files: members })
-  }
-
-  groups
-}
-
-// A group's position in its list, and the tape of its folder where room has been set aside for it.
-data Turn { group: Size, home: Size? = none }
-
-// Chooses the order in which groups get their one copy. Those that rejoin a tape of their folder go
-// first, one tape after another, beginning with those that are mounted.
-//
-// If they may not all find room, they stay in rank order. They surely do if each rejoins a tape.
-fn schedule(
-  tree: Tree,
-  storage: Storage,
-  homes: Homes,
-  groups: [Group],
-  has_slack: Bool,
-) -> List<Turn> {
-  var turns = List<Turn>(), set_aside = Map<Size, Int>()
-  for at, group in groups {
-    size = uncopied_bytes(tree, storage, group.files)
-    home = homes.of(group.folder)
-      .keys()
-      .first_where(tape => storage.library.room_on(tape) - (set_aside.get(tape) else 0) >= size)
-    if home is some(tape) {
-      set_aside.get_or_insert(tape, 0) += size
-    } else if not has_slack {
-      return List.filled_by(groups.size, n => Turn { group: n })
-    }
-
-    turns.push(Turn { group: at, home })
-  }
-
-  turns.sort_by(turn => match turn.home {
-    some(tape) => (false, not storage.library.is_mounted(tape), tape)
-    none => (true, true, 0)
-  })
-
-  turns
-}
-
-fn uncopied_bytes(tree: Tree, storage: Storage, files: [FileId]) -> Int {
-  files.sum(id => tree.file(id).uncopied_bytes(storage))
-}
-
-// Writes files one after another, on one tape if any has room for them all.
-fn copy_group(edit tree: Tree, edit storage: Storage, group: [FileId], preferred: [Size]) {
-  claim keeps_bytes(tree, storage, old tree, old storage)
-  claim storage.library.keeps_spares_of(old storage.library)
-  claim identical(storage.disk, old storage.disk)
-  claim only_releases(tree, old tree, [])
-  claim every other: FileId { group.has(other) or is_untouched(tree, old tree, other) }
-
-  var to = storage.library.destination(uncopied_bytes(tree, storage, group), preferred)
-  for id in group {
-    invariant keeps_bytes(tree, storage, old tree, old storage)
-
-    path = tree.path_of(id)
-    tree.file(id).copy_to_tape(edit storage, edit to, path)
-  }
 }

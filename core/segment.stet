@@ -105,8 +105,8 @@ pub fn Segment.contents_or_copy(self, storage: Storage, loaded: CopyId) -> List<
   if @is_on_disk() { @contents(storage) } else { copy storage.library.loaded(loaded) }
 }
 
-// Copies a segment that has no copy yet. Returns false if no tape has room.
-pub fn Segment.copy_to_tape(
+// Gives a segment that has no copy its only one. Returns false if no tape has room.
+pub fn Segment.copy_once(
   edit self,
   edit storage: Storage,
   edit to: Destination,

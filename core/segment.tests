@@ -6,7 +6,7 @@ fn copied(text: Str) -> (Segment, Storage) {
     Storage.new(Config { disk_size: 16, block_size: 4, tape_count: 1, tape_size: 1 << 20 })
   var segment = Segment.new(), to = storage.library.destination(text.size)
   segment.write(edit storage, 0, text)
-  expect segment.copy_to_tape(edit storage, edit to, Label { path: "a", offset: 0 })
+  expect segment.copy_once(edit storage, edit to, Label { path: "a", offset: 0 })
   (segment, storage)
 }
 
