@@ -5,7 +5,7 @@ import ./tapes { Library }
 // A segment that has fewer than two copies.
 pub data Need {
   // Its file's position in a group of files that belong together.
-  file: Size,
+  member: Size,
   index: Size,
   size: Size,
   // The tape of the copy that it has, if it has one.
@@ -62,12 +62,12 @@ pub fn Ledger.spread(edit self, edit needs: [Need]) {
 
   var stopped: Size? = none
   for at in 0..needs.size {
-    (file, wanted) = (needs[at].file, rest)
+    (member, wanted) = (needs[at].member, rest)
     if not needs[at].is_met() { rest -= needs[at].size }
-    if file == stopped
+    if member == stopped
         or @is_lone_header(needs[at..], wanted)
         or not @meet(edit needs[at], wanted) {
-      stopped = file
+      stopped = member
       @give_back(edit needs[at], 0)
     }
   }
@@ -76,7 +76,7 @@ pub fn Ledger.spread(edit self, edit needs: [Need]) {
 // A header's copies free no block, so they aren't worth any tape unless a segment could follow.
 fn Ledger.is_lone_header(edit self, needs: [Need], rest: Int) -> Bool {
   [header, next, ..] = needs else return false
-  if header.index > 0 or next.file != header.file { return false }
+  if header.index > 0 or next.member != header.member { return false }
   var trial = copy next
   has_room = @meet(edit trial, rest)
   @give_back(edit trial, next.planned.size)

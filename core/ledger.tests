@@ -4,8 +4,8 @@ fn ledger_of(room: [Int], blanks_left: Int = 0) -> Ledger {
 }
 
 // The segments of one file, with its header first.
-fn file_of(sizes: [Size], file: Size = 0) -> List<Need> {
-  List.filled_by(sizes.size, index => Need { file, index, size: sizes[index] })
+fn file_of(sizes: [Size], member: Size = 0) -> List<Need> {
+  List.filled_by(sizes.size, index => Need { member, index, size: sizes[index] })
 }
 
 fn Ledger.plan(edit self, take needs: List<Need>, homes: [Size] = []) -> List<List<Size>> {

@@ -1,8 +1,11 @@
 // How migration writes when each segment gets two copies.
 part of migration
 
-// A copy that has room set aside, of a segment of one of a group's files.
-data Write { tape: Size, group: Size, file: Size, index: Size }
+// A copy of a file's segment that has room set aside on a tape.
+data Write { tape: Size, file: FileId, index: Size }
+
+// Whether the folders that can rejoin their tapes get room ahead of those that outrank them.
+type Precedence = rejoining_first | by_rank
 
 // It's complete if every segment will have both its copies.
 data Plan { writes: List<Write> = [], is_complete: Bool = true }
@@ -12,15 +15,16 @@ data Plan { writes: List<Write> = [], is_complete: Bool = true }
 fn copy_in_pairs(edit tree: Tree, edit storage: Storage, edit homes: Homes, groups: [Group]) {
   // Damage may take some of the room that was set aside, and then what's missing needs a new plan.
   loop {
-    // Folders that rejoin their tapes get room first. If that leaves any short, it goes by rank.
-    var plan = plan_pairs(tree, storage, homes, groups, true)
-    if not plan.is_complete { plan = plan_pairs(tree, storage, homes, groups, false) }
+    // Rejoining only comes before rank when that leaves no segment short.
+    var plan = plan_pairs(tree, storage, homes, groups, :rejoining_first)
+    if not plan.is_complete { plan = plan_pairs(tree, storage, homes, groups, :by_rank) }
 
     plan.writes.sort_by(write => (not storage.library.is_mounted(write.tape), write.tape))
     var all_fitted = true
     for write in plan.writes {
-      id = groups[write.group].files[write.file]
-      if not add_copy(edit tree, edit storage, id, write.index, write.tape) { all_fitted = false }
+      if not add_copy(edit tree, edit storage, write.file, write.index, write.tape) {
+        all_fitted = false
+      }
     }
 
     for group in groups { homes.add_files(tree, group.folder, group.files) }
@@ -34,11 +38,11 @@ fn plan_pairs(
   storage: Storage,
   homes: Homes,
   groups: [Group],
-  rejoins_first: Bool,
+  precedence: Precedence,
 ) -> Plan {
   var ledger = Ledger.new(storage.library)
   var needs = groups.map(group => needs_of(tree, storage, group.files))
-  if rejoins_first {
+  if precedence == :rejoining_first {
     for at, group in groups { ledger.rejoin(edit needs[at], homes.of(group.folder)) }
   }
 
@@ -51,7 +55,7 @@ fn plan_pairs(
       if not need.is_met() { plan.is_complete = false }
       for tape in need.planned {
         tapes.add(tape)
-        plan.writes.push(Write { tape, group: at, file: need.file, index: need.index })
+        plan.writes.push(Write { tape, file: group.files[need.member], index: need.index })
       }
     }
   }
@@ -61,10 +65,10 @@ fn plan_pairs(
 
 fn needs_of(tree: Tree, storage: Storage, files: [FileId]) -> List<Need> {
   var needs = List<Need>()
-  for file, id in files {
+  for member, id in files {
     for index, segment in tree.file(id).segments {
       if segment.awaits_copying(storage) {
-        needs.push(Need { file, index, size: segment.size, held: segment.on_tape.first?.tape })
+        needs.push(Need { member, index, size: segment.size, held: segment.on_tape.first?.tape })
       }
     }
   }
