@@ -301,7 +301,7 @@ pub fn FileSystem.scrub(edit self, tape: Size) -> Scrub {
 pub fn FileSystem.files_at_risk(self) -> List<Text> {
   claim never uses tapes.Library.mount
 
-  scrubbing.at_risk(@tree, @storage)
+  scrubbing.paths_at_risk(@tree, @storage)
 }
 
 pub fn FileSystem.activity(self) -> Activity { @storage.library.activity }

@@ -10,7 +10,6 @@ pub type Extent { blocks: List<u32>, pub readonly size: Size }
 
 pub type Disk {
   pub readonly block_size: BlockSize,
-  pub readonly block_count: BlockCount,
   // This only covers the blocks that have ever been used, so an empty disk costs no memory.
   bytes: List<u8>,
   vacant: List<u32>,
@@ -22,7 +21,7 @@ pub fn Extent.new() -> Extent { Extent { blocks: [], size: 0 } }
 pub fn Extent.block_count(self) -> Size { @blocks.size }
 
 pub fn Disk.new(block_size: BlockSize, block_count: BlockCount) -> Disk {
-  Disk { block_size, block_count, bytes: [], vacant: [], free_blocks: block_count }
+  Disk { block_size, bytes: [], vacant: [], free_blocks: block_count }
 }
 
 pub fn Disk.blocks_for(self, size: Int) -> Int { size.ceil_div(@block_size) }

@@ -14,11 +14,11 @@ pub type Percent = Int where 0 <= it <= 100
 pub fn worthwhile(library: Library, min_stale: Percent) -> List<TapeUsage> {
   library.usage()
     .filter(usage => {
-      miswritten = library.miswritten_bytes(usage.tape)
-      (stale, used) = (usage.stale_bytes - miswritten, usage.used_bytes - miswritten)
+      spoiled = library.spoiled_bytes(usage.tape)
+      (stale, used) = (usage.stale_bytes - spoiled, usage.used_bytes - spoiled)
       stale > 0 and stale * 100 >= used * min_stale
     })
-    .sorted_by(usage => library.miswritten_bytes(usage.tape) - usage.stale_bytes)
+    .sorted_by(usage => library.spoiled_bytes(usage.tape) - usage.stale_bytes)
 }
 
 pub fn repack(edit tree: Tree, edit storage: Storage, tape: Size) fails Error {

@@ -53,12 +53,12 @@ pub fn scrub(edit tree: Tree, edit storage: Storage, tape: Size) -> Scrub {
   }
 }
 
-// The files with a segment that's at risk, in order of path.
-pub fn at_risk(tree: Tree, storage: Storage) -> List<Text> {
-  sorted_paths(tree, files_at_risk(tree, storage))
+// The paths of the files with a segment that's at risk, in order.
+pub fn paths_at_risk(tree: Tree, storage: Storage) -> List<Text> {
+  sorted_paths(tree, ids_at_risk(tree, storage))
 }
 
-fn files_at_risk(tree: Tree, storage: Storage) -> List<FileId> {
+fn ids_at_risk(tree: Tree, storage: Storage) -> List<FileId> {
   claim every id: FileId { result.has(id) == rules.is_at_risk(tree, storage, id) }
 
   var files = List<FileId>()

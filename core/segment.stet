@@ -54,9 +54,9 @@ pub spec fn Segment.copy_has_bytes(self, storage: Storage, bytes: [u8]) -> Bool 
   @on_tape.first is some(first)
     and if @on_tape.second is some(second) {
       if library.has_bytes(first, bytes) {
-        library.has_bytes(second, bytes) or library.is_spoiled(second)
+        library.has_bytes(second, bytes) or library.is_unreadable(second)
       } else {
-        library.has_bytes(second, bytes) and library.is_spoiled(first)
+        library.has_bytes(second, bytes) and library.is_unreadable(first)
       }
     } else {
       library.has_bytes(first, bytes)

@@ -37,7 +37,7 @@ type Tape {
   records: List<Record> = [],
   stale_bytes: Size = 0,
   // How many of those are in copies that were spoiled as they were written.
-  miswritten_bytes: Size = 0,
+  spoiled_bytes: Size = 0,
   // The positions where the tape garbles what it's given.
   flaws: Set<Size> = Set(),
   // Those that haven't been written to yet, so that a write only has to look at the ones it meets.
@@ -122,7 +122,7 @@ pub fn Library.usage(self) -> List<TapeUsage> {
   })
 }
 
-pub fn Library.miswritten_bytes(self, tape: Size) -> Size { @tapes[tape].miswritten_bytes }
+pub fn Library.spoiled_bytes(self, tape: Size) -> Size { @tapes[tape].spoiled_bytes }
 
 pub fn Library.stale_copies(self) -> List<TapeCopy> {
   var stale = List<TapeCopy>()
@@ -230,7 +230,7 @@ pub fn Library.erase(edit self, number: Size) {
   }
 
   claim every id: CopyId {
-    if id.tape != number and (old self).is_spoiled(id) { @is_spoiled(id) }
+    if id.tape != number and (old self).is_unreadable(id) { @is_unreadable(id) }
   }
 
   worn = replace(edit @tapes[number], Tape {})
@@ -291,7 +291,7 @@ pub fn Library.store_on(edit self, tape: Size, label: Label, bytes: [u8]) -> Cop
 
 // Runs a copy through a drive, and returns whether it still matches its checksum.
 pub fn Library.load(edit self, id: CopyId) -> Bool {
-  claim result == not (old self).is_spoiled(id)
+  claim result == not (old self).is_unreadable(id)
   claim @keeps_copies_of(old self)
 
   @pass_over(id)
@@ -330,7 +330,7 @@ pub spec fn Library.has_found_damaged(self, id: CopyId) -> Bool {
 }
 
 // Whether a tape has a copy with this id, which would fail to load.
-pub spec fn Library.is_spoiled(self, id: CopyId) -> Bool {
+pub spec fn Library.is_unreadable(self, id: CopyId) -> Bool {
   @tapes.get(id.tape) is some(tape)
     and tape.records.get(id.index) is some(record)
     and record.entry.position + record.entry.size <= tape.bytes.size
@@ -338,12 +338,12 @@ pub spec fn Library.is_spoiled(self, id: CopyId) -> Bool {
 }
 
 // Whether every copy that an earlier library had is still there, with the same bytes, and none
-// that was spoiled would now load.
+// that was unreadable would now load.
 pub spec fn Library.keeps_copies_of(self, earlier: Library) -> Bool {
   every id: CopyId {
     every bytes: List<u8> {
       if earlier.has_bytes(id, bytes) { @has_bytes(id, bytes) }
-    } and if earlier.is_spoiled(id) { @is_spoiled(id) }
+    } and if earlier.is_unreadable(id) { @is_unreadable(id) }
   }
 }
 
@@ -364,7 +364,7 @@ pub fn Library.loaded(self, id: CopyId) -> [u8] {
   @bytes_of(id)
 }
 
-// Spoils one position of a tape for good, along with the byte that's there now.
+// Damages one position of a tape for good, along with the byte that's there now.
 pub fn Library.damage(edit self, number: Size, position: Size) {
   edit tape = @tapes[number]
   if not tape.flaws.add(position) { return }
@@ -441,14 +441,14 @@ fn choose_among(tape_count: Size, mounted: [Size], size: Int, room_on: fn(Size) 
 }
 
 // As on a real drive, a second head reads what the first has just written. A copy that doesn't read
-// back correctly is stale at once.
+// back correctly is spoiled, and goes stale at once.
 fn Library.append_verified(edit self, tape: Size, label: Label, bytes: [u8]) -> CopyId? {
   proved require not bytes.is_empty()
 
   id = @append(tape, label, bytes)
   if @bytes_of(id) == bytes { return id }
   @retire(id, :damaged)
-  @tapes[tape].miswritten_bytes += bytes.size
+  @tapes[tape].spoiled_bytes += bytes.size
   none
 }
 

@@ -70,7 +70,7 @@ fn Situation.check(self) {
     @check_time("migrate", limit, () => { _ = fs.migrate(policy, now) })
   }
 
-  // Scratches spoil some of what has been written, and some of where it would be written again.
+  // Scratches damage some of what has been written, and some of where it would be written again.
   var scratched = copy fs
   if @damaged_percent > 0 {
     for tape in 0..tape_count {
