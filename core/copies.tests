@@ -1,10 +1,11 @@
+import ./placement { Destination }
 import ./tapes { Label, Library }
 
 // A copy on each of three tapes.
 fn three_ids() -> List<CopyId> {
-  var library = Library.new(3, 1, 1), to = library.destination(3)
+  var library = Library.new(3, 1, 1), to = Destination.for_migration(library, 3)
   label = Label { path: "a", offset: 0 }
-  List.filled_by(3, _ => library.store(edit to, label, "x") else panic("each tape takes one"))
+  List.filled_by(3, _ => to.store(edit library, label, "x") else panic("each tape takes one"))
 }
 
 test "copies are listed by tape, whichever came first" {

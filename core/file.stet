@@ -1,8 +1,9 @@
 // What a file holds, apart from its name.
 import ./error { Reason }
+import ./placement { Destination }
 import ./segment { Segment }
 import ./storage { Storage }
-import ./tapes { CopyId, Destination, Label }
+import ./tapes { CopyId, Label }
 
 pub type File {
   pub readonly size: Size,
@@ -55,13 +56,13 @@ pub fn File.copy_once(edit self, edit storage: Storage, edit to: Destination, pa
   claim every index, segment in @segments { segment.is_as_placed((old @segments)[index]) }
   claim identical(storage.disk, old storage.disk)
   claim storage.library.keeps_copies_of(old storage.library)
-  claim to.avoided == old to.avoided
-  claim if to.avoided is none { storage.library.keeps_spares_of(old storage.library) }
+  claim to.purpose == old to.purpose
+  claim if to.purpose == :migration { storage.library.keeps_spares_of(old storage.library) }
 
   // A header's copy frees no block, so it isn't worth any tape unless a segment could follow it.
   body = @segments[min(1, @segments.size)..]
   if body.first_where(segment => segment.on_tape.is_empty()) is some(next)
-      and not storage.library.has_room(to, next.size) {
+      and not to.has_room(storage.library, next.size) {
     return
   }
 

@@ -5,6 +5,7 @@ part migration_companions, migration_one_copy, migration_two_copies, migration_p
 import ./file { File }
 import ./homes { Homes }
 import ./ledger { Ledger, Need }
+import ./placement { Destination, sure_room }
 import ./ranking { Candidate, coldness, ranks_before, take_enough }
 import ./releasing { release_files }
 import ./rules {
@@ -218,7 +219,7 @@ fn copy_files(
     }
   }
 
-  slack = storage.library.sure_room(storage.layout.largest_segment())
+  slack = sure_room(storage.library, storage.layout.largest_segment())
     - uncopied_bytes(tree, storage, chosen)
   groups = gather(tree, storage, edit homes, chosen, slack, policy, now)
   if storage.library.copy_count == 2 {

@@ -64,7 +64,8 @@ fn copy_group_once(edit tree: Tree, edit storage: Storage, group: [FileId], pref
   claim only_releases(tree, old tree, [])
   claim every other: FileId { group.has(other) or is_untouched(tree, old tree, other) }
 
-  var to = storage.library.destination(uncopied_bytes(tree, storage, group), preferred)
+  var to =
+    Destination.for_migration(storage.library, uncopied_bytes(tree, storage, group), preferred)
   for id in group {
     invariant keeps_bytes(tree, storage, old tree, old storage)
 

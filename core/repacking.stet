@@ -1,10 +1,11 @@
 // Finds the tapes that are mostly stale, and gets their space back.
 import ./error { Error }
+import ./placement { Destination, Move }
 import ./rules { adds_true_copies, has_bytes, has_copy, has_copy_on, has_only, keeps_bytes }
 import ./seating { seat_all }
 import ./segment_copy { SegmentCopy, copies_on, lists_all }
 import ./storage { Storage }
-import ./tapes { CopyId, Destination, Library, Move, TapeUsage }
+import ./tapes { CopyId, Library, TapeUsage }
 import ./tree { FileId, Tree }
 
 pub type Percent = Int where 0 <= it <= 100
@@ -32,7 +33,7 @@ pub fn repack(edit tree: Tree, edit storage: Storage, tape: Size) fails Error {
   // The survivors are the copies that have to outlive the tape.
   survivors = copies_on(tree, tape)
   if survivors.first() is some(first) {
-    var to = storage.library.destination_from(tape, twin_bytes(moves_of(tree, survivors)))
+    var to = Destination.for_repack(storage.library, tape, twin_bytes(moves_of(tree, survivors)))
       else fail Error { path: tree.path_of(first.file), reason: :tapes_full }
 
     // Reading them all first saves a library with one drive from changing tapes for each segment.
@@ -41,7 +42,7 @@ pub fn repack(edit tree: Tree, edit storage: Storage, tape: Size) fails Error {
     // The plan has to come second, since reading can change the mounted tapes and give up a twin.
     seats = plan(tree, storage, to, survivors)
     for at, survivor in survivors {
-      invariant to.avoided == tape
+      invariant to.purpose == :repack(tape)
       invariant keeps_bytes(tree, storage, old tree, old storage)
       invariant adds_true_copies(tree, storage, old tree, old storage)
       invariant lists_all(survivors[at..], tree, tape)
@@ -77,14 +78,14 @@ fn twin_bytes(moves: [Move]) -> Map<Size, Int> {
 fn plan(tree: Tree, storage: Storage, to: Destination, survivors: [SegmentCopy]) -> List<Size>?
     fails Error {
   moves = moves_of(tree, survivors)
-  stuck = try storage.library.rehearse(to, moves)
+  :stuck_at(stuck) = to.rehearse(storage.library, moves) else return none
 
   // Once in a while the copies only fit because one is spoiled as it's written, which turns the
   // rest to better tapes. That repack has to go through, yet one that's refused without meeting
   // damage must write nothing, so it can't just try. The only way to tell them apart is to look
   // ahead at the simulated flaws, which real tapes wouldn't allow. No other choice does that.
-  if storage.library.rehearse(to, moves, with_flaws: true) is none { return none }
-  seats = seat_all(moves, storage.library.room_for(to))
+  if to.rehearse(storage.library, moves, with_flaws: true) is :all_fit { return none }
+  seats = seat_all(moves, to.purpose.rooms(storage.library))
     else fail Error { path: tree.path_of(survivors[stuck].file), reason: :tapes_full }
   seats
 }
@@ -170,8 +171,8 @@ fn move(
   bytes: [u8],
 ) fails Error {
   claim rules.only_adds(survivor.file, survivor.index, bytes, tree, storage, old tree, old storage)
-  claim to.avoided == old to.avoided
-  claim if succeeds and to.avoided is some(tape) {
+  claim to.purpose == old to.purpose
+  claim if succeeds and to.purpose is :repack(tape) {
     every id: FileId {
       every index: Size {
         if has_copy_on(tree, id, index, tape) {

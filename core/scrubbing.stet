@@ -2,6 +2,7 @@
 part scrubbing_proofs
 
 import ./homes { Homes }
+import ./placement { can_store_on }
 import ./rules { has_bytes, has_copy, has_only, keeps_bytes }
 import ./segment_copy { SegmentCopy, copies_on }
 import ./storage { Storage }
@@ -193,7 +194,7 @@ fn Repair.write(self, edit tree: Tree, edit storage: Storage, tape: Size) {
   claim leaves_the_rest(tree, storage, old tree, old storage)
 
   if tree.file(@file).segments[@index].on_tape.on(tape) is not none { return }
-  if not storage.library.takes(tape, @bytes.size) { return }
+  if not can_store_on(storage.library, tape, @bytes.size) { return }
   path = tree.path_of(@file)
   _ = tree.file(@file).add_copy(edit storage, tape, path, @index, @bytes)
 }

@@ -1,7 +1,7 @@
 // Finds tapes for all of a repack's copies at once, by counting each as large as the largest. A
 // tape then has a whole number of seats, and any copy can have any seat that isn't on its twin's
 // tape.
-import ./tapes { Move }
+import ./placement { Move }
 
 // Returns a tape for each copy, or none if there's no way to seat them all. `room` is what's left
 // of each tape.

@@ -2,8 +2,9 @@
 // from its copies, so it's the one to read for why no data is lost.
 import ./copies { Copies }
 import ./disk { Extent }
+import ./placement { Destination, store_on }
 import ./storage { Storage }
-import ./tapes { CopyId, Destination, Label, Staleness }
+import ./tapes { CopyId, Label, Staleness }
 
 // A change drops `on_tape`, so a copy that's there is always current.
 pub type Segment { pub readonly size: Size, on_disk: Extent?, pub readonly on_tape: Copies }
@@ -120,11 +121,11 @@ pub fn Segment.copy_once(
 
   claim identical(@on_disk, old @on_disk) and identical(storage.disk, old storage.disk)
   claim storage.library.keeps_copies_of(old storage.library)
-  claim to.avoided == old to.avoided
-  claim if to.avoided is none { storage.library.keeps_spares_of(old storage.library) }
+  claim to.purpose == old to.purpose
+  claim if to.purpose == :migration { storage.library.keeps_spares_of(old storage.library) }
 
   bytes = @contents(storage)
-  @on_tape.add(storage.library.store(edit to, label, bytes) else return false)
+  @on_tape.add(to.store(edit storage.library, label, bytes) else return false)
   true
 }
 
@@ -149,7 +150,7 @@ pub fn Segment.add_copy(
   claim storage.library.keeps_copies_of(old storage.library)
   claim storage.library.keeps_spares_of(old storage.library)
 
-  @on_tape.add(storage.library.store_on(tape, label, bytes) else return false)
+  @on_tape.add(store_on(edit storage.library, tape, label, bytes) else return false)
   true
 }
 
@@ -163,7 +164,7 @@ pub fn Segment.move_copy(
   bytes: [u8],
 ) -> Bool {
   require bytes.size == @size, @size > 0
-  require to.avoided is some(source) and (@on_tape.size() < 2 or @on_tape.on(source) is not none)
+  require to.purpose is :repack(source) and (@on_tape.size() < 2 or @on_tape.on(source) is not none)
   claim if (old self).has_bytes(old storage, bytes) { @has_bytes(storage, bytes) }
   claim every id: CopyId {
     if @on_tape.has(id) {
@@ -172,18 +173,18 @@ pub fn Segment.move_copy(
   }
 
   claim if result {
-    to.avoided is some(source) and @on_tape.on(source) is none
+    to.purpose is :repack(source) and @on_tape.on(source) is none
   } else {
     @on_tape == old @on_tape
   }
 
-  claim to.avoided == old to.avoided
+  claim to.purpose == old to.purpose
   claim identical(@on_disk, old @on_disk) and identical(storage.disk, old storage.disk)
   claim storage.library.keeps_copies_of(old storage.library)
 
-  source = to.avoided else panic("only a repack moves a copy")
+  :repack(source) = to.purpose else panic("only a repack moves a copy")
   twin = @on_tape.apart_from(source)?.tape
-  id = storage.library.store(edit to, label, bytes, twin) else return false
+  id = to.store(edit storage.library, label, bytes, twin) else return false
 
   // The old one has gone already if it was found damaged.
   previous = @on_tape.remove(source)

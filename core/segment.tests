@@ -4,7 +4,7 @@ import ./config { Config }
 fn copied(text: Str) -> (Segment, Storage) {
   var storage =
     Storage.new(Config { disk_size: 16, block_size: 4, tape_count: 1, tape_size: 1 << 20 })
-  var segment = Segment.new(), to = storage.library.destination(text.size)
+  var segment = Segment.new(), to = Destination.for_migration(storage.library, text.size)
   segment.write(edit storage, 0, text)
   expect segment.copy_once(edit storage, edit to, Label { path: "a", offset: 0 })
   (segment, storage)

@@ -1,5 +1,5 @@
 // A simulated tape library. Tapes can only be appended to, and have to be mounted in one of a few
-// drives before they're read or written.
+// drives before they're read or written. placement.stet decides which tape a copy goes to.
 import xxh
 import ./layout { Positive }
 
@@ -53,34 +53,15 @@ pub type Library {
   pub readonly spare_tapes: Size,
   // How many copies each segment gets.
   pub readonly copy_count: CopyCount,
-  blank_count: Size,
+  pub readonly blank_count: Size,
   // The tape that was used last is at the end.
-  mounted: List<Size> = [],
+  pub readonly mounted: List<Size> = [],
   pub readonly activity: Activity = Activity {},
 }
   claim @blank_count == @tapes.count(tape => tape.bytes.size == 0)
   claim every method except [record] {
     @spare_tapes == old @spare_tapes and @copy_count == old @copy_count
   }
-
-// Where a group of copies that belong together is being written, and how much of it is left.
-pub type Destination {
-  pub readonly tape: Size?,
-  remaining: Int,
-  // The tape that a repack is emptying. It's none in a migration.
-  pub readonly avoided: Size? = none,
-}
-  claim @tape is none or @tape != @avoided
-
-// A copy that a repack has to write, and the tape that holds its twin.
-pub data Move { size: Positive, twin: Size? }
-
-// Has the next copy go to this tape, if that still has room for it.
-pub fn Destination.turn_to(edit self, tape: Size) {
-  require tape != @avoided
-
-  @tape = tape
-}
 
 pub fn Library.new(
   tape_count: Size,
@@ -104,6 +85,18 @@ pub fn Library.tape_count(self) -> Size { @tapes.size }
 pub fn Library.is_mounted(self, tape: Size) -> Bool { @mounted.has(tape) }
 
 pub fn Library.room_on(self, tape: Size) -> Int { @tape_size - @tapes[tape].bytes.size }
+
+// How much of a tape is in current copies.
+pub fn Library.current_bytes(self, tape: Size) -> Int {
+  @tapes[tape].bytes.size - @tapes[tape].stale_bytes
+}
+
+pub fn Library.is_blank(self, tape: Size) -> Bool { @tapes[tape].is_blank() }
+
+// Every blank tape is a spare, once there are no more of them than should be left.
+pub fn Library.is_spare(self, tape: Size) -> Bool {
+  @blank_count <= @spare_tapes and @is_blank(tape)
+}
 
 // Sorting copies by this lets them be read with no tape mounted twice or wound back between them.
 // The mounted tapes go first, before another can take their drives.
@@ -145,81 +138,6 @@ pub fn Library.retire(edit self, id: CopyId, why: Staleness) {
   @tapes[id.tape].stale_bytes += @describe(id).size
 }
 
-// How many bytes of segments migration can surely give all their copies, flaws aside, if none is
-// larger than this. A copy is never split, so the end of each tape may go unused.
-pub fn Library.sure_room(self, largest_copy: Positive) -> i128 {
-  sure_size = max(@tape_size - (largest_copy - 1), 0)
-  on_spares = i128(min(@spare_tapes, @blank_count)) * sure_size
-  total = @tapes.sum(tape => i128(max(sure_size - tape.bytes.size, 0))) - on_spares
-  if @copy_count == 1 { return total }
-
-  // A segment can have both copies until all the tapes but one are full. That takes more than
-  // either of the two emptiest would hold, and more than the others would hold between them.
-  rooms = @tapes.filter_map(tape => if tape.is_blank() {
-    none
-  } else {
-    max(sure_size - tape.bytes.size, 0)
-  }) + List.filled(max(@blank_count - @spare_tapes, 0), sure_size)
-
-  [.., second, emptiest] = rooms.sorted() else return 0
-  max(i128(second), (total - emptiest) / 2)
-}
-
-// Chooses a tape for a group that's being migrated, trying the preferred ones first.
-pub fn Library.destination(self, size: Int, preferred: [Size] = []) -> Destination {
-  tape = preferred.first_where(tape => @takes(tape, size)) else @choose_tape(size)
-  Destination { tape, remaining: size }
-}
-
-// Whether a copy of this size could be stored, flaws aside.
-pub fn Library.has_room(self, to: Destination, size: Size) -> Bool {
-  @takes(to.tape, size, to.avoided) or @takes(@choose_tape(size, to.avoided), size, to.avoided)
-}
-
-// Chooses where the current copies of a tape go, or returns none if the others are plainly too
-// full. `twins` says how many of those bytes have their other copy on each tape.
-pub fn Library.destination_from(self, source: Size, twins: Map<Size, Int>) -> Destination? {
-  claim if result is some(to) { to.avoided == source }
-
-  size = @tapes[source].bytes.size - @tapes[source].stale_bytes
-  room = @tapes.sum(tape => i128(@tape_size - tape.bytes.size)) - @room_on(source)
-  if room < size or twins.any((tape, bytes) => room - @room_on(tape) < bytes) { return none }
-  Destination { tape: @choose_tape(size, source, twins.keys()), remaining: size, avoided: source }
-}
-
-// Goes through what `store` would do with each of a repack's copies in turn, and writes nothing.
-// Returns the position of the first that would find no room.
-pub fn Library.rehearse(self, to: Destination, moves: [Move], with_flaws: Bool = false) -> Size? {
-  var room = @room_for(to), mounted = copy @mounted, flaws = Map<Size, Heap<Size>>()
-  var chosen = to.tape, remaining = to.remaining, at = 0
-  while moves.get(at) is some(Move { size, twin }) {
-    if not (chosen is some(last) and last != twin and room[last] >= size) {
-      chosen = choose_among(room.size, mounted, max(remaining, size), tape => {
-        if tape == to.avoided or tape == twin { none } else { room[tape] }
-      })
-    }
-
-    tape = chosen else return at
-    if room[tape] < size { return at }
-    room[tape] -= size
-    use_drive(edit mounted, @drive_count, tape)
-    if with_flaws {
-      edit ahead = flaws.get_or_insert_by(tape, () => @tapes[tape].flaws_ahead)
-      if passes_flaw(edit ahead, @tape_size - room[tape]) { continue }
-    }
-
-    remaining -= size
-    at += 1
-  }
-
-  none
-}
-
-// How much of each tape a repack can use.
-pub fn Library.room_for(self, to: Destination) -> List<Int> {
-  List.filled_by(@tapes.size, tape => if tape == to.avoided { 0 } else { @room_on(tape) })
-}
-
 // Makes a tape blank, once no file needs anything on it.
 pub fn Library.erase(edit self, number: Size) {
   require @tapes[number].stale_bytes == @tapes[number].bytes.size
@@ -239,53 +157,20 @@ pub fn Library.erase(edit self, number: Size) {
   @tapes[number].flaws = worn.flaws
 }
 
-// Writes a copy and verifies it, trying again further along until it reads back correctly. Returns
-// none if no tape has room, apart from the one that holds its twin.
-pub fn Library.store(
-  edit self,
-  edit to: Destination,
-  label: Label,
-  bytes: [u8],
-  twin: Size? = none,
-) -> CopyId? {
-  require not bytes.is_empty()
-  claim if result is some(id) {
-    @has_bytes(id, bytes) and id.tape != to.avoided and id.tape != twin
-  }
-
-  claim to.avoided == old to.avoided
-  claim @keeps_copies_of(old self)
-  claim if to.avoided is none { @keeps_spares_of(old self) }
-
-  loop {
-    invariant if to.avoided is none { @keeps_spares_of(old self) }
-
-    if to.tape == twin or not @takes(to.tape, bytes.size, to.avoided) {
-      shunned: List<Size> = if twin is some(tape) { [tape] } else { [] }
-      to.tape = @choose_tape(max(to.remaining, bytes.size), to.avoided, shunned)
-    }
-
-    tape = try to.tape
-    if @room_on(tape) < bytes.size { return none }
-    if @append_verified(tape, label, bytes) is some(id) {
-      to.remaining -= bytes.size
-      return id
-    }
-  }
-}
-
-// Does the same on just one tape, and returns none if that's a spare or has no room.
-pub fn Library.store_on(edit self, tape: Size, label: Label, bytes: [u8]) -> CopyId? {
-  require not bytes.is_empty()
+// Writes a copy at the end of a tape. As on a real drive, a second head reads what the first has
+// just written. A copy that doesn't read back correctly is spoiled: it goes stale at once, and this
+// returns none.
+pub fn Library.write(edit self, tape: Size, label: Label, bytes: [u8]) -> CopyId? {
+  proved require not bytes.is_empty()
+  require bytes.size <= @room_on(tape)
   claim if result is some(id) { @has_bytes(id, bytes) and id.tape == tape }
-  claim @keeps_copies_of(old self) and @keeps_spares_of(old self)
+  claim @keeps_copies_of(old self)
+  claim if not (old self).is_spare(tape) { @keeps_spares_of(old self) }
 
-  while @takes(tape, bytes.size) {
-    invariant @keeps_copies_of(old self) and @keeps_spares_of(old self)
-
-    if @append_verified(tape, label, bytes) is some(id) { return id }
-  }
-
+  id = @append(tape, label, bytes)
+  if @bytes_of(id) == bytes { return id }
+  @retire(id, :damaged)
+  @tapes[tape].spoiled_bytes += bytes.size
   none
 }
 
@@ -375,6 +260,30 @@ pub fn Library.damage(edit self, number: Size, position: Size) {
   }
 }
 
+// Follows what some writes would do to the tapes and the drives, without making them.
+pub type DryRun {
+  library: read Library,
+  with_flaws: Bool,
+  // How many bytes each tape would have gained.
+  pub readonly written: List<Int>,
+  pub readonly mounted: List<Size>,
+  flaws_ahead: Map<Size, Heap<Size>> = Map(),
+}
+
+pub fn Library.dry_run(self, with_flaws: Bool) -> DryRun {
+  DryRun { library: self, with_flaws, written: List.filled(@tapes.size, 0), mounted: @mounted }
+}
+
+// Returns whether the copy would read back correctly, as it always would without the flaws.
+pub fn DryRun.write(edit self, number: Size, size: Size) -> Bool {
+  @written[number] += size
+  use_drive(edit @mounted, @library.drive_count, number)
+  if not @with_flaws { return true }
+  tape = @library.tapes[number]
+  edit ahead = @flaws_ahead.get_or_insert_by(number, () => tape.flaws_ahead)
+  not passes_flaw(edit ahead, tape.bytes.size + @written[number])
+}
+
 fn is_nearer(a: Size, b: Size) -> Bool { a < b }
 
 // Drops the flaws that are before a position, and returns whether there were any.
@@ -393,63 +302,6 @@ fn Library.record(self, id: CopyId) -> edit Record { @tapes[id.tape].records[id.
 fn Library.bytes_of(self, id: CopyId) -> [u8] {
   entry = @describe(id)
   @tapes[id.tape].bytes[entry.position..entry.position + entry.size]
-}
-
-// A repack may write to any tape but its own, and migration to any but a spare.
-fn Library.is_open(self, tape: Size, avoided: Size?) -> Bool {
-  match avoided {
-    some(source) => tape != source
-    none => @blank_count > @spare_tapes or not @tapes[tape].is_blank()
-  }
-}
-
-pub fn Library.takes(self, tape: Size?, size: Int, avoided: Size? = none) -> Bool {
-  tape is some(number) and @room_on(number) >= size and @is_open(number, avoided)
-}
-
-fn Library.choose_tape(self, size: Int, avoided: Size? = none, shunned: [Size] = []) -> Size? {
-  claim result is none or result != avoided
-  claim if result is some(tape) {
-    tape < @tapes.size and @is_open(tape, avoided) and not shunned.has(tape)
-  }
-
-  choose_among(@tapes.size, @mounted, size, tape => {
-    room = @room_on(tape)
-    if @is_open(tape, avoided) and not shunned.has(tape) { room } else { none }
-  })
-}
-
-// Prefers a tape that takes the whole group, and among those one that needs no mount. If the group
-// has to be split, the emptiest tapes split it least. A tape that can't be used has none for its
-// room.
-fn choose_among(tape_count: Size, mounted: [Size], size: Int, room_on: fn(Size) -> Int?) -> Size? {
-  for tape in reverse mounted {
-    if room_on(tape) is some(room) and room >= size { return tape }
-  }
-
-  var emptiest: Size? = none, most_room = 0
-  for tape in 0..tape_count {
-    room = room_on(tape) else continue
-    if room >= size { return tape }
-    if emptiest is none or room > most_room {
-      emptiest = tape
-      most_room = room
-    }
-  }
-
-  emptiest
-}
-
-// As on a real drive, a second head reads what the first has just written. A copy that doesn't read
-// back correctly is spoiled, and goes stale at once.
-fn Library.append_verified(edit self, tape: Size, label: Label, bytes: [u8]) -> CopyId? {
-  proved require not bytes.is_empty()
-
-  id = @append(tape, label, bytes)
-  if @bytes_of(id) == bytes { return id }
-  @retire(id, :damaged)
-  @tapes[tape].spoiled_bytes += bytes.size
-  none
 }
 
 fn Library.append(edit self, number: Size, label: Label, bytes: [u8]) -> CopyId {
