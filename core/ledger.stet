@@ -1,5 +1,6 @@
 // Sets room aside for both copies of each segment before either is written. That way no first copy
 // is written without room for its second, and the writing can go tape by tape.
+import ./placement { choose_tape }
 import ./tapes { Library }
 
 // A segment that has fewer than two copies.
@@ -86,8 +87,10 @@ fn Ledger.is_lone_header(edit self, needs: [Need], rest: Int) -> Bool {
 fn Ledger.meet(edit self, edit need: Need, rest: Int) -> Bool {
   while not need.is_met() {
     @filling.retain(tape => @room[tape] >= need.size)
+
+    // The writing goes tape by tape, so the tapes being filled stand in for the mounted ones.
     tape = @filling.first_where(tape => need.can_use(tape) and @takes(tape, need.size))
-      else @choose_tape(need, rest)
+      else choose_tape(rest, @room.size, [], tape => @room_for(need, tape))
       else return false
     @filling.push_unique(tape)
     @set_aside(edit need, tape)
@@ -96,17 +99,9 @@ fn Ledger.meet(edit self, edit need: Need, rest: Int) -> Bool {
   true
 }
 
-// Prefers a tape that takes the rest of the group. If that has to be split, the emptiest tapes
-// split it least.
-fn Ledger.choose_tape(self, need: Need, rest: Int) -> Size? {
-  var emptiest: Size? = none
-  for tape, room in @room {
-    if not (@takes(tape, need.size) and need.can_use(tape)) { continue }
-    if room >= rest { return tape }
-    if not (emptiest is some(best) and @room[best] >= room) { emptiest = tape }
-  }
-
-  emptiest
+// How much of a tape is left, or 0 if it can't take a copy of this segment.
+fn Ledger.room_for(self, need: Need, tape: Size) -> Int {
+  if @takes(tape, need.size) and need.can_use(tape) { @room[tape] } else { 0 }
 }
 
 fn Ledger.is_blank(self, tape: Size) -> Bool { @room[tape] == @tape_size }
