@@ -40,14 +40,14 @@ pub fn repack(edit tree: Tree, edit storage: Storage, tape: Size) fails Error {
     contents = fetch_all(edit tree, edit storage, survivors, tape)
 
     // The plan has to come second, since reading can change the mounted tapes and give up a twin.
-    seats = plan(tree, storage, to, survivors)
+    plan = plan_moves(tree, storage, to, survivors)
     for at, survivor in survivors {
       invariant to.purpose == :repack(tape)
       invariant keeps_bytes(tree, storage, old tree, old storage)
       invariant adds_true_copies(tree, storage, old tree, old storage)
       invariant lists_all(survivors[at..], tree, tape)
 
-      if seats is some(tapes) { to.turn_to(tapes[at]) }
+      if plan is :seated(seats) { to.turn_to(seats[at]) }
       move(edit tree, edit storage, edit to, survivor, contents[at])
     }
   }
@@ -73,21 +73,23 @@ fn twin_bytes(moves: [Move]) -> Map<Size, Int> {
   twins
 }
 
-// Makes sure that every copy has room before any is written. Returns a tape for each, or none if
-// they can simply choose their own as they go.
-fn plan(tree: Tree, storage: Storage, to: Destination, survivors: [SegmentCopy]) -> List<Size>?
+// Either each copy can choose its own tape as it's written, or they need the tapes that are listed.
+type Plan = choose_in_turn | seated(List<Size>)
+
+// Makes sure that every copy has room before any is written.
+fn plan_moves(tree: Tree, storage: Storage, to: Destination, survivors: [SegmentCopy]) -> Plan
     fails Error {
   moves = moves_of(tree, survivors)
-  :stuck_at(stuck) = to.rehearse(storage.library, moves) else return none
+  :stuck_at(stuck) = to.rehearse(storage.library, moves) else return :choose_in_turn
 
   // Once in a while the copies only fit because one is spoiled as it's written, which turns the
   // rest to better tapes. That repack has to go through, yet one that's refused without meeting
   // damage must write nothing, so it can't just try. The only way to tell them apart is to look
   // ahead at the simulated flaws, which real tapes wouldn't allow. No other choice does that.
-  if to.rehearse(storage.library, moves, with_flaws: true) is :all_fit { return none }
+  if to.rehearse(storage.library, moves, with_flaws: true) is :all_fit { return :choose_in_turn }
   seats = seat_all(moves, to.purpose.rooms(storage.library))
     else fail Error { path: tree.path_of(survivors[stuck].file), reason: :tapes_full }
-  seats
+  :seated(seats)
 }
 
 // Whether the bytes that have been fetched so far are those of their survivors.
