@@ -13,6 +13,10 @@ fn copy_groups_once(
   groups: [Group],
   has_slack: Bool,
 ) {
+  claim every other: FileId {
+    is_grouped(groups, other) or is_untouched(tree, old tree, other)
+  }
+
   for turn in schedule(tree, storage, homes, groups, has_slack) {
     group = groups[turn.group]
     var preferred = homes.of(group.folder).keys()

@@ -19,6 +19,10 @@ spec fn lists(candidates: [Candidate], id: FileId) -> Bool {
   any candidate in candidates { candidate.file == id }
 }
 
+spec fn is_grouped(groups: [Group], id: FileId) -> Bool {
+  any group in groups { group.files.has(id) }
+}
+
 proof fn total_falls(tree: Tree, old_tree: Tree, files: [FileId]) {
   require every id: FileId { surplus(tree, id) <= surplus(old_tree, id) }
   claim total_surplus(tree, files) <= total_surplus(old_tree, files)

@@ -13,6 +13,10 @@ data Plan { writes: List<Write> = [], is_complete: Bool = true }
 // Gives the groups' segments the copies that they lack, one tape after another, beginning with
 // those that are mounted.
 fn copy_in_pairs(edit tree: Tree, edit storage: Storage, edit homes: Homes, groups: [Group]) {
+  claim every other: FileId {
+    is_grouped(groups, other) or is_untouched(tree, old tree, other)
+  }
+
   // Damage may take some of the room that was set aside, and then what's missing needs a new plan.
   loop {
     // Rejoining only comes before rank when that leaves no segment short.
@@ -40,6 +44,8 @@ fn plan_pairs(
   groups: [Group],
   precedence: Precedence,
 ) -> Plan {
+  claim every write in result.writes { is_grouped(groups, write.file) }
+
   var ledger = Ledger.new(storage.library)
   var needs = groups.map(group => needs_of(tree, storage, group.files))
   if precedence == :rejoining_first {

@@ -26,8 +26,10 @@ pub fn choose_tape(
   size: Positive,
   tape_count: Size,
   mounted: [Size],
-  room_on: fn(Size) -> Int,
+  room_on: pure fn(Size) -> Int,
 ) -> Size? {
+  claim if result is some(tape) { room_on(tape) > 0 }
+
   for tape in reverse mounted {
     if room_on(tape) >= size { return tape }
   }
@@ -146,20 +148,23 @@ pub type Rehearsal = all_fit | stuck_at(Size)
 
 // Goes through storing each of a repack's copies in turn, and writes nothing.
 pub fn Destination.rehearse(
-  take self,
+  self,
   library: Library,
   moves: [Move],
   with_flaws: Bool = false,
 ) -> Rehearsal {
   require @purpose is :repack(_)
 
-  rooms = @purpose.rooms(library)
-  var run = library.dry_run(with_flaws), at = 0
+  var to = copy self, run = library.dry_run(with_flaws), at = 0
   while moves.get(at) is some(Move { size, twin }) {
-    next = @next_tape(size, twin, rooms.size, run.mounted, tape => rooms[tape] - run.written[tape])
-      else return :stuck_at(at)
+    invariant to.purpose == @purpose
+
+    next = to.next_tape(size, twin, library.tape_count(), run.mounted, tape => {
+      @purpose.room_on(library, tape) - run.written[tape]
+    }) else return :stuck_at(at)
+
     if run.write(next, size) {
-      @remaining -= size
+      to.remaining -= size
       at += 1
     }
   }
@@ -175,7 +180,7 @@ fn Destination.next_tape(
   twin: Size?,
   tape_count: Size,
   mounted: [Size],
-  room_on: fn(Size) -> Int,
+  room_on: pure fn(Size) -> Int,
 ) -> Size? {
   if @tape is some(last) and last != twin and room_on(last) >= size { return last }
   @tape = choose_tape(max(@remaining, size), tape_count, mounted, tape => {

@@ -265,13 +265,18 @@ pub type DryRun {
   library: read Library,
   with_flaws: Bool,
   // How many bytes each tape would have gained.
-  pub readonly written: List<Int>,
+  pub readonly written: List<Size>,
   pub readonly mounted: List<Size>,
   flaws_ahead: Map<Size, Heap<Size>> = Map(),
 }
 
 pub fn Library.dry_run(self, with_flaws: Bool) -> DryRun {
-  DryRun { library: self, with_flaws, written: List.filled(@tapes.size, 0), mounted: @mounted }
+  DryRun {
+    library: self,
+    with_flaws,
+    written: List.filled(@tapes.size, Size(0)),
+    mounted: @mounted,
+  }
 }
 
 // Returns whether the copy would read back correctly, as it always would without the flaws.
