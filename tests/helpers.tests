@@ -1,4 +1,4 @@
-import hsm { Config, FileSystem, Migration, Policy, Staleness }
+import hsm { Config, FileSystem, Migration, Policy, Staleness, TapeCopy }
 
 pub fn day(number: Int) -> Moment { Moment.epoch() + 24h * number }
 
@@ -44,9 +44,18 @@ pub fn make_room(edit fs: FileSystem, free_target: Size) -> Migration {
 
 pub fn read_whole(edit fs: FileSystem, path: Str) -> List<u8> { fs.read(path, 0, 1 << 56, day(0)) }
 
+pub fn tapes_in(copies: [TapeCopy]) -> Set<Size> { Set.of(copies.map(entry => entry.tape)) }
+
 // The tapes that a file's current copies are on.
 pub fn tapes_of(fs: FileSystem, path: Str) -> List<Size> {
-  Set.of(fs.copies_of(path).map(entry => entry.tape)).keys().sorted()
+  tapes_in(fs.copies_of(path)).keys().sorted()
+}
+
+pub fn room_on(fs: FileSystem, tape: Size) -> Int { fs.tape_size() - fs.tapes()[tape].used_bytes }
+
+// What's left of each tape for a repack of one of them, which can use none of its own.
+pub fn room_for_repack(fs: FileSystem, source: Size) -> List<Int> {
+  List.filled_by(fs.tape_count(), tape => if tape == source { 0 } else { room_on(fs, tape) })
 }
 
 pub fn blank_tapes(fs: FileSystem) -> Int { fs.tapes().count(usage => usage.used_bytes == 0) }
@@ -121,13 +130,8 @@ pub fn damage_copy(edit fs: FileSystem, path: Str, offset: Size, tape: Size) {
 // all, or for those whose twins share a tape.
 pub fn fit_as_largest(fs: FileSystem, source: Size, copies: [(Size, Size?)]) -> Bool {
   largest = copies.map(((size, _)) => size).max() else return true
-  places = fs.tapes().map(usage => if usage.tape == source {
-    0
-  } else {
-    (fs.tape_size() - usage.used_bytes) / largest
-  })
-
-  copies.size <= places.sum() and fs.tapes().all(usage => {
-    copies.count(((_, twin)) => twin == usage.tape) <= places.sum() - places[usage.tape]
+  seats = room_for_repack(fs, source).map(room => room / largest)
+  copies.size <= seats.sum() and fs.tapes().all(usage => {
+    copies.count(((_, twin)) => twin == usage.tape) <= seats.sum() - seats[usage.tape]
   })
 }

@@ -1,11 +1,13 @@
 // Runs random work against a plain model, in which a file is just a list of bytes, and checks each
 // of the rules in NOTES.md along the way. The disk and the tapes are small enough to fill up.
 import hsm {
-  Config, Error, FileSystem, Label, Migration, Percent, Policy, Reason, Request, Scrub, Staleness,
-  TapeCopy,
+  Activity, Config, Error, FileSystem, Label, Migration, Percent, Policy, Reason, Request, Scrub,
+  Staleness, TapeCopy,
 }
 import random { Rng }
-import ./helpers { blank_tapes, day, fit_as_largest, pattern, places, tapes_of }
+import ./helpers {
+  blank_tapes, day, fit_as_largest, pattern, places, room_for_repack, room_on, tapes_in, tapes_of,
+}
 
 const paths: List<Text> = ["x/a", "x/b", "x/c", "y/d", "y/e", "f"]
 
@@ -47,11 +49,23 @@ fn World.is_stub(self, fs: FileSystem, path: Str) -> Bool {
 
 fn World.spare_tapes(self) -> Size { @config.spare_tapes else min(@config.tape_count - 1, 1) }
 
+fn World.largest_copy(self) -> Size { max(@config.header_size, @config.segment_size) }
+
+fn World.activity_since(self, was: FileSystem) -> Activity {
+  (before, after) = (was.activity(), @fs.activity())
+  Activity {
+    mounts: after.mounts - before.mounts,
+    rewinds: after.rewinds - before.rewinds,
+    bytes_read: after.bytes_read - before.bytes_read,
+    bytes_written: after.bytes_written - before.bytes_written,
+  }
+}
+
 // What's left of each tape that migration may use, which is those that are begun and the blank ones
 // beyond the spares.
 fn World.usable_room(self, fs: FileSystem) -> List<Int> {
   begun = fs.tapes().filter(usage => usage.used_bytes > 0)
-  begun.map(usage => @config.tape_size - usage.used_bytes)
+  begun.map(usage => room_on(fs, usage.tape))
     + List.filled(max(blank_tapes(fs) - @spare_tapes(), 0), Int(@config.tape_size))
 }
 
@@ -120,7 +134,7 @@ fn World.expect_damage_found(
   has_read_all: Bool,
 ) -> List<TapeCopy> {
   // A call that fails may only have got to the first few.
-  var bytes_read = @fs.activity().bytes_read - was.activity().bytes_read
+  var bytes_read = @activity_since(was).bytes_read
   for entry in tried {
     if bytes_read > 0 and @is_flawed(entry) { @found_damaged.add(entry) }
     bytes_read -= entry.size
@@ -203,7 +217,7 @@ fn World.change(
 
   expect refusals.is_empty() and sole_copies(@fs, path) == left_on_tape
   expect copies_in(@fs, path) == copies_in(was, path).filter(entry => not outdated.has(entry))
-  expect @fs.activity().bytes_read - was.activity().bytes_read == tried.sum(entry => entry.size)
+  expect @activity_since(was).bytes_read == total_size(tried)
   found = @expect_damage_found(was, recalled, tried, true)
   @expect_newly_stale(was, outdated, entry => if found.has(entry) {
     :damaged
@@ -256,8 +270,8 @@ fn World.read(edit self, requests: [Request]) {
 
   tried = in_reading_order(was, recalled.flat_map(copies => @tried(was, copies)))
   results = @fs.read_many(requests, day(@today)) catch error {
-    expect damaged.has(error) and @fs.activity().bytes_written == was.activity().bytes_written
-    expect @fs.activity().mounts - was.activity().mounts <= unmounted(was, tapes_in(tried))
+    expect damaged.has(error) and @activity_since(was).bytes_written == 0
+    expect @activity_since(was).mounts <= unmounted(was, tapes_in(tried))
     found = @expect_damage_found(was, recalled, tried, false)
     @expect_newly_stale(was, found, _ => :damaged)
     return
@@ -280,7 +294,11 @@ fn World.read(edit self, requests: [Request]) {
   }
 }
 
-fn tapes_in(copies: [TapeCopy]) -> Set<Size> { Set.of(copies.map(entry => entry.tape)) }
+fn total_size(copies: [TapeCopy]) -> Int { copies.sum(entry => entry.size) }
+
+fn on_tape(copies: [TapeCopy], tape: Size) -> List<TapeCopy> {
+  copies.filter(entry => entry.tape == tape)
+}
 
 fn unmounted(fs: FileSystem, tapes: Set<Size>) -> Int {
   tapes.count(tape => not fs.tapes()[tape].is_mounted)
@@ -289,13 +307,12 @@ fn unmounted(fs: FileSystem, tapes: Set<Size>) -> Int {
 // Checks that the drives have only read these copies since, with no mount that could be saved, and
 // that no tape was wound back more than once.
 fn World.expect_one_pass(self, was: FileSystem, copies: [TapeCopy]) {
-  tapes = Set.of(copies.map(entry => entry.tape))
-  mounted = tapes.count(tape => was.tapes()[tape].is_mounted)
-  (before, after) = (was.activity(), @fs.activity())
-  expect after.mounts - before.mounts == tapes.size - mounted
-  expect after.rewinds - before.rewinds <= mounted
-  expect after.bytes_read - before.bytes_read == copies.sum(entry => entry.size)
-  expect after.bytes_written == before.bytes_written
+  tapes = tapes_in(copies)
+  spent = @activity_since(was)
+  expect spent.mounts == unmounted(was, tapes)
+  expect spent.rewinds <= tapes.size - unmounted(was, tapes)
+  expect spent.bytes_read == total_size(copies)
+  expect spent.bytes_written == 0
 }
 
 fn World.migrate(edit self, free_target: Size, idle_days: Int) {
@@ -320,9 +337,8 @@ fn World.migrate(edit self, free_target: Size, idle_days: Int) {
 
   expect @fs.free_bytes() == free and report.shortfall == max(free_target - free, 0)
   expect free >= free_target or taken == ranked
-  largest = max(@config.header_size, @config.segment_size)
   expect report.unfinished.is_empty()
-    or @usable_room(@fs).count(room => room >= largest) < @config.copies
+    or @usable_room(@fs).count(room => room >= @largest_copy()) < @config.copies
   expect blank_tapes(@fs) >= min(blank_tapes(was), @spare_tapes())
 
   var released = List<TapeCopy>()
@@ -393,8 +409,7 @@ fn World.expect_companions(self, was: FileSystem, cold: [Text], taken: [Text], r
   expect report.unfinished.is_empty() or copied.all(path => taken.has(path))
 
   // With tape to spare, no companion is left out.
-  largest = max(@config.header_size, @config.segment_size)
-  rooms = @usable_room(was).map(bytes => max(bytes - largest, 0)).sorted().reversed()
+  rooms = @usable_room(was).map(bytes => max(bytes - @largest_copy(), 0)).sorted().reversed()
   sure_room = if @config.copies == 1 {
     rooms.sum()
   } else {
@@ -415,9 +430,8 @@ fn World.expect_companions(self, was: FileSystem, cold: [Text], taken: [Text], r
   [folder] = Set.of(copied.map(path => copy folder_of(path))).keys() else return
   files = @files.keys().filter(path => folder_of(path) == folder)
   homes = tapes_in(files.flat_map(path => copies_in(was, path)))
-  room = was.tapes().map(usage => @config.tape_size - usage.used_bytes)
   size = copied.sum(path => @uncopied_bytes(was, path))
-  rejoining = min(homes.count(tape => room[tape] >= size), @config.copies)
+  rejoining = min(homes.count(tape => room_on(was, tape) >= size), @config.copies)
   for path in copied {
     expect by_segment(@new_copies(was, path))
       .all(copies => copies.count(entry => homes.has(entry.tape)) >= rejoining)
@@ -444,21 +458,21 @@ fn World.expect_few_mounts(self, was: FileSystem, released: [TapeCopy]) {
   runs = @files.keys().sum(path => @new_copies(was, path).chunks_by(entry => entry.tape).size)
   if runs == 0 { @expect_one_pass(was, released) }
 
-  tapes = Set.of(released.map(entry => entry.tape))
-  (before, after) = (was.activity(), @fs.activity())
-  expect after.mounts - before.mounts <= runs + tapes.size
+  tapes = tapes_in(released)
+  spent = @activity_since(was)
+  expect spent.mounts <= runs + tapes.size
   if @tapes_rejoined(was) is some(rejoined) {
-    expect after.mounts - before.mounts <= unmounted(was, rejoined) + tapes.size
+    expect spent.mounts <= unmounted(was, rejoined) + tapes.size
   }
 
   // Two copies are always written tape by tape.
   if @config.copies == 2 {
     written = tapes_in(@files.keys().flat_map(path => @new_copies(was, path)))
-    expect after.mounts - before.mounts <= unmounted(was, written) + tapes.size
+    expect spent.mounts <= unmounted(was, written) + tapes.size
   }
 
-  expect after.rewinds - before.rewinds <= min(tapes.size, @config.drive_count)
-  expect after.bytes_read - before.bytes_read == released.sum(entry => entry.size)
+  expect spent.rewinds <= min(tapes.size, @config.drive_count)
+  expect spent.bytes_read == total_size(released)
   expect stale_in(@fs) == stale_in(was)
 }
 
@@ -488,121 +502,197 @@ fn World.evict(edit self, named: [Text]) {
   @expect_one_pass(was, compared)
 }
 
+// What a repack did with one of its tape's current copies.
+data Move {
+  path: Text,
+  from: TapeCopy,
+  // The copy that took its place, if any did.
+  to: TapeCopy?,
+  // All that its segment had, and those of them that were given up with none in their place.
+  copies: List<TapeCopy>,
+  dropped: List<TapeCopy>,
+  is_on_disk: Bool,
+}
+
+fn Move.twin(self) -> TapeCopy? { @copies.first_where(entry => entry != @from) }
+
 fn World.repack(edit self, tape: Size) {
   was = copy @fs
   var refusal: Error? = none
   @fs.repack(tape) catch error { refusal = error }
+
+  // With a spare and no damage, it goes through and leaves as many blank tapes.
   if @spare_tapes() > 0 and @flaws.is_empty() {
     expect refusal is none and blank_tapes(@fs) >= blank_tapes(was)
   }
 
-  // Each is a current copy from the tape, and the one that now stands for it.
-  var moves = List<(TapeCopy, TapeCopy)>(), damaged = List<Error>()
-  var fetched = List<List<TapeCopy>>()
-  var twins = Map<TapeCopy, TapeCopy>()
-  var dropped = List<TapeCopy>()
-  for path in @files.keys() {
-    (before, after) = (by_segment(copies_in(was, path)), by_segment(copies_in(@fs, path)))
-    expect @fs.info(path) == was.info(path) and after.size == before.size
-    sole = sole_copies(was, path)
-    for at, copies in before {
-      from = copies.first_where(entry => entry.tape == tape) else {
-        expect after[at] == copies
-        continue
-      }
+  moves = @files.keys()
+    .flat_map(path => @expect_moves(was, tape, path))
+    .sorted_by(move => move.from.position)
+  expect_moved_in_order(moves)
+  found = @expect_fetched(was, tape, moves, refusal is none)
 
-      added = after[at].filter(entry => not copies.has(entry))
-      expect added.size <= 1
-      for to in added {
-        expect to.tape != tape and not @is_flawed(to) and not after[at].has(from)
-        expect to.label == Label { path, offset: from.label.offset }
-      }
-
-      moves.push((from, added.first() else from))
-      dropped.append(
-        copies.filter(entry => not after[at].has(entry) and (entry != from or added.is_empty()))
-      )
-      if copies.first_where(entry => entry != from) is some(twin) { twins[from] = twin }
-      if not sole.has(from) { continue }
-      fetched.push(copies)
-      if @are_flawed(copies) { damaged.push(Error { path, reason: :damaged(tape) }) }
-    }
-  }
-
-  // A copy is only given up with none in its place if it was found damaged. Once the tape is
-  // erased, there's no telling which of its own were.
-  tried = in_reading_order(was, fetched.flat_map(copies => @tried(was, copies, tape)), tape)
-  found = @expect_damage_found(
-    was,
-    fetched,
-    tried.filter(entry => refusal is not none or entry.tape != tape),
-    refusal is none,
-  )
-  expect dropped.all(entry => found.has(entry))
-
-  // The copies go in order, so those that didn't are the last.
-  moves.sort_by(((from, _)) => from.position)
-  moved = moves.first_items(moves.count(((from, to)) => to != from))
-  expect moved.all(((from, to)) => to != from)
-  for _, neighbors in moved.group_by(((_, to)) => to.tape) {
-    expect neighbors.map(((_, to)) => to.position).is_sorted()
-  }
-
-  usage = @fs.tapes()[tape]
+  // A segment whose bytes are sound nowhere stops it before it moves any.
+  lost = moves.filter(move => not move.is_on_disk and @are_flawed(move.copies))
   error = refusal else {
-    expect usage.used_bytes == 0 and moved.size == moves.size and damaged.is_empty()
-    expect @fs.activity().bytes_read - was.activity().bytes_read == tried.sum(entry => entry.size)
+    expect @fs.tapes()[tape].used_bytes == 0 and lost.is_empty()
+    expect moves.all(move => move.to is not none)
     @found_damaged.retain(entry => entry.tape != tape)
     @late_flaws.retain(((flawed, _)) => flawed != tape)
     return
   }
 
-  expect usage.used_bytes == was.tapes()[tape].used_bytes
-  expect moved.all(
-    ((from, _)) => found.has(from) or stale_in(@fs).has(TapeCopy { ..from, staleness: :repacked })
-  )
-
-  // It writes nothing unless a copy that it writes is spoiled.
-  is_spoiled = stale_in(@fs).any(entry => entry.position >= was.tapes()[entry.tape].used_bytes)
-  expect is_spoiled or @fs.activity().bytes_written == was.activity().bytes_written
+  @expect_harmless_refusal(was, tape, moves, found)
   if error.reason == :tapes_full {
-    expect is_spoiled
-      or not fit_as_largest(was, tape, moves.map(((from, _)) => (from.size, twins.get(from)?.tape)))
-
-    // The other tapes have no room for the next copy apart from its twin, or never had enough for
-    // them all, or for those whose twins share a tape. If it wrote nothing, the copies that go
-    // before one of the file's could have taken that one's room.
-    room = Map.of(
-      @fs.tapes().filter(other => other.tape != tape),
-      other => (other.tape, @config.tape_size - other.used_bytes),
-    )
-    var is_crowded_out = false, ahead = 0
-    for (next, _) in moves[moved.size..] {
-      twin_tape = twins.get(next).map(twin => if found.has(twin) { tape } else { twin.tape })
-      to_crowd_out = room
-        .map((other, bytes) => if other == twin_tape { 0 } else { max(bytes - next.size + 1, 0) })
-        .sum()
-      if to_crowd_out <= ahead and copies_in(was, error.path).has(next) { is_crowded_out = true }
-      if is_spoiled { break }
-      ahead += next.size
-    }
-
-    total = room.values().sum()
-    is_too_little = total < moves.sum(((from, _)) => from.size) or room.any((other, bytes) => {
-      total - bytes < twins.values().sum(twin => if twin.tape == other { twin.size } else { 0 })
-    })
-
-    expect is_crowded_out or (moved.is_empty() and is_too_little)
-
-    // No blank tape could have taken them all, if each of its flaws spoiled a copy.
-    largest = max(@config.header_size, @config.segment_size)
-    for blank in was.tapes().filter(other => other.used_bytes == 0) {
-      spoiled = largest * @flaws.count(((flawed, _)) => flawed == blank.tape)
-      expect moves.sum(((from, _)) => from.size) + spoiled > @config.tape_size
-    }
+    @expect_no_room_promised(was, tape, moves)
+    expect @is_plainly_too_full(tape, moves)
+      or @may_be_crowded_out(was, tape, moves, found, error.path)
   } else {
-    expect damaged.has(error) and moved.is_empty()
+    expect error.reason == :damaged(tape) and lost.any(move => move.path == error.path)
+    expect moves.all(move => move.to is none)
   }
+}
+
+// Returns what became of a file's copies on the tape. It checks that each new copy is sound and in
+// place of an old one, and that the rest of the file is as it was.
+fn World.expect_moves(self, was: FileSystem, tape: Size, path: Str) -> List<Move> {
+  (before, after) = (by_segment(copies_in(was, path)), by_segment(copies_in(@fs, path)))
+  expect @fs.info(path) == was.info(path) and after.size == before.size
+  sole = sole_copies(was, path)
+  var moves = List<Move>()
+  for at, copies in before {
+    from = copies.first_where(entry => entry.tape == tape) else {
+      expect after[at] == copies
+      continue
+    }
+
+    added = after[at].filter(entry => not copies.has(entry))
+    expect added.size <= 1
+    for to in added {
+      expect to.tape != tape and not @is_flawed(to) and not after[at].has(from)
+      expect to.label == Label { path, offset: from.label.offset }
+    }
+
+    dropped =
+      copies.filter(entry => not after[at].has(entry) and (entry != from or added.is_empty()))
+    moves.push(Move {
+      path,
+      from,
+      to: added.first(),
+      copies,
+      dropped,
+      is_on_disk: not sole.has(from),
+    })
+  }
+
+  moves
+}
+
+// The copies go in order, so those that didn't are the last, and they keep that order on each tape.
+fn expect_moved_in_order(moves: [Move]) {
+  added = moves.filter_map(move => move.to)
+  expect moves[..added.size].all(move => move.to is not none)
+  for _, neighbors in added.group_by(entry => entry.tape) {
+    expect neighbors.map(entry => entry.position).is_sorted()
+  }
+}
+
+// Checks which copies were read, and returns those that went stale as damaged. No other is given up
+// with none in its place.
+fn World.expect_fetched(
+  edit self,
+  was: FileSystem,
+  tape: Size,
+  moves: [Move],
+  is_erased: Bool,
+) -> List<TapeCopy> {
+  fetched = moves.filter(move => not move.is_on_disk).map(move => move.copies)
+  tried = in_reading_order(was, fetched.flat_map(copies => @tried(was, copies, tape)), tape)
+  if is_erased { expect @activity_since(was).bytes_read == total_size(tried) }
+
+  // Once the tape is erased, there's no telling which of its own were found damaged.
+  surviving = tried.filter(entry => not is_erased or entry.tape != tape)
+  found = @expect_damage_found(was, fetched, surviving, is_erased)
+  expect moves.flat_map(move => move.dropped).all(entry => found.has(entry))
+  found
+}
+
+fn World.has_spoiled_a_copy(self, was: FileSystem) -> Bool {
+  stale_in(@fs).any(entry => entry.position >= was.tapes()[entry.tape].used_bytes)
+}
+
+// A refused repack doesn't erase its tape, and writes nothing unless a copy that it writes is
+// spoiled. Any that it has moved by then are stale where they were.
+fn World.expect_harmless_refusal(
+  self,
+  was: FileSystem,
+  tape: Size,
+  moves: [Move],
+  found: [TapeCopy],
+) {
+  expect @fs.tapes()[tape].used_bytes == was.tapes()[tape].used_bytes
+  expect @has_spoiled_a_copy(was) or @activity_since(was).bytes_written == 0
+  for move in moves.filter(move => move.to is not none) {
+    expect found.has(move.from) or stale_in(@fs).has(TapeCopy { ..move.from, staleness: :repacked })
+  }
+}
+
+// A repack is promised room in two cases, so one that found none was in neither.
+fn World.expect_no_room_promised(self, was: FileSystem, tape: Size, moves: [Move]) {
+  // The first is if it spoils no copy, and they would fit with each as large as the largest.
+  expect @has_spoiled_a_copy(was)
+    or not fit_as_largest(was, tape, moves.map(move => (move.from.size, move.twin()?.tape)))
+
+  // The second is if a blank tape could take them all, even if each of its flaws spoiled a copy.
+  for blank in was.tapes().filter(usage => usage.used_bytes == 0) {
+    spoiled = @largest_copy() * @flaws.count(((flawed, _)) => flawed == blank.tape)
+    expect moves.sum(move => move.from.size) + spoiled > @config.tape_size
+  }
+}
+
+// One real cause for :tapes_full, which stops a repack before it moves any. The other tapes have
+// too little room for all the copies, or for those whose twins share a tape.
+fn World.is_plainly_too_full(self, tape: Size, moves: [Move]) -> Bool {
+  if moves.any(move => move.to is not none) { return false }
+  rooms = room_for_repack(@fs, tape)
+  twins = moves.filter_map(move => move.twin())
+  rooms.sum() < moves.sum(move => move.from.size)
+    or tapes_in(twins).any(other => rooms.sum() - rooms[other] < total_size(on_tape(twins, other)))
+}
+
+// The other real cause. A copy of the file that the error names has no room, or may have none once
+// the copies ahead of it are written. The model doesn't know where those would go, so it supposes
+// the worst.
+fn World.may_be_crowded_out(
+  self,
+  was: FileSystem,
+  tape: Size,
+  moves: [Move],
+  found: [TapeCopy],
+  path: Str,
+) -> Bool {
+  var waiting = moves.filter(move => move.to is none)
+
+  // A repack that has begun to write only stops at the very copy that has no room.
+  if @has_spoiled_a_copy(was) { waiting.truncate(1) }
+
+  var bytes_ahead = 0
+  for move in waiting {
+    var rooms = room_for_repack(@fs, tape)
+    if move.twin() is some(twin) and not found.has(twin) { rooms[twin.tape] = 0 }
+    if move.path == path and bytes_ahead >= bytes_to_crowd_out(move.from.size, rooms) {
+      return true
+    }
+
+    bytes_ahead += move.from.size
+  }
+
+  false
+}
+
+// The fewest bytes that could leave every tape too short for a copy of this size.
+fn bytes_to_crowd_out(size: Size, rooms: [Int]) -> Int {
+  rooms.sum(room => max(room - (size - 1), 0))
 }
 
 // A tape is judged as if the copies that were spoiled as they were written weren't on it.
@@ -611,7 +701,7 @@ fn World.expect_worth_repacking(self, share: Percent) {
   spoiled = stale_in(@fs).filter(entry => covers(entry, early_flaws))
   var listed = List<(Int, Size)>()
   for usage in @fs.tapes() {
-    left_out = spoiled.sum(entry => if entry.tape == usage.tape { entry.size } else { 0 })
+    left_out = total_size(on_tape(spoiled, usage.tape))
     (stale, used) = (usage.stale_bytes - left_out, usage.used_bytes - left_out)
     if stale > 0 and stale * 100 / used >= share { listed.push((-stale, usage.tape)) }
   }
@@ -681,7 +771,7 @@ fn World.scrub(edit self, tape: Size) {
 
   expect report == expected
   @found_damaged.extend(read.filter(entry => @is_flawed(entry)))
-  (before, after) = (was.activity(), @fs.activity())
+  spent = @activity_since(was)
   if report == Scrub {} {
     @expect_one_pass(was, read)
     return
@@ -695,18 +785,16 @@ fn World.scrub(edit self, tape: Size) {
       none
     })
   )
-  expect after.mounts - before.mounts
+  expect spent.mounts
     <= tapes_in(read).size + written.size + written.difference(tapes_in(read)).size
-  expect after.bytes_read - before.bytes_read <= read.sum(entry => entry.size)
+  expect spent.bytes_read <= total_size(read)
 }
 
 // Checks that no tape that migration may use, apart from these, has room for a copy.
 fn World.expect_no_room(self, size: Size, apart_from: Set<Size>) {
   expect blank_tapes(@fs) <= @spare_tapes()
   expect @fs.tapes().all(usage => {
-    usage.used_bytes == 0
-      or apart_from.has(usage.tape)
-      or usage.used_bytes + size > @config.tape_size
+    usage.used_bytes == 0 or apart_from.has(usage.tape) or room_on(@fs, usage.tape) < size
   })
 }
 
@@ -771,16 +859,13 @@ fn World.audit(self) {
   expect current.all(entry => entry.staleness is none)
   for usage in @fs.tapes() {
     var end = 0
-    for entry in (current + stale)
-        .filter(entry => entry.tape == usage.tape)
-        .sorted_by(entry => entry.position) {
+    for entry in on_tape(current + stale, usage.tape).sorted_by(entry => entry.position) {
       expect entry.position == end
       end += entry.size
     }
 
     expect end == usage.used_bytes and end <= @config.tape_size
-    expect usage.stale_bytes
-      == stale.sum(entry => if entry.tape == usage.tape { entry.size } else { 0 })
+    expect usage.stale_bytes == total_size(on_tape(stale, usage.tape))
   }
 }
 
