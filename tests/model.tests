@@ -158,6 +158,10 @@ fn World.expect_damage_found(
 
 fn end_in_file(entry: TapeCopy) -> Int { entry.label.offset + entry.size }
 
+fn World.expect_spares_kept(self, was: FileSystem) {
+  expect blank_tapes(@fs) >= min(blank_tapes(was), @spare_tapes())
+}
+
 // Checks that exactly these copies have become stale since, each for its reason.
 fn World.expect_newly_stale(
   self,
@@ -250,6 +254,23 @@ fn World.resize(edit self, path: Str, size: Size) {
   @change(path, start, end, bytes, (edit fs) => fs.resize(path, size, now))
 }
 
+fn World.remove(edit self, path: Str) {
+  was = copy @fs
+  @fs.remove(path)
+  _ = @files.swap_remove(path)
+  @expect_newly_stale(was, copies_in(was, path), _ => :deleted)
+  expect @fs.activity() == was.activity()
+}
+
+fn World.rename(edit self, from: Str, to: Str) {
+  was = copy @fs
+  @fs.rename(from, to)
+  file = @files.swap_remove(from) else panic("the model has each file")
+  @files[to] = file
+  expect copies_in(@fs, to) == copies_in(was, from)
+  expect @fs.activity() == was.activity()
+}
+
 fn World.read(edit self, requests: [Request]) {
   was = copy @fs
   var recalled = List<List<TapeCopy>>(), damaged = List<Error>()
@@ -324,9 +345,34 @@ fn World.migrate(edit self, free_target: Size, idle_days: Int) {
       path => (-@files[path].bytes.size * (@today - @files[path].last_used), @files[path].serial)
     )
   report = @fs.migrate(Policy { free_target, min_idle: 24h * idle_days }, day(@today))
-
-  // The files that were taken are the first of the ranking, and each was needed when its turn came.
   taken = ranked.first_items(report.migrated.size + report.unfinished.size)
+  @expect_rank_order(was, ranked, taken, free_target, report)
+
+  // A file is only unfinished when the tapes are full, apart from the spares.
+  expect report.unfinished.is_empty()
+    or @usable_room(@fs).count(room => room >= @largest_copy()) < @config.copies
+  @expect_spares_kept(was)
+
+  released = @expect_released(was, taken)
+  @expect_companions(was, cold, taken, report)
+
+  // The rest depends on how much room there is, which nobody can know of a damaged tape.
+  if not @flaws.is_empty() { return }
+  @expect_companions_get_slack(was, cold, taken, report)
+  @expect_folder_rejoins(was)
+  for path in report.unfinished { @expect_no_wasted_tape(was, path) }
+  if report.unfinished.is_empty() { @expect_few_mounts(was, released) }
+}
+
+// The files that were taken are the first of the ranking, and each was needed when its turn came.
+fn World.expect_rank_order(
+  self,
+  was: FileSystem,
+  ranked: [Text],
+  taken: [Text],
+  free_target: Size,
+  report: Migration,
+) {
   expect report.migrated == taken.filter(path => @is_stub(@fs, path))
   expect report.unfinished == taken.filter(path => not @is_stub(@fs, path))
   var free = was.free_bytes()
@@ -337,10 +383,10 @@ fn World.migrate(edit self, free_target: Size, idle_days: Int) {
 
   expect @fs.free_bytes() == free and report.shortfall == max(free_target - free, 0)
   expect free >= free_target or taken == ranked
-  expect report.unfinished.is_empty()
-    or @usable_room(@fs).count(room => room >= @largest_copy()) < @config.copies
-  expect blank_tapes(@fs) >= min(blank_tapes(was), @spare_tapes())
+}
 
+// Checks which segments left the disk, and returns their copies.
+fn World.expect_released(self, was: FileSystem, taken: [Text]) -> List<TapeCopy> {
   var released = List<TapeCopy>()
   for path in @files.keys() {
     sole = sole_copies(was, path)
@@ -360,10 +406,7 @@ fn World.migrate(edit self, free_target: Size, idle_days: Int) {
 
   // No segment is released with a damaged copy, however damaged the tapes are.
   expect released.all(entry => not @is_flawed(entry))
-  @expect_companions(was, cold, taken, report)
-  if not @flaws.is_empty() { return }
-  for path in report.unfinished { @expect_no_wasted_tape(was, path) }
-  if report.unfinished.is_empty() { @expect_few_mounts(was, released) }
+  released
 }
 
 // Tape that goes to an unfinished file has to free some of its blocks. The one exception is a
@@ -393,9 +436,13 @@ fn World.new_copies(self, was: FileSystem, path: Str) -> List<TapeCopy> {
   copies_in(@fs, path).filter(entry => not copies_in(was, path).has(entry))
 }
 
-// Checks which files a migration copied, and where it put them.
+fn World.copied_files(self, was: FileSystem) -> List<Text> {
+  @files.keys().filter(path => not @new_copies(was, path).is_empty())
+}
+
+// Only the cold files of the taken files' folders are copied, and the report lists the companions.
 fn World.expect_companions(self, was: FileSystem, cold: [Text], taken: [Text], report: Migration) {
-  copied = @files.keys().filter(path => not @new_copies(was, path).is_empty())
+  copied = @copied_files(was)
   for path in copied {
     expect cold.has(path) and taken.any(other => folder_of(other) == folder_of(path))
     expect @new_copies(was, path).all(entry => entry.label.path == path and not @is_flawed(entry))
@@ -403,10 +450,17 @@ fn World.expect_companions(self, was: FileSystem, cold: [Text], taken: [Text], r
 
   expect report.companions.sorted()
     == copied.filter(path => not taken.has(path) and @uncopied_bytes(@fs, path) == 0).sorted()
+}
 
-  // The rest is about how much room there is, which nobody can know of a damaged tape.
-  if not @flaws.is_empty() { return }
-  expect report.unfinished.is_empty() or copied.all(path => taken.has(path))
+// Companions take no tape that a chosen file needs.
+fn World.expect_companions_get_slack(
+  self,
+  was: FileSystem,
+  cold: [Text],
+  taken: [Text],
+  report: Migration,
+) {
+  expect report.unfinished.is_empty() or @copied_files(was).all(path => taken.has(path))
 
   // With tape to spare, no companion is left out.
   rooms = @usable_room(was).map(bytes => max(bytes - @largest_copy(), 0)).sorted().reversed()
@@ -425,8 +479,11 @@ fn World.expect_companions(self, was: FileSystem, cold: [Text], taken: [Text], r
       }
     }
   }
+}
 
-  // If one folder has the tapes to itself, its copies join its files wherever they all fit.
+// If one folder has the tapes to itself, its copies join its files wherever they all fit.
+fn World.expect_folder_rejoins(self, was: FileSystem) {
+  copied = @copied_files(was)
   [folder] = Set.of(copied.map(path => copy folder_of(path))).keys() else return
   files = @files.keys().filter(path => folder_of(path) == folder)
   homes = tapes_in(files.flat_map(path => copies_in(was, path)))
@@ -727,64 +784,82 @@ fn World.scrub(edit self, tape: Size) {
   was = copy @fs
   report = @fs.scrub(tape)
   expect @fs.free_bytes() == was.free_bytes()
-  expect blank_tapes(@fs) >= min(blank_tapes(was), @spare_tapes())
+  @expect_spares_kept(was)
 
   var expected = Scrub {}, read = List<TapeCopy>()
   for path in @files.keys().sorted() {
-    (before, after) = (by_segment(copies_in(was, path)), copies_in(@fs, path))
-    sole = sole_copies(was, path)
-    expect @fs.info(path) == was.info(path)
-    expect after.all(entry => before.any(copies => copies[0].label.offset == entry.label.offset))
-    var is_lost = false, is_short = false
-    for copies in before {
-      now = after.filter(entry => entry.label.offset == copies[0].label.offset)
-      checked = copies.first_where(entry => entry.tape == tape) else {
-        expect now == copies
-        continue
-      }
-
-      read.extend(if sole.has(checked) and @is_flawed(checked) { copies } else { [checked] })
-      if sole.has(checked) and @are_flawed(copies) {
-        expect now == copies
-        is_lost = true
-        continue
-      }
-
-      expect now.has(checked) == not @is_flawed(checked)
-      expect copies.all(entry => entry == checked or now.has(entry) or @found_damaged.has(entry))
-      if now.size < @config.copies {
-        @expect_no_room(checked.size, tapes_in(now))
-        is_short = true
-      }
-    }
-
-    added = @new_copies(was, path)
-    expect added.all(entry => entry.label.path == path and not @is_flawed(entry))
-    if is_lost {
-      expected.lost.push(path)
-    } else if is_short {
-      expected.unmended.push(path)
-    } else if not added.is_empty() {
-      expected.mended.push(path)
+    match @expect_scrubbed(was, tape, path, edit read) {
+      :lost => expected.lost.push(path)
+      :unmended => expected.unmended.push(path)
+      :mended => expected.mended.push(path)
+      :sound => {}
     }
   }
 
   expect report == expected
   @found_damaged.extend(read.filter(entry => @is_flawed(entry)))
-  spent = @activity_since(was)
   if report == Scrub {} {
     @expect_one_pass(was, read)
-    return
+  } else {
+    @expect_two_mounts_at_most(was, read)
+  }
+}
+
+type Outcome = lost | unmended | mended | sound
+
+// Checks what a scrub did with one file's copies, and adds those that it had to read to a list.
+fn World.expect_scrubbed(
+  self,
+  was: FileSystem,
+  tape: Size,
+  path: Str,
+  edit read: List<TapeCopy>,
+) -> Outcome {
+  (before, after) = (by_segment(copies_in(was, path)), copies_in(@fs, path))
+  sole = sole_copies(was, path)
+  expect @fs.info(path) == was.info(path)
+  expect after.all(entry => before.any(copies => copies[0].label.offset == entry.label.offset))
+  var is_lost = false, is_short = false
+  for copies in before {
+    now = after.filter(entry => entry.label.offset == copies[0].label.offset)
+    checked = copies.first_where(entry => entry.tape == tape) else {
+      expect now == copies
+      continue
+    }
+
+    read.extend(if sole.has(checked) and @is_flawed(checked) { copies } else { [checked] })
+    if sole.has(checked) and @are_flawed(copies) {
+      expect now == copies
+      is_lost = true
+      continue
+    }
+
+    expect now.has(checked) == not @is_flawed(checked)
+    expect copies.all(entry => entry == checked or now.has(entry) or @found_damaged.has(entry))
+    if now.size < @config.copies {
+      @expect_no_room(checked.size, tapes_in(now))
+      is_short = true
+    }
   }
 
-  // A tape is mounted once to be read and once to be written, or twice if it's only written.
-  written = Set.of(
-    @fs.tapes().filter_map(usage => if usage.used_bytes > was.tapes()[usage.tape].used_bytes {
-      usage.tape
-    } else {
-      none
-    })
-  )
+  added = @new_copies(was, path)
+  expect added.all(entry => entry.label.path == path and not @is_flawed(entry))
+  if is_lost {
+    :lost
+  } else if is_short {
+    :unmended
+  } else if added.is_empty() {
+    :sound
+  } else {
+    :mended
+  }
+}
+
+// A tape is mounted once to be read and once to be written, or twice if it's only written.
+fn World.expect_two_mounts_at_most(self, was: FileSystem, read: [TapeCopy]) {
+  grown = @fs.tapes().filter(usage => usage.used_bytes > was.tapes()[usage.tape].used_bytes)
+  written = Set.of(grown.map(usage => usage.tape))
+  spent = @activity_since(was)
   expect spent.mounts
     <= tapes_in(read).size + written.size + written.difference(tapes_in(read)).size
   expect spent.bytes_read <= total_size(read)
@@ -852,8 +927,11 @@ fn World.audit(self) {
 
   expect disk_bytes + @fs.free_bytes() == @config.disk_size
   expect @fs.tapes().count(usage => usage.is_mounted) <= @config.drive_count
+  @expect_tapes_accounted_for(current)
+}
 
-  // Every byte of every tape is in one file's current copy or in one stale copy, and never in both.
+// Every byte of every tape is in one file's current copy or in one stale copy, and never in both.
+fn World.expect_tapes_accounted_for(self, current: [TapeCopy]) {
   stale = stale_in(@fs)
   expect stale.all(entry => entry.staleness != :damaged or @is_flawed(entry))
   expect current.all(entry => entry.staleness is none)
@@ -912,19 +990,8 @@ fn World.step(edit self, edit rng: Rng, serial: Int, has_faults: Bool) {
     }
     9..=12 => @migrate(@fs.free_bytes() + rng.below(60), rng.below(4))
     13 => {
-      file = @files.swap_remove(path) else panic("it was made above")
       new_path = paths[rng.below(paths.size)]
-      was = copy @fs
-      if new_path == path or @files.has(new_path) {
-        @fs.remove(path)
-        @expect_newly_stale(was, copies_in(was, path), _ => :deleted)
-      } else {
-        @fs.rename(path, new_path)
-        @files[new_path] = file
-        expect copies_in(@fs, new_path) == copies_in(was, path)
-      }
-
-      expect @fs.activity() == was.activity()
+      if @files.has(new_path) { @remove(path) } else { @rename(path, new_path) }
     }
     14 => {
       @repack(rng.below(@config.tape_count))
