@@ -197,7 +197,7 @@ Every other limit on mounts is only tested, such as that a batch of reads or an 
 - A segment that's about to be released has the right number of blocks for its size.
 
 ## What's only tested
-tests/model.tests runs random work against a plain model, with one copy and with two, with full disks, full tapes, spares and damage, and with blocks, headers and segments of many sizes. It checks:
+tests/model/ runs random work against a plain model, with one copy and with two, with full disks, full tapes, spares and damage, and with blocks, headers and segments of many sizes. It checks:
 - that every file reads back as it was written after every step, or fails where every copy is damaged
 - when a read, a write or a resize is refused, and that one which meets a damaged copy leaves the file's bytes alone
 - that a read recalls exactly the segments that it touches, reads the other copy only if the first is damaged, and mounts no tape twice

@@ -98,7 +98,7 @@ fn copies_on(fs: FileSystem, paths: [Text], tape: Size) -> List<(Size, Size?)> {
   })
 }
 
-// The random work in model.tests seldom has every tape begun, with room on several.
+// The random work in model/ seldom has every tape begun, with room on several.
 test "on crowded tapes, a repack goes through if it surely fits, or else writes nothing" (
   seed: u32,
 ) {

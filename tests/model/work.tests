@@ -1,64 +1,22 @@
-// Runs random work against a plain model, in which a file is just a list of bytes, and checks each
-// of the rules in NOTES.md along the way. The disk and the tapes are small enough to fill up.
+// Draws random work, and has each call made and checked against the model in world.tests. The disk
+// and the tapes are small enough to fill up.
 import hsm {
-  Activity, Config, Error, FileSystem, Label, Migration, Percent, Policy, Reason, Request, Scrub,
-  Staleness, TapeCopy,
+  Config, Error, FileSystem, Label, Migration, Percent, Policy, Reason, Request, Scrub, TapeCopy,
 }
 import random { Rng }
-import ./helpers {
+import ../helpers {
   blank_tapes, day, fit_as_largest, pattern, places, room_for_repack, room_on, tapes_in, tapes_of,
 }
+import ./copies {
+  by_segment, copies_in, covers, end_in_file, in_reading_order, on_tape, sole_copies, stale_in,
+  total_size, unmarked, unmounted,
+}
+import ./world { PlainFile, World }
 
 const paths: List<Text> = ["x/a", "x/b", "x/c", "y/d", "y/e", "f"]
 
-data PlainFile { bytes: List<u8>, last_used: Int, serial: Int }
-
-type World {
-  fs: FileSystem,
-  config: Config,
-  files: Map<Text, PlainFile> = Map(),
-  // Each is a tape and a position.
-  flaws: Set<(Size, Size)> = Set(),
-  // Those that came after their position was last written.
-  late_flaws: Set<(Size, Size)> = Set(),
-  // The damaged copies that a call has read, on the tapes that haven't been erased since.
-  found_damaged: Set<TapeCopy> = Set(),
-  today: Int = 0,
-}
-
-fn World.rounded_up(self, size: Int) -> Int { size.round_up(@config.block_size) }
-
-// Where the segment that starts here would end, if it were full.
-fn World.segment_end(self, start: Size) -> Size {
-  start + if start == 0 { @config.header_size } else { @config.segment_size }
-}
-
-fn World.segment_starts(self, path: Str) -> List<Size> {
-  var starts = List<Size>(), start: Size = 0
-  while start < @files[path].bytes.size {
-    starts.push(start)
-    start = @segment_end(start)
-  }
-
-  starts
-}
-
 fn World.is_stub(self, fs: FileSystem, path: Str) -> Bool {
   fs.info(path).disk_bytes <= @config.header_size
-}
-
-fn World.spare_tapes(self) -> Size { @config.spare_tapes else min(@config.tape_count - 1, 1) }
-
-fn World.largest_copy(self) -> Size { max(@config.header_size, @config.segment_size) }
-
-fn World.activity_since(self, was: FileSystem) -> Activity {
-  (before, after) = (was.activity(), @fs.activity())
-  Activity {
-    mounts: after.mounts - before.mounts,
-    rewinds: after.rewinds - before.rewinds,
-    bytes_read: after.bytes_read - before.bytes_read,
-    bytes_written: after.bytes_written - before.bytes_written,
-  }
 }
 
 // What's left of each tape that migration may use, which is those that are begun and the blank ones
@@ -67,110 +25,6 @@ fn World.usable_room(self, fs: FileSystem) -> List<Int> {
   begun = fs.tapes().filter(usage => usage.used_bytes > 0)
   begun.map(usage => room_on(fs, usage.tape))
     + List.filled(max(blank_tapes(fs) - @spare_tapes(), 0), Int(@config.tape_size))
-}
-
-fn World.is_flawed(self, entry: TapeCopy) -> Bool { covers(entry, @flaws) }
-
-fn covers(entry: TapeCopy, flaws: Set<(Size, Size)>) -> Bool {
-  flaws.any(
-    ((tape, at)) => tape == entry.tape and entry.position <= at < entry.position + entry.size
-  )
-}
-
-// These leave out whether a copy has been found damaged, so that it's still equal to itself
-// afterward. The audit checks that part.
-fn copies_in(fs: FileSystem, path: Str) -> List<TapeCopy> { fs.copies_of(path).map(unmarked) }
-
-fn stale_in(fs: FileSystem) -> List<TapeCopy> { fs.stale_copies().map(unmarked) }
-
-fn unmarked(entry: TapeCopy) -> TapeCopy { TapeCopy { ..entry, is_found_damaged: false } }
-
-// Splits a file's copies into those of each segment.
-fn by_segment(copies: [TapeCopy]) -> List<List<TapeCopy>> {
-  copies.group_by(entry => entry.label.offset).values()
-}
-
-// The copies of the segments that aren't on the disk, found by seeing which reads go to a tape.
-fn sole_copies(take fs: FileSystem, path: Str) -> List<TapeCopy> {
-  var sole = List<TapeCopy>()
-  for copies in by_segment(copies_in(fs, path)) {
-    before = fs.activity()
-    offset = copies[0].label.offset
-    _ = fs.read(path, offset, 1, day(0)) catch Error { reason: :damaged(_), .. } { [] }
-    if fs.activity() != before { sole.extend(copies) }
-  }
-
-  sole
-}
-
-// The disk space that the segments with these copies would take.
-fn World.blocks_of(self, copies: [TapeCopy]) -> Int {
-  by_segment(copies).sum(twins => @rounded_up(twins[0].size))
-}
-
-fn World.are_flawed(self, copies: [TapeCopy]) -> Bool { copies.all(entry => @is_flawed(entry)) }
-
-// Which of a segment's copies are read to get its bytes: the preferred one, and the other if that's
-// damaged.
-fn World.tried(self, fs: FileSystem, copies: [TapeCopy], repacked: Size? = none) -> List<TapeCopy> {
-  order = in_reading_order(fs, copies, repacked)
-  if @is_flawed(order[0]) { order } else { [order[0]] }
-}
-
-fn in_reading_order(fs: FileSystem, copies: [TapeCopy], repacked: Size? = none) -> List<TapeCopy> {
-  copies.sorted_by(entry => {
-    (not fs.tapes()[entry.tape].is_mounted, entry.tape != repacked, entry.tape, entry.position)
-  })
-}
-
-// Returns the copies of these segments that have gone stale as damaged, and checks that they're the
-// right ones for a call that needed the segments from tape, and would try their copies in this
-// order.
-fn World.expect_damage_found(
-  edit self,
-  was: FileSystem,
-  segments: [List<TapeCopy>],
-  tried: [TapeCopy],
-  has_read_all: Bool,
-) -> List<TapeCopy> {
-  // A call that fails may only have got to the first few.
-  var bytes_read = @activity_since(was).bytes_read
-  for entry in tried {
-    if bytes_read > 0 and @is_flawed(entry) { @found_damaged.add(entry) }
-    bytes_read -= entry.size
-  }
-
-  stale = stale_in(@fs)
-  var found = List<TapeCopy>()
-  for copies in segments {
-    for entry in copies {
-      if stale.has(TapeCopy { ..entry, staleness: :damaged }) {
-        expect not @are_flawed(copies) and @found_damaged.has(entry)
-        found.push(entry)
-      } else if @is_flawed(entry) and tried.has(entry) {
-        expect not has_read_all
-      }
-    }
-  }
-
-  found
-}
-
-fn end_in_file(entry: TapeCopy) -> Int { entry.label.offset + entry.size }
-
-fn World.expect_spares_kept(self, was: FileSystem) {
-  expect blank_tapes(@fs) >= min(blank_tapes(was), @spare_tapes())
-}
-
-// Checks that exactly these copies have become stale since, each for its reason.
-fn World.expect_newly_stale(
-  self,
-  was: FileSystem,
-  copies: [TapeCopy],
-  why: fn(TapeCopy) -> Staleness,
-) {
-  stale = stale_in(was) + copies.map(entry => TapeCopy { ..entry, staleness: why(entry) })
-  expect stale_in(@fs) == stale.sorted_by(entry => (entry.tape, entry.position))
 }
 
 // Makes a call that changes a range of a file and leaves it with these bytes, unless it has to be
@@ -315,27 +169,6 @@ fn World.read(edit self, requests: [Request]) {
   }
 }
 
-fn total_size(copies: [TapeCopy]) -> Int { copies.sum(entry => entry.size) }
-
-fn on_tape(copies: [TapeCopy], tape: Size) -> List<TapeCopy> {
-  copies.filter(entry => entry.tape == tape)
-}
-
-fn unmounted(fs: FileSystem, tapes: Set<Size>) -> Int {
-  tapes.count(tape => not fs.tapes()[tape].is_mounted)
-}
-
-// Checks that the drives have only read these copies since, with no mount that could be saved, and
-// that no tape was wound back more than once.
-fn World.expect_one_pass(self, was: FileSystem, copies: [TapeCopy]) {
-  tapes = tapes_in(copies)
-  spent = @activity_since(was)
-  expect spent.mounts == unmounted(was, tapes)
-  expect spent.rewinds <= tapes.size - unmounted(was, tapes)
-  expect spent.bytes_read == total_size(copies)
-  expect spent.bytes_written == 0
-}
-
 fn World.migrate(edit self, free_target: Size, idle_days: Int) {
   was = copy @fs
   cold = @files.keys().filter(path => @today - @files[path].last_used >= idle_days)
@@ -430,10 +263,6 @@ fn World.uncopied_bytes(self, fs: FileSystem, path: Str) -> Int {
     - by_segment(copies_in(fs, path))
       .filter(copies => copies.size == @config.copies or sole_copies(fs, path).has(copies[0]))
       .sum(copies => copies[0].size)
-}
-
-fn World.new_copies(self, was: FileSystem, path: Str) -> List<TapeCopy> {
-  copies_in(@fs, path).filter(entry => not copies_in(was, path).has(entry))
 }
 
 fn World.copied_files(self, was: FileSystem) -> List<Text> {
@@ -944,13 +773,6 @@ fn World.expect_tapes_accounted_for(self, current: [TapeCopy]) {
 
     expect end == usage.used_bytes and end <= @config.tape_size
     expect usage.stale_bytes == total_size(on_tape(stale, usage.tape))
-  }
-}
-
-fn World.damage(edit self, tape: Size, position: Size) {
-  @fs.damage_tape(tape, position)
-  if @flaws.add((tape, position)) and position < @fs.tapes()[tape].used_bytes {
-    @late_flaws.add((tape, position))
   }
 }
 
