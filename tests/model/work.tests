@@ -1,16 +1,17 @@
 // Draws random work, and has each call made and checked against the model in world.tests. The disk
 // and the tapes are small enough to fill up.
-import hsm {
-  Config, Error, FileSystem, Label, Migration, Percent, Policy, Reason, Request, Scrub, TapeCopy,
-}
+import hsm { Config, Error, FileSystem, Label, Migration, Percent, Policy, Request, TapeCopy }
 import random { Rng }
-import ../helpers {
-  blank_tapes, day, fit_as_largest, pattern, places, room_for_repack, room_on, tapes_in, tapes_of,
-}
+import ../helpers { blank_tapes, day, fit_as_largest, room_for_repack, room_on, tapes_in, tapes_of }
+import ./audit { check_everything }
+import ./changes { check_remove, check_rename, check_resize, check_write }
 import ./copies {
-  by_segment, copies_in, covers, end_in_file, in_reading_order, on_tape, sole_copies, stale_in,
-  total_size, unmarked, unmounted,
+  by_segment, copies_in, covers, in_reading_order, on_tape, sole_copies, stale_in, total_size,
+  unmounted,
 }
+import ./eviction { check_evict }
+import ./reading { check_read }
+import ./scrubbing { check_scrub }
 import ./world { PlainFile, World }
 
 const paths: List<Text> = ["x/a", "x/b", "x/c", "y/d", "y/e", "f"]
@@ -25,148 +26,6 @@ fn World.usable_room(self, fs: FileSystem) -> List<Int> {
   begun = fs.tapes().filter(usage => usage.used_bytes > 0)
   begun.map(usage => room_on(fs, usage.tape))
     + List.filled(max(blank_tapes(fs) - @spare_tapes(), 0), Int(@config.tape_size))
-}
-
-// Makes a call that changes a range of a file and leaves it with these bytes, unless it has to be
-// refused. The model is then left as it was, so the audit would notice a change that was half made.
-fn World.change(
-  edit self,
-  path: Str,
-  start: Int,
-  end: Int,
-  take bytes: List<u8>,
-  call: fn(edit FileSystem) fails Error,
-) {
-  was = copy @fs
-  outdated = copies_in(was, path).filter(
-    entry => start < end and start < @segment_end(entry.label.offset) and entry.label.offset < end
-  )
-  sole = sole_copies(was, path)
-  left_on_tape = sole.filter(entry => not outdated.has(entry))
-  recalled = by_segment(
-    sole.filter(
-      entry => outdated.has(entry) and (entry.label.offset < start or end < end_in_file(entry))
-    )
-  )
-  needed = @rounded_up(bytes.size) - @blocks_of(left_on_tape) - was.info(path).disk_bytes
-  refusals: List<Reason> = if needed > was.free_bytes() {
-    [:disk_full(needed)]
-  } else if recalled.first_where(copies => @are_flawed(copies)) is some(lost) {
-    lost.map(entry => Reason.damaged(entry.tape))
-  } else {
-    []
-  }
-
-  // Recalling one segment can change which tapes are mounted for the next.
-  var tried = List<TapeCopy>(), midway = copy was
-  for copies in recalled {
-    tried.append(@tried(midway, copies))
-    _ = midway.read(path, copies[0].label.offset, 1, day(0)) catch _ { break }
-  }
-
-  call(edit @fs) catch error {
-    expect error.path == path and refusals.has(error.reason)
-    found = @expect_damage_found(was, recalled, tried, false)
-    expect copies_in(@fs, path) == copies_in(was, path).filter(entry => not found.has(entry))
-    @expect_newly_stale(was, found, _ => :damaged)
-    expect @fs.free_bytes() <= was.free_bytes()
-    return
-  }
-
-  expect refusals.is_empty() and sole_copies(@fs, path) == left_on_tape
-  expect copies_in(@fs, path) == copies_in(was, path).filter(entry => not outdated.has(entry))
-  expect @activity_since(was).bytes_read == total_size(tried)
-  found = @expect_damage_found(was, recalled, tried, true)
-  @expect_newly_stale(was, outdated, entry => if found.has(entry) {
-    :damaged
-  } else if entry.label.offset < bytes.size {
-    :changed
-  } else {
-    :deleted
-  })
-
-  @files[path].bytes = bytes
-  @files[path].last_used = @today
-}
-
-fn World.write(edit self, path: Str, offset: Size, size: Size) {
-  now = day(@today)
-  written = pattern(@today, size)
-  var bytes = copy @files[path].bytes
-  start = min(offset, bytes.size)
-  bytes.grow_to(offset + size, 0)
-  for i, byte in written { bytes[offset + i] = byte }
-  @change(path, start, offset + size, bytes, (edit fs) => fs.write(path, offset, written, now))
-}
-
-fn World.resize(edit self, path: Str, size: Size) {
-  now = day(@today)
-  var bytes = copy @files[path].bytes
-  (start, end) = (min(bytes.size, size), max(bytes.size, size))
-  bytes.grow_to(size, 0)
-  bytes.truncate(size)
-  @change(path, start, end, bytes, (edit fs) => fs.resize(path, size, now))
-}
-
-fn World.remove(edit self, path: Str) {
-  was = copy @fs
-  @fs.remove(path)
-  _ = @files.swap_remove(path)
-  @expect_newly_stale(was, copies_in(was, path), _ => :deleted)
-  expect @fs.activity() == was.activity()
-}
-
-fn World.rename(edit self, from: Str, to: Str) {
-  was = copy @fs
-  @fs.rename(from, to)
-  file = @files.swap_remove(from) else panic("the model has each file")
-  @files[to] = file
-  expect copies_in(@fs, to) == copies_in(was, from)
-  expect @fs.activity() == was.activity()
-}
-
-fn World.read(edit self, requests: [Request]) {
-  was = copy @fs
-  var recalled = List<List<TapeCopy>>(), damaged = List<Error>()
-  for request in requests {
-    @files[request.path].last_used = @today
-    for copies in by_segment(sole_copies(was, request.path)) {
-      end = min(request.offset + request.size, end_in_file(copies[0]))
-      if end <= max(request.offset, copies[0].label.offset) { continue }
-      recalled.push_unique(copies)
-      if @are_flawed(copies) {
-        damaged.append(copies.map(entry => Error {
-          path: request.path,
-          reason: :damaged(entry.tape),
-        }))
-      }
-    }
-  }
-
-  tried = in_reading_order(was, recalled.flat_map(copies => @tried(was, copies)))
-  results = @fs.read_many(requests, day(@today)) catch error {
-    expect damaged.has(error) and @activity_since(was).bytes_written == 0
-    expect @activity_since(was).mounts <= unmounted(was, tapes_in(tried))
-    found = @expect_damage_found(was, recalled, tried, false)
-    @expect_newly_stale(was, found, _ => :damaged)
-    return
-  }
-
-  expect damaged.is_empty()
-  found = @expect_damage_found(was, recalled, tried, true)
-  @expect_newly_stale(was, found, _ => :damaged)
-  for at, request in requests {
-    bytes = @files[request.path].bytes
-    expect results[at] == bytes[min(request.offset, bytes.size)..].first_items(request.size)
-  }
-
-  @expect_one_pass(was, tried)
-
-  // A recalled segment is only left off the disk if there's no room for it.
-  for path in @files.keys() {
-    expect sole_copies(@fs, path)
-      .all(entry => not tried.has(entry) or @rounded_up(entry.size) > @fs.free_bytes())
-  }
 }
 
 fn World.migrate(edit self, free_target: Size, idle_days: Int) {
@@ -360,32 +219,6 @@ fn World.expect_few_mounts(self, was: FileSystem, released: [TapeCopy]) {
   expect spent.rewinds <= min(tapes.size, @config.drive_count)
   expect spent.bytes_read == total_size(released)
   expect stale_in(@fs) == stale_in(was)
-}
-
-fn World.evict(edit self, named: [Text]) {
-  was = copy @fs
-  freed = @fs.evict(named)
-  var compared = List<TapeCopy>(), released = List<TapeCopy>()
-  for path in @files.keys() {
-    (before, sole) = (copies_in(was, path), sole_copies(was, path))
-
-    // A segment past the header leaves the disk if it has all its copies, and none is damaged.
-    for copies in by_segment(before) {
-      if not named.has(path) or copies[0].label.offset == 0 { continue }
-      if sole.has(copies[0]) or copies.size < @config.copies { continue }
-      compared.extend(copies)
-      if not copies.any(entry => @is_flawed(entry)) { released.extend(copies) }
-    }
-
-    expect sole_copies(@fs, path) == before.filter(entry => sole.has(entry) or released.has(entry))
-    expect copies_in(@fs, path)
-      == before.filter(entry => not (compared.has(entry) and @is_flawed(entry)))
-  }
-
-  expect freed == released.sum(entry => @rounded_up(entry.size)) / @config.copies
-  expect @fs.free_bytes() == was.free_bytes() + freed
-  @expect_newly_stale(was, compared.filter(entry => @is_flawed(entry)), _ => :damaged)
-  @expect_one_pass(was, compared)
 }
 
 // What a repack did with one of its tape's current copies.
@@ -609,173 +442,6 @@ fn World.expect_repacking_ends(self, edit rng: Rng, share: Percent) {
   expect fs.worth_repacking(share) == []
 }
 
-fn World.scrub(edit self, tape: Size) {
-  was = copy @fs
-  report = @fs.scrub(tape)
-  expect @fs.free_bytes() == was.free_bytes()
-  @expect_spares_kept(was)
-
-  var expected = Scrub {}, read = List<TapeCopy>()
-  for path in @files.keys().sorted() {
-    match @expect_scrubbed(was, tape, path, edit read) {
-      :lost => expected.lost.push(path)
-      :unmended => expected.unmended.push(path)
-      :mended => expected.mended.push(path)
-      :sound => {}
-    }
-  }
-
-  expect report == expected
-  @found_damaged.extend(read.filter(entry => @is_flawed(entry)))
-  if report == Scrub {} {
-    @expect_one_pass(was, read)
-  } else {
-    @expect_two_mounts_at_most(was, read)
-  }
-}
-
-type Outcome = lost | unmended | mended | sound
-
-// Checks what a scrub did with one file's copies, and adds those that it had to read to a list.
-fn World.expect_scrubbed(
-  self,
-  was: FileSystem,
-  tape: Size,
-  path: Str,
-  edit read: List<TapeCopy>,
-) -> Outcome {
-  (before, after) = (by_segment(copies_in(was, path)), copies_in(@fs, path))
-  sole = sole_copies(was, path)
-  expect @fs.info(path) == was.info(path)
-  expect after.all(entry => before.any(copies => copies[0].label.offset == entry.label.offset))
-  var is_lost = false, is_short = false
-  for copies in before {
-    now = after.filter(entry => entry.label.offset == copies[0].label.offset)
-    checked = copies.first_where(entry => entry.tape == tape) else {
-      expect now == copies
-      continue
-    }
-
-    read.extend(if sole.has(checked) and @is_flawed(checked) { copies } else { [checked] })
-    if sole.has(checked) and @are_flawed(copies) {
-      expect now == copies
-      is_lost = true
-      continue
-    }
-
-    expect now.has(checked) == not @is_flawed(checked)
-    expect copies.all(entry => entry == checked or now.has(entry) or @found_damaged.has(entry))
-    if now.size < @config.copies {
-      @expect_no_room(checked.size, tapes_in(now))
-      is_short = true
-    }
-  }
-
-  added = @new_copies(was, path)
-  expect added.all(entry => entry.label.path == path and not @is_flawed(entry))
-  if is_lost {
-    :lost
-  } else if is_short {
-    :unmended
-  } else if added.is_empty() {
-    :sound
-  } else {
-    :mended
-  }
-}
-
-// A tape is mounted once to be read and once to be written, or twice if it's only written.
-fn World.expect_two_mounts_at_most(self, was: FileSystem, read: [TapeCopy]) {
-  grown = @fs.tapes().filter(usage => usage.used_bytes > was.tapes()[usage.tape].used_bytes)
-  written = Set.of(grown.map(usage => usage.tape))
-  spent = @activity_since(was)
-  expect spent.mounts
-    <= tapes_in(read).size + written.size + written.difference(tapes_in(read)).size
-  expect spent.bytes_read <= total_size(read)
-}
-
-// Checks that no tape that migration may use, apart from these, has room for a copy.
-fn World.expect_no_room(self, size: Size, apart_from: Set<Size>) {
-  expect blank_tapes(@fs) <= @spare_tapes()
-  expect @fs.tapes().all(usage => {
-    usage.used_bytes == 0 or apart_from.has(usage.tape) or room_on(@fs, usage.tape) < size
-  })
-}
-
-// Reads each segment of a file, in a copy of the file system, so that the model's stubs stay stubs.
-fn World.expect_contents(self, path: Str) {
-  var fs = copy @fs
-  bytes = @files[path].bytes
-  sole = sole_copies(@fs, path)
-  expect fs.info(path).disk_bytes == @rounded_up(bytes.size) - @blocks_of(sole)
-  for start in @segment_starts(path) {
-    size = @segment_end(start) - start
-    copies = sole.filter(entry => entry.label.offset == start)
-    if not copies.is_empty() and @are_flawed(copies) {
-      expect fs.read(path, start, size, day(0)) fails error
-        and copies.any(entry => error.reason == :damaged(entry.tape))
-    } else {
-      expect fs.read(path, start, size, day(0)) == bytes[start..].first_items(size)
-    }
-  }
-}
-
-fn World.is_at_risk(self, path: Str) -> Bool {
-  by_segment(sole_copies(@fs, path))
-    .any(copies => copies.count(entry => not @found_damaged.has(entry)) < @config.copies)
-}
-
-// What has to be true after every step.
-fn World.audit(self) {
-  var disk_bytes = 0, current = List<TapeCopy>()
-  for path, file in @files {
-    info = @fs.info(path)
-    expect info.size == file.bytes.size and info.last_used == day(file.last_used)
-    expect min(@rounded_up(info.size), @config.header_size)
-      <= info.disk_bytes
-      <= @rounded_up(info.size)
-    expect @fs.header(path) == file.bytes.first_items(@config.header_size)
-    @expect_contents(path)
-
-    // A segment's copies are on different tapes, and only damage leaves it with some but not all.
-    listed = places(@fs, path)
-    expect listed.is_sorted() and Set.of(listed).size == listed.size
-    for copies in by_segment(copies_in(@fs, path)) {
-      expect copies.size == @config.copies or (copies.size == 1 and not @flaws.is_empty())
-    }
-
-    disk_bytes += info.disk_bytes
-    current.append(copies_in(@fs, path))
-  }
-
-  expect @fs.files_at_risk() == @files.keys().filter(path => @is_at_risk(path)).sorted()
-  for entry in @files.keys().flat_map(path => @fs.copies_of(path)) + @fs.stale_copies() {
-    was_read = @found_damaged.has(TapeCopy { ..unmarked(entry), staleness: none })
-    expect entry.is_found_damaged == (was_read or entry.staleness == :damaged)
-  }
-
-  expect disk_bytes + @fs.free_bytes() == @config.disk_size
-  expect @fs.tapes().count(usage => usage.is_mounted) <= @config.drive_count
-  @expect_tapes_accounted_for(current)
-}
-
-// Every byte of every tape is in one file's current copy or in one stale copy, and never in both.
-fn World.expect_tapes_accounted_for(self, current: [TapeCopy]) {
-  stale = stale_in(@fs)
-  expect stale.all(entry => entry.staleness != :damaged or @is_flawed(entry))
-  expect current.all(entry => entry.staleness is none)
-  for usage in @fs.tapes() {
-    var end = 0
-    for entry in on_tape(current + stale, usage.tape).sorted_by(entry => entry.position) {
-      expect entry.position == end
-      end += entry.size
-    }
-
-    expect end == usage.used_bytes and end <= @config.tape_size
-    expect usage.stale_bytes == total_size(on_tape(stale, usage.tape))
-  }
-}
-
 // Damage at random positions seldom hits both of a segment's copies, or several that one call
 // reads.
 fn World.damage_copies(edit self, edit rng: Rng, path: Str) {
@@ -787,9 +453,14 @@ fn World.damage_copies(edit self, edit rng: Rng, path: Str) {
 // Reads some files whole, and then evicts them. Damage seldom falls between the two by chance.
 fn World.run_job(edit self, edit rng: Rng, has_faults: Bool) {
   inputs = @files.keys().filter(_ => rng.below(2) == 0)
-  @read(inputs.map(path => Request { path, offset: 0, size: @files[path].bytes.size }))
+  check_read(edit self, inputs.map(path => Request {
+    path,
+    offset: 0,
+    size: @files[path].bytes.size,
+  }))
+
   if has_faults and inputs.first() is some(path) { @damage_copies(edit rng, path) }
-  @evict(inputs)
+  check_evict(edit self, inputs)
 }
 
 fn World.step(edit self, edit rng: Rng, serial: Int, has_faults: Bool) {
@@ -800,11 +471,11 @@ fn World.step(edit self, edit rng: Rng, serial: Int, has_faults: Bool) {
   }
 
   match rng.below(22) {
-    0..=3 => @write(path, rng.below(30), 1 + rng.below(24))
-    4 => @resize(path, rng.below(50))
+    0..=3 => check_write(edit self, path, rng.below(30), 1 + rng.below(24))
+    4 => check_resize(edit self, path, rng.below(50))
     5..=8 => {
       names = @files.keys()
-      @read(List.filled_by(1 + rng.below(4), _ => Request {
+      check_read(edit self, List.filled_by(1 + rng.below(4), _ => Request {
         path: names[rng.below(names.size)],
         offset: rng.below(45),
         size: rng.below(20),
@@ -813,7 +484,11 @@ fn World.step(edit self, edit rng: Rng, serial: Int, has_faults: Bool) {
     9..=12 => @migrate(@fs.free_bytes() + rng.below(60), rng.below(4))
     13 => {
       new_path = paths[rng.below(paths.size)]
-      if @files.has(new_path) { @remove(path) } else { @rename(path, new_path) }
+      if @files.has(new_path) {
+        check_remove(edit self, path)
+      } else {
+        check_rename(edit self, path, new_path)
+      }
     }
     14 => {
       @repack(rng.below(@config.tape_count))
@@ -823,11 +498,11 @@ fn World.step(edit self, edit rng: Rng, serial: Int, has_faults: Bool) {
     }
     15 | 16 => {
       tapes = tapes_of(@fs, path) + [Size(rng.below(@config.tape_count))]
-      @scrub(tapes[rng.below(tapes.size)])
+      check_scrub(edit self, tapes[rng.below(tapes.size)])
     }
     17 => {
       names = @files.keys()
-      @evict(List.filled_by(rng.below(8), _ => names[rng.below(names.size)]))
+      check_evict(edit self, List.filled_by(rng.below(8), _ => names[rng.below(names.size)]))
     }
     18 => @run_job(edit rng, has_faults)
     19 => if has_faults { @damage_copies(edit rng, path) }
@@ -871,12 +546,12 @@ fn run_random_work(seed: u32, has_faults: Bool, copies: Int) {
   for folder in ["x", "y"] { world.fs.make_folders(folder) }
   for serial in 0..100 {
     world.step(edit rng, serial, has_faults)
-    world.audit()
+    check_everything(world)
   }
 
   for path in world.files.keys() {
     for offset in 0..60 by config.block_size {
-      world.read([Request { path, offset, size: config.block_size }])
+      check_read(edit world, [Request { path, offset, size: config.block_size }])
     }
   }
 }
