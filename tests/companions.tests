@@ -1,5 +1,5 @@
 import hsm { Config, FileSystem, Migration }
-import ./helpers { add_file, day, make_room, small, small_system, tapes_of }
+import ./helpers { add_file, day, free_more, make_room, small, small_system, tapes_of }
 
 // These rank as run/sea, other/ice, run/air.
 fn sample(config: Config = small) -> FileSystem {
@@ -10,10 +10,6 @@ fn sample(config: Config = small) -> FileSystem {
   add_file(edit fs, "run/about", 3, day(0))
   add_file(edit fs, "run/log", 12, day(99))
   fs
-}
-
-fn free_more(edit fs: FileSystem, bytes: Size) -> Migration {
-  make_room(edit fs, fs.free_bytes() + bytes)
 }
 
 test "a file's cold companions are copied beside it, and keep their blocks" {

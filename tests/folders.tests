@@ -9,11 +9,11 @@ fn sample() -> FileSystem {
   fs
 }
 
-fn names(fs: FileSystem, path: Str) -> List<Text> { fs.list(path).map(entry => entry.name) }
+fn listing(fs: FileSystem, path: Str) -> List<Text> { fs.list(path).map(entry => entry.name) }
 
 test "a folder is listed in order of name, however its path is spelled" {
   fs = sample()
-  expect names(fs, each("runs/1990", "/runs/1990/", "runs//1990")) == ["air.nc", "sea.nc"]
+  expect listing(fs, each("runs/1990", "/runs/1990/", "runs//1990")) == ["air.nc", "sea.nc"]
   expect fs.list(each("", "/")) == [hsm.Entry { name: "runs", kind: :folder }]
   expect fs.info("runs/1990/air.nc").last_used == day(2)
 }
@@ -22,19 +22,19 @@ test "making folders that exist keeps what's in them" {
   var fs = sample()
   fs.make_folders("runs/1990/été")
   fs.create("runs/1990/été/glacé/", day(3))
-  expect names(fs, "runs/1990") == ["air.nc", "sea.nc", "été"]
-  expect names(fs, "runs/1990/été") == ["glacé"]
+  expect listing(fs, "runs/1990") == ["air.nc", "sea.nc", "été"]
+  expect listing(fs, "runs/1990/été") == ["glacé"]
 }
 
 test "a folder is moved with all that's in it" {
   var fs = sample()
   fs.rename("runs/1990", "old")
   fs.rename("old/sea.nc", "runs/ocean.nc")
-  expect names(fs, "old") == ["air.nc"] and names(fs, "runs") == ["ocean.nc"]
+  expect listing(fs, "old") == ["air.nc"] and listing(fs, "runs") == ["ocean.nc"]
   fs.remove("old/air.nc")
   fs.remove("old")
   fs.remove("runs/ocean.nc")
-  expect names(fs, "/") == ["runs"] and names(fs, "runs") == []
+  expect listing(fs, "/") == ["runs"] and listing(fs, "runs") == []
 }
 
 test "a refusal says why, and changes nothing" {

@@ -42,6 +42,10 @@ pub fn make_room(edit fs: FileSystem, free_target: Size) -> Migration {
   fs.migrate(Policy { free_target, min_idle: 24h * 30 }, day(100))
 }
 
+pub fn free_more(edit fs: FileSystem, bytes: Size) -> Migration {
+  make_room(edit fs, fs.free_bytes() + bytes)
+}
+
 pub fn read_whole(edit fs: FileSystem, path: Str) -> List<u8> { fs.read(path, 0, 1 << 56, day(0)) }
 
 pub fn tapes_in(copies: [TapeCopy]) -> Set<Size> { Set.of(copies.map(entry => entry.tape)) }
@@ -96,6 +100,7 @@ pub fn fifty_files(config: Config = decimal) -> FileSystem {
 
 pub fn names(from: Int, to: Int) -> List<Text> { List.filled_by(to - from, n => "f{from + n}") }
 
+// Takes every cold file, on a disk that's no larger than `decimal`'s.
 pub fn migrate_all(edit fs: FileSystem) -> Migration { make_room(edit fs, decimal.disk_size) }
 
 // Adds files of 100 bytes, and migrates them together.

@@ -1,8 +1,8 @@
 // The order in which migration writes folders that already have files on tape.
-import hsm { Config, FileSystem, Migration }
-import ./helpers { add_file, add_stubs, day, decimal, make_room, pattern, read_whole, tapes_of }
-
-fn migrate_all(edit fs: FileSystem) -> Migration { make_room(edit fs, 1 << 56) }
+import hsm { Config, FileSystem }
+import ./helpers {
+  add_file, add_stubs, day, decimal, make_room, migrate_all, pattern, read_whole, tapes_of,
+}
 
 // Folder d(n) has a file of 100 bytes on tape n % 4. Each of those tapes begins with a filler,
 // which has to be too large for the tape before it. Tape 3 is mounted.
@@ -10,9 +10,9 @@ fn spread_folders(config: Config, folder_count: Size, filler: Size) -> FileSyste
   var fs = FileSystem.new(config)
   for tape in 0..4 {
     add_file(edit fs, "filler{tape}/a", filler, day(0))
-    _ = migrate_all(edit fs)
+    _ = make_room(edit fs, config.disk_size)
     for n in tape..folder_count by 4 { add_file(edit fs, "d{n}/first", 100, day(0)) }
-    _ = migrate_all(edit fs)
+    _ = make_room(edit fs, config.disk_size)
   }
 
   fs
@@ -33,7 +33,7 @@ test "a thousand folders rejoin four tapes, with two mounts of each at most" {
 
   paths = add_seconds(edit fs, 1000)
   before = fs.activity()
-  expect migrate_all(edit fs).migrated == paths
+  expect make_room(edit fs, config.disk_size).migrated == paths
   expect fs.activity().mounts - before.mounts <= 8
   for n, path in paths { expect tapes_of(fs, path) == [n % 4] }
 }

@@ -1,7 +1,7 @@
 import hsm { Config, Error, FileSystem, Migration }
 import ./helpers {
-  add_file, blank_tapes, day, decimal, fifty_files, make_room, migrate_all, names, pattern,
-  read_whole, tapes_of, used_bytes,
+  add_file, blank_tapes, day, decimal, fifty_files, free_more, make_room, migrate_all, names,
+  pattern, read_whole, tapes_of, used_bytes,
 }
 
 test "migration leaves one tape blank" {
@@ -126,8 +126,7 @@ test "once damage has cost a spare, companions can count on that tape's room" {
   expect used_bytes(fs) == [0, 1000, 90, 0]
 
   for (path, size) in [("a/f", 280), ("a/g", 100)] { add_file(edit fs, path, size, day(0)) }
-  expect make_room(edit fs, fs.free_bytes() + 1)
-    == Migration { migrated: ["a/f"], companions: ["a/g"] }
+  expect free_more(edit fs, 1) == Migration { migrated: ["a/f"], companions: ["a/g"] }
   expect used_bytes(fs) == [0, 1000, 470, 0]
 }
 
