@@ -216,7 +216,7 @@ tests/model/ runs random work against a plain model, with one copy and with two,
 tests/names.tests does the same for changes to the names, and tests/repack_room.tests for repacks on crowded tapes with no spare. The choice among tapes, the order of writing and the limits on a config have example tests.
 
 ## Speed
-test/large.stet times a large archive, and takes an argument that scales it. With 20, on one core:
+bench/large.stet times a large archive, and takes an argument that scales it. With 20, on one core:
 
 | Work | One copy | Two copies |
 |-|-|-|
@@ -232,4 +232,4 @@ test/large.stet times a large archive, and takes an argument that scales it. Wit
 
 Whatever is on the disk or a tape takes up memory, and that run peaks at 13 GB, with two copies.
 
-test/strain.stet checks that migrating, scrubbing, recalling, removing and repacking don't slow down out of proportion with large folders, full tapes or damaged ones. test/scrubbing.sh checks that scrubs which each mend one flaw take at most three times as long as scrubs which find none, even in a folder of 200,000 files, where it's about twice. slow/all_scrubs.stet does that for all 1,000 of the folder's tapes, and `stet test --scripts` doesn't run it. Each `migrate` that has work to do looks at every file, as do `repack`, `scrub` and `files_at_risk`, and once the tapes are full, `migrate` looks at every tape for each eligible file.
+bench/strain.stet checks that migrating, scrubbing, recalling, removing and repacking don't slow down out of proportion with large folders, full tapes or damaged ones. test/scrubbing.sh checks that scrubs which each mend one flaw take at most three times as long as scrubs which find none, even in a folder of 200,000 files, where it's about twice. slow/all_scrubs.sh does that for all 1,000 of the folder's tapes, and `stet test --scripts` doesn't run it. Each `migrate` that has work to do looks at every file, as do `repack`, `scrub` and `files_at_risk`, and once the tapes are full, `migrate` looks at every tape for each eligible file.

@@ -2,6 +2,7 @@
 // however the files are arranged.
 import hsm { Config, FileSystem, Policy }
 import random
+import ./timing { time_of }
 
 pub const file_count = 200_000
 const most_times_slower = 3
@@ -14,11 +15,8 @@ pub data Situation {
   scrubbed_tapes: Size = 40,
 }
 
-fn time_scrub(edit fs: FileSystem, tape: Size, mended: Size) -> Duration {
-  start = Clock.monotonic()
-  report = fs.scrub(tape)
-  if report.mended.size != mended { panic("a scrub mended the wrong number of files") }
-  Clock.monotonic() - start
+fn check_scrub(edit fs: FileSystem, tape: Size, mended: Size) {
+  if fs.scrub(tape).mended.size != mended { panic("a scrub mended the wrong number of files") }
 }
 
 pub fn Situation.check(self) {
@@ -53,8 +51,8 @@ pub fn Situation.check(self) {
   // The two take turns, so that a busy machine holds them both up alike.
   var checking = 0s, mending = 0s
   for tape in 0..@scrubbed_tapes {
-    checking += time_scrub(edit sound, tape, 0)
-    mending += time_scrub(edit flawed, tape, 1)
+    checking += time_of(() => check_scrub(edit sound, tape, 0))
+    mending += time_of(() => check_scrub(edit flawed, tape, 1))
   }
 
   Console.print("{mending.ms()} ms with flaws, and {checking.ms()} ms without, in {self}")

@@ -5,8 +5,6 @@ const kib = 1024
 const mib = 1024 * kib
 const years = [1990, 1991, 1992, 1993]
 
-fn day(number: Int) -> Moment { Moment.epoch() + 24h * number }
-
 // A line that describes the data, and then the data.
 fn model_output(title: Str, size: Size) -> List<u8> {
   var bytes = concat(["{title}\n"])
@@ -47,7 +45,8 @@ fn main() {
   })
 
   Console.print("Running four years of the model:")
-  for at, year in years { run_model(edit fs, year, day(60 * at)) }
+  start = Moment.epoch()
+  for at, year in years { run_model(edit fs, year, start + 24h * 60 * at) }
 
   Console.print("\nThe stubs of 1990:")
   before = fs.activity()
@@ -61,7 +60,7 @@ fn main() {
     for path in paths { requests.push(Request { path, offset, size: 100 }) }
   }
 
-  samples = fs.read_many(requests, day(200))
+  samples = fs.read_many(requests, start + 24h * 200)
   mounts = fs.activity().mounts - before.mounts
   recalled = fs.activity().bytes_read - before.bytes_read
   Console.print("  {samples.size} reads took {mounts} mounts, and recalled {recalled / kib} KiB.")

@@ -1,5 +1,5 @@
 #!/bin/sh
-# A .stet script isn't optimized, and bench/filling.stet's limits are for code that is.
+# This program's limit on time is for an optimized build.
 set -e
 stet build bench/filling.stet -o tmp/filling
 tmp/filling

@@ -1,7 +1,5 @@
 import hsm { Config, FileSystem, Migration, Policy, Staleness, TapeCopy }
 
-pub fn day(number: Int) -> Moment { Moment.epoch() + 24h * number }
-
 // A file's segments start at 0, 4, 12, 20 and so on.
 pub const small = Config {
   disk_size: 200,

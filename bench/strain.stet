@@ -1,6 +1,8 @@
 // Checks that no call's time grows much faster than the archive, whatever state that's in. Each is
 // compared with the time that it took to write the files, so the machine's speed doesn't matter.
 import hsm { Config, FileSystem, Policy, Request }
+import ../tests/helpers { day }
+import ./timing { time_of }
 
 const file_count = 20_000
 const largest_file = 256
@@ -23,14 +25,6 @@ data Situation {
   wanted: Size,
   // How much of the start of each tape is damaged.
   damaged_percent: Size,
-}
-
-fn day(number: Int) -> Moment { Moment.epoch() + 24h * number }
-
-fn time_of<E>(work: fn() fails E) -> Duration fails E {
-  start = Clock.monotonic()
-  work()
-  Clock.monotonic() - start
 }
 
 fn Situation.check(self) {

@@ -2,25 +2,19 @@
 // of data, which is 256 MiB in large files and then 50,000 small files.
 import hsm { Config, FileSystem, Policy, Request }
 import random
+import ../tests/helpers { day }
+import ./timing { print_time_of }
 
 const mib = 1 << 20
-
-fn day(number: Int) -> Moment { Moment.epoch() + 24h * number }
 
 fn check(is_right: Bool, what: Str) {
   if not is_right { panic("wrong: {what}") }
 }
 
-fn timed<E>(title: Str, work: fn() fails E) fails E {
-  start = Clock.monotonic()
-  work()
-  Console.print("{(Clock.monotonic() - start).ms().with_commas().pad_start(7)} ms  {title}")
-}
-
 // Damages the first copy on each of up to ten tapes, if it has a twin, and then scrubs that tape.
 fn scrub_some(edit fs: FileSystem, copies: Size) {
   tapes = fs.tapes().filter(usage => usage.used_bytes > 0).first_items(10)
-  timed("scrub {tapes.size} tapes", () => {
+  print_time_of("scrub {tapes.size} tapes", () => {
     for usage in tapes {
       if copies == 2 { fs.damage_tape(usage.tape, 0) }
       report = fs.scrub(usage.tape)
@@ -28,14 +22,17 @@ fn scrub_some(edit fs: FileSystem, copies: Size) {
     }
   })
 
-  timed("list the files at risk", () => check(fs.files_at_risk().is_empty(), "none is at risk"))
+  print_time_of(
+    "list the files at risk",
+    () => check(fs.files_at_risk().is_empty(), "none is at risk"),
+  )
 }
 
 // Evicts files that have all their copies.
 fn evict_all(edit fs: FileSystem, paths: [Text]) {
   before = fs.activity()
   recalled = paths.sum(path => fs.info(path).disk_bytes - fs.header_size())
-  timed("evict {recalled / mib} MiB of {paths.size} files", () => {
+  print_time_of("evict {recalled / mib} MiB of {paths.size} files", () => {
     check(fs.evict(paths) == recalled, "only the headers are left")
   })
 
@@ -62,7 +59,7 @@ fn large_files(scale: Size, copies: Size) {
   // Each file is a different window on this noise.
   noise = rng.bytes(8 * mib + file_count)
   paths = List.filled_by(file_count, n => "runs/{n / 4}/{n % 4}.nc")
-  timed("write and migrate {8 * file_count} MiB", () => {
+  print_time_of("write and migrate {8 * file_count} MiB", () => {
     for n, path in paths {
       check(
         fs.migrate(Policy { free_target: 8 * mib, min_idle: 0s }, day(n)).shortfall == 0,
@@ -80,7 +77,7 @@ fn large_files(scale: Size, copies: Size) {
   picks = List.filled_by(1000 * scale, _ => (rng.below(file_count), rng.below(8 * mib - 100)))
   requests = picks.map(((n, offset)) => Request { path: paths[n], offset, size: 100 })
   mounts = fs.activity().mounts
-  timed("read {picks.size} scattered ranges in one batch", () => {
+  print_time_of("read {picks.size} scattered ranges in one batch", () => {
     results = fs.read_many(requests, now)
     for at, (n, offset) in picks { check(results[at] == noise[n + offset..][..100], "a range") }
   })
@@ -97,11 +94,11 @@ fn large_files(scale: Size, copies: Size) {
 
   stale = fs.worth_repacking()
   check(not stale.is_empty(), "the repacking report")
-  timed("repack {stale.size} tapes", () => {
+  print_time_of("repack {stale.size} tapes", () => {
     for usage in stale { fs.repack(usage.tape) }
   })
 
-  timed("read {3 * file_count} MiB back", () => {
+  print_time_of("read {3 * file_count} MiB back", () => {
     for n, path in paths {
       check(fs.read(path, 0, 8 * mib, now) == noise[n..][..3 * mib], path)
     }
@@ -123,7 +120,7 @@ fn small_files(scale: Size, copies: Size) {
 
   paths = List.filled_by(file_count, n => if n % 2 == 0 { "flat/{n}" } else { "deep/{n / 20}/{n}" })
   contents = List.filled_by(256, i => u8(i))
-  timed("create {file_count} files", () => {
+  print_time_of("create {file_count} files", () => {
     for n, path in paths {
       fs.make_folders(path.cut_last('/').0)
       fs.create(path, day(n % 1000))
@@ -131,18 +128,18 @@ fn small_files(scale: Size, copies: Size) {
     }
   })
 
-  timed(
+  print_time_of(
     "list a folder of {file_count / 2}",
     () => check(fs.list("flat").size == file_count / 2, "list"),
   )
   for title in ["migrate the first of them", "migrate one more"] {
-    timed(title, () => {
+    print_time_of(title, () => {
       report = fs.migrate(Policy { free_target: fs.free_bytes() + 1, min_idle: 0s }, day(1000))
       check(report.migrated.size == 1, title)
     })
   }
 
-  timed("migrate the rest", () => {
+  print_time_of("migrate the rest", () => {
     report = fs.migrate(Policy { free_target: 192 * file_count, min_idle: 0s }, day(1000))
     check(report.migrated.size == file_count - 2 and report.shortfall == 0, "the rest")
   })
@@ -150,7 +147,7 @@ fn small_files(scale: Size, copies: Size) {
   scrub_some(edit fs, copies)
 
   before = fs.activity()
-  timed("read every header", () => {
+  print_time_of("read every header", () => {
     for path in paths {
       check(fs.read(path, 0, 64, day(1000)) == contents[..64], path)
     }
@@ -158,14 +155,14 @@ fn small_files(scale: Size, copies: Size) {
 
   check(fs.activity() == before, "headers need no tape")
   requests = paths.map(path => Request { path, offset: 0, size: 256 })
-  timed("recall them all in one batch", () => {
+  print_time_of("recall them all in one batch", () => {
     results = fs.read_many(requests, day(1000))
     check(results.all(bytes => bytes == contents), "the batch")
   })
 
   evict_all(edit fs, paths)
   _ = fs.read_many(requests, day(1000))
-  timed("remove them all", () => {
+  print_time_of("remove them all", () => {
     for path in paths { fs.remove(path) }
   })
 
