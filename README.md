@@ -17,7 +17,7 @@ fn main() {
 
   later = written + 24h * 90
   report = fs.migrate(Policy { free_target: 12 * mib, min_idle: 24h * 30 }, later)
-  Console.print(report.migrated.join(", "))  // runs/1990/ocean.nc
+  Console.print(report.migrated.join(", "))        // runs/1990/ocean.nc
   Console.print("{report.shortfall} bytes short")  // 0 bytes short
 
   // This recalls one segment, which joins the 4 KiB header on the disk.

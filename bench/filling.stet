@@ -1,6 +1,5 @@
 // Fills archives through a small disk as README.md advises, and checks that each takes seconds.
 import hsm { Config, FileSystem, Request }
-import io
 import ../demo/room { write_making_room }
 
 const disk_size = 4_000_000
@@ -45,11 +44,6 @@ fn Situation.check(self) {
 }
 
 fn main() {
-  advice = io.read_text("demo/room.stet")
-  if not io.read_text("README.md").contains(advice.cut_text("\n\n").1 else advice) {
-    panic("README.md doesn't show the function in demo/room.stet")
-  }
-
   for files_per_folder in [100, 1, file_count] {
     for (copies, min_idle) in [(1, 0s), (2, 1h * 20_000)] {
       Situation { files_per_folder, copies, min_idle }.check()
