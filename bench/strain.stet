@@ -1,5 +1,6 @@
 // Checks that no call's time grows much faster than the archive, whatever state that's in. Each is
 // compared with the time that it took to write the files, so the machine's speed doesn't matter.
+// The argument is how many copies each segment gets.
 import hsm { Config, FileSystem, Policy, Request }
 import ../tests/helpers { day }
 import ./timing { time_of }
@@ -97,23 +98,31 @@ fn Situation.check_time<E>(self, call: Str, limit: Duration, work: fn() fails E)
   }
 }
 
-fn main() {
+fn main() -> u8 {
+  copies = match Env.args() {
+    [text] if text.to_int() is some(n) and 1 <= n <= 2 => n
+    else => {
+      Log.line("the argument is the number of copies, which is 1 or 2")
+      return 2
+    }
+  }
+
   for files_per_folder in [1, 100, file_count] {
     for (tape_percent, spare_tapes) in [(1, 0), (30, 0), (30, 1), (200, 0)] {
       for wanted in [1, 1000] {
         for damaged_percent in [0, 10] {
-          for copies in 1..=2 {
-            Situation {
-              files_per_folder,
-              tape_percent,
-              spare_tapes,
-              copies,
-              wanted,
-              damaged_percent,
-            }.check()
-          }
+          Situation {
+            files_per_folder,
+            tape_percent,
+            spare_tapes,
+            copies,
+            wanted,
+            damaged_percent,
+          }.check()
         }
       }
     }
   }
+
+  0
 }

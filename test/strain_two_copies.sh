@@ -1,3 +1,3 @@
 #!/bin/sh
 # This compares its times with one another, so it doesn't need an optimized build.
-stet run bench/strain.stet
+stet run bench/strain.stet 2
