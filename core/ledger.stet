@@ -34,12 +34,11 @@ pub type Ledger {
 }
 
 pub fn Ledger.new(library: Library) -> Ledger {
-  usage = library.usage()
   Ledger {
     tape_size: library.tape_size,
-    room: usage.map(tape => library.room_on(tape.tape)),
-    blanks_left: usage.count(tape => tape.used_bytes == 0) - library.spare_tapes,
-    filling: usage.filter(tape => tape.is_mounted).map(tape => tape.tape),
+    room: List.filled_by(library.tape_count(), tape => library.room_on(tape)),
+    blanks_left: library.blank_count - library.spare_tapes,
+    filling: library.mounted.sorted(),
   }
 }
 

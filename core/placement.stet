@@ -37,11 +37,10 @@ pub fn choose_tape(
   var emptiest: Size? = none, most_room = 0
   for tape in 0..tape_count {
     room = room_on(tape)
+    if room <= most_room { continue }
     if room >= size { return tape }
-    if room > most_room {
-      emptiest = tape
-      most_room = room
-    }
+    emptiest = tape
+    most_room = room
   }
 
   emptiest
