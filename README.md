@@ -101,7 +101,7 @@ The headroom comes after the write, so from the same state, this gets a write th
 1. A file is eligible if it has been idle for `min_idle`, and has more than its header on the disk.
 2. Files rank by size times idle time. The one that was created first wins a tie.
 3. Each chosen file is copied with its companions, onto one tape if any has room. They keep their blocks until their own turn.
-4. With one copy, when the tapes surely have room for all the chosen files, the folders that rejoin a tape are written together, one tape after another. If all the new copies rejoin in that way, and no damage is met, each tape is mounted at most twice: once to write, and once to compare. When there may not be room, the files get tape in rank order.
+4. With one copy, when the tapes surely have room for all the chosen files, the folders that can rejoin a tape which has some of their files are written together, one tape after another. If all the new copies rejoin in that way, and no damage is met, each tape is mounted at most twice: once to write, and once to compare. When there may not be room, the files get tape in rank order.
 5. Each copy is verified as it's written, and compared with the disk again just before its blocks are released, in one pass over the tapes. A bad one is written afresh.
 
 A change to a file makes only the changed segments' copies stale, and only those are copied again.
