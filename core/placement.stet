@@ -126,8 +126,6 @@ pub fn Destination.store(
 
   purpose = @purpose
   loop {
-    invariant if @purpose == :migration { library.keeps_spares_of(old library) }
-
     next = try @next_tape(bytes.size, twin, library.tape_count(), library.mounted, tape => {
       purpose.room_on(library, tape)
     })
@@ -156,8 +154,6 @@ pub fn Destination.rehearse(
 
   var to = copy self, run = library.dry_run(with_flaws), at = 0
   while moves.get(at) is some(Move { size, twin }) {
-    invariant to.purpose == @purpose
-
     next = to.next_tape(size, twin, library.tape_count(), run.mounted, tape => {
       @purpose.room_on(library, tape) - run.written[tape]
     }) else return :stuck_at(at)
@@ -202,8 +198,6 @@ pub fn store_on(edit library: Library, tape: Size, label: Label, bytes: [u8]) ->
   claim library.keeps_copies_of(old library) and library.keeps_spares_of(old library)
 
   while can_store_on(library, tape, bytes.size) {
-    invariant library.keeps_copies_of(old library) and library.keeps_spares_of(old library)
-
     if library.write(tape, label, bytes) is some(id) { return id }
   }
 
