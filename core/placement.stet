@@ -37,10 +37,12 @@ pub fn choose_tape(
   var emptiest: Size? = none, most_room = 0
   for tape in 0..tape_count {
     room = room_on(tape)
-    if room <= most_room { continue }
+    if room == 0 { continue }  // This is the usual case once the tapes are full.
     if room >= size { return tape }
-    emptiest = tape
-    most_room = room
+    if room > most_room {
+      emptiest = tape
+      most_room = room
+    }
   }
 
   emptiest
