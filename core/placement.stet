@@ -36,6 +36,9 @@ pub fn choose_tape(
 
   var emptiest: Size? = none, most_room = 0
   for tape in 0..tape_count {
+    // A tape with no room is never the emptiest, so a caller can rule one out by giving it 0.
+    invariant most_room >= 0 and if emptiest is some(best) { room_on(best) > 0 }
+
     room = room_on(tape)
     if room == 0 { continue }  // This is the usual case once the tapes are full.
     if room >= size { return tape }
@@ -156,6 +159,9 @@ pub fn Destination.rehearse(
 
   var to = copy self, run = library.dry_run(with_flaws), at = 0
   while moves.get(at) is some(Move { size, twin }) {
+    // The room below is for this purpose, so it never leads `to` onto the tape being emptied.
+    invariant to.purpose == @purpose
+
     next = to.next_tape(size, twin, library.tape_count(), run.mounted, tape => {
       @purpose.room_on(library, tape) - run.written[tape]
     }) else return :stuck_at(at)
